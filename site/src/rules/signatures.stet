@@ -1,0 +1,116 @@
+// Pours the sections onto pages, folds the pages into signatures, and gives each a shipment.
+import ./plan { Plan, Section }
+import ./printer { Ink, Shipment, signature_pages }
+
+// `section` is a position in the plan's sections. It's none for a page that's left over, which is
+// printed blank for autographs and so waits for nothing.
+pub data Page { key number: Int, section: Size? = none, ink: Ink = :black, ready_on: Int = 0 }
+
+// A late signature misses every deadline. It's counted in the final shipment, its last chance.
+pub data Signature {
+  key number: Int,
+  pages: List<Page>,
+  ink: Ink,
+  shipment: Shipment,
+  is_late: Bool,
+}
+
+// The number of pages that come before the section at this position.
+pub fn pages_before(plan: Plan, position: Size) -> Int {
+  require position <= plan.sections.size
+
+  plan.sections[..position].sum(section => section.pages)
+}
+
+// Whether a page has what the plan puts at its number.
+pub spec fn is_placed(plan: Plan, page: Page) -> Bool {
+  match page.section {
+    some(at) => at < plan.sections.size
+      and pages_before(plan, at) < page.number <= pages_before(plan, at) + plan.sections[at].pages
+      and page.ink == plan.sections[at].ink
+      and page.ready_on == plan.sections[at].photos_on + printer.layout_days
+    none => page.number > plan.pages_used() and page.ink == :black and page.ready_on == 0
+  }
+}
+
+spec fn are_placed(plan: Plan, pages: [Page]) -> Bool {
+  every i in 0..pages.size { pages[i].number == i + 1 and is_placed(plan, pages[i]) }
+}
+
+// Lists the sections' pages, and then blank ones until the book is full.
+fn lay_out(plan: Plan) -> List<Page> {
+  claim result.size >= plan.page_count()
+  claim are_placed(plan, result)
+
+  var pages = List<Page>()
+  for at, section in plan.sections {
+    invariant pages.size == pages_before(plan, at) and are_placed(plan, pages)
+
+    (ink, ready_on) = (section.ink, section.ready_on())
+    for done in 0..section.pages {
+      invariant pages.size == pages_before(plan, at) + done and are_placed(plan, pages)
+
+      pages.push(Page { number: pages.size + 1, section: at, ink, ready_on })
+    }
+  }
+
+  while pages.size < plan.page_count() {
+    invariant pages.size >= plan.pages_used() and are_placed(plan, pages)
+
+    pages.push(Page { number: pages.size + 1 })
+  }
+
+  pages
+}
+
+pub fn can_meet(plan: Plan, pages: [Page], shipment: Shipment) -> Bool {
+  deadline = plan.deadline(shipment)
+  pages.all(page => page.ready_on <= deadline)
+}
+
+// The printer's rules for one signature.
+pub spec fn is_scheduled(plan: Plan, signature: Signature) -> Bool {
+  // One color page makes it all color.
+  (signature.ink == :color) == (any page in signature.pages { page.ink == :color })
+    // One late page holds it all back.
+    and signature.is_late == (any page in signature.pages { page.ready_on > plan.deadline(:final) })
+    // Otherwise it's promised for the earliest shipment that all its pages can meet.
+    and (signature.is_late or can_meet(plan, signature.pages, signature.shipment))
+    and every other: Shipment {
+      if Int(other) < Int(signature.shipment) { not can_meet(plan, signature.pages, other) }
+    }
+}
+
+fn schedule(plan: Plan, number: Int, pages: [Page]) -> Signature {
+  claim result.number == number and result.pages == pages
+  claim is_scheduled(plan, result)
+
+  earliest = Shipment.all.first_where(shipment => can_meet(plan, pages, shipment))
+  ink: Ink = if pages.any(page => page.ink == :color) { :color } else { :black }
+  Signature { number, pages, ink, shipment: earliest else :final, is_late: earliest is none }
+}
+
+pub fn fold(plan: Plan) -> List<Signature> {
+  claim result.size == plan.signatures
+
+  // Every page belongs to exactly one signature: the first has pages 1 to 16, and so on.
+  claim every i in 0..result.size {
+    result[i].number == i + 1
+      and result[i].pages.size == 16
+      and every j in 0..16 { result[i].pages[j].number == 16 * i + j + 1 }
+  }
+
+  claim every signature in result {
+    every page in signature.pages { is_placed(plan, page) }
+  }
+
+  claim every signature in result { is_scheduled(plan, signature) }
+
+  pages = lay_out(plan)
+  var folded = List<Signature>()
+  for i in 0..plan.signatures {
+    folded.push(schedule(plan, i + 1, pages[i * signature_pages..(i + 1) * signature_pages]))
+  }
+
+  folded
+}
