@@ -1,0 +1,69 @@
+// Finds what stands between a plan and the press.
+import ./bill
+import ./plan { Plan, Section }
+import ./signatures { Signature }
+
+pub type Rule = fit | spine | minimum_run | deadline(section_id: Int) | final_shipment | budget
+
+// `excess` is how far the rule is broken, in pages, tenths of a millimeter, copies, days,
+// signatures or cents.
+pub data Problem { rule: Rule, excess: Int }
+
+// A plan may be late or too dear while she works on it, but it's never a book that can't be made.
+pub fn Rule.is_firm(self) -> Bool { self is :fit | :spine | :minimum_run }
+
+pub fn can_be_made(plan: Plan) -> Bool {
+  plan.pages_used() <= plan.page_count()
+    and plan.binding.min_spine <= plan.spine() <= plan.binding.max_spine
+    and plan.copies >= plan.binding.min_run
+}
+
+// This is zero or less for a section that's on time.
+pub fn days_late(plan: Plan, section: Section) -> Int { section.ready_on() - plan.deadline(:final) }
+
+pub fn final_load(folded: [Signature]) -> Int {
+  folded.count(signature => signature.shipment == :final)
+}
+
+// Measures the plan against every rule, including those that it keeps.
+fn measure(plan: Plan) -> List<Problem> {
+  folded = signatures.fold(plan)
+  spine_excess = max(plan.spine() - plan.binding.max_spine, plan.binding.min_spine - plan.spine())
+  firm: List<Problem> = [
+    Problem { rule: :fit, excess: -plan.pages_left() },
+    Problem { rule: :spine, excess: spine_excess },
+    Problem { rule: :minimum_run, excess: plan.binding.min_run - plan.copies },
+  ]
+  deadlines = plan.sections.map(section => Problem {
+    rule: :deadline(section.id),
+    excess: days_late(plan, section),
+  })
+
+  totals: List<Problem> = [
+    Problem { rule: :final_shipment, excess: final_load(folded) - plan.binding.final_room },
+    Problem { rule: :budget, excess: bill.total(plan, folded) - plan.budget_cents() },
+  ]
+
+  firm + deadlines + totals
+}
+
+// The most basic problems come first, since mending them changes the later ones.
+pub fn find(plan: Plan) -> List<Problem> { measure(plan).filter(problem => problem.excess > 0) }
+
+pub fn is_ready(plan: Plan) -> Bool {
+  spec folded = signatures.fold(plan)
+  claim result
+    == (can_be_made(plan)
+      and (every section in plan.sections { section.ready_on() <= plan.deadline(:final) })
+      and final_load(folded) <= plan.binding.final_room
+      and bill.itemize(plan, folded).sum(line => line.amount()) <= plan.budget * 100)
+
+  find(plan).is_empty()
+}
+
+pub fn broken_rules(plan: Plan) -> List<Rule> { find(plan).map(problem => problem.rule) }
+
+// The plan's problems, apart from those with the rules that are let off.
+pub fn beyond(plan: Plan, tolerated: [Rule]) -> List<Problem> {
+  find(plan).filter(problem => not tolerated.has(problem.rule))
+}
