@@ -23,6 +23,8 @@ pub const rush_fee = 175_00
 pub type SignatureCount = Int where min_signatures <= it <= max_signatures
 pub type Copies = Int where min_copies <= it <= max_copies, "Order from 50 to 2,000 copies."
 
+pub const signature_counts: List<SignatureCount> = [5, 6, 7, 8, 9, 10, 11, 12]
+
 // `plates` is paid once for each signature, and `price` for each copy of it.
 pub table Ink | label: Str      | plates: Int | price: Int {
   black       | "Black & white" | 220_00      | 45

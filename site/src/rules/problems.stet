@@ -25,6 +25,11 @@ pub fn final_load(folded: [Signature]) -> Int {
   folded.count(signature => signature.shipment == :final)
 }
 
+// The sections that no shipment before the final one could take.
+pub fn last_sections(plan: Plan) -> List<Section> {
+  plan.sections.filter(section => section.ready_on() > plan.deadline(:third))
+}
+
 // Measures the plan against every rule, including those that it keeps.
 fn measure(plan: Plan) -> List<Problem> {
   folded = signatures.fold(plan)
@@ -60,6 +65,8 @@ pub fn is_ready(plan: Plan) -> Bool {
 
   find(plan).is_empty()
 }
+
+pub fn rules(plan: Plan) -> List<Rule> { measure(plan).map(problem => problem.rule) }
 
 pub fn broken_rules(plan: Plan) -> List<Rule> { find(plan).map(problem => problem.rule) }
 

@@ -1,0 +1,54 @@
+// Generated plans for tests. They start from the first plan, since one that's wholly random seldom
+// comes near any limit.
+import ./calendar { Day }
+import ./changes { Change, applied }
+import ./editor { Book }
+import ./plan { Pages, Plan, Section }
+import ./printer { Binding, Copies, Delivery, Ink, Paper, SignatureCount }
+import ./problems
+import ./sample { first_plan }
+
+pub type SectionId = Int where 1 <= it <= 13
+pub type Thousands = Int where 0 <= it <= 30
+
+pub type Edit =
+  | signatures(SignatureCount)
+  | paper(Paper)
+  | binding(Binding)
+  | copies(Copies)
+  | delivery(Delivery)
+  | budget(Thousands)
+  | add(Pages, Ink, Day)
+  | remove(SectionId)
+  | move(SectionId, SectionId)
+  | resize(SectionId, Pages)
+  | ink(SectionId, Ink)
+  | photos(SectionId, Day)
+
+pub fn Edit.change(self, plan: Plan) -> Change {
+  match self {
+    :signatures(count) => :signatures(count)
+    :paper(paper) => :paper(paper)
+    :binding(binding) => :binding(binding)
+    :copies(copies) => :copies(copies)
+    :delivery(week) => :delivery(week)
+    :budget(thousands) => :budget(thousands * 1000)
+    :add(pages, ink, photos_on) =>
+      :add(Section { id: plan.unused_id(), name: "New", pages, ink, photos_on })
+    :remove(id) => :remove(id)
+    :move(id, before) => :move(id, before)
+    :resize(id, pages) => :resize(id, pages)
+    :ink(id, ink) => :ink(id, ink)
+    :photos(id, when) => :photos(id, when)
+  }
+}
+
+pub fn edited(edits: [Edit]) -> Book {
+  var plan: Book = first_plan
+  for one in edits {
+    next = applied(plan, [one.change(plan)])
+    if problems.can_be_made(next) { plan = next }
+  }
+
+  plan
+}

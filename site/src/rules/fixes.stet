@@ -1,0 +1,189 @@
+// Searches for sets of changes that would free a choice or clear a problem. The search is greedy,
+// so it may miss the gentlest fix, but `works` checks each one before it's offered.
+import ./changes { Change, Decision, Proposal, applied }
+import ./plan { Plan }
+import ./problems { Problem, Rule }
+import ./remedies { Step }
+
+const max_fixes = 5
+
+// In choosing a step, each problem that it leaves counts as this much sacrifice.
+const problem_weight = 10
+
+// She wants the `wanted` changes, in a plan that breaks no rule but the `tolerated` ones.
+pub data Goal { base: Plan, wanted: List<Change> = [], tolerated: List<Rule> = [] }
+
+// One of the printer's options is blocked by any rule that it would newly break. Her sections and
+// her budget are often facts, such as the date of prom, so only the firm rules block those.
+pub fn Goal.choosing(plan: Plan, wanted: [Change]) -> Goal {
+  tolerated = if wanted.any(is_printer_option) {
+    problems.broken_rules(plan)
+  } else {
+    problems.rules(applied(plan, wanted)).filter(rule => not rule.is_firm())
+  }
+
+  Goal { base: plan, wanted, tolerated }
+}
+
+fn is_printer_option(change: Change) -> Bool {
+  change.decision() is :page_count | :paper | :binding | :copies | :delivery
+}
+
+pub fn Goal.mending(plan: Plan, rule: Rule) -> Goal {
+  Goal { base: plan, tolerated: problems.broken_rules(plan).filter(other => other != rule) }
+}
+
+pub fn Goal.proposal(self, extras: [Change]) -> Proposal {
+  Proposal { base: @base, changes: @wanted + extras }
+}
+
+// The problems that are still in the way after the wanted changes and these extra ones.
+pub fn Goal.obstacles(self, extras: [Change]) -> List<Problem> {
+  problems.beyond(applied(@base, @wanted + extras), @tolerated)
+}
+
+fn Goal.works(self, extras: [Change]) -> Bool { @obstacles(extras).is_empty() }
+
+// Returns the extra changes of each fix, gentlest first.
+pub fn find(goal: Goal) -> List<Step> {
+  claim every extras in result {
+    every problem in problems.find(goal.proposal(extras).outcome()) {
+      goal.tolerated.has(problem.rule)
+    }
+  }
+
+  search(goal).filter(extras => goal.works(extras))
+}
+
+// Starts from the best step of each kind, so that the fixes are real alternatives.
+fn search(goal: Goal) -> List<Step> {
+  var kinds = List<Kind>(), found = List<Step>()
+  for step in helpful_steps(goal, []) {
+    if kinds.has(kind_of(step[0])) { continue }
+    kinds.push(kind_of(step[0]))
+    found.push(pare_down(goal, finish(goal, step)))
+  }
+
+  found.retain(extras => goal.works(extras))
+  found.sort_by(extras => (sacrifice(goal.base, extras), extras.size))
+
+  var fixes = List<Step>()
+  for extras in found {
+    if fixes.size < max_fixes and not fixes.any(gentler => covers(extras, gentler)) {
+      fixes.push(extras)
+    }
+  }
+
+  fixes
+}
+
+// Whether one fix changes every decision that another does.
+fn covers(fix: [Change], other: [Change]) -> Bool {
+  other.all(theirs => fix.any(ours => ours.decision() == theirs.decision()))
+}
+
+// Every step shortens the `distance`, so this ends.
+fn finish(goal: Goal, take extras: Step) -> Step {
+  loop {
+    steps = helpful_steps(goal, extras)
+
+    if steps.is_empty() { return extras }
+
+    // Giving up color seldom saves enough in one section, so a fix that starts that way goes on.
+    more_black = steps.find_where(step => extras[0] is :ink(_, _) and step[0] is :ink(_, _))
+    extras.extend(steps[more_black else 0])
+  }
+}
+
+// Drops changes until the fix needs every one that's left.
+fn pare_down(goal: Goal, extras: [Change]) -> Step {
+  for at in 0..extras.size {
+    fewer = extras[..at] + extras[at + 1..]
+    if goal.works(fewer) { return pare_down(goal, fewer) }
+  }
+
+  extras
+}
+
+// The steps that bring the goal nearer, best first.
+fn helpful_steps(goal: Goal, extras: [Change]) -> List<Step> {
+  obstacles = goal.obstacles(extras)
+  worst = obstacles.min_by(problem => rank(problem.rule)) else return []
+  plan = goal.proposal(extras).outcome()
+
+  var tried =
+    remedies.for_problem(plan, worst, kept(goal)).map(step => (step, goal.obstacles(extras + step)))
+  tried.retain(((_, left)) => distance(left) < distance(obstacles))
+  tried.sort_by(
+    ((step, left)) => (sacrifice(plan, step) + problem_weight * left.size, distance(left))
+  )
+  tried.map(((step, _)) => step)
+}
+
+// A fix mustn't take back what she asked for, or drop the section that she asked about.
+fn kept(goal: Goal) -> List<Decision> {
+  var decisions = List<Decision>()
+  for change in goal.wanted {
+    decisions.push(change.decision())
+    if change.decision().section_id() is some(id) { decisions.push(:inclusion(id)) }
+    if change is :add(section) { decisions.extend([:size(section.id), :ink(section.id)]) }
+  }
+
+  decisions
+}
+
+// A step may make a rule worse only for the sake of one that ranks before it.
+table rank(rule: Rule) -> Size {
+  :minimum_run    => 0
+  :fit            => 1
+  :spine          => 2
+  :deadline(_)    => 3
+  :final_shipment => 4
+  :budget         => 5
+}
+
+fn distance(obstacles: [Problem]) -> List<Int> {
+  var by_rank = List.filled(rank(:budget) + 1, 0)
+  for problem in obstacles { by_rank[rank(problem.rule)] += problem.excess }
+  by_rank
+}
+
+// How much a teacher is likely to mind each kind of change.
+table Kind   | sacrifice: Int {
+  order      | 2
+  size       | 3
+  budget     | 3
+  paper      | 3
+  delivery   | 3
+  page_count | 3
+  ink        | 4
+  copies     | 6
+  binding    | 7
+  content    | 30
+}
+
+fn kind_of(change: Change) -> Kind {
+  match change {
+    :move(_, _) => :order
+    :resize(_, _) => :size
+    :budget(_) => :budget
+    :paper(_) => :paper
+    :delivery(_) => :delivery
+    :signatures(_) => :page_count
+    :ink(_, _) => :ink
+    :copies(_) => :copies
+    :binding(_) => :binding
+    :add(_) | :remove(_) | :rename(_, _) | :photos(_, _) => :content
+  }
+}
+
+fn sacrifice(plan: Plan, step: [Change]) -> Int {
+  step.sum(change => kind_of(change).sacrifice + wait_for_books(plan, change))
+}
+
+// Each week that delivery moves counts, and missing the end of school counts for much more.
+fn wait_for_books(plan: Plan, change: Change) -> Int {
+  :delivery(week) = change else return 0
+  weeks = (week.monday - plan.delivery.monday).abs() / 7
+  if week.is_after_school() and not plan.delivery.is_after_school() { weeks + 12 } else { weeks }
+}

@@ -1,0 +1,55 @@
+import ./examples { Edit, edited }
+import ./sample { first_plan }
+
+test "the first plan is made ready by a later week and a move, another binding, or no prom" {
+  expect find(Goal { base: first_plan })
+    == [[:delivery(:june_7), :move(12, 5)], [:binding(:softcover)], [:remove(4)]]
+}
+
+test "a section that outgrows the book gets a signature, or another section's pages" {
+  expect find(Goal.choosing(first_plan, [:resize(4, 11)]))
+    == [[:signatures(11)], [:resize(7, 25)], [:remove(6)]]
+}
+
+test "fifty copies need staples, which need a thinner book, which needs shorter sections" {
+  [extras] = find(Goal.choosing(first_plan, [:copies(50)])) else panic("expected one fix")
+  expect extras[..3] == [:binding(:stapled), :paper(:matte), :signatures(8)]
+  expect extras[3..].all(change => change is :resize(_, _))
+}
+
+test "a short budget is met by the most copies that it can buy, or by the least raise" {
+  // The plan is $920 over, and a copy costs $26.65.
+  fixes = find(Goal.mending(Plan { ..first_plan, budget: 17_000 }, :budget))
+  expect fixes.has([:copies(360)]) and fixes.has([:budget(17_950)])
+}
+
+test "a date that no deadline could meet may still be entered" {
+  expect Goal.choosing(first_plan, [:photos(1, 358)]).works([])
+}
+
+// Checks what the proof of `find` leaves out.
+fn expect_good_fixes(goal: Goal) {
+  fixes = find(goal)
+  expect fixes.is_empty() == goal.works([])
+  for extras in fixes {
+    for at, change in extras {
+      expect not goal.works(extras[..at] + extras[at + 1..])
+      expect not goal.wanted.any(wanted => wanted.decision() == change.decision())
+      expect change is not :photos(_, _)
+    }
+  }
+}
+
+test "a blocked choice has a fix that keeps the choice, and changes nothing needlessly" (
+  edits: List<Edit>,
+  wanted: Edit,
+) {
+  plan = edited(edits)
+  expect_good_fixes(Goal.choosing(plan, [wanted.change(plan)]))
+}
+
+test "any plan can be made ready, and each problem can be mended alone" (edits: List<Edit>) {
+  plan = edited(edits)
+  expect_good_fixes(Goal { base: plan })
+  for rule in problems.broken_rules(plan) { expect_good_fixes(Goal.mending(plan, rule)) }
+}

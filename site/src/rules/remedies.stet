@@ -1,0 +1,122 @@
+// The steps that might ease each problem. These are only guesses, which fixes.stet tries out. None
+// of them changes the date of a section's photographs, since she can't move prom.
+import ./bill
+import ./changes { Change, Decision }
+import ./plan { Budget, Plan, Section }
+import ./printer { Binding, Copies, Delivery, Paper }
+import ./problems { Problem }
+import ./signatures
+
+// The first change is the point of the step, and any others make room for it.
+pub type Step = List<Change>
+
+// No step touches a decision that's to be `kept`.
+pub fn for_problem(plan: Plan, problem: Problem, kept: [Decision]) -> List<Step> {
+  steps = match problem.rule {
+    :fit => page_counts(plan, kept)
+      + [trim(plan, plan.page_count(), kept)]
+      + removals(plan, plan.sections)
+    :spine => papers() + bindings(plan) + page_counts(plan, kept)
+    :minimum_run => bindings(plan) + only(:copies(plan.binding.min_run))
+    :deadline(id) => later_deadlines(plan) + only(:remove(id))
+    :final_shipment => {
+      last = problems.last_sections(plan)
+      later_deadlines(plan) + moves(plan) + shortenings(last) + removals(plan, last)
+    }
+    :budget =>
+      savings(plan, kept) + fewer_copies(plan, problem.excess) + more_money(plan, problem.excess)
+  }
+
+  steps.filter(step => not step.is_empty() and not step.any(change => kept.has(change.decision())))
+}
+
+fn only(change: Change) -> List<Step> { [[change]] }
+
+fn papers() -> List<Step> { Paper.all.flat_map(paper => only(:paper(paper))) }
+
+fn deliveries() -> List<Step> { Delivery.all.flat_map(week => only(:delivery(week))) }
+
+// Short sections are listed first, and the book's opening and close last.
+fn removals(plan: Plan, sections: [Section]) -> List<Step> {
+  ends = [plan.sections.first()?.id, plan.sections.last()?.id]
+  ordered = sections.sorted_by(section => (ends.has(section.id), section.pages))
+  ordered.flat_map(section => only(:remove(section.id)))
+}
+
+fn bindings(plan: Plan) -> List<Step> {
+  Binding.all.filter(binding => binding != plan.binding).map(binding => {
+    var step: Step = [:binding(binding)]
+    if plan.copies < binding.min_run { step.push(:copies(binding.min_run)) }
+    step
+  })
+}
+
+fn later_deadlines(plan: Plan) -> List<Step> {
+  deliveries() + bindings(plan) + papers() + only(:copies(min(plan.copies, printer.long_run)))
+}
+
+fn savings(plan: Plan, kept: [Decision]) -> List<Step> {
+  in_black = plan.sections.flat_map(section => only(:ink(section.id, :black)))
+  papers() + bindings(plan) + deliveries() + page_counts(plan, kept) + moves(plan) + in_black
+}
+
+fn page_counts(plan: Plan, kept: [Decision]) -> List<Step> {
+  printer.signature_counts.filter(count => count != plan.signatures).map(count => {
+    var step: Step = [:signatures(count)]
+    step.append(trim(plan, count * printer.signature_pages, kept))
+    step
+  })
+}
+
+// Takes a page at a time from whichever section is longest, until the sections fit.
+fn trim(plan: Plan, page_count: Int, kept: [Decision]) -> Step {
+  var trimmed = plan.sections.filter(section => not kept.has(:size(section.id)))
+  for _ in page_count..plan.pages_used() {
+    longest = trimmed.map(section => section.pages).max() else break
+    at = trimmed.find_where(section => section.pages == longest and longest > 1) else break
+    trimmed[at].pages -= 1
+  }
+
+  trimmed.retain(section => not plan.sections.has(section))
+  trimmed.map(section => Change.resize(section.id, section.pages))
+}
+
+// A section that only just spills into another signature can be pulled back, by up to a third.
+fn shortenings(sections: [Section]) -> List<Step> {
+  var steps = List<Step>()
+  for section in sections {
+    for cut in 1..=section.pages / 3 { steps.push([:resize(section.id, section.pages - cut)]) }
+  }
+
+  steps
+}
+
+// The first and last sections open and close the book, so they stay where they are. The shortest
+// moves are listed first, so that they win ties.
+fn moves(plan: Plan) -> List<Step> {
+  ids = plan.sections.map(section => section.id)
+  var steps = List<Step>()
+  for distance in 1..ids.size {
+    for at in 1..ids.size - 1 {
+      if at + distance + 1 < ids.size { steps.push([:move(ids[at], ids[at + distance + 1])]) }
+      if at - distance >= 1 { steps.push([:move(ids[at], ids[at - distance])]) }
+    }
+  }
+
+  steps
+}
+
+// The most copies that she can afford, rounded down to a ten.
+fn fewer_copies(plan: Plan, cents_over: Int) -> List<Step> {
+  folded = signatures.fold(plan)
+  one_copy = bill.total(Plan { ..plan, copies: 101 }, folded)
+    - bill.total(Plan { ..plan, copies: 100 }, folded)
+  copies = Copies.of((plan.copies - cents_over.ceil_div(one_copy)) / 10 * 10) else return []
+  only(:copies(copies))
+}
+
+// The budget that the plan needs, rounded up to $50.
+fn more_money(plan: Plan, cents_over: Int) -> List<Step> {
+  budget = Budget.of((plan.budget_cents() + cents_over).ceil_div(50_00) * 50) else return []
+  only(:budget(budget))
+}
