@@ -1,0 +1,84 @@
+// The map: a row of spreads for each signature, with its deadline, ink and cost.
+import ../desk
+import ../rules/bill
+import ../rules/calendar { short_date }
+import ../rules/money
+import ../rules/plan { Plan, Section }
+import ../rules/runs { Run }
+import ../rules/signatures { Signature }
+import ./marks { InkMark }
+import ./words
+
+pub view SpreadMap() {
+  <ol class="map" aria-label="Signatures">
+    for signature in desk.folded { <SignatureRow plan={desk.plan} signature={signature}/> }
+  </ol>
+  <p class="legend">
+    "Each row is one signature. Its last page faces the first page of the next row. Striped pages miss the final deadline, and ruled pages are left blank for autographs."
+  </p>
+}
+
+view SignatureRow(plan: Plan, signature: Signature) {
+  due = short_date(plan.deadline(signature.shipment))
+
+  <li class="signature shipment-{signature.shipment.name}" class.late={signature.is_late}>
+    <div class="folio">
+      <b>"{signature.number}"</b>
+      <small>{words.page_range(signature.pages[0].number, signature.pages.size)}</small>
+    </div>
+    <div class="sheet">
+      for run in runs.within(plan, signature) { <PageRun plan={plan} run={run}/> }
+    </div>
+    <div class="facts">
+      <span class="due">
+        if signature.is_late { "Misses {due}" } else { "Due {due}" }
+      </span>
+      <span class="ink">
+        <InkMark ink={signature.ink}/>if signature.ink == :color { "Color" } else { "B&W" }
+      </span>
+      <span class="cost">{money.dollars(bill.signature_cost(plan, signature))}</span>
+    </div>
+    <p class="why">{why(plan, signature)}</p>
+  </li>
+}
+
+fn why(plan: Plan, signature: Signature) -> Text {
+  var notes = List<Text>()
+  holding = runs.holding_back(plan, signature)
+    .map(run => "{run.pages.size.with_noun("page", "pages")} of {run.name()}")
+  if not holding.is_empty() { notes.push("Waits for {words.listed(holding)}") }
+
+  unused = runs.unused_color(signature)
+  if unused > 0 {
+    notes.push("{unused.with_noun("page pays", "pages pay")} for unused color")
+  }
+
+  notes.join(" · ")
+}
+
+view PageRun(plan: Plan, run: Run) {
+  match run.section {
+    some(section) => <div
+      class="run ink-{section.ink.name}"
+      class.overdue={run.is_late(plan)}
+      style.grid-column="span {run.pages.size}"
+      style.--hue="{marks.hue(section)}"
+      data-tip="{section.name}: photographs on {short_date(section.photos_on)}"
+    >
+      <Leaves run={run}/>
+    </div>
+    none => <div class="run blank" style.grid-column="span {run.pages.size}">
+      <Leaves run={run}/>
+    </div>
+  }
+}
+
+// The pictures on a page are only decoration, and take turns among four layouts.
+view Leaves(run: Run) {
+  <span class="run-name">{run.name()}</span>
+  for page in run.pages {
+    <span class="page layout-{(page.number * 7 / 3) % 4}" class.left={page.number % 2 == 0}>
+      "{page.number}"
+    </span>
+  }
+}
