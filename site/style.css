@@ -12,7 +12,7 @@
   --good: light-dark(#1d6b45, #6fd19f);
 }
 
-body { background: var(--desk) }
+html, body { background: var(--desk) }
 
 /* The shipments get darker as they get later, and the final one stands apart. */
 .shipment-first { --shipment: #bcdde0; --on-shipment: #12363b }
@@ -22,3 +22,12 @@ body { background: var(--desk) }
 .shipment-final.late { --shipment: #c62f24; --on-shipment: #fff }
 
 .ink-mark { flex: none }
+
+.panel {
+  min-width: 0;
+  padding: .7rem .9rem .85rem;
+  border-radius: 8px;
+  background: var(--card);
+  box-shadow: 0 0 0 1px var(--border), 0 1px 3px #0001;
+}
+.panel-title { margin: 0; font-size: 1.15rem }

@@ -11,3 +11,27 @@
 .masthead h1 { margin: 0; font-size: 1.5rem }
 .masthead h1 span { color: #f2b13c; font-style: italic; font-weight: 400 }
 .masthead p { margin: 0; color: #c3cfdd }
+
+main {
+  display: grid;
+  grid-template:
+    "options verdict sections" auto
+    "options work sections" 1fr / 18.5rem minmax(0, 1fr) 22rem;
+  gap: .85rem;
+  align-items: start;
+  max-width: 110rem;
+  margin: auto;
+  padding: .85rem;
+}
+main > :global(.options) { grid-area: options }
+main > :global(.verdict) { grid-area: verdict }
+main > :global(.sections) { grid-area: sections }
+.work { grid-area: work }
+
+@media (width < 78rem) {
+  main { grid-template: "verdict sections" auto "work sections" auto "work options" 1fr / minmax(0, 1fr) 22rem }
+}
+
+@media (width < 50rem) {
+  main { grid-template: "verdict" "work" "sections" "options" / minmax(0, 1fr); padding: .6rem .5rem }
+}

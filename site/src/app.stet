@@ -1,6 +1,7 @@
 // A planner that fits a yearbook to its printer's deadlines and to a budget.
 import widgets/tooltips
 import ./views/spreads { SpreadMap }
+import ./views/verdict { Verdict }
 
 view Page() {
   <div class="planner">
@@ -10,7 +11,10 @@ view Page() {
         <p>"Signature planner · Alder Creek High School"</p>
       </hgroup>
     </header>
-    <main><SpreadMap/></main>
+    <main>
+      <Verdict/>
+      <section class="work panel"><SpreadMap/></section>
+    </main>
     <tooltips.Tooltips/>
   </div>
 }

@@ -10,6 +10,8 @@ pub fn page_range(first: Int, count: Int) -> Text {
   if count == 1 { "p. {first}" } else { "pp. {first}–{first + count - 1}" }
 }
 
+pub fn millimeters(tenths: Int) -> Text { "{tenths / 10}.{tenths % 10} mm" }
+
 expect [listed(["a"]), listed(["a", "b"]), listed(["a", "b", "c"])]
   == ["a", "a and b", "a, b and c"]
 

@@ -1,0 +1,84 @@
+// Puts problems and decisions into words.
+import ../rules/calendar { short_date }
+import ../rules/changes { Decision }
+import ../rules/money
+import ../rules/plan { Plan, Section }
+import ../rules/printer { Ink }
+import ../rules/problems { Problem }
+import ../rules/signatures
+import ./words
+
+pub fn headline(plan: Plan, problem: Problem) -> Text {
+  excess = problem.excess
+  match problem.rule {
+    :fit => "The sections run {excess.with_noun("page", "pages")} over"
+    :spine if plan.spine() > plan.binding.max_spine => "The book is too thick for its binding"
+    :spine => "The book is too thin for its binding"
+    :minimum_run => "The order is too small for its binding"
+    :deadline(id) => "{name_of(plan, id)} is {excess.with_noun("day", "days")} late"
+    :final_shipment =>
+      "The final shipment has {excess.with_noun("signature", "signatures")} too many"
+    :budget => "The cost is {money.dollars(excess)} over budget"
+  }
+}
+
+pub fn reason(plan: Plan, problem: Problem) -> Text {
+  binding = plan.binding
+  match problem.rule {
+    :fit => "They need {plan.pages_used()} pages, and the book has {plan.page_count()}."
+    :spine => {
+      limit = if plan.spine() > binding.max_spine {
+        "can be at most {words.millimeters(binding.max_spine)}"
+      } else {
+        "must be at least {words.millimeters(binding.min_spine)}"
+      }
+
+      "Its spine is {words.millimeters(plan.spine())}, and a {binding.name} book's {limit}."
+    }
+    :minimum_run => "A {binding.name} book needs a run of at least {binding.min_run} copies."
+    :deadline(_) => {
+      due = plan.deadline(:final)
+      "Its photographs must exist by {short_date(due - printer.layout_days)} to be laid out for the final deadline, {short_date(due)}."
+    }
+    :final_shipment => {
+      waiting = signatures.fold(plan).filter(signature => signature.shipment == :final)
+      numbers = words.listed(waiting.map(signature => "{signature.number}"))
+      "Signatures {numbers} wait for it, and a {binding.name} book may send only {binding.final_room}."
+    }
+    :budget => "The bill comes to {money.dollars(plan.budget_cents() + problem.excess)}, and the budget is {money.dollars(plan.budget_cents())}."
+  }
+}
+
+// Says what she has decided, as in "400 copies".
+pub fn decided(plan: Plan, decision: Decision) -> Text {
+  match decision {
+    :page_count => "{plan.page_count()} pages"
+    :paper => plan.paper.label
+    :binding => plan.binding.label
+    :copies => "{plan.copies.with_commas()} copies"
+    :delivery => "Week of {short_date(plan.delivery.monday)}"
+    :budget => "{money.dollars(plan.budget_cents())} budget"
+    :inclusion(id) | :name(id) => name_of(plan, id)
+    :place(id) => "{name_of(plan, id)} on {place_of(plan, id)}"
+    :size(id) => "{name_of(plan, id)} at {section_of(plan, id).pages.with_noun("page", "pages")}"
+    :ink(id) => "{name_of(plan, id)} in {ink_words(section_of(plan, id).ink)}"
+    :photos(id) => "{name_of(plan, id)} photographed {short_date(section_of(plan, id).photos_on)}"
+  }
+}
+
+pub fn ink_words(ink: Ink) -> Text { ink.label.lower_ascii() }
+
+pub fn place_of(plan: Plan, id: Int) -> Text {
+  words.page_range(
+    signatures.pages_before(plan, position_of(plan, id)) + 1,
+    section_of(plan, id).pages,
+  )
+}
+
+fn position_of(plan: Plan, id: Int) -> Size {
+  plan.sections.find_where(section => section.id == id) else panic("no section has this id")
+}
+
+fn section_of(plan: Plan, id: Int) -> read Section { plan.sections[position_of(plan, id)] }
+
+fn name_of(plan: Plan, id: Int) -> Text { section_of(plan, id).name }

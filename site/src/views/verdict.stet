@@ -1,0 +1,67 @@
+// Says whether the plan is ready, how near it is to each limit, and what's in its way.
+import icons { Icon }
+import ../desk
+import ../rules/blockers
+import ../rules/calendar { short_date }
+import ../rules/changes { Decision }
+import ../rules/money
+import ../rules/plan { Plan }
+import ../rules/problems { Problem }
+import ./explanations
+
+pub view Verdict() {
+  <section class="verdict panel" class.ready={desk.is_ready} aria-label="Verdict" tabindex="-1">
+    <header>
+      <Icon name={if desk.is_ready { icons.circle_check } else { icons.triangle_alert }}/>
+      <h2 aria-live="polite">
+        if desk.is_ready {
+          "Ready for the printer"
+        } else {
+          "Not ready: {desk.found.size.with_noun("problem", "problems")}"
+        }
+      </h2>
+    </header>
+    <Gauges plan={desk.plan}/>
+    for problem in desk.found key problem.rule {
+      <div class="problem">
+        <Explanation plan={desk.plan} problem={problem}/>
+      </div>
+    }
+  </section>
+}
+
+view Gauges(plan: Plan) {
+  load = problems.final_load(desk.folded)
+  on_time = desk.folded.sum(signature => if signature.is_late { 0 } else { signature.pages.size })
+
+  <dl class="gauges">
+    <div class.over={on_time < plan.page_count()}>
+      <dt>"Pages on time"</dt>
+      <dd><b>"{on_time}"</b>" of {plan.page_count()}"</dd>
+    </div>
+    <div class.over={load > plan.binding.final_room}>
+      <dt>"Final shipment, {short_date(plan.deadline(:final))}"</dt>
+      <dd><b>"{load}"</b>" with room for {plan.binding.final_room}"</dd>
+    </div>
+    <div class.over={desk.cost > plan.budget_cents()}>
+      <dt>"Cost"</dt>
+      <dd><b>{money.dollars(desk.cost)}</b>" of {money.dollars(plan.budget_cents())}"</dd>
+    </div>
+  </dl>
+}
+
+// The decisions that she's `making` aren't named as blocking themselves.
+pub view Explanation(plan: Plan, problem: Problem, making: [Decision] = []) {
+  <div class="explanation">
+    <p>
+      <strong>"{explanations.headline(plan, problem)}."</strong>
+      " {explanations.reason(plan, problem)}"
+    </p>
+    <ul class="blockers" aria-label="The decisions behind this">
+      for decision in blockers.behind(plan, problem.rule) key decision {
+        if making.has(decision) { continue }
+        <li>{explanations.decided(plan, decision)}</li>
+      }
+    </ul>
+  </div>
+}
