@@ -1,4 +1,7 @@
 .masthead {
+  position: sticky;
+  top: 0;
+  z-index: 5;
   display: flex;
   flex-wrap: wrap;
   gap: .5rem;
@@ -11,6 +14,8 @@
 .masthead h1 { margin: 0; font-size: 1.5rem }
 .masthead h1 span { color: #f2b13c; font-style: italic; font-weight: 400 }
 .masthead p { margin: 0; color: #c3cfdd }
+.masthead button { color: inherit }
+.masthead button:hover:enabled { background: #fff2 }
 
 main {
   display: grid;

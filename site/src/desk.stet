@@ -1,6 +1,9 @@
 // The page's state. Views read it, and change it only through the functions here.
+import widgets/toasts
 import ./rules/bill
+import ./rules/changes { Proposal }
 import ./rules/editor { Editor }
+import ./rules/fixes { Goal }
 import ./rules/problems
 import ./rules/sample
 import ./rules/signatures
@@ -12,3 +15,23 @@ pub live folded = signatures.fold(@plan)
 pub live cost = bill.total(@plan, @folded)
 pub live found = problems.find(@plan)
 pub live is_ready = problems.is_ready(@plan)
+pub live can_undo = @editor.can_undo()
+pub live can_redo = @editor.can_redo()
+
+// What she's being offered fixes for, if anything.
+pub var asking: Goal? = none
+
+pub fn ask(goal: Goal) { @asking = goal }
+
+pub fn dismiss() { @asking = none }
+
+pub fn accept(proposal: Proposal) {
+  @asking = none
+  if not @editor.accept(proposal) {
+    toasts.show("The plan has changed since that was offered, so nothing was done.", kind: :warning)
+  }
+}
+
+pub fn undo() { @editor.undo() }
+
+pub fn redo() { @editor.redo() }

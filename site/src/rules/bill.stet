@@ -22,6 +22,8 @@ pub fn total(plan: Plan, folded: [Signature]) -> Int {
   folded.sum(signature => signature_cost(plan, signature)) + finishing_cost(plan)
 }
 
+pub fn cost_of(plan: Plan) -> Int { total(plan, signatures.fold(plan)) }
+
 pub fn itemize(plan: Plan, folded: [Signature]) -> List<Line> {
   // The bill goes by the kind of work and the map goes by signature, but they agree to the cent.
   claim result.sum(line => line.amount()) == total(plan, folded)

@@ -79,6 +79,6 @@ fn position_of(plan: Plan, id: Int) -> Size {
   plan.sections.find_where(section => section.id == id) else panic("no section has this id")
 }
 
-fn section_of(plan: Plan, id: Int) -> read Section { plan.sections[position_of(plan, id)] }
+pub fn section_of(plan: Plan, id: Int) -> read Section { plan.sections[position_of(plan, id)] }
 
-fn name_of(plan: Plan, id: Int) -> Text { section_of(plan, id).name }
+pub fn name_of(plan: Plan, id: Int) -> Text { section_of(plan, id).name }

@@ -4,6 +4,7 @@ import ../desk
 import ../rules/blockers
 import ../rules/calendar { short_date }
 import ../rules/changes { Decision }
+import ../rules/fixes { Goal }
 import ../rules/money
 import ../rules/plan { Plan }
 import ../rules/problems { Problem }
@@ -20,11 +21,23 @@ pub view Verdict() {
           "Not ready: {desk.found.size.with_noun("problem", "problems")}"
         }
       </h2>
+      if not desk.is_ready {
+        <button class="primary" on.click={desk.ask(Goal { base: desk.plan })}>
+          <Icon name={icons.wand_sparkles}/>"Make it ready…"
+        </button>
+      }
     </header>
     <Gauges plan={desk.plan}/>
     for problem in desk.found key problem.rule {
       <div class="problem">
         <Explanation plan={desk.plan} problem={problem}/>
+        <button
+          class="small"
+          aria-label="Fix: {explanations.headline(desk.plan, problem)}"
+          on.click={desk.ask(Goal.mending(desk.plan, problem.rule))}
+        >
+          "Fix…"
+        </button>
       </div>
     }
   </section>

@@ -1,0 +1,94 @@
+// Says why a choice is blocked, and offers fixes. Nothing changes until she accepts one.
+import icons { Icon }
+import widgets/dialog
+import ../desk
+import ../rules/bill
+import ../rules/changes { Change }
+import ../rules/fixes { Goal }
+import ../rules/money
+import ../rules/plan { Plan }
+import ../rules/problems
+import ./change_words { describe_all }
+import ./explanations
+import ./strip { Strip }
+import ./verdict { Explanation }
+
+pub view FixDialog(goal: Goal) {
+  live offered = fixes.find(goal)
+  live unfixed = goal.proposal([]).outcome()
+  live is_choice = not goal.wanted.is_empty()
+
+  <dialog.AlertDialog class="fixes" aria-labelledby="fixes-title" on.close={desk.dismiss()}>
+    <h2 id="fixes-title" tabindex="-1" autofocus>
+      if @is_choice { "That choice is blocked" } else { "What's in the way" }
+    </h2>
+    if @is_choice {
+      <p class="wanted">"You asked: {describe_all(goal.base, goal.wanted).join(". ")}."</p>
+    }
+    <div class="obstacles">
+      for problem in goal.obstacles([]) key problem.rule {
+        <Explanation
+          plan={@unfixed}
+          problem={problem}
+          making={goal.wanted.map(change => change.decision())}
+        />
+      }
+    </div>
+    <h3>
+      if @is_choice { "You can have it if you also…" } else { "Ways to fix it" }
+    </h3>
+    for at, extras in @offered key at { <Fix goal={goal} extras={extras} number={at + 1}/> }
+    if @offered.is_empty() { <p>"The planner found no changes that would do it."</p> }
+    <footer>
+      <small>"A fix makes only the changes that it lists, and one Undo takes them all back."</small>
+      if @is_choice and problems.can_be_made(@unfixed) {
+        <button on.click={approve(event, goal, [])}>"Choose it anyway"</button>
+      }
+      <button on.click={desk.dismiss()}>"Keep my plan"</button>
+    </footer>
+  </dialog.AlertDialog>
+}
+
+// The dialog can open under the pointer during a run of clicks, and those aren't an approval.
+fn approve(click: PointerEvent, goal: Goal, extras: [Change]) {
+  if click.click_count <= 1 { desk.accept(goal.proposal(extras)) }
+}
+
+view Fix(goal: Goal, extras: [Change], number: Int) {
+  live outcome = goal.proposal(extras).outcome()
+  live cost = bill.cost_of(@outcome)
+
+  <article class="fix">
+    <ul class="changes">
+      for at, sentence in describe_all(goal.proposal([]).outcome(), extras) key at {
+        <li>{sentence}</li>
+      }
+    </ul>
+    <p class="price">
+      <b>{money.dollars(@cost)}</b>
+      <small>" {money.difference(@cost - bill.cost_of(goal.base))}"</small>
+    </p>
+    <button
+      class.primary={number == 1}
+      aria-label="Accept fix {number}"
+      on.click={approve(event, goal, extras)}
+    >
+      "Accept"
+    </button>
+    <div class="preview"><Strip plan={@outcome}/><Outlook plan={@outcome}/></div>
+  </article>
+}
+
+pub view Outlook(plan: Plan) {
+  left = problems.find(plan).map(problem => explanations.headline(plan, problem))
+
+  <p class="outlook" class.ready={left.is_empty()}>
+    if left.is_empty() {
+      <Icon name={icons.circle_check}/>
+      "Ready for the printer"
+    } else {
+      <Icon name={icons.triangle_alert}/>
+      "Not ready: {left.join(". ")}."
+    }
+  </p>
+}

@@ -1,0 +1,59 @@
+import test_tabs { css, open_tab }
+import ./reading { gauges, whole_plan }
+
+with test_tabs
+
+test "each fix shows its changes, its cost and the deadlines that it leads to" {
+  tab = open_tab("/")
+  tab.click("Make it ready…")
+  expect tab.texts(css(".fix .changes li")) == [
+    "Move delivery from May 31 to Jun 7",
+    "Put Spring sports just before Seniors",
+    "Make it softcover instead of hardcover",
+    "Leave Prom out of the book",
+  ]
+  expect tab.texts(css(".fix .price"))[1] == "$15,220 −$2,700"
+  expect tab.texts(css(".fix:nth-of-type(2) .strip li")).join(", ")
+    == "Feb 22, May 10, May 10, Mar 22, Feb 22, Feb 22, Feb 22, Mar 22, Apr 19, Apr 19"
+  expect tab.count(css(".fix .outlook.ready")) == 3
+}
+
+test "looking at fixes changes nothing" {
+  tab = open_tab("/")
+  before = whole_plan(tab)
+  tab.click("Make it ready…")
+  tab.click("Keep my plan")
+  tab.click("Make it ready…")
+  expect tab.is_visible("Ways to fix it")
+  tab.press("escape")
+  expect not tab.is_visible("Ways to fix it")
+  expect whole_plan(tab) == before and tab.is_disabled("Undo")
+}
+
+test "one undo reverses a fix of several changes, and one redo brings it back" {
+  tab = open_tab("/")
+  before = whole_plan(tab)
+  tab.click("Make it ready…")
+  tab.click("Accept fix 1")
+  expect tab.is_visible("Ready for the printer")
+  expect gauges(tab) == ["160 of 160", "2 with room for 2", "$18,830 of $19,500"]
+  fixed = whole_plan(tab)
+
+  tab.click("Undo")
+  expect whole_plan(tab) == before and tab.is_disabled("Undo")
+  tab.click("Redo")
+  expect whole_plan(tab) == fixed and tab.is_disabled("Redo")
+  tab.press("ctrl+z")
+  expect whole_plan(tab) == before
+  tab.press("ctrl+shift+z")
+  expect whole_plan(tab) == fixed
+}
+
+test "a fix for one problem says which problems it leaves" {
+  tab = open_tab("/")
+  tab.click("Fix: Prom is 7 days late")
+  expect tab.texts(css(".fix .outlook"))[0]
+    == "Not ready: The final shipment has 2 signatures too many."
+  tab.click("Accept fix 1")
+  expect tab.is_visible("Not ready: 1 problem")
+}
