@@ -5,6 +5,7 @@ import widgets/toasts
 import widgets/tooltips
 import ./desk
 import ./views/fix_dialog { FixDialog }
+import ./views/options { Options }
 import ./views/spreads { SpreadMap }
 import ./views/verdict { Verdict }
 
@@ -40,6 +41,7 @@ view Page() {
       </button>
     </header>
     <main>
+      <Options plan={desk.plan}/>
       <Verdict/>
       <section class="work panel"><SpreadMap/></section>
     </main>

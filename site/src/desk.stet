@@ -1,7 +1,7 @@
 // The page's state. Views read it, and change it only through the functions here.
 import widgets/toasts
 import ./rules/bill
-import ./rules/changes { Proposal }
+import ./rules/changes { Change, Proposal }
 import ./rules/editor { Editor }
 import ./rules/fixes { Goal }
 import ./rules/problems
@@ -20,6 +20,12 @@ pub live can_redo = @editor.can_redo()
 
 // What she's being offered fixes for, if anything.
 pub var asking: Goal? = none
+
+// Makes the changes that she asked for, or else shows her what blocks them.
+pub fn choose(wanted: [Change]) {
+  goal = Goal.choosing(@plan, wanted)
+  if goal.obstacles([]).is_empty() { accept(goal.proposal([])) } else { ask(goal) }
+}
 
 pub fn ask(goal: Goal) { @asking = goal }
 

@@ -1,5 +1,5 @@
 import test_tabs { css, open_tab }
-import ./reading { gauges, whole_plan }
+import ./helpers { gauges, whole_plan }
 
 with test_tabs
 

@@ -1,7 +1,12 @@
-// Ways for the page tests to read the page.
+// Steps and readings that the page tests share.
 import test_tabs { BrowserTab, css }
 
 pub fn gauges(tab: BrowserTab) -> List<Text> { tab.texts(css(".gauges dd")) }
 
 // Everything that the page says about the plan, leaving out any dialog.
 pub fn whole_plan(tab: BrowserTab) -> List<Text> { tab.texts(css("main")) }
+
+pub fn enter(tab: BrowserTab, field: Str, text: Str) {
+  tab.type(field, text)
+  tab.press("enter")
+}

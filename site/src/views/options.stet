@@ -1,0 +1,102 @@
+// The choices about the book as a whole. Each option says what it would cost, or what blocks it.
+import icons { Icon }
+import ../desk
+import ../rules/bill
+import ../rules/blockers
+import ../rules/calendar { short_date }
+import ../rules/changes { Change, applied }
+import ../rules/fixes { Goal }
+import ../rules/money
+import ../rules/plan { Plan }
+import ../rules/printer { Binding, Delivery, Paper }
+import ../rules/problems { Problem, Rule }
+import ./explanations
+import ./words
+
+pub view Options(plan: Plan) {
+  <section class="options panel" aria-labelledby="options-title">
+    <h2 id="options-title" class="panel-title">"The book"</h2>
+    <div class="amounts">
+      <label>
+        "Copies"
+        <input inputmode="numeric" value={plan.copies} on.change={desk.choose([:copies(value)])}/>
+      </label>
+      <label>
+        "Budget ($)"
+        <input inputmode="numeric" value={plan.budget} on.change={desk.choose([:budget(value)])}/>
+      </label>
+    </div>
+    <Group title="Pages" note="{plan.signatures} signatures of 16 pages.">
+      for count in printer.signature_counts {
+        <Option plan={plan} change={:signatures(count)} label="{count * printer.signature_pages}"/>
+      }
+    </Group>
+    <Group title="Paper" note="The spine is {words.millimeters(plan.spine())} thick.">
+      for paper in Paper.all {
+        <Option plan={plan} change={:paper(paper)} label={paper.label}/>
+      }
+    </Group>
+    <Group title="Binding" note="The last pages are due {plan.lead_weeks()} weeks before delivery.">
+      for binding in Binding.all {
+        <Option plan={plan} change={:binding(binding)} label={binding.label}/>
+      }
+    </Group>
+    <Group
+      title="Delivery week"
+      note="School ends {short_date(calendar.last_day_of_school)}. Later books are mailed home."
+    >
+      for week in Delivery.all {
+        <Option plan={plan} change={:delivery(week)} label={short_date(week.monday)}/>
+      }
+    </Group>
+  </section>
+}
+
+view Group(title: Str, note: Str, children: view()) {
+  <fieldset>
+    <legend>{title}</legend>
+    <div class="tiles">children()</div>
+    <small class="note">{note}</small>
+  </fieldset>
+}
+
+// A blocked option isn't disabled, since pressing it is how she learns what would free it.
+view Option(plan: Plan, change: Change, label: Str) {
+  live outcome = applied(plan, [change])
+  live obstacle = Goal.choosing(plan, [change]).obstacles([]).first()
+  live is_chosen = @outcome == plan
+  live hint = match @obstacle {
+    some(problem) => Text(short_reason(problem.rule))
+    none if @is_chosen => "chosen"
+    none => money.difference(bill.cost_of(@outcome) - desk.cost)
+  }
+
+  <button
+    class="plain option"
+    class.blocked={@obstacle is not none}
+    aria-pressed={@is_chosen}
+    aria-label={explanations.decided(@outcome, change.decision())}
+    aria-description={if @obstacle is none { @hint } else { "Blocked: {@hint}" }}
+    data-tip={@obstacle.map(problem => blocked_by(@outcome, problem, change))}
+    on.click={desk.choose([change])}
+  >
+    <b>
+      if @obstacle is not none { <Icon name={icons.lock}/> }{label}
+    </b>
+    <small>{@hint}</small>
+  </button>
+}
+
+table short_reason(rule: Rule) -> Str {
+  :fit            => "won't fit"
+  :spine          => "won't bind"
+  :minimum_run    => "too few copies"
+  :deadline(_)    => "pages late"
+  :final_shipment => "shipment full"
+  :budget         => "over budget"
+}
+
+fn blocked_by(outcome: Plan, problem: Problem, change: Change) -> Text {
+  others = blockers.behind(outcome, problem.rule).filter(decision => decision != change.decision())
+  "Blocked by {words.listed(others.map(decision => explanations.decided(outcome, decision)))}. Press for ways to free it."
+}
