@@ -6,6 +6,7 @@ import widgets/tooltips
 import ./desk
 import ./views/fix_dialog { FixDialog }
 import ./views/options { Options }
+import ./views/sections { Sections }
 import ./views/spreads { SpreadMap }
 import ./views/verdict { Verdict }
 
@@ -44,6 +45,7 @@ view Page() {
       <Options plan={desk.plan}/>
       <Verdict/>
       <section class="work panel"><SpreadMap/></section>
+      <Sections plan={desk.plan}/>
     </main>
     if desk.asking is some(goal) { <FixDialog goal={goal}/> }
     <toasts.ToastList/>

@@ -52,6 +52,7 @@
   border-radius: 0;
   transition: opacity .15s;
 }
+.run.dimmed { opacity: .4 }
 .run.ink-black { --photo: #85827e; --other-photo: #c6c3be }
 
 .run-name {

@@ -7,6 +7,7 @@ import ../rules/plan { Plan, Section }
 import ../rules/runs { Run }
 import ../rules/signatures { Signature }
 import ./marks { InkMark }
+import ./spotlight
 import ./words
 
 pub view SpreadMap() {
@@ -60,6 +61,7 @@ view PageRun(plan: Plan, run: Run) {
   match run.section {
     some(section) => <div
       class="run ink-{section.ink.name}"
+      class.dimmed={spotlight.dims(section.id)}
       class.overdue={run.is_late(plan)}
       style.grid-column="span {run.pages.size}"
       style.--hue="{marks.hue(section)}"
