@@ -6,6 +6,7 @@ import widgets/tooltips
 import ./desk
 import ./views/fix_dialog { FixDialog }
 import ./views/options { Options }
+import ./views/section_form { SectionForm }
 import ./views/sections { Sections }
 import ./views/spreads { SpreadMap }
 import ./views/verdict { Verdict }
@@ -47,6 +48,9 @@ view Page() {
       <section class="work panel"><SpreadMap/></section>
       <Sections plan={desk.plan}/>
     </main>
+    if desk.editing is some(section) {
+      <SectionForm key={section.id} plan={desk.plan} section={section}/>
+    }
     if desk.asking is some(goal) { <FixDialog goal={goal}/> }
     <toasts.ToastList/>
     <tooltips.Tooltips/>

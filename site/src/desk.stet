@@ -1,9 +1,11 @@
 // The page's state. Views read it, and change it only through the functions here.
 import widgets/toasts
 import ./rules/bill
+import ./rules/calendar
 import ./rules/changes { Change, Proposal }
 import ./rules/editor { Editor }
 import ./rules/fixes { Goal }
+import ./rules/plan { Section }
 import ./rules/problems
 import ./rules/sample
 import ./rules/signatures
@@ -21,6 +23,18 @@ pub live can_redo = @editor.can_redo()
 // What she's being offered fixes for, if anything.
 pub var asking: Goal? = none
 
+// The section whose form is open. The form stays open under any fixes that it leads to.
+pub var editing: Section? = none
+
+pub fn open_form(section: Section) { @editing = section }
+
+pub fn open_blank_form() {
+  photos_on = calendar.day("2027-02-01")
+  @editing = Section { id: @plan.unused_id(), name: "Untitled", pages: 4, ink: :color, photos_on }
+}
+
+pub fn close_form() { @editing = none }
+
 // Makes the changes that she asked for, or else shows her what blocks them.
 pub fn choose(wanted: [Change]) {
   goal = Goal.choosing(@plan, wanted)
@@ -32,7 +46,7 @@ pub fn ask(goal: Goal) { @asking = goal }
 pub fn dismiss() { @asking = none }
 
 pub fn accept(proposal: Proposal) {
-  @asking = none
+  (@asking, @editing) = (none, none)
   if not @editor.accept(proposal) {
     toasts.show("The plan has changed since that was offered, so nothing was done.", kind: :warning)
   }

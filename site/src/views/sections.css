@@ -1,6 +1,8 @@
 .sections { outline: none }
 header { display: flex; align-items: center; justify-content: space-between }
-.usage { margin: .25rem 0 .55rem; color: var(--muted-foreground); font-size: .78rem }
+.usage { margin: .25rem 0 .55rem }
+.advice { margin: .55rem 0 0 }
+.usage, .advice { color: var(--muted-foreground); font-size: .78rem }
 
 .ladder { gap: 3px }
 .ladder :global(li) { min-width: 0; gap: .1rem; padding: .15rem .3rem .15rem .1rem }
@@ -11,6 +13,7 @@ header { display: flex; align-items: center; justify-content: space-between }
 
 .title { display: grid; grid-template-columns: minmax(0, 1fr); flex: 1; gap: 0; min-width: 0; padding: .1rem .2rem; line-height: 1.3; text-align: start }
 .title b { overflow: hidden; font-size: .88rem; font-weight: 600; text-overflow: ellipsis; white-space: nowrap }
+.title:hover b { text-decoration: underline }
 .title small { color: var(--muted-foreground); font-size: .73rem }
 .title .overdue { color: var(--late); font-weight: 600 }
 

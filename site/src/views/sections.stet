@@ -13,6 +13,13 @@ pub view Sections(plan: Plan) {
   <section class="sections panel" aria-labelledby="sections-title" tabindex="-1">
     <header>
       <h2 id="sections-title" class="panel-title">"Sections"</h2>
+      if plan.sections.size < printer.max_sections {
+        <button class="small" on.click={desk.open_blank_form()}>
+          <Icon name={icons.plus}/>"Add section"
+        </button>
+      } else {
+        <small>"{printer.max_sections} is the printer's limit."</small>
+      }
     </header>
     <p class="usage">{usage(plan)}</p>
     if plan.sections.is_empty() {
@@ -28,6 +35,7 @@ pub view Sections(plan: Plan) {
     >
       view row(section) { <SectionRow plan={plan} section={section}/> }
     </Sortable>
+    <p class="advice">"Drag a section to move it. Press its name to set its date."</p>
   </section>
 }
 
@@ -49,10 +57,10 @@ view SectionRow(plan: Plan, section: Section) {
     on.pointerleave={spotlight.aim(none)}
   >
     <span class="swatch" class.color={@is_color} style.--hue="{marks.hue(section)}"></span>
-    <div class="title">
+    <button class="plain title" aria-label="Edit {section.name}" on.click={desk.open_form(section)}>
       <b>{section.name}</b>
       <PhotoDate plan={plan} section={section}/>
-    </div>
+    </button>
     <button
       class="ghost icon small"
       aria-label="{section.name} in color"

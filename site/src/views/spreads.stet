@@ -59,16 +59,18 @@ fn why(plan: Plan, signature: Signature) -> Text {
 
 view PageRun(plan: Plan, run: Run) {
   match run.section {
-    some(section) => <div
-      class="run ink-{section.ink.name}"
+    some(section) => <button
+      class="plain run ink-{section.ink.name}"
       class.dimmed={spotlight.dims(section.id)}
       class.overdue={run.is_late(plan)}
       style.grid-column="span {run.pages.size}"
       style.--hue="{marks.hue(section)}"
       data-tip="{section.name}: photographs on {short_date(section.photos_on)}"
+      aria-label="{section.name}, {words.page_range(run.first_page, run.pages.size)}"
+      on.click={desk.open_form(section)}
     >
       <Leaves run={run}/>
-    </div>
+    </button>
     none => <div class="run blank" style.grid-column="span {run.pages.size}">
       <Leaves run={run}/>
     </div>

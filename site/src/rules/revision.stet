@@ -1,0 +1,26 @@
+// Turns a filled-in section form into changes.
+import ./changes { Change }
+import ./plan { Plan, Section }
+
+// The id of the section that follows this one, if any does.
+pub fn next_after(plan: Plan, id: Int) -> Int? {
+  at = try plan.sections.find_where(section => section.id == id)
+  plan.sections.get(at + 1)?.id
+}
+
+// The fewest changes that put this version of a section in the plan, just ahead of `before`.
+pub fn changes_for(plan: Plan, section: Section, before: Int?) -> List<Change> {
+  id = section.id
+  var needed = List<Change>()
+  if plan.section(id) is some(was) {
+    if section.name != was.name { needed.push(:rename(id, section.name)) }
+    if section.pages != was.pages { needed.push(:resize(id, section.pages)) }
+    if section.ink != was.ink { needed.push(:ink(id, section.ink)) }
+    if section.photos_on != was.photos_on { needed.push(:photos(id, section.photos_on)) }
+  } else {
+    needed.push(:add(section))
+  }
+
+  if before != next_after(plan, id) { needed.push(:move(id, before)) }
+  needed
+}

@@ -1,0 +1,83 @@
+// The form for a new section, or for one that's already in the book.
+import time
+import unicode
+import widgets/dialog
+import ../desk
+import ../rules/calendar { Day, short_date }
+import ../rules/plan { Name, Pages, Plan, Section }
+import ../rules/printer { Ink, Shipment }
+import ../rules/revision
+
+pub view SectionForm(plan: Plan, section: Section) {
+  live is_new = plan.section(section.id) is none
+  live title = if @is_new { Text("Add a section") } else { "Edit {section.name}" }
+
+  var name: Text = if plan.section(section.id) is none { "" } else { section.name }
+  var pages: Pages? = section.pages
+  var date: time.Date? = calendar.to_date(section.photos_on)
+  var is_color = section.ink == :color
+  var before: Int? = first_place(plan, section.id)
+  var mistake: Text? = none
+
+  live photos_on = if @date is some(date) { calendar.from_date(date) } else { none }
+
+  fn refuse(why: Str) { @mistake = why }
+
+  fn save() {
+    new_name = Name.of(unicode.trim(@name)) else return refuse("Give the section a short name.")
+    length = @pages else return refuse("Say how many pages it has.")
+    when = @photos_on else return refuse("Choose a date from August 2026 to August 2027.")
+    ink: Ink = if @is_color { :color } else { :black }
+
+    @mistake = none
+    revised = Section { id: section.id, name: new_name, pages: length, ink, photos_on: when }
+    desk.choose(revision.changes_for(plan, revised, @before))
+  }
+
+  <dialog.AlertDialog aria-labelledby="form-title" on.close={desk.close_form()}>
+    <h2 id="form-title">{@title}</h2>
+    <form on.submit={save()}>
+      <label>"Name" <input maxlength="40" autofocus value={edit @name}/></label>
+      <div class="pair">
+        <label>"Number of pages" <input inputmode="numeric" value={edit @pages}/></label>
+        <label>"Photographs exist on" <input type="date" value={edit @date}/></label>
+      </div>
+      if @photos_on is some(when) {
+        <p class="forecast">{forecast(plan, Section { ..section, photos_on: when })}</p>
+      }
+      <label>
+        "Place"
+        <select value={edit @before}>
+          for other in plan.sections {
+            if other.id != section.id { <option value="{other.id}">"Before {other.name}"</option> }
+          }
+          <option value="">"At the end"</option>
+        </select>
+      </label>
+      <label><input type="checkbox" role="switch" checked={edit @is_color}/>"Print in color"</label>
+      if @mistake is some(why) { <p class="alert danger" role="alert">{why}</p> }
+      <footer>
+        if not @is_new {
+          <button type="button" class="ghost danger" on.click={desk.choose([:remove(section.id)])}>
+            "Remove"
+          </button>
+        }
+        <button type="button" class="end" on.click={desk.close_form()}>"Cancel"</button>
+        <button class="primary">"Save"</button>
+      </footer>
+    </form>
+  </dialog.AlertDialog>
+}
+
+// A new section goes ahead of the last one, which is usually the index.
+fn first_place(plan: Plan, id: Int) -> Int? {
+  if plan.section(id) is none { plan.sections.last()?.id } else { revision.next_after(plan, id) }
+}
+
+fn forecast(plan: Plan, section: Section) -> Text {
+  match Shipment.all.first_where(shipment => section.ready_on() <= plan.deadline(shipment)) {
+    some(shipment) =>
+      "That's in time for the {shipment.name} shipment, due {short_date(plan.deadline(shipment))}."
+    none => "That's too late for the final shipment, due {short_date(plan.deadline(:final))}."
+  }
+}

@@ -1,0 +1,91 @@
+import test_tabs { css, open_tab }
+import ./helpers { gauges, whole_plan }
+
+with test_tabs
+
+test "a new section goes ahead of the index, in one step" {
+  tab = open_tab("/")
+  before = whole_plan(tab)
+  tab.click("Add section")
+  tab.type("Name", "  Graduation ")
+  tab.type("Number of pages", "3")
+  tab.type("Photographs exist on", "2027-06-05")
+  expect tab.is_visible("That's too late for the final shipment, due Apr 26.")
+  tab.click("Save")
+  expect tab.texts(css(".signature:last-child .run-name"))
+    == ["Spring sports", "Graduation", "Ads & index", "Autographs"]
+  expect tab.texts(css(".section .overdue")) == ["Photos May 1, too late", "Photos Jun 5, too late"]
+  expect tab.is_visible("Graduation is 42 days late.")
+  tab.click("Undo")
+  expect whole_plan(tab) == before
+}
+
+test "every part of a section can be edited, starting from the map" {
+  tab = open_tab("/")
+  tab.click("Prom, pp. 30–32")
+  expect (tab.value("Number of pages"), tab.value("Photographs exist on")) == ("6", "2027-05-01")
+  tab.type("Name", "Winter formal")
+  tab.type("Number of pages", "2")
+  tab.type("Photographs exist on", "2027-02-07")
+  expect tab.is_visible("That's in time for the second shipment, due Mar 8.")
+  tab.type("Place", "At the end")
+  tab.click("Print in color")
+  tab.click("Save")
+  expect tab.is_visible("Winter formal, pp. 151–152") and tab.is_visible("Ready for the printer")
+  expect tab.attribute("Winter formal in color", "aria-pressed") == "false"
+}
+
+test "a form that's canceled, or saved as it was, changes nothing" {
+  tab = open_tab("/")
+  tab.click("Edit Prom")
+  tab.type("Name", "Half a thought")
+  tab.press("escape")
+  tab.click(each("Edit Prom", "Edit Ads & index"))
+  expect tab.value("Name") != "Half a thought"
+  tab.click("Save")
+  expect tab.is_disabled("Undo") and not tab.is_visible("Save")
+}
+
+test "a form that's half filled says what it needs" {
+  tab = open_tab("/")
+  tab.click("Add section")
+  tab.type("Number of pages", "")
+  tab.type("Photographs exist on", each("", "2072-05-01"))
+  tab.click("Save")
+  expect tab.is_visible("Give the section a short name.")
+  tab.type("Name", "Band")
+  tab.click("Save")
+  expect tab.is_visible("Say how many pages it has.")
+  tab.type("Number of pages", "2")
+  tab.click("Save")
+  expect tab.is_visible("Choose a date from August 2026 to August 2027.")
+}
+
+test "a section that doesn't fit keeps its form until she makes room" {
+  tab = open_tab("/")
+  tab.click("Add section")
+  tab.type("Name", "Band")
+  tab.type("Number of pages", "10")
+  tab.click("Save")
+  tab.click("Keep my plan")
+  expect tab.value("Name") == "Band"
+  tab.click("Save")
+  tab.click("Accept fix 1")
+  expect not tab.is_visible("Save")
+  expect tab.is_visible("166 of 176 pages are used, leaving 10 for autographs.")
+}
+
+test "with every section removed, the book is blank and can be started again" {
+  tab = open_tab("/")
+  for name in tab.texts(css(".section b")) {
+    tab.click("Edit {name}")
+    tab.click("Remove")
+  }
+
+  expect tab.is_visible("The book is blank. Add its first section.")
+  expect tab.count(css(".blank .page")) == 160 and gauges(tab)[2] == "$11,550 of $19,500"
+  tab.click("Add section")
+  tab.type("Name", "Band")
+  tab.click("Save")
+  expect tab.is_visible("Band, pp. 1–4")
+}
