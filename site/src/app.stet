@@ -35,6 +35,9 @@ view Page() {
         <h1>"The Heron " <span>"2027"</span></h1>
         <p>"Signature planner · Alder Creek High School"</p>
       </hgroup>
+      <button class="ghost" disabled={desk.is_example} on.click={desk.start_over()}>
+        "Start over"
+      </button>
       <button class="ghost" disabled={not desk.can_undo} on.click={desk.undo()}>
         <Icon name={icons.undo_2}/>"Undo"
       </button>

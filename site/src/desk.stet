@@ -1,22 +1,29 @@
 // The page's state. Views read it, and change it only through the functions here.
+import storage
 import widgets/toasts
 import ./rules/bill
 import ./rules/calendar
 import ./rules/changes { Change, Proposal }
-import ./rules/editor { Editor }
+import ./rules/editor { Book, Editor, read_book }
 import ./rules/fixes { Goal }
 import ./rules/plan { Section }
 import ./rules/problems
 import ./rules/sample
 import ./rules/signatures
 
-var editor = Editor(sample.first_plan)
+const example: Book = sample.first_plan
+
+live saved =
+  storage.slot("plan", example, from_text: read_book, on.outside_change: follow_other_tab())
+
+var editor = Editor(@saved.value)
 
 pub live plan = @editor.plan
 pub live folded = signatures.fold(@plan)
 pub live cost = bill.total(@plan, @folded)
 pub live found = problems.find(@plan)
 pub live is_ready = problems.is_ready(@plan)
+pub live is_example = @plan == example
 pub live can_undo = @editor.can_undo()
 pub live can_redo = @editor.can_redo()
 
@@ -47,11 +54,37 @@ pub fn dismiss() { @asking = none }
 
 pub fn accept(proposal: Proposal) {
   (@asking, @editing) = (none, none)
-  if not @editor.accept(proposal) {
+  if @editor.accept(proposal) {
+    save()
+  } else {
     toasts.show("The plan has changed since that was offered, so nothing was done.", kind: :warning)
   }
 }
 
-pub fn undo() { @editor.undo() }
+pub fn open(book: Book) {
+  @editor.open(book)
+  save()
+}
 
-pub fn redo() { @editor.redo() }
+pub fn start_over() {
+  open(example)
+  toasts.show("This is the example plan again. Undo brings yours back.")
+}
+
+pub fn undo() {
+  @editor.undo()
+  save()
+}
+
+pub fn redo() {
+  @editor.redo()
+  save()
+}
+
+fn save() { @saved.set(@editor.plan) }
+
+// This tab's history and open dialogs are about an older plan, and would erase the other's work.
+fn follow_other_tab() {
+  @editor = Editor(@saved.value)
+  (@asking, @editing) = (none, none)
+}

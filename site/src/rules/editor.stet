@@ -1,11 +1,21 @@
 // The plan that she's working on, with its history. Only the functions here can change it.
+import json
 import extra/undo
 import ./changes { Proposal }
 import ./plan { Plan }
+import ./printer
 import ./problems { can_be_made }
 
 // A plan that the printer could make, so each of its sections' pages has a signature to go in.
 pub type Book = Plan where can_be_made(it)
+
+// Saved text may have been written by hand, so this checks what the page's controls would have.
+pub fn read_book(saved: Str) -> Book? {
+  plan = try json.try_decode<Plan>(saved)
+  ids = Set.of(plan.sections.map(section => section.id))
+  if ids.size < plan.sections.size or ids.size > printer.max_sections { return none }
+  if can_be_made(plan) { plan } else { none }
+}
 
 pub type Editor { pub readonly plan: Book, history: undo.History<Book> }
   claim @history.max_steps > 0

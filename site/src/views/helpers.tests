@@ -1,5 +1,7 @@
 // Steps and readings that the page tests share.
-import test_tabs { BrowserTab, css }
+import json
+import test_tabs { BrowserTab, css, open_tab }
+import ../rules/plan { Plan }
 
 pub fn gauges(tab: BrowserTab) -> List<Text> { tab.texts(css(".gauges dd")) }
 
@@ -9,4 +11,11 @@ pub fn whole_plan(tab: BrowserTab) -> List<Text> { tab.texts(css("main")) }
 pub fn enter(tab: BrowserTab, field: Str, text: Str) {
   tab.type(field, text)
   tab.press("enter")
+}
+
+pub fn open_with(plan: Plan) -> BrowserTab {
+  tab = open_tab("/")
+  tab.store(:local, "plan", json.encode(plan))
+  tab.reload()
+  tab
 }

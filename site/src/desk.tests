@@ -1,0 +1,46 @@
+import test_tabs { css, open_tab }
+import ./rules/plan { Plan }
+import ./views/helpers { gauges, open_with, whole_plan }
+
+with test_tabs
+
+test "the plan is still there after a reload, and so is an undo of it" {
+  tab = open_tab("/")
+  tab.click("Softcover")
+  softcover = whole_plan(tab)
+  tab.click("70 lb matte")
+  tab.click("Undo")
+  tab.reload()
+  expect whole_plan(tab) == softcover
+}
+
+test "starting over can be undone" {
+  tab = open_tab("/")
+  tab.click("Softcover")
+  tab.click("Start over")
+  expect gauges(tab)[2] == "$17,920 of $19,500"
+  tab.click("Undo")
+  expect gauges(tab)[2] == "$15,220 of $19,500"
+}
+
+test "a change in another tab withdraws this one's offers and its history" {
+  (here, there) = (open_tab("/"), open_tab("/"))
+  here.click("70 lb matte")
+  here.click("Make it ready…")
+  expect here.is_visible("Accept fix 1")
+  there.click("Softcover")
+  expect not here.is_visible("Accept fix 1") and here.is_disabled("Undo")
+  expect gauges(here)[2] == "$14,500 of $19,500" and whole_plan(here) == whole_plan(there)
+}
+
+test "a saved plan that the page couldn't have made gives way to the example" {
+  twins = Plan { ..example, sections: [example.sections[0], example.sections[0]] }
+  tab = open_with(each(Plan { ..example, signatures: 9 }, twins))
+  expect gauges(tab)[2] == "$17,920 of $19,500"
+}
+
+test "no section can be added past the printer's limit" {
+  count = each(29, 30)
+  sections = List.filled_by(count, id => Section { ..example.sections[0], id })
+  expect open_with(Plan { ..example, sections }).is_visible("Add section") == (count == 29)
+}
