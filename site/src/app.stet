@@ -8,8 +8,8 @@ import ./views/fix_dialog { FixDialog }
 import ./views/options { Options }
 import ./views/section_form { SectionForm }
 import ./views/sections { Sections }
-import ./views/spreads { SpreadMap }
 import ./views/verdict { Verdict }
+import ./views/workspace { Workspace }
 
 type Shortcut = undo | redo
 
@@ -48,7 +48,7 @@ view Page() {
     <main>
       <Options plan={desk.plan}/>
       <Verdict/>
-      <section class="work panel"><SpreadMap/></section>
+      <Workspace/>
       <Sections plan={desk.plan}/>
     </main>
     if desk.editing is some(section) {

@@ -19,3 +19,8 @@ pub fn open_with(plan: Plan) -> BrowserTab {
   tab.reload()
   tab
 }
+
+// The rows of the table that's showing, which has this many columns.
+pub fn table_rows(tab: BrowserTab, columns: Int) -> List<Text> {
+  tab.texts(css(".work tbody :is(th, td)")).chunks(columns).map(cells => cells.join(" | "))
+}
