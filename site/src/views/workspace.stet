@@ -2,11 +2,13 @@
 import widgets/tabs
 import ../desk
 import ./invoice { Invoice }
+import ./schedule { Schedule }
 import ./spreads { SpreadMap }
 import ./terms { Terms }
 
 table Pane | title: Str {
   spreads  | "Spreads"
+  schedule | "Schedule"
   bill     | "Bill"
   terms    | "Printer's rules"
 }
@@ -27,6 +29,7 @@ pub view Workspace() {
     <tabs.Panel id="panes">
       match @shown {
         :spreads => <SpreadMap/>
+        :schedule => <Schedule plan={desk.plan}/>
         :bill => <Invoice plan={desk.plan}/>
         :terms => <Terms/>
       }

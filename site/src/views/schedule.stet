@@ -1,0 +1,83 @@
+// What she promises for each shipment, and how the school year falls against those dates.
+import ../desk
+import ../rules/calendar { Day, short_date }
+import ../rules/plan { Plan }
+import ../rules/printer { Shipment }
+import ../rules/timeline { Track, percent }
+
+pub view Schedule(plan: Plan) {
+  <ol class="shipments">
+    for shipment in Shipment.all { <ShipmentCard plan={plan} shipment={shipment}/> }
+  </ol>
+  <div class="timeline">
+    <div class="markers">
+      for shipment in Shipment.all {
+        <Marker
+          class="shipment-{shipment.name}"
+          plan={plan}
+          label={shipment.label}
+          when={plan.deadline(shipment)}
+        />
+      }
+      <Marker plan={plan} label="Books" when={plan.delivery.monday}/>
+    </div>
+    <ol class="tracks" aria-label="Sections, by the date of their photographs">
+      for track in timeline.tracks(plan) key track.section.id {
+        <TrackRow plan={plan} track={track}/>
+      }
+    </ol>
+  </div>
+  <p class="legend">
+    "Each dot is the day of a section's photographs. Its bar runs to the day that its first pages are due."
+  </p>
+}
+
+view ShipmentCard(plan: Plan, shipment: Shipment) {
+  carried = desk.folded.filter(signature => signature.shipment == shipment)
+  room = plan.binding.final_room
+
+  <li class="shipment shipment-{shipment.name}">
+    <small>"{shipment.label} shipment"</small>
+    <b>{short_date(plan.deadline(shipment))}</b>
+    <div class="load">
+      for signature in carried {
+        <span class="shipment-{shipment.name}" class.late={signature.is_late}>
+          "{signature.number}"
+        </span>
+      }
+    </div>
+    <small class="count" class.overdue={shipment == :final and carried.size > room}>
+      {carried.size.with_noun("signature", "signatures")}
+      if shipment == :final { ", limit {room}" }
+    </small>
+  </li>
+}
+
+view Marker(plan: Plan, label: Str, when: Day, ...div) {
+  <div class="marker" style.left="{percent(plan, when).round_to(1)}%" ...>
+    <span>"{label} "<b>{short_date(when)}</b></span>
+  </div>
+}
+
+view TrackRow(plan: Plan, track: Track) {
+  photos = percent(plan, track.section.photos_on)
+  due = percent(plan, plan.deadline(track.shipment))
+  days = track.slack.abs().with_noun("day", "days")
+
+  <li class="track shipment-{track.shipment.name}" class.late={track.slack < 0}>
+    <span class="subject">
+      <b>{track.section.name}</b><small>" {short_date(track.section.photos_on)}"</small>
+    </span>
+    <span class="lane">
+      <span
+        class="bar"
+        style.left="{min(photos, due).round_to(1)}%"
+        style.width="{(due - photos).abs().round_to(1)}%"
+      ></span>
+      <span class="dot" style.left="{photos.round_to(1)}%"></span>
+    </span>
+    <small class="slack" class.overdue={track.slack < 0}>
+      if track.slack < 0 { "{days} late" } else { "{days} spare" }
+    </small>
+  </li>
+}
