@@ -31,8 +31,7 @@ main {
 main > :global(.options) { grid-area: options }
 main > :global(.verdict) { grid-area: verdict }
 main > :global(.sections) { grid-area: sections }
-main > :global(.work) { grid-area: work; padding-top: .2rem }
-main :global([role="tabpanel"]) { margin: 0; padding: .6rem 0 0 }
+main > :global(.work) { grid-area: work }
 
 @media (width < 78rem) {
   main { grid-template: "verdict sections" auto "work sections" auto "work options" 1fr / minmax(0, 1fr) 22rem }

@@ -1,6 +1,7 @@
 // The tabs in the middle of the page, which are different ways to look at the plan.
 import widgets/tabs
 import ../desk
+import ./compare { Compare, PinButton }
 import ./invoice { Invoice }
 import ./schedule { Schedule }
 import ./spreads { SpreadMap }
@@ -10,6 +11,7 @@ table Pane | title: Str {
   spreads  | "Spreads"
   schedule | "Schedule"
   bill     | "Bill"
+  compare  | "Compare"
   terms    | "Printer's rules"
 }
 
@@ -17,20 +19,25 @@ pub view Workspace() {
   var shown = Pane.spreads
 
   <section class="work panel" aria-label="The plan">
-    <tabs.Tabs
-      id="panes"
-      aria-label="Views"
-      items={Pane.all}
-      selected={@shown}
-      on.select={@shown = value}
-    >
-      view label(pane) { {pane.title} }
-    </tabs.Tabs>
-    <tabs.Panel id="panes">
+    <header>
+      <tabs.Tabs
+        id="panes"
+        class="panes"
+        aria-label="Views"
+        items={Pane.all}
+        selected={@shown}
+        on.select={@shown = value}
+      >
+        view label(pane) { {pane.title} }
+      </tabs.Tabs>
+      <PinButton/>
+    </header>
+    <tabs.Panel id="panes" class="pane">
       match @shown {
         :spreads => <SpreadMap/>
         :schedule => <Schedule plan={desk.plan}/>
         :bill => <Invoice plan={desk.plan}/>
+        :compare => <Compare/>
         :terms => <Terms/>
       }
     </tabs.Panel>

@@ -1,0 +1,64 @@
+// The pinned plan beside the one that she's working on.
+import icons { Icon }
+import ../desk
+import ../pin
+import ../rules/bill
+import ../rules/editor { Book }
+import ../rules/money
+import ../rules/plan { Plan }
+import ./comparison
+import ./fix_dialog { Outlook }
+import ./strip { Strip }
+import ./text_table { TextTable }
+
+pub view PinButton() {
+  is_pinned = pin.pinned == desk.plan
+
+  <button class="small" disabled={is_pinned} on.click={pin.set(desk.plan)}>
+    <Icon name={icons.pin}/>
+    if is_pinned { "Pinned" } else { "Pin this plan" }
+  </button>
+}
+
+pub view Compare() {
+  match pin.pinned {
+    some(pinned) => <SideBySide pinned={pinned} current={desk.plan}/>
+    none => <p class="empty">
+      "Nothing is pinned. Pin this plan, try something else, and see the two here."
+    </p>
+  }
+}
+
+view SideBySide(pinned: Book, current: Plan) {
+  <div class="compare stack">
+    <Overview title="Pinned plan" plan={pinned}>
+      <button class="small" disabled={pinned == current} on.click={desk.open(pinned)}>
+        "Go back to it"
+      </button>
+      <button class="small ghost" on.click={pin.set(none)}>"Unpin"</button>
+    </Overview>
+    <Overview title="Current plan" plan={current}>
+      <span class="badge">{money.difference(bill.cost_of(current) - bill.cost_of(pinned))}</span>
+    </Overview>
+    if pinned == current {
+      <p class="empty">
+        "The two are the same. Change something, and the differences will show here."
+      </p>
+    } else {
+      <TextTable
+        label="Differences"
+        headings={["What differs", "Pinned", "Current"]}
+        rows={comparison.differences(pinned, current)}
+        has_figures={false}
+      />
+    }
+  </div>
+}
+
+view Overview(title: Str, plan: Plan, children: view()) {
+  <div>
+    <header><h3>"{title}, {money.dollars(bill.cost_of(plan))}"</h3>children()</header>
+    <Strip plan={plan}/>
+    <Outlook plan={plan}/>
+  </div>
+}

@@ -1,0 +1,67 @@
+import test_tabs { css, open_tab }
+import ./helpers { enter, gauges, table_rows }
+
+with test_tabs
+
+test "a pinned plan stays as it was, and the table lists just what differs" {
+  tab = open_tab("/")
+  tab.click("Pin this plan")
+  tab.click("Softcover")
+  tab.click("Faculty in color")
+  tab.click("Edit Ads & index")
+  tab.click("Remove")
+  tab.reload()
+  tab.click("Compare")
+  expect tab.texts(css(".compare h3")) == ["Pinned plan, $17,920", "Current plan, $16,840"]
+  expect tab.texts(css(".compare .badge")) == ["−$1,080"]
+  expect tab.texts(css(".compare .outlook")) == [
+    "Not ready: Prom is 7 days late. The final shipment has 2 signatures too many.",
+    "Ready for the printer",
+  ]
+  expect table_rows(tab, 3) == [
+    "Binding | Hardcover | Softcover",
+    "Final deadline | Apr 26 | May 10",
+    "Final shipment | 4 with room for 2 | 2 with room for 3",
+    "Color signatures | 7 | 9",
+    "Cost | $17,920 | $16,840",
+    "Faculty | pp. 90–97, black & white, Oct 9 | pp. 90–97, color, Oct 9",
+    "Ads & index | pp. 146–156, black & white, Mar 26 | Left out",
+  ]
+}
+
+test "the other choices are compared too" {
+  tab = open_tab("/")
+  tab.click("Pin this plan")
+  for choice in ["176 pages", "70 lb matte", "Week of Jun 7"] { tab.click(choice) }
+  enter(tab, "Copies", "300")
+  enter(tab, "Budget ($)", "20000")
+  tab.click("Edit Prom")
+  enter(tab, "Name", "Formal")
+  tab.click("Compare")
+  rows = table_rows(tab, 3)
+  expect rows[..4] == [
+    "Pages | 160 | 176",
+    "Paper | 80 lb gloss | 70 lb matte",
+    "Copies | 400 | 300",
+    "Delivery week | May 31 | Jun 7",
+  ]
+  expect rows.has("Budget | $19,500 | $20,000")
+  expect rows.last() == "Formal | As Prom, pp. 30–35, color, May 1 | pp. 30–35, color, May 1"
+}
+
+test "going back to the pinned plan can be undone" {
+  tab = open_tab("/")
+  for step in ["Pin this plan", "Softcover", "Compare", "Go back to it"] { tab.click(step) }
+  expect gauges(tab)[2] == "$17,920 of $19,500"
+  tab.click("Undo")
+  expect gauges(tab)[2] == "$15,220 of $19,500"
+}
+
+test "a pin that's replaced or removed can be put back" {
+  tab = open_tab("/")
+  for step in ["Pin this plan", "Softcover", "Compare"] { tab.click(step) }
+  tab.click(each("Pin this plan", "Unpin"))
+  expect not tab.is_visible("Pinned plan, $17,920")
+  tab.click("Put it back")
+  expect tab.is_visible("Pinned plan, $17,920")
+}
