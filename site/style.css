@@ -6,13 +6,16 @@
   --font-size: 14px;
   --font-heading: "Iowan Old Style", "Palatino Linotype", Georgia, "Liberation Serif", serif;
   --radius: 6px;
-  --desk: light-dark(#f4efe5, #171614);
+  --desk: light-dark(#f4efe5, #100f0e);
   --late: light-dark(#b8281e, #ff8f84);
   --caution: light-dark(#8a5300, #f0b95a);
   --good: light-dark(#1d6b45, #6fd19f);
 }
 
 html, body { background: var(--desk) }
+html { scroll-padding-top: 4rem }
+:root:has(:modal) { overflow: hidden }
+h2, h3 { font-family: var(--font-heading); font-variant-numeric: lining-nums }
 
 /* The shipments get darker as they get later, and the final one stands apart. */
 .shipment-first { --shipment: #bcdde0; --on-shipment: #12363b }
@@ -30,4 +33,4 @@ html, body { background: var(--desk) }
   background: var(--card);
   box-shadow: 0 0 0 1px var(--border), 0 1px 3px #0001;
 }
-.panel-title { margin: 0; font-size: 1.15rem }
+.panel-title { margin: 0; font-size: 1.3rem }

@@ -33,10 +33,24 @@ main > :global(.verdict) { grid-area: verdict }
 main > :global(.sections) { grid-area: sections }
 main > :global(.work) { grid-area: work }
 
+/* The controls stay at hand while the map scrolls. */
+@media screen and (width >= 78rem) {
+  main > :global(.options), main > :global(.sections) {
+    position: sticky;
+    top: 3.95rem;
+    max-height: calc(100dvh - 4.8rem);
+    overflow-y: auto;
+  }
+}
+
 @media (width < 78rem) {
   main { grid-template: "verdict sections" auto "work sections" auto "work options" 1fr / minmax(0, 1fr) 22rem }
 }
 
 @media (width < 50rem) {
   main { grid-template: "verdict" "work" "sections" "options" / minmax(0, 1fr); padding: .6rem .5rem }
+  .masthead { gap: 0; padding: .3rem .4rem .3rem .7rem }
+  .masthead h1 { font-size: 1.15rem }
+  .masthead p, .masthead button :global(svg) { display: none }
+  .masthead button { padding-inline: .55rem }
 }

@@ -1,16 +1,17 @@
-.fixes { width: min(46rem, 100vw - 1rem); max-width: none; gap: .65rem }
+.fixes { width: min(46rem, 100vw - 1rem); max-width: none }
 h2, h3, p { margin: 0 }
 h2 { outline: none; font-size: 1.45rem }
-h3 { margin-top: .3rem; font-size: 1.1rem }
+h3 { margin-top: 1rem; font-size: 1.2rem }
 .wanted, .changes, .outlook { overflow-wrap: anywhere }
 
-.obstacles { display: grid; gap: .6rem; padding: .1rem .8rem; border-left: 3px solid var(--late) }
+.obstacles { display: grid; gap: .6rem; margin: .8rem 0 0; padding: .1rem .8rem; border-left: 3px solid var(--late) }
 
 .fix {
   display: grid;
   grid-template-columns: 1fr auto auto;
   gap: .5rem .8rem;
   align-items: center;
+  margin: .6rem 0 0;
   padding: .65rem .8rem;
   border: 1px solid var(--border);
   border-radius: 8px;

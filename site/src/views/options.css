@@ -7,8 +7,10 @@ fieldset { display: block; min-width: 0; margin: 0; padding: 0; border: 0 }
 legend { margin: 0 0 .3rem; padding: 0 }
 .note { display: block; margin-top: .3rem; color: var(--muted-foreground); font-size: .72rem }
 .tiles { display: grid; grid-template-columns: repeat(3, 1fr); gap: .3rem }
+.tiles:has(> :nth-child(8)) { grid-template-columns: repeat(4, 1fr) }
 
 .option {
+  position: relative;
   display: grid;
   gap: 0;
   justify-content: center;
@@ -19,8 +21,18 @@ legend { margin: 0 0 .3rem; padding: 0 }
   line-height: 1.3;
   white-space: nowrap;
 }
-.option b { display: flex; gap: .15rem; align-items: center; font-size: .82rem; font-weight: 600 }
-.option b :global(svg) { width: .7rem; height: .7rem }
+.option b { font-size: .82rem; font-weight: 600 }
+.option b :global(svg) {
+  position: absolute;
+  top: -4px;
+  right: -3px;
+  width: 15px;
+  height: 15px;
+  padding: 2px;
+  border-radius: 50%;
+  background: var(--card);
+  color: var(--caution);
+}
 .option small { color: var(--muted-foreground); font-size: .7rem }
 .option:hover { border-color: var(--primary) }
 

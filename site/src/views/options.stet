@@ -92,8 +92,8 @@ table short_reason(rule: Rule) -> Str {
   :spine          => "won't bind"
   :minimum_run    => "too few copies"
   :deadline(_)    => "pages late"
-  :final_shipment => "shipment full"
-  :budget         => "over budget"
+  :final_shipment => "can't ship"
+  :budget         => "too costly"
 }
 
 fn blocked_by(outcome: Plan, problem: Problem, change: Change) -> Text {

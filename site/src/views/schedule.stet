@@ -28,7 +28,7 @@ pub view Schedule(plan: Plan) {
     </ol>
   </div>
   <p class="legend">
-    "Each dot is the day of a section's photographs. Its bar runs to the day that its first pages are due."
+    "Each dot is the day of a section's photographs. Its bar runs to the day that its first pages are due. A bar with no dot starts before the chart does."
   </p>
 }
 
@@ -74,7 +74,7 @@ view TrackRow(plan: Plan, track: Track) {
         style.left="{min(photos, due).round_to(1)}%"
         style.width="{(due - photos).abs().round_to(1)}%"
       ></span>
-      <span class="dot" style.left="{photos.round_to(1)}%"></span>
+      if photos > 0.0 { <span class="dot" style.left="{photos.round_to(1)}%"></span> }
     </span>
     <small class="slack" class.overdue={track.slack < 0}>
       if track.slack < 0 { "{days} late" } else { "{days} spare" }

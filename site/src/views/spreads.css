@@ -1,4 +1,4 @@
-.map { list-style: none; margin: 0; padding: 0; container-type: inline-size }
+.map { list-style: none; margin: .5rem 0; padding: 0; container-type: inline-size }
 
 .signature {
   display: grid;
@@ -38,7 +38,7 @@
 
 .why { grid-area: why; margin: .15rem 0 0; font-size: .72rem; color: var(--muted-foreground) }
 .late .why { color: var(--late); font-weight: 600 }
-.legend { margin: .75rem 0 0; font-size: .78rem; color: var(--muted-foreground) }
+.legend { margin: 0; font-size: .76rem; color: var(--muted-foreground) }
 
 .sheet { grid-area: sheet; display: grid; grid-template-columns: repeat(16, minmax(0, 1fr)) }
 

@@ -11,11 +11,14 @@ import ./spotlight
 import ./words
 
 pub view SpreadMap() {
+  <p class="legend">
+    "Each row is a signature of 16 pages. One late page holds it all back, and one color page makes it all color."
+  </p>
   <ol class="map" aria-label="Signatures">
     for signature in desk.folded { <SignatureRow plan={desk.plan} signature={signature}/> }
   </ol>
   <p class="legend">
-    "Each row is one signature. Its last page faces the first page of the next row. Striped pages miss the final deadline, and ruled pages are left blank for autographs."
+    "A row's last page faces the first page of the next. Striped pages miss the final deadline, and ruled pages are left blank for autographs."
   </p>
 }
 

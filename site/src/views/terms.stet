@@ -57,7 +57,7 @@ fn binding_row(binding: Binding) -> Row {
     dollars(binding.price),
     "{binding.weeks}",
     "{binding.final_room}",
-    "{millimeters(binding.min_spine)} to {millimeters(binding.max_spine)}",
+    "{words.tenths(binding.min_spine)}–{millimeters(binding.max_spine)}",
     "{binding.min_run}",
   ])
 }

@@ -23,7 +23,7 @@ pub view TextTable(label: Str, headings: List<Text>, rows: List<Row>, has_figure
   live table =
     data_table.table(rows, line => line.id, @columns, data_table.Query { page_size: 100 })
 
-  <data_table.Table table={@table} label={label} cards={false}>
+  <data_table.Table class="text-table" table={@table} label={label} cards={false}>
     view cell(line, heading) {
       if headings.find(heading) is some(at) { {line.cells[at]} }
     }

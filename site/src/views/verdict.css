@@ -1,9 +1,9 @@
 .verdict { --tone: var(--late); border-top: 3px solid var(--tone); outline: none }
 .verdict.ready { --tone: var(--good) }
 header { display: flex; flex-wrap: wrap; gap: .5rem; align-items: center; min-height: 2.3rem; color: var(--tone) }
-h2 { flex: 1; margin: 0; font-size: 1.3rem; white-space: nowrap }
+h2 { flex: 1; margin: 0; font-size: 1.4rem; white-space: nowrap }
 
-.gauges { display: flex; flex-wrap: wrap; gap: .4rem 1.2rem; margin: .3rem 0 0 }
+.gauges { display: flex; flex-wrap: wrap; gap: .4rem .5rem; margin: .3rem 0 0 }
 .gauges div { flex: auto }
 dt, dd { margin: 0; color: var(--muted-foreground); font-size: .78rem }
 dd b { color: var(--foreground); font: 600 1.35rem/1.2 var(--font-heading); font-variant-numeric: lining-nums }
@@ -23,3 +23,8 @@ dd b { color: var(--foreground); font: 600 1.35rem/1.2 var(--font-heading); font
 .blockers { display: flex; flex-wrap: wrap; gap: .25rem; margin: .3rem 0 0; padding: 0; list-style: none; font-size: .72rem }
 .blockers::before { content: "Blocked by"; color: var(--muted-foreground) }
 .blockers li { margin: 0; padding: 0 .45rem; border-radius: 1rem; background: color-mix(in oklab, #f2b13c 24%, transparent) }
+
+@media (width < 30rem) {
+  h2 { font-size: 1.05rem }
+  dd b { display: block }
+}

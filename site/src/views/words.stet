@@ -10,7 +10,9 @@ pub fn page_range(first: Int, count: Int) -> Text {
   if count == 1 { "p. {first}" } else { "pp. {first}–{first + count - 1}" }
 }
 
-pub fn millimeters(tenths: Int) -> Text { "{tenths / 10}.{tenths % 10} mm" }
+pub fn tenths(count: Int) -> Text { "{count / 10}.{count % 10}" }
+
+pub fn millimeters(thickness: Int) -> Text { "{tenths(thickness)} mm" }
 
 expect [listed(["a"]), listed(["a", "b"]), listed(["a", "b", "c"])]
   == ["a", "a and b", "a, b and c"]

@@ -12,7 +12,7 @@ table Pane | title: Str {
   schedule | "Schedule"
   bill     | "Bill"
   compare  | "Compare"
-  terms    | "Printer's rules"
+  terms    | "Terms"
 }
 
 pub view Workspace() {
