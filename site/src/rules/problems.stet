@@ -70,6 +70,11 @@ pub fn rules(plan: Plan) -> List<Rule> { measure(plan).map(problem => problem.ru
 
 pub fn broken_rules(plan: Plan) -> List<Rule> { find(plan).map(problem => problem.rule) }
 
+// A problem that the plan had `before`, and now has more of.
+pub fn worsened(plan: Plan, before: [Problem]) -> Problem? {
+  find(plan).first_where(now => before.any(was => was.rule == now.rule and was.excess < now.excess))
+}
+
 // The plan's problems, apart from those with the rules that are let off.
 pub fn beyond(plan: Plan, tolerated: [Rule]) -> List<Problem> {
   find(plan).filter(problem => not tolerated.has(problem.rule))

@@ -64,11 +64,19 @@ view Group(title: Str, note: Str, children: view()) {
 view Option(plan: Plan, change: Change, label: Str) {
   live outcome = applied(plan, [change])
   live obstacle = Goal.choosing(plan, [change]).obstacles([]).first()
+  live worse = problems.worsened(@outcome, desk.found)
   live is_chosen = @outcome == plan
   live hint = match @obstacle {
     some(problem) => Text(short_reason(problem.rule))
     none if @is_chosen => "chosen"
     none => money.difference(bill.cost_of(@outcome) - desk.cost)
+  }
+
+  live warning: Text? = match @obstacle {
+    some(problem) => blocked_by(@outcome, problem, change)
+    none => @worse.map(
+      problem => "This makes a problem worse: {explanations.headline(@outcome, problem)}."
+    )
   }
 
   <button
@@ -77,11 +85,14 @@ view Option(plan: Plan, change: Change, label: Str) {
     aria-pressed={@is_chosen}
     aria-label={explanations.decided(@outcome, change.decision())}
     aria-description={if @obstacle is none { @hint } else { "Blocked: {@hint}" }}
-    data-tip={@obstacle.map(problem => blocked_by(@outcome, problem, change))}
+    data-tip={@warning}
     on.click={desk.choose([change])}
   >
     <b>
-      if @obstacle is not none { <Icon name={icons.lock}/> }{label}
+      if @warning is not none {
+        <Icon name={if @obstacle is none { icons.triangle_alert } else { icons.lock }}/>
+      }
+      {label}
     </b>
     <small>{@hint}</small>
   </button>

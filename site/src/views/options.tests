@@ -17,6 +17,13 @@ test "each option shows what it would cost, or why it's blocked" {
     == "Blocked by 160 pages and 80 lb gloss. Press for ways to free it."
 }
 
+test "an option that deepens a problem warns of it" {
+  tab = open_tab("/")
+  expect tab.attribute("Week of May 24", "data-tip")
+    == "This makes a problem worse: Prom is 14 days late."
+  expect tab.texts(css(".option[data-tip]:not(.blocked) b")) == ["100 lb silk", "May 24"]
+}
+
 test "an available option is taken at once, and choosing it twice is one step" {
   tab = open_tab("/")
   tab.double_click("Softcover")
