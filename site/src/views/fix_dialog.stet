@@ -9,6 +9,7 @@ import ../rules/money
 import ../rules/plan { Plan }
 import ../rules/problems
 import ./change_words { describe_all }
+import ./clicks
 import ./explanations
 import ./strip { Strip }
 import ./verdict { Explanation }
@@ -49,9 +50,8 @@ pub view FixDialog(goal: Goal) {
   </dialog.AlertDialog>
 }
 
-// The dialog can open under the pointer during a run of clicks, and those aren't an approval.
 fn approve(click: PointerEvent, goal: Goal, extras: [Change]) {
-  if click.click_count <= 1 { desk.accept(goal.proposal(extras)) }
+  if clicks.is_meant(click, "accept") { desk.accept(goal.proposal(extras)) }
 }
 
 view Fix(goal: Goal, extras: [Change], number: Int) {

@@ -10,6 +10,7 @@ import ../rules/money
 import ../rules/plan { Plan }
 import ../rules/printer { Binding, Delivery, Paper }
 import ../rules/problems { Problem, Rule }
+import ./clicks
 import ./explanations
 import ./words
 
@@ -86,7 +87,7 @@ view Option(plan: Plan, change: Change, label: Str) {
     aria-label={explanations.decided(@outcome, change.decision())}
     aria-description={if @obstacle is none { @hint } else { "Blocked: {@hint}" }}
     data-tip={@warning}
-    on.click={desk.choose([change])}
+    on.click={if clicks.is_meant(event, label) { desk.choose([change]) }}
   >
     <b>
       if @warning is not none {
