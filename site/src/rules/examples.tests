@@ -52,3 +52,17 @@ pub fn edited(edits: [Edit]) -> Book {
 
   plan
 }
+
+// The longest book, in the last delivery week, with as many sections as there can be. Each one
+// whose bit is set in `late` can make only the final shipment.
+pub fn crowded(late: u32) -> Book {
+  sections = List.filled_by(printer.max_sections, id => Section {
+    id,
+    name: "Section {id}",
+    pages: 6,
+    ink: if id % 3 == 0 { :black } else { :color },
+    photos_on: calendar.day(if ((late >> id) & 1) == 1 { "2027-07-07" } else { "2026-09-10" }),
+  })
+
+  Plan { ..first_plan, signatures: 12, delivery: :august_16, sections }
+}

@@ -61,7 +61,7 @@ fn search(goal: Goal) -> List<Step> {
   for step in helpful_steps(goal, []) {
     if kinds.has(kind_of(step[0])) { continue }
     kinds.push(kind_of(step[0]))
-    found.push(pare_down(goal, finish(goal, step)))
+    found.push(build_on(goal, step))
   }
 
   found.retain(extras => goal.works(extras))
@@ -75,6 +75,15 @@ fn search(goal: Goal) -> List<Step> {
   }
 
   fixes
+}
+
+// Money is settled last. Otherwise a budget that was raised just enough would make every earlier
+// cut look necessary.
+fn build_on(goal: Goal, step: Step) -> Step {
+  at_any_cost = Goal { ..goal, tolerated: goal.tolerated + [Rule.budget] }
+  var extras = step
+  if not at_any_cost.works([]) { extras = pare_down(at_any_cost, finish(at_any_cost, extras)) }
+  pare_down(goal, finish(goal, extras))
 }
 
 // Whether one fix changes every decision that another does.

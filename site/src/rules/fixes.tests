@@ -1,4 +1,4 @@
-import ./examples { Edit, edited }
+import ./examples { Edit, crowded, edited }
 import ./sample { first_plan }
 
 test "the first plan is made ready by a later week and a move, another binding, or no prom" {
@@ -52,4 +52,21 @@ test "any plan can be made ready, and each problem can be mended alone" (edits: 
   plan = edited(edits)
   expect_good_fixes(Goal { base: plan })
   for rule in problems.broken_rules(plan) { expect_good_fixes(Goal.mending(plan, rule)) }
+}
+
+test "a book with late pages in every signature can be made ready" {
+  expect_good_fixes(Goal { base: crowded(each(0x5555_5555, 0xffff_ffff, 0x1111_1111)) })
+}
+
+test "so can one with late pages anywhere" (late: u32) {
+  expect_good_fixes(Goal { base: crowded(late) })
+}
+
+test "a short budget isn't a reason to drop more sections" {
+  dropped = [9_000, 90_000].map(budget => {
+    plan = Plan { ..crowded(0x5555_5555), budget }
+    find(Goal { base: plan })[0].count(change => change is :remove(_))
+  })
+
+  expect dropped[0] == dropped[1]
 }

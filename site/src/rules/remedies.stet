@@ -21,7 +21,7 @@ pub fn for_problem(plan: Plan, problem: Problem, kept: [Decision]) -> List<Step>
     :deadline(id) => later_deadlines(plan) + only(:remove(id))
     :final_shipment => {
       last = problems.last_sections(plan)
-      later_deadlines(plan) + moves(plan) + shortenings(last) + removals(plan, last)
+      later_deadlines(plan) + moves(plan) + shortenings(last) + removals(plan, last) + all_at_once(plan, last)
     }
     :budget =>
       savings(plan, kept) + fewer_copies(plan, problem.excess) + more_money(plan, problem.excess)
@@ -38,8 +38,7 @@ fn deliveries() -> List<Step> { Delivery.all.flat_map(week => only(:delivery(wee
 
 // Short sections are listed first, and the book's opening and close last.
 fn removals(plan: Plan, sections: [Section]) -> List<Step> {
-  ends = [plan.sections.first()?.id, plan.sections.last()?.id]
-  ordered = sections.sorted_by(section => (ends.has(section.id), section.pages))
+  ordered = sections.sorted_by(section => (is_at_an_end(plan, section), section.pages))
   ordered.flat_map(section => only(:remove(section.id)))
 }
 
@@ -79,6 +78,21 @@ fn trim(plan: Plan, page_count: Int, kept: [Decision]) -> Step {
 
   trimmed.retain(section => not plan.sections.has(section))
   trimmed.map(section => Change.resize(section.id, section.pages))
+}
+
+// Where several late sections share each signature, no one of them can free it. So these steps
+// gather them all or drop them all, and the search later puts back as many as it can.
+fn all_at_once(plan: Plan, sections: [Section]) -> List<Step> {
+  closing = plan.sections.last()?.id
+  movable = sections.filter(section => not is_at_an_end(plan, section))
+  [
+    movable.map(section => Change.move(section.id, closing)),
+    sections.map(section => Change.remove(section.id)),
+  ]
+}
+
+fn is_at_an_end(plan: Plan, section: Section) -> Bool {
+  section.id == plan.sections.first()?.id or section.id == plan.sections.last()?.id
 }
 
 // A section that only just spills into another signature can be pulled back, by up to a third.
