@@ -21,7 +21,11 @@ pub fn for_problem(plan: Plan, problem: Problem, kept: [Decision]) -> List<Step>
     :deadline(id) => later_deadlines(plan) + only(:remove(id))
     :final_shipment => {
       last = problems.last_sections(plan)
-      later_deadlines(plan) + moves(plan) + shortenings(last) + removals(plan, last) + all_at_once(plan, last)
+      later_deadlines(plan)
+        + moves(plan)
+        + shortenings(last)
+        + removals(plan, last)
+        + all_at_once(plan, last)
     }
     :budget =>
       savings(plan, kept) + fewer_copies(plan, problem.excess) + more_money(plan, problem.excess)

@@ -9,7 +9,6 @@ import ../rules/money
 import ../rules/plan { Plan }
 import ../rules/problems
 import ./change_words { describe_all }
-import ./clicks
 import ./explanations
 import ./strip { Strip }
 import ./verdict { Explanation }
@@ -43,15 +42,11 @@ pub view FixDialog(goal: Goal) {
     <footer>
       <small>"A fix makes only the changes that it lists, and one Undo takes them all back."</small>
       if @is_choice and problems.can_be_made(@unfixed) {
-        <button on.click={approve(event, goal, [])}>"Choose it anyway"</button>
+        <button on.click={desk.accept(goal.proposal([]))}>"Choose it anyway"</button>
       }
       <button on.click={desk.dismiss()}>"Keep my plan"</button>
     </footer>
   </dialog.AlertDialog>
-}
-
-fn approve(click: PointerEvent, goal: Goal, extras: [Change]) {
-  if clicks.is_meant(click, "accept") { desk.accept(goal.proposal(extras)) }
 }
 
 view Fix(goal: Goal, extras: [Change], number: Int) {
@@ -71,7 +66,7 @@ view Fix(goal: Goal, extras: [Change], number: Int) {
     <button
       class.primary={number == 1}
       aria-label="Accept fix {number}"
-      on.click={approve(event, goal, extras)}
+      on.click={desk.accept(goal.proposal(extras))}
     >
       "Accept"
     </button>

@@ -10,7 +10,6 @@ import ../rules/money
 import ../rules/plan { Plan }
 import ../rules/printer { Binding, Delivery, Paper }
 import ../rules/problems { Problem, Rule }
-import ./clicks
 import ./explanations
 import ./words
 
@@ -87,7 +86,7 @@ view Option(plan: Plan, change: Change, label: Str) {
     aria-label={explanations.decided(@outcome, change.decision())}
     aria-description={if @obstacle is none { @hint } else { "Blocked: {@hint}" }}
     data-tip={@warning}
-    on.click={if clicks.is_meant(event, label) { desk.choose([change]) }}
+    on.click={desk.choose([change])}
   >
     <b>
       if @warning is not none {

@@ -7,7 +7,6 @@ import ../rules/calendar { Day, short_date }
 import ../rules/plan { Name, Pages, Plan, Section }
 import ../rules/printer { Ink, Shipment }
 import ../rules/revision
-import ./clicks
 
 pub view SectionForm(plan: Plan, section: Section) {
   live is_new = plan.section(section.id) is none
@@ -23,10 +22,6 @@ pub view SectionForm(plan: Plan, section: Section) {
   live photos_on = if @date is some(date) { calendar.from_date(date) } else { none }
 
   fn refuse(why: Str) { @mistake = why }
-
-  fn remove(click: PointerEvent) {
-    if clicks.is_meant(click, "remove") { desk.choose([:remove(section.id)]) }
-  }
 
   fn save() {
     new_name = Name.of(unicode.trim(@name)) else return refuse("Give the section a short name.")
@@ -63,7 +58,9 @@ pub view SectionForm(plan: Plan, section: Section) {
       if @mistake is some(why) { <p class="alert danger" role="alert">{why}</p> }
       <footer>
         if not @is_new {
-          <button type="button" class="ghost danger" on.click={remove(event)}>"Remove"</button>
+          <button type="button" class="ghost danger" on.click={desk.choose([:remove(section.id)])}>
+            "Remove"
+          </button>
         }
         <button type="button" class="end" on.click={desk.close_form()}>"Cancel"</button>
         <button class="primary">"Save"</button>

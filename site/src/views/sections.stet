@@ -6,7 +6,6 @@ import ../rules/calendar { short_date }
 import ../rules/plan { Pages, Plan, Section }
 import ../rules/printer
 import ../rules/problems
-import ./clicks
 import ./marks { InkMark }
 import ./spotlight
 
@@ -48,13 +47,7 @@ fn usage(plan: Plan) -> Text {
 view SectionRow(plan: Plan, section: Section) {
   live is_color = section.ink == :color
 
-  fn switch_ink(click: PointerEvent) {
-    if not clicks.is_meant(click, "ink {section.id}") { return }
-    desk.choose([:ink(section.id, if @is_color { :black } else { :color })])
-  }
-
-  fn resize(click: PointerEvent, by: Int) {
-    if not clicks.is_meant(click, "size {section.id}") { return }
+  fn resize(by: Int) {
     if Pages.of(section.pages + by) is some(pages) { desk.choose([:resize(section.id, pages)]) }
   }
 
@@ -73,7 +66,7 @@ view SectionRow(plan: Plan, section: Section) {
       aria-label="{section.name} in color"
       aria-pressed={@is_color}
       data-tip={if @is_color { "Switch to black & white" } else { "Switch to color" }}
-      on.click={switch_ink(event)}
+      on.click={desk.choose([:ink(section.id, if @is_color { :black } else { :color })])}
     >
       <InkMark ink={section.ink}/>
     </button>
@@ -82,7 +75,7 @@ view SectionRow(plan: Plan, section: Section) {
         class="ghost icon small"
         aria-label="Take a page from {section.name}"
         disabled={section.pages == 1}
-        on.click={resize(event, -1)}
+        on.click={resize(-1)}
       >
         <Icon name={icons.minus}/>
       </button>
@@ -91,7 +84,7 @@ view SectionRow(plan: Plan, section: Section) {
         class="ghost icon small"
         aria-label="Add a page to {section.name}"
         disabled={section.pages == printer.max_pages}
-        on.click={resize(event, 1)}
+        on.click={resize(1)}
       >
         <Icon name={icons.plus}/>
       </button>
