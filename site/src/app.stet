@@ -45,6 +45,9 @@ view Page() {
         <Icon name={icons.redo_2}/>"Redo"
       </button>
     </header>
+    if desk.is_save_unreadable {
+      <p class="alert warning" role="alert">"Your saved plan couldn't be read, so this is the example."</p>
+    }
     <main>
       <Options plan={desk.plan}/>
       <Verdict/>

@@ -23,6 +23,7 @@ pub live folded = signatures.fold(@plan)
 pub live cost = bill.total(@plan, @folded)
 pub live found = problems.find(@plan)
 pub live is_ready = problems.is_ready(@plan)
+pub live is_save_unreadable = @saved.is_unreadable
 pub live is_example = @plan == example
 pub live can_undo = @editor.can_undo()
 pub live can_redo = @editor.can_redo()

@@ -36,6 +36,7 @@ test "a change in another tab withdraws this one's offers and its history" {
 test "a saved plan that the page couldn't have made gives way to the example" {
   twins = Plan { ..example, sections: [example.sections[0], example.sections[0]] }
   tab = open_with(each(Plan { ..example, signatures: 9 }, twins))
+  expect tab.is_visible("Your saved plan couldn't be read, so this is the example.")
   expect gauges(tab)[2] == "$17,920 of $19,500"
 }
 
