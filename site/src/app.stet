@@ -46,7 +46,9 @@ view Page() {
       </button>
     </header>
     if desk.is_save_unreadable {
-      <p class="alert warning" role="alert">"Your saved plan couldn't be read, so this is the example."</p>
+      <p class="alert warning" role="alert">
+        "Your saved plan couldn't be read, so this is the example."
+      </p>
     }
     <main>
       <Options plan={desk.plan}/>

@@ -35,3 +35,20 @@ test "a double click on the map doesn't press the Remove that opens under it" {
   tab.double_click(css(".map"))
   expect tab.is_visible("Remove") and tab.count(css(".section")) == 13
 }
+
+test "a number that's left unconfirmed isn't lost by a click on an option" {
+  tab = open_tab("/")
+  tab.type("Copies", "300")
+  tab.click("Softcover")
+  expect tab.texts(css(".gauges dd"))[2] == "$13,080 of $19,500"
+}
+
+test "the page survives being used at random" {
+  set_time_limit(120s)
+  tab = open_tab("/")
+  tab.run_random_steps(120)
+  tab.reload()
+  pages = tab.texts(css(".map .page"))
+  expect pages.size >= 80
+    and pages == List.filled_by(16 * tab.count(css(".signature")), i => "{i + 1}")
+}

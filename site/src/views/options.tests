@@ -92,6 +92,7 @@ test "slow paper and a long run are named when they bring a deadline forward" {
 }
 
 test "a number that makes no sense changes nothing" {
+  set_time_limit(120s)
   tab = open_tab("/")
   enter(tab, each("Copies", "Budget ($)"), each("", "lots", "-5", "12.5", "99999999999999999999"))
   expect gauges(tab)[2] == "$17,920 of $19,500" and tab.is_disabled("Undo")

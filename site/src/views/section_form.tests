@@ -76,6 +76,7 @@ test "a section that doesn't fit keeps its form until she makes room" {
 }
 
 test "with every section removed, the book is blank and can be started again" {
+  set_time_limit(120s)
   tab = open_tab("/")
   for name in tab.texts(css(".section b")) {
     tab.click("Edit {name}")

@@ -1,0 +1,31 @@
+import ../rules/calendar { day }
+import ../rules/examples { Edit, edited }
+import ../rules/fixes { Goal }
+import ../rules/plan { Section }
+import ../rules/sample { first_plan }
+
+test "each kind of change says just what it does" {
+  band = Section { id: 20, name: "Band", pages: 1, ink: :black, photos_on: 0 }
+  wanted: List<Change> = [
+    :copies(1200), :budget(21_000), :delivery(:june_21), :add(band), :move(4, none),
+    :rename(4, "Formal"), :ink(4, :black), :photos(4, day("2027-04-10")),
+  ]
+  expect describe_all(first_plan, wanted) == [
+    "Order 1,200 copies instead of 400",
+    "Change the budget from $19,500 to $21,000",
+    "Move delivery from May 31 to Jun 21, after school is out",
+    "Add Band, with 1 page",
+    "Put Prom last",
+    "Rename Prom to Formal",
+    "Print Formal in black & white",
+    "Expect the photographs for Formal on Apr 10",
+  ]
+}
+
+test "no change in a fix goes unmentioned" (edits: List<Edit>, wanted: Edit) {
+  plan = edited(edits)
+  goal = Goal.choosing(plan, [wanted.change(plan)])
+  for extras in fixes.find(goal) {
+    expect describe_all(goal.proposal([]).outcome(), extras).size == extras.size
+  }
+}
