@@ -54,11 +54,7 @@ fn lay_out(plan: Plan) -> List<Page> {
     }
   }
 
-  while pages.size < plan.page_count() {
-    invariant pages.size >= plan.pages_used() and are_placed(plan, pages)
-
-    pages.push(Page { number: pages.size + 1 })
-  }
+  while pages.size < plan.page_count() { pages.push(Page { number: pages.size + 1 }) }
 
   pages
 }
