@@ -31,7 +31,7 @@ The rules are in site/src/rules, which has no state or views. desk.stet and pin.
 | A plan is ready only when every page can meet its deadline and the cost fits the budget. | It's ready exactly when it can be bound, no section is late, the final shipment has room and the bill's lines fit the budget. A ready plan promises no page before its photographs exist. The bill equals the signatures' costs plus cover, binding and freight. | The prices, and the figures on the screen. |
 | Her choices never change without her approval. | A change touches only the decision that it names. A fix is applied whole or not at all, and never to a plan other than the one it was offered for. | That only her own actions apply changes, that a change sets the value it names, and that a fix's words match it. |
 | One undo reverses an accepted fix entirely. | Accepting a fix and undoing once gives back the same plan. | The buttons, the keys, redo and saving. |
-| Unavailable choices name their blockers and offer changes that would free them. | Every fix is checked, on every search, before it's offered, so each clears what it was asked to. | That the search finds a fix, that a fix keeps her choice and needs all its changes, and which decisions are named. |
+| Unavailable choices name their blockers and offer changes that would free them. | Every fix is checked, on every search, before it's offered, so each clears what it was asked to. | Which choices are locked, that the search finds a fix, that a fix keeps her choice and needs all its changes, and which decisions are named. |
 
 The search is greedy, so there may be a gentler fix than those it offers.
 

@@ -18,6 +18,17 @@ test "each fix shows its changes, its cost and the deadlines that it leads to" {
   expect tab.count(css(".fix .outlook.ready")) == 3
 }
 
+test "a fix's strip draws each section at its size and in its ink" {
+  tab = open_tab("/")
+  tab.click("Make it ready…")
+  last = ".fix:nth-of-type(2) .strip li:last-child"
+  for (sliver, pages) in [(".color", 1), (":not(.color, .blank)", 11), (".blank", 4)] {
+    expect (tab.attribute(css("{last} span{sliver}"), "style") else "").contains(
+      "flex-grow: {pages};"
+    )
+  }
+}
+
 test "looking at fixes changes nothing" {
   tab = open_tab("/")
   before = whole_plan(tab)
