@@ -15,6 +15,21 @@ pub proof fn no_page_is_lost(plan: Plan, position: Size, offset: Size) {
   claim index / 16 < folded.size and folded[index / 16].pages[index % 16].section == position
 }
 
+// The shipments fall due in the order of their names, each on a Monday before the books come.
+pub proof fn deadlines_come_in_order(plan: Plan, one: Shipment, other: Shipment) {
+  claim (plan.deadline(one) < plan.deadline(other)) == (Int(one) < Int(other))
+  claim plan.deadline(one) <= plan.deadline(:final) < plan.delivery.monday
+  claim (plan.delivery.monday - plan.deadline(one)) % 7 == 0
+}
+
+// Waiting longer for the books, ordering fewer or giving up silk never costs her time. Nor does
+// anything that she does to the page count, the budget or the sections.
+pub proof fn asking_less_never_brings_a_deadline_forward(plan: Plan, eased: Plan) {
+  require eased.binding == plan.binding and eased.delivery.monday >= plan.delivery.monday
+  require eased.copies <= plan.copies and (eased.paper != :silk or plan.paper == :silk)
+  claim every shipment: Shipment { eased.deadline(shipment) >= plan.deadline(shipment) }
+}
+
 // She never promises a page for a day before its photographs exist and are laid out.
 pub proof fn ready_plans_keep_their_promises(plan: Plan) {
   require problems.is_ready(plan)

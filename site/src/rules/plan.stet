@@ -53,5 +53,18 @@ pub fn Plan.deadline(self, shipment: Shipment) -> Day {
   // No pages are ever due so late that there's no time to bind them.
   claim result + 7 * @binding.weeks <= @delivery.monday
 
+  // The final shipment leaves just the time to bind, a week for silk to dry, and a week for a run
+  // of over 600. The others are due 11, 7 and 3 weeks before it.
+  claim @delivery.monday - result
+    == 7 * @binding.weeks
+      + (if @paper == :silk { 7 } else { 0 })
+      + (if @copies > 600 { 7 } else { 0 })
+      + 7 * (match shipment {
+        :first => 11
+        :second => 7
+        :third => 3
+        :final => 0
+      })
+
   @delivery.monday - 7 * (@lead_weeks() + shipment.weeks_early)
 }

@@ -22,3 +22,10 @@ test "the pages that no section uses are left over" {
   expect (first_plan.page_count(), first_plan.pages_used(), first_plan.pages_left())
     == (160, 156, 4)
 }
+
+test "each binding and each delivery week has the final deadline worked out by hand" {
+  expect Binding.all.map(binding => deadlines(Plan { ..first_plan, binding })[3])
+    == ["May 17", "May 10", "Apr 26"]
+  expect Delivery.all.map(delivery => deadlines(Plan { ..first_plan, delivery })[3])
+    == ["Apr 12", "Apr 19", "Apr 26", "May 3", "May 17", "Jul 12"]
+}
