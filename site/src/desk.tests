@@ -1,6 +1,6 @@
 import test_tabs { css, open_tab }
 import ./rules/plan { Plan }
-import ./views/helpers { gauges, open_with, whole_plan }
+import ./views/helpers { gauges, open_with, whole_plan, with_section_ids }
 
 with test_tabs
 
@@ -35,7 +35,8 @@ test "a change in another tab withdraws this one's offers and its history" {
 
 test "a saved plan that the page couldn't have made gives way to the example" {
   twins = Plan { ..example, sections: [example.sections[0], example.sections[0]] }
-  tab = open_with(each(Plan { ..example, signatures: 9 }, twins))
+  too_many = with_section_ids(List.filled_by(31, id => id))
+  tab = open_with(each(Plan { ..example, signatures: 9 }, twins, too_many))
   expect tab.is_visible("Your saved plan couldn't be read, so this is the example.")
   expect gauges(tab)[2] == "$17,920 of $19,500"
 }

@@ -4,13 +4,21 @@ import json { Json }
 import storage
 import widgets/toasts
 import ./rules/editor { Book }
+import ./rules/plan { Plan }
 
-data Saved { book: Book? = none }
+// Saved text may have been written by hand, so the plan in it counts only if it's a Book.
+data Saved { book: Plan? = none }
 Saved is Json
 
-live saved = storage.slot("pinned", Saved {})
+fn read_saved(text: Str) -> Saved? {
+  found = try json.try_decode<Saved>(text)
+  if found.book is some(plan) and not editor.is_book(plan) { none } else { found }
+}
 
-pub live pinned = @saved.value.book
+live saved = storage.slot("pinned", Saved {}, from_text: read_saved)
+
+pub live pinned: Book? = if @saved.value.book is some(plan) { Book.of(plan) } else { none }
+pub live is_unreadable = @saved.is_unreadable
 
 // The pin may be her only copy of a plan, so one that's displaced can be had back.
 pub action set(book: Book?) {

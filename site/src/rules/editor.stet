@@ -2,20 +2,33 @@
 import json
 import extra/undo
 import ./changes { Proposal }
-import ./plan { Plan }
+import ./plan { Plan, Section }
 import ./printer
 import ./problems { can_be_made }
 
-// A plan that the printer could make, so each of its sections' pages has a signature to go in.
-pub type Book = Plan where can_be_made(it)
+pub type Book = Plan where is_book(it)
+
+// The printer could make it, so each of its sections' pages has a signature to go in. Its sections
+// are within the printer's limit, and an id names just one of them.
+pub fn is_book(plan: Plan) -> Bool {
+  claim result
+    == (can_be_made(plan)
+      and plan.sections.size <= 30
+      and plan.sections.all_distinct(section => section.id))
+
+  can_be_made(plan) and plan.sections.size <= printer.max_sections and not has_twins(plan.sections)
+}
+
+fn has_twins(sections: [Section]) -> Bool {
+  for at, section in sections {
+    if sections[..at].any(earlier => earlier.id == section.id) { return true }
+  }
+
+  false
+}
 
 // Saved text may have been written by hand, so this checks what the page's controls would have.
-pub fn read_book(saved: Str) -> Book? {
-  plan = try json.try_decode<Plan>(saved)
-  ids = Set.of(plan.sections.map(section => section.id))
-  if ids.size < plan.sections.size or ids.size > printer.max_sections { return none }
-  if can_be_made(plan) { plan } else { none }
-}
+pub fn read_book(saved: Str) -> Book? { Book.of(try json.try_decode<Plan>(saved)) }
 
 pub type Editor { pub readonly plan: Book, history: undo.History<Book> }
   claim @history.max_steps > 0
@@ -24,11 +37,11 @@ pub fn Editor.new(plan: Book) -> Editor { Editor { plan, history: undo.History<B
 
 // Makes all of the changes as one step, or else none of them.
 pub fn Editor.accept(edit self, proposal: Proposal) -> Bool {
-  claim result == (proposal.base == old @plan and can_be_made(proposal.outcome()))
+  claim result == (proposal.base == old @plan and is_book(proposal.outcome()))
   claim if result { @plan == proposal.outcome() } else { identical(self, old self) }
 
   outcome = proposal.outcome()
-  if proposal.base != @plan or not can_be_made(outcome) { return false }
+  if proposal.base != @plan or not is_book(outcome) { return false }
   @open(outcome)
   true
 }

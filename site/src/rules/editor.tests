@@ -1,5 +1,8 @@
 import ./changes { Change }
+import ./examples { crowded }
 import ./sample { first_plan }
+
+const band = Section { id: 99, name: "Band", pages: 1, ink: :black, photos_on: 0 }
 
 fn Editor.make(edit self, changes: List<Change>) -> Bool {
   @accept(Proposal { base: @plan, changes })
@@ -25,6 +28,18 @@ test "a fix that was worked out for an older plan is refused" {
   expect editor.make([:copies(300)])
   expect not editor.accept(Proposal { base: first_plan, changes: [:paper(:matte)] })
   expect editor.plan == Plan { ..first_plan, copies: 300 }
+}
+
+test "a section can't be added under another's id" {
+  var editor = Editor(first_plan)
+  expect not editor.make([:add(Section { ..band, id: each(1, 7, 13) })])
+  expect editor.plan == first_plan and editor.make([:add(band)])
+}
+
+test "a thirty-first section is refused, unless another makes way for it" {
+  var editor = Editor(crowded(0))
+  expect not editor.make([:add(band)])
+  expect editor.make([:add(band), :remove(1)]) and editor.plan.sections.size == 30
 }
 
 test "choosing what's already chosen leaves nothing to undo" {

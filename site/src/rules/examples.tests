@@ -5,7 +5,6 @@ import ./changes { Change, applied }
 import ./editor { Book }
 import ./plan { Pages, Plan, Section }
 import ./printer { Binding, Copies, Delivery, Ink, Paper, SignatureCount }
-import ./problems
 import ./sample { first_plan }
 
 pub type SectionId = Int where 1 <= it <= 13
@@ -47,7 +46,7 @@ pub fn edited(edits: [Edit]) -> Book {
   var plan: Book = first_plan
   for one in edits {
     next = applied(plan, [one.change(plan)])
-    if problems.can_be_made(next) { plan = next }
+    if editor.is_book(next) { plan = next }
   }
 
   plan

@@ -21,6 +21,9 @@ pub view PinButton() {
 }
 
 pub view Compare() {
+  if pin.is_unreadable {
+    <p class="alert warning">"Your pinned plan couldn't be read."</p>
+  }
   match pin.pinned {
     some(pinned) => <SideBySide pinned={pinned} current={desk.plan}/>
     none => <p class="empty">

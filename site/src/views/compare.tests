@@ -1,5 +1,6 @@
 import test_tabs { css, open_tab }
-import ./helpers { enter, gauges, table_rows }
+import ../rules/sample { first_plan }
+import ./helpers { enter, gauges, open_with_pin, table_rows, with_section_ids }
 
 with test_tabs
 
@@ -64,4 +65,22 @@ test "a pin that's replaced or removed can be put back" {
   expect not tab.is_visible("Pinned plan, $17,920")
   tab.click("Put it back")
   expect tab.is_visible("Pinned plan, $17,920")
+}
+
+test "a saved pin that the page couldn't have made isn't offered, and she can pin another" {
+  (twins, too_many) = (with_section_ids([1, 2, 1]), with_section_ids(List.filled_by(31, id => id)))
+  tab = open_with_pin(first_plan, each(twins, too_many, Plan { ..first_plan, signatures: 9 }))
+  tab.click("Compare")
+  expect tab.is_visible("Your pinned plan couldn't be read.")
+    and not tab.is_visible("Go back to it")
+  tab.click("Pin this plan")
+  expect not tab.is_visible("Your pinned plan couldn't be read.")
+    and tab.is_visible("Go back to it")
+}
+
+test "she can go back to a saved pin of thirty sections" {
+  tab = open_with_pin(first_plan, with_section_ids(List.filled_by(30, id => id)))
+  for step in ["Compare", "Go back to it"] { tab.click(step) }
+  tab.reload()
+  expect tab.count(css(".section")) == 30
 }

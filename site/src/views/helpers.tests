@@ -1,7 +1,8 @@
 // Steps and readings that the page tests share.
 import json
 import test_tabs { BrowserTab, css, open_tab }
-import ../rules/plan { Plan }
+import ../rules/plan { Plan, Section }
+import ../rules/sample { first_plan }
 
 pub fn gauges(tab: BrowserTab) -> List<Text> { tab.texts(css(".gauges dd")) }
 
@@ -18,6 +19,18 @@ pub fn open_with(plan: Plan) -> BrowserTab {
   tab.store(:local, "plan", json.encode(plan))
   tab.reload()
   tab
+}
+
+pub fn open_with_pin(plan: Plan, pinned: Plan) -> BrowserTab {
+  tab = open_with(plan)
+  tab.store(:local, "pinned", `{"book":` + json.encode(pinned) + "}")
+  tab.reload()
+  tab
+}
+
+// The first plan, with a short section for each id in place of its own.
+pub fn with_section_ids(ids: [Int]) -> Plan {
+  Plan { ..first_plan, sections: ids.map(id => Section { ..first_plan.sections[0], id }) }
 }
 
 // The rows of the table that's showing, which has this many columns.
