@@ -1,7 +1,7 @@
 // Searches for sets of changes that would free a choice or clear a problem. The search is greedy,
-// so it may miss the gentlest fix, but `works` checks each one before it's offered.
+// so it may miss the gentlest fix, but each one is checked before it's offered.
 import ./changes { Change, Decision, Proposal, applied }
-import ./plan { Plan }
+import ./plan { Plan, Section }
 import ./problems { Problem, Rule }
 import ./remedies { Step }
 
@@ -44,6 +44,40 @@ pub fn Goal.obstacles(self, extras: [Change]) -> List<Problem> {
 
 fn Goal.works(self, extras: [Change]) -> Bool { @obstacles(extras).is_empty() }
 
+// A fix doesn't take back what she asked for, or drop the section that she asked about.
+spec fn spares(extra: Change, wanted: Change) -> Bool {
+  extra.decision() != wanted.decision()
+    and if extra is :remove(id) { wanted.decision().section_id() != id }
+}
+
+// The first and the last section are still first and last, unless they've been left out.
+spec fn ends_stay(before: [Section], after: [Section]) -> Bool {
+  every at in 0..after.size {
+    (after[at].id != before.first()?.id or at == 0)
+      and (after[at].id != before.last()?.id or at == after.size - 1)
+  }
+}
+
+// Whether the extra changes leave alone all that isn't the planner's to change.
+fn Goal.allows(self, extras: [Change]) -> Bool {
+  hers = kept(self)
+  not extras.any(change => hers.has(change.decision()) or is_only_hers(change))
+    and keeps_the_ends(@proposal([]).outcome().sections, @proposal(extras).outcome().sections)
+}
+
+fn is_only_hers(change: Change) -> Bool { change is :add(_) | :rename(_, _) | :photos(_, _) }
+
+fn keeps_the_ends(before: [Section], after: [Section]) -> Bool {
+  claim result == ends_stay(before, after)
+
+  for at, section in after {
+    if at > 0 and section.id == before.first()?.id { return false }
+    if at < after.size - 1 and section.id == before.last()?.id { return false }
+  }
+
+  true
+}
+
 // Returns the extra changes of each fix, gentlest first.
 pub fn find(goal: Goal) -> List<Step> {
   claim every extras in result {
@@ -52,7 +86,21 @@ pub fn find(goal: Goal) -> List<Step> {
     }
   }
 
-  search(goal).filter(extras => goal.works(extras))
+  claim every extras in result {
+    every extra in extras {
+      every wanted in goal.wanted { spares(extra, wanted) }
+    }
+  }
+
+  claim every extras in result {
+    every extra in extras { not (extra is :photos(_, _) | :add(_) | :rename(_, _)) }
+  }
+
+  claim every extras in result {
+    ends_stay(goal.proposal([]).outcome().sections, goal.proposal(extras).outcome().sections)
+  }
+
+  search(goal).filter(extras => goal.works(extras) and goal.allows(extras))
 }
 
 // Starts from the best step of each kind, so that the fixes are real alternatives.
@@ -129,8 +177,13 @@ fn helpful_steps(goal: Goal, extras: [Change]) -> List<Step> {
   tried.map(((step, _)) => step)
 }
 
-// A fix mustn't take back what she asked for, or drop the section that she asked about.
+// The decisions that a fix has to leave as she asked for them.
 fn kept(goal: Goal) -> List<Decision> {
+  claim every wanted in goal.wanted {
+    result.has(wanted.decision())
+      and if wanted.decision().section_id() is some(id) { result.has(:inclusion(id)) }
+  }
+
   var decisions = List<Decision>()
   for change in goal.wanted {
     decisions.push(change.decision())

@@ -27,15 +27,42 @@ test "a date that no deadline could meet may still be entered" {
   expect Goal.choosing(first_plan, [:photos(1, 358)]).works([])
 }
 
-// Checks what the proof of `find` leaves out.
+test "a fix may leave out the first or the last section, but not displace it" {
+  goal = Goal { base: first_plan }
+  displacing: List<Change> = [:move(1, 3), :move(2, 1), :move(13, 12), :move(12, none)]
+  for change in displacing { expect not goal.allows([change]) }
+  expect goal.allows([:move(12, 2), :move(2, 13)]) and goal.allows([:remove(1), :remove(13)])
+}
+
+test "a section that she moves to an end is the one that stays there" {
+  goal = Goal.choosing(first_plan, [:resize(4, 11), :move(4, 1)])
+  expect find(goal)[0] == [:signatures(11)] and not goal.allows([:move(1, 4)])
+}
+
+test "a late section at either end stays there, though moving it would free its signature" {
+  id = each(0, 29)
+  goal = Goal.mending(crowded((u32(1) << id) | (1 << 10)), :final_shipment)
+  expect not goal.works([]) and goal.works([:move(id, 10)])
+  expect_good_fixes(goal)
+}
+
+// Checks what the proof of `find` leaves out. It also looks at the search's own answers, since a
+// bad one would be dropped unseen, and she would be left with fewer fixes.
 fn expect_good_fixes(goal: Goal) {
   fixes = find(goal)
   expect fixes.is_empty() == goal.works([])
+  expect search(goal) == fixes
+
+  asked = goal.proposal([]).outcome().sections
   for extras in fixes {
     for at, change in extras {
       expect not goal.works(extras[..at] + extras[at + 1..])
       expect not goal.wanted.any(wanted => wanted.decision() == change.decision())
       expect change is not :photos(_, _)
+      if change is :move(id, before) {
+        expect id != asked[0].id and id != asked.last()?.id
+        expect before != asked[0].id and before is not none
+      }
     }
   }
 }
