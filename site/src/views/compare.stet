@@ -32,7 +32,7 @@ pub view Compare() {
   }
 }
 
-view SideBySide(pinned: Book, current: Plan) {
+view SideBySide(pinned: Book, current: Book) {
   <div class="compare stack">
     <Overview title="Pinned plan" plan={pinned}>
       <button class="small" disabled={pinned == current} on.click={desk.open(pinned)}>
@@ -51,7 +51,7 @@ view SideBySide(pinned: Book, current: Plan) {
       <TextTable
         label="Differences"
         headings={["What differs", "Pinned", "Current"]}
-        rows={comparison.differences(pinned, current)}
+        rows={comparison.rows(pinned, current)}
         has_figures={false}
       />
     }

@@ -1,51 +1,48 @@
-// The rows that compare two plans.
-import ../rules/bill
+// Puts the differences between two plans into words.
 import ../rules/calendar { short_date }
+import ../rules/differences { Figure }
+import ../rules/editor { Book }
 import ../rules/money
 import ../rules/plan { Plan }
-import ../rules/problems
-import ../rules/signatures
-import ./explanations { ink_words, place_of }
+import ./explanations { ink_words, name_of }
 import ./text_table { Row }
+import ./words
 
 // Gives a row for each thing that differs, with its value in each plan.
-pub fn differences(pinned: Plan, current: Plan) -> List<Row> {
-  var rows = List<Row>()
-  current_facts = facts(current)
-  for at, (label, value) in facts(pinned) {
-    rows.push(text_table.row([label, value, current_facts[at].1]))
-  }
+pub fn rows(pinned: Book, current: Book) -> List<Row> {
+  spec figures = differences.figures(pinned, current)
+  spec ids = differences.sections(pinned, current)
+  claim result.size == figures.size + ids.size
+  claim every at in 0..figures.size { result[at].id == figures[at].label }
+  claim every at in 0..ids.size { result[figures.size + at].id == "{ids[at]}" }
 
-  dropped = pinned.sections.filter(section => current.section(section.id) is none)
-  for section in current.sections + dropped {
-    (id, name) = (section.id, section.name)
-    rows.push(Row {
-      id: "{id}",
-      cells: [name, summary(pinned, id, name), summary(current, id, name)],
-    })
-  }
+  of_book = differences.figures(pinned, current).map(figure => {
+    text_table.row([figure.label, figure_words(pinned, figure), figure_words(current, figure)])
+  })
 
-  rows.filter(row => row.cells[1] != row.cells[2])
+  of_sections = differences.sections(pinned, current).map(id => {
+    name = current.section(id)?.name else name_of(pinned, id)
+    Row { id: "{id}", cells: [name, summary(pinned, id, name), summary(current, id, name)] }
+  })
+
+  of_book + of_sections
 }
 
-fn facts(plan: Plan) -> List<(Text, Text)> {
-  folded = signatures.fold(plan)
-  [
-    ("Pages", "{plan.page_count()}"),
-    ("Paper", plan.paper.label),
-    ("Binding", plan.binding.label),
-    ("Copies", plan.copies.with_commas()),
-    ("Delivery week", short_date(plan.delivery.monday)),
-    ("Final deadline", short_date(plan.deadline(:final))),
-    ("Final shipment", "{problems.final_load(folded)} with room for {plan.binding.final_room}"),
-    ("Color signatures", "{folded.count(signature => signature.ink == :color)}"),
-    ("Budget", money.dollars(plan.budget_cents())),
-    ("Cost", money.dollars(bill.total(plan, folded))),
-  ]
+fn figure_words(plan: Plan, figure: Figure) -> Text {
+  match differences.value(plan, figure) {
+    :count(count) => count.with_commas()
+    :paper(paper) => paper.label
+    :binding(binding) => binding.label
+    :day(when) => short_date(when)
+    :load(signatures, room) => "{signatures} with room for {room}"
+    :cents(cents) => money.dollars(cents)
+  }
 }
 
 fn summary(plan: Plan, id: Int, row_name: Str) -> Text {
-  section = plan.section(id) else return "Left out"
+  found = differences.placed(plan, id) else return "Left out"
+  section = found.section
   renamed = if section.name == row_name { Text("") } else { "As {section.name}, " }
-  "{renamed}{place_of(plan, id)}, {ink_words(section.ink)}, {short_date(section.photos_on)}"
+  pages = words.page_range(found.first_page, section.pages)
+  "{renamed}{pages}, {ink_words(section.ink)}, {short_date(section.photos_on)}"
 }

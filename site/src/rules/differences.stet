@@ -1,0 +1,137 @@
+// Finds what differs between two books.
+import ./bill
+import ./calendar { Day }
+import ./editor { Book }
+import ./plan { Plan, Section }
+import ./printer { Binding, Paper }
+import ./problems { final_load }
+import ./signatures { fold, pages_before }
+
+// The things that are compared about the book as a whole.
+pub table Figure   | label: Str {
+  pages            | "Pages"
+  paper            | "Paper"
+  binding          | "Binding"
+  copies           | "Copies"
+  delivery         | "Delivery week"
+  final_deadline   | "Final deadline"
+  final_shipment   | "Final shipment"
+  color_signatures | "Color signatures"
+  budget           | "Budget"
+  cost             | "Cost"
+}
+
+spec fn agree_on(one: Plan, other: Plan, figure: Figure) -> Bool {
+  match figure {
+    :pages => one.signatures == other.signatures
+    :paper => one.paper == other.paper
+    :binding => one.binding == other.binding
+    :copies => one.copies == other.copies
+    :delivery => one.delivery == other.delivery
+    :final_deadline => one.deadline(:final) == other.deadline(:final)
+    :final_shipment => one.binding.final_room == other.binding.final_room
+      and fold(one).count(it => it.shipment == :final)
+        == fold(other).count(it => it.shipment == :final)
+    :color_signatures =>
+      fold(one).count(it => it.ink == :color) == fold(other).count(it => it.ink == :color)
+    :budget => one.budget == other.budget
+    :cost => bill.total(one, fold(one)) == bill.total(other, fold(other))
+  }
+}
+
+// What a plan has for one figure.
+pub type Value =
+  | count(Int)
+  | paper(Paper)
+  | binding(Binding)
+  | day(Day)
+  | load(signatures: Int, room: Int)
+  | cents(Int)
+
+pub fn value(plan: Plan, figure: Figure) -> Value {
+  match figure {
+    :pages => :count(plan.page_count())
+    :paper => :paper(plan.paper)
+    :binding => :binding(plan.binding)
+    :copies => :count(plan.copies)
+    :delivery => :day(plan.delivery.monday)
+    :final_deadline => :day(plan.deadline(:final))
+    :final_shipment => :load(final_load(fold(plan)), plan.binding.final_room)
+    :color_signatures => :count(fold(plan).count(signature => signature.ink == :color))
+    :budget => :cents(plan.budget_cents())
+    :cost => :cents(bill.cost_of(plan))
+  }
+}
+
+pub fn figures(pinned: Plan, current: Plan) -> List<Figure> {
+  claim every figure: Figure { result.has(figure) == not agree_on(pinned, current, figure) }
+  claim result.all_distinct(figure => figure)
+
+  Figure.all.filter(figure => value(pinned, figure) != value(current, figure))
+}
+
+// If one plan has this section then so has the other, on the same pages and alike in every way.
+spec fn is_matched(one: Plan, other: Plan, id: Int) -> Bool {
+  every here in 0..one.sections.size {
+    if one.sections[here].id == id {
+      any there in 0..other.sections.size {
+        other.sections[there] == one.sections[here]
+          and pages_before(other, there) == pages_before(one, here)
+      }
+    }
+  }
+}
+
+pub data Placed { section: Section, first_page: Int }
+
+pub fn placed(plan: Plan, id: Int) -> Placed? {
+  at = try plan.sections.find_where(section => section.id == id)
+  Placed { section: plan.sections[at], first_page: pages_before(plan, at) + 1 }
+}
+
+// The ids of the sections that differ, in the current order, and then those that she has dropped.
+pub fn sections(pinned: Book, current: Book) -> List<Int> {
+  claim every id: Int {
+    result.has(id) == not (is_matched(pinned, current, id) and is_matched(current, pinned, id))
+  }
+
+  claim result.all_distinct(id => id)
+
+  changed = ids(current).filter(id => placed(pinned, id) != placed(current, id))
+  dropped = ids(pinned).filter(id => placed(current, id) is none)
+  changed + dropped
+}
+
+fn ids(plan: Plan) -> List<Int> { plan.sections.map(section => section.id) }
+
+// Two books that aren't the same never look it. This covers a choice that Plan gains later, too.
+pub proof fn no_difference_is_hidden(pinned: Book, current: Book) {
+  claim (figures(pinned, current).is_empty() and sections(pinned, current).is_empty())
+    == (pinned == current)
+
+  if sections(pinned, current).is_empty() {
+    matched_sections_line_up(pinned, current, pinned.sections.size)
+    matched_sections_line_up(current, pinned, current.sections.size)
+  }
+}
+
+proof fn matched_sections_line_up(one: Plan, other: Plan, count: Size) {
+  require count <= one.sections.size
+  require every id: Int { is_matched(one, other, id) }
+  claim count <= other.sections.size and one.sections[..count] == other.sections[..count]
+
+  if count > 0 {
+    matched_sections_line_up(one, other, count - 1)
+    prove is_matched(one, other, one.sections[count - 1].id)
+    prove every there in 0..other.sections.size {
+      there == count - 1 or pages_before(other, there) != pages_before(other, count - 1)
+    } by {
+      sections_start_apart(other, min(there, count - 1), max(there, count - 1))
+    }
+  }
+}
+
+proof fn sections_start_apart(plan: Plan, earlier: Size, later: Size) {
+  require earlier <= later <= plan.sections.size
+  claim pages_before(plan, later) - pages_before(plan, earlier) >= later - earlier
+}
