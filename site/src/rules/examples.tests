@@ -3,7 +3,7 @@
 import ./calendar { Day }
 import ./changes { Change, applied }
 import ./editor { Book }
-import ./plan { Pages, Plan, Section }
+import ./plan { Name, Pages, Plan, Section }
 import ./printer { Binding, Copies, Delivery, Ink, Paper, SignatureCount }
 import ./sample { first_plan }
 
@@ -20,6 +20,7 @@ pub type Edit =
   | add(Pages, Ink, Day)
   | remove(SectionId)
   | move(SectionId, SectionId)
+  | rename(SectionId, Name)
   | resize(SectionId, Pages)
   | ink(SectionId, Ink)
   | photos(SectionId, Day)
@@ -36,6 +37,7 @@ pub fn Edit.change(self, plan: Plan) -> Change {
       :add(Section { id: plan.unused_id(), name: "New", pages, ink, photos_on })
     :remove(id) => :remove(id)
     :move(id, before) => :move(id, before)
+    :rename(id, name) => :rename(id, name)
     :resize(id, pages) => :resize(id, pages)
     :ink(id, ink) => :ink(id, ink)
     :photos(id, when) => :photos(id, when)

@@ -1,6 +1,8 @@
 import test_tabs { css, open_tab }
+import ../rules/examples { Edit, crowded, edited }
 import ../rules/sample { first_plan }
 import ./helpers { enter, gauges, open_with_pin, table_rows, with_section_ids }
+import ./words { as_shown }
 
 with test_tabs
 
@@ -83,4 +85,31 @@ test "she can go back to a saved pin of thirty sections" {
   for step in ["Compare", "Go back to it"] { tab.click(step) }
   tab.reload()
   expect tab.count(css(".section")) == 30
+}
+
+fn expect_every_row(pinned: Book, current: Book) {
+  tab = open_with_pin(current, pinned)
+  tab.click("Compare")
+  cells = comparison.rows(pinned, current).flat_map(row => row.cells.map(cell => as_shown(cell)))
+  expect table_rows(tab, 1) == cells
+  expect tab.is_visible(css(".compare .empty")) == (pinned == current)
+}
+
+test "the table draws every row, for any two plans" (here: List<Edit>, there: List<Edit>) {
+  set_time_limit(120s)
+  expect_every_row(edited(here), edited(there))
+}
+
+test "it does for two full books that share no section, and for a blank one" {
+  set_time_limit(120s)
+  other = with_section_ids(List.filled_by(each(30, 0), at => 100 + at))
+  expect comparison.rows(crowded(0), other).size > 30 + other.sections.size
+  expect_every_row(crowded(0), other)
+}
+
+test "a space too many in a name makes no difference" {
+  tab = open_tab("/")
+  for step in ["Pin this plan", "Compare", "Edit Student life"] { tab.click(step) }
+  enter(tab, "Name", "Student  life")
+  expect tab.has_text(css(".compare"), "The two are the same.") and not tab.is_visible("Save")
 }

@@ -1,6 +1,6 @@
 // Steps and readings that the page tests share.
 import json
-import test_tabs { BrowserTab, css, open_tab }
+import test_tabs { BrowserTab, css, open_blank_tab, open_tab }
 import ../rules/plan { Plan, Section }
 import ../rules/sample { first_plan }
 
@@ -22,9 +22,10 @@ pub fn open_with(plan: Plan) -> BrowserTab {
 }
 
 pub fn open_with_pin(plan: Plan, pinned: Plan) -> BrowserTab {
-  tab = open_with(plan)
+  tab = open_blank_tab()
+  tab.store(:local, "plan", json.encode(plan))
   tab.store(:local, "pinned", `{"book":` + json.encode(pinned) + "}")
-  tab.reload()
+  tab.visit("/")
   tab
 }
 

@@ -1,12 +1,12 @@
 // The form for a new section, or for one that's already in the book.
 import time
-import unicode
 import widgets/dialog
 import ../desk
 import ../rules/calendar { Day, short_date }
 import ../rules/plan { Name, Pages, Plan, Section }
 import ../rules/printer { Ink, Shipment }
 import ../rules/revision
+import ./words
 
 pub view SectionForm(plan: Plan, section: Section) {
   live is_new = plan.section(section.id) is none
@@ -24,7 +24,7 @@ pub view SectionForm(plan: Plan, section: Section) {
   fn refuse(why: Str) { @mistake = why }
 
   fn save() {
-    new_name = Name.of(unicode.trim(@name)) else return refuse("Give the section a short name.")
+    new_name = Name.of(words.as_shown(@name)) else return refuse("Give the section a short name.")
     length = @pages else return refuse("Say how many pages it has.")
     when = @photos_on else return refuse("Choose a date from August 2026 to August 2027.")
     ink: Ink = if @is_color { :color } else { :black }

@@ -1,4 +1,5 @@
 // Small phrases that several views use.
+import unicode
 
 // Gives "a", "a and b" or "a, b and c".
 pub fn listed(items: [Text]) -> Text {
@@ -10,6 +11,9 @@ pub fn page_range(first: Int, count: Int) -> Text {
   if count == 1 { "p. {first}" } else { "pp. {first}–{first + count - 1}" }
 }
 
+// A browser shows a run of spaces as one, and none at either end.
+pub fn as_shown(typed: Str) -> Text { unicode.words(typed).map(word => Text(word)).join(" ") }
+
 pub fn tenths(count: Int) -> Text { "{count / 10}.{count % 10}" }
 
 pub fn millimeters(thickness: Int) -> Text { "{tenths(thickness)} mm" }
@@ -18,3 +22,4 @@ expect [listed(["a"]), listed(["a", "b"]), listed(["a", "b", "c"])]
   == ["a", "a and b", "a, b and c"]
 
 expect [page_range(7, 1), page_range(17, 16)] == ["p. 7", "pp. 17–32"]
+expect [as_shown(" Ads  & index "), as_shown("  ")] == ["Ads & index", ""]
