@@ -1,6 +1,7 @@
 // The page's state. Views read it, and change it only through the functions here.
 import storage
 import widgets/toasts
+import ./pin
 import ./rules/bill
 import ./rules/calendar
 import ./rules/changes { Change, Proposal }
@@ -37,8 +38,9 @@ pub var editing: Section? = none
 pub fn open_form(section: Section) { @editing = section }
 
 pub fn open_blank_form() {
+  id = @editor.unused_id(example.sections + (pin.pinned?.sections else []))
   photos_on = calendar.day("2027-02-01")
-  @editing = Section { id: @plan.unused_id(), name: "Untitled", pages: 4, ink: :color, photos_on }
+  @editing = Section { id, name: "Untitled", pages: 4, ink: :color, photos_on }
 }
 
 pub fn close_form() { @editing = none }

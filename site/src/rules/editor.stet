@@ -30,7 +30,8 @@ fn has_twins(sections: [Section]) -> Bool {
 // Saved text may have been written by hand, so this checks what the page's controls would have.
 pub fn read_book(saved: Str) -> Book? { Book.of(try json.try_decode<Plan>(saved)) }
 
-pub type Editor { pub readonly plan: Book, history: undo.History<Book> }
+// `past_ids` has the id of every section that Undo or Redo could bring back.
+pub type Editor { pub readonly plan: Book, history: undo.History<Book>, past_ids: Set<Int> = Set() }
   claim @history.max_steps > 0
 
 pub fn Editor.new(plan: Book) -> Editor { Editor { plan, history: undo.History<Book>.new() } }
@@ -48,7 +49,26 @@ pub fn Editor.accept(edit self, proposal: Proposal) -> Bool {
 
 // Puts another plan in this one's place, as one step.
 pub fn Editor.open(edit self, plan: Book) {
-  if plan != @plan { @history.record(replace(edit @plan, plan)) }
+  if plan == @plan { return }
+  note_ids(edit @past_ids, @plan.sections + plan.sections)
+  @history.record(replace(edit @plan, plan))
+}
+
+fn note_ids(edit ids: Set<Int>, sections: [Section]) {
+  for section in sections { ids.add(section.id) }
+}
+
+// An id for a new section. Compare matches sections by id, so with that of a past section, or of
+// one that's `elsewhere`, the new one would pass for the old one renamed.
+pub fn Editor.unused_id(self, elsewhere: [Section]) -> Int {
+  claim every section in @plan.sections + elsewhere { section.id != result }
+  claim not @past_ids.has(result)
+
+  known = @plan.sections + elsewhere
+  var id = 1
+  while @past_ids.has(id) or known.any(section => section.id == id) { id += 1 }
+
+  id
 }
 
 pub fn Editor.can_undo(self) -> Bool { @history.can_undo() }

@@ -42,6 +42,19 @@ test "a thirty-first section is refused, unless another makes way for it" {
   expect editor.make([:add(band), :remove(1)]) and editor.plan.sections.size == 30
 }
 
+test "a new section doesn't get the id of one that Undo or Redo could bring back" {
+  var editor = Editor(first_plan)
+  expect editor.make([:remove(13)]) and editor.unused_id([]) == 14
+  expect editor.make([:add(Section { ..band, id: 14 })])
+  editor.undo()
+  expect editor.unused_id([]) == 15 and editor.unused_id([Section { ..band, id: 15 }]) == 16
+}
+
+test "there's an id to spare beside the largest one" {
+  editor = Editor(Plan { ..first_plan, sections: [Section { ..band, id: Int.max_value() }] })
+  expect editor.unused_id([]) == 1
+}
+
 test "choosing what's already chosen leaves nothing to undo" {
   var editor = Editor(first_plan)
   expect editor.make([:paper(:gloss)]) and not editor.can_undo()

@@ -25,6 +25,8 @@ pub type Edit =
   | ink(SectionId, Ink)
   | photos(SectionId, Day)
 
+fn next_id(plan: Plan) -> Int { (plan.sections.map(section => section.id).max() else 0) + 1 }
+
 pub fn Edit.change(self, plan: Plan) -> Change {
   match self {
     :signatures(count) => :signatures(count)
@@ -34,7 +36,7 @@ pub fn Edit.change(self, plan: Plan) -> Change {
     :delivery(week) => :delivery(week)
     :budget(thousands) => :budget(thousands * 1000)
     :add(pages, ink, photos_on) =>
-      :add(Section { id: plan.unused_id(), name: "New", pages, ink, photos_on })
+      :add(Section { id: next_id(plan), name: "New", pages, ink, photos_on })
     :remove(id) => :remove(id)
     :move(id, before) => :move(id, before)
     :rename(id, name) => :rename(id, name)

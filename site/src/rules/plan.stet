@@ -42,8 +42,6 @@ pub fn Plan.section(self, id: Int) -> Section? {
   @sections.first_where(section => section.id == id)
 }
 
-pub fn Plan.unused_id(self) -> Int { (@sections.map(section => section.id).max() else 0) + 1 }
-
 // The weeks that the printer needs between the final shipment and delivery.
 pub fn Plan.lead_weeks(self) -> Int {
   @binding.weeks + @paper.drying_weeks + (if @copies > printer.long_run { 1 } else { 0 })

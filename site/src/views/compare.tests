@@ -1,4 +1,4 @@
-import test_tabs { css, open_tab }
+import test_tabs { BrowserTab, css, open_tab }
 import ../rules/examples { Edit, crowded, edited }
 import ../rules/sample { first_plan }
 import ./helpers { enter, gauges, open_with_pin, table_rows, with_section_ids }
@@ -112,4 +112,32 @@ test "a space too many in a name makes no difference" {
   for step in ["Pin this plan", "Compare", "Edit Student life"] { tab.click(step) }
   enter(tab, "Name", "Student  life")
   expect tab.has_text(css(".compare"), "The two are the same.") and not tab.is_visible("Save")
+}
+
+fn add_section(tab: BrowserTab, name: Str) {
+  tab.click("Add section")
+  enter(tab, "Name", name)
+}
+
+test "a section that takes a removed one's place isn't shown as that one renamed" {
+  tab = open_tab("/")
+  for step in ["Edit Ads & index", "Remove"] { tab.click(step) }
+  add_section(tab, "Band")
+  for step in ["Pin this plan", "Edit Band", "Remove"] { tab.click(step) }
+  tab.reload()
+  add_section(tab, "Choir")
+  tab.click("Compare")
+  expect table_rows(tab, 3) == [
+    "Choir | Left out | pp. 134–137, color, Feb 1",
+    "Band | pp. 134–137, color, Feb 1 | Left out",
+  ]
+}
+
+test "nor is it when the removed one comes back by starting over" {
+  tab = open_tab("/")
+  for step in ["Edit Ads & index", "Remove"] { tab.click(step) }
+  tab.reload()
+  add_section(tab, "Band")
+  for step in ["Pin this plan", "Start over", "Compare"] { tab.click(step) }
+  expect table_rows(tab, 3).last() == "Band | pp. 134–137, color, Feb 1 | Left out"
 }
