@@ -1,9 +1,14 @@
 // A planner that fits a yearbook to its printer's deadlines and to a budget.
 import icons { Icon }
-import widgets/shortcuts { Command }
 import widgets/toasts
 import widgets/tooltips
 import ./desk
+import ./pin
+import ./rules/editor { Editor }
+import ./views/controls {
+  AcceptButton, BudgetField, ChoiceButton, ChoiceForm, CopiesField, OpenButton, RedoButton,
+  SectionOrder, SetPinButton, StartOverButton, UndoButton, UndoKeys,
+}
 import ./views/fix_dialog { FixDialog }
 import ./views/options { Options }
 import ./views/section_form { SectionForm }
@@ -11,39 +16,41 @@ import ./views/sections { Sections }
 import ./views/verdict { Verdict }
 import ./views/workspace { Workspace }
 
-type Shortcut = undo | redo
-
-const commands = [
-  Command { id: Shortcut.undo, label: "Undo", keys: "mod+z" },
-  Command { id: Shortcut.redo, label: "Redo", keys: "mod+shift+z" },
+// Only her own actions change the plan or the pin. These claims cover every handler, task and timer
+// in the page, so one that's added later has to go through a view in controls.stet.
+claim never uses desk.choose except [
+  ChoiceButton,
+  ChoiceForm,
+  CopiesField,
+  BudgetField,
+  SectionOrder,
 ]
 
+claim never uses desk.accept except [AcceptButton, desk.choose]
+claim never uses desk.start_over except [StartOverButton]
+claim never uses desk.open except [OpenButton, desk.start_over]
+claim never uses desk.undo except [UndoButton, UndoKeys]
+claim never uses desk.redo except [RedoButton, UndoKeys]
+claim never uses pin.set except [SetPinButton]
+
+// There's no way around those functions, to the plan itself or to what's saved.
+claim never uses Editor.accept except [desk.accept]
+claim never uses Editor.open except [desk.open, Editor.accept]
+claim never uses Editor.undo except [desk.undo]
+claim never uses Editor.redo except [desk.redo]
+claim never uses Editor.new except [desk.load]
+claim never uses Storage.set except [desk.save, pin.set]
+
 view Page() {
-  var listener = shortcuts.Listener()
-
-  fn hear(key: KeyEvent) {
-    match @listener.press(key, commands) {
-      some(:undo) => desk.undo()
-      some(:redo) => desk.redo()
-      none => {}
-    }
-  }
-
-  <div class="planner" on.keydown={hear(event)}>
+  <UndoKeys class="planner">
     <header class="masthead">
       <hgroup>
         <h1>"The Heron " <span>"2027"</span></h1>
         <p>"Signature planner · Alder Creek High School"</p>
       </hgroup>
-      <button class="ghost" disabled={desk.is_example} on.click={desk.start_over()}>
-        "Start over"
-      </button>
-      <button class="ghost" disabled={not desk.can_undo} on.click={desk.undo()}>
-        <Icon name={icons.undo_2}/>"Undo"
-      </button>
-      <button class="ghost" disabled={not desk.can_redo} on.click={desk.redo()}>
-        <Icon name={icons.redo_2}/>"Redo"
-      </button>
+      <StartOverButton class="ghost">"Start over"</StartOverButton>
+      <UndoButton class="ghost"><Icon name={icons.undo_2}/>"Undo"</UndoButton>
+      <RedoButton class="ghost"><Icon name={icons.redo_2}/>"Redo"</RedoButton>
     </header>
     if desk.is_save_unreadable {
       <p class="alert warning" role="alert">
@@ -62,5 +69,5 @@ view Page() {
     if desk.asking is some(goal) { <FixDialog goal={goal}/> }
     <toasts.ToastList/>
     <tooltips.Tooltips/>
-  </div>
+  </UndoKeys>
 }

@@ -17,7 +17,7 @@ const example: Book = sample.first_plan
 live saved =
   storage.slot("plan", example, from_text: read_book, on.outside_change: follow_other_tab())
 
-var editor = Editor(@saved.value)
+var editor = load()
 
 pub live plan = @editor.plan
 pub live folded = signatures.fold(@plan)
@@ -84,10 +84,12 @@ pub fn redo() {
   save()
 }
 
+fn load() -> Editor { Editor(@saved.value) }
+
 fn save() { @saved.set(@editor.plan) }
 
 // This tab's history and open dialogs are about an older plan, and would erase the other's work.
 fn follow_other_tab() {
-  @editor = Editor(@saved.value)
+  @editor = load()
   (@asking, @editing) = (none, none)
 }

@@ -7,17 +7,16 @@ import ../rules/editor { Book }
 import ../rules/money
 import ../rules/plan { Plan }
 import ./comparison
+import ./controls { OpenButton, SetPinButton }
 import ./fix_dialog { Outlook }
 import ./strip { Strip }
 import ./text_table { TextTable }
 
 pub view PinButton() {
-  is_pinned = pin.pinned == desk.plan
-
-  <button class="small" disabled={is_pinned} on.click={pin.set(desk.plan)}>
+  <SetPinButton class="small" book={desk.plan}>
     <Icon name={icons.pin}/>
-    if is_pinned { "Pinned" } else { "Pin this plan" }
-  </button>
+    if pin.pinned == desk.plan { "Pinned" } else { "Pin this plan" }
+  </SetPinButton>
 }
 
 pub view Compare() {
@@ -35,10 +34,8 @@ pub view Compare() {
 view SideBySide(pinned: Book, current: Book) {
   <div class="compare stack">
     <Overview title="Pinned plan" plan={pinned}>
-      <button class="small" disabled={pinned == current} on.click={desk.open(pinned)}>
-        "Go back to it"
-      </button>
-      <button class="small ghost" on.click={pin.set(none)}>"Unpin"</button>
+      <OpenButton class="small" book={pinned}>"Go back to it"</OpenButton>
+      <SetPinButton class="small ghost" book={none}>"Unpin"</SetPinButton>
     </Overview>
     <Overview title="Current plan" plan={current}>
       <span class="badge">{money.difference(bill.cost_of(current) - bill.cost_of(pinned))}</span>

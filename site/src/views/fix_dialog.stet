@@ -9,6 +9,7 @@ import ../rules/money
 import ../rules/plan { Plan }
 import ../rules/problems
 import ./change_words { describe_all }
+import ./controls { AcceptButton }
 import ./explanations
 import ./strip { Strip }
 import ./verdict { Explanation }
@@ -42,7 +43,7 @@ pub view FixDialog(goal: Goal) {
     <footer>
       <small>"A fix makes only the changes that it lists, and one Undo takes them all back."</small>
       if @is_choice and problems.can_be_made(@unfixed) {
-        <button on.click={desk.accept(goal.proposal([]))}>"Choose it anyway"</button>
+        <AcceptButton proposal={goal.proposal([])}>"Choose it anyway"</AcceptButton>
       }
       <button on.click={desk.dismiss()}>"Keep my plan"</button>
     </footer>
@@ -63,13 +64,13 @@ view Fix(goal: Goal, extras: [Change], number: Int) {
       <b>{money.dollars(@cost)}</b>
       <small>" {money.difference(@cost - bill.cost_of(goal.base))}"</small>
     </p>
-    <button
+    <AcceptButton
       class.primary={number == 1}
       aria-label="Accept fix {number}"
-      on.click={desk.accept(goal.proposal(extras))}
+      proposal={goal.proposal(extras)}
     >
       "Accept"
-    </button>
+    </AcceptButton>
     <div class="preview"><Strip plan={@outcome}/><Outlook plan={@outcome}/></div>
   </article>
 }

@@ -1,6 +1,6 @@
 .options { display: grid; gap: .85rem }
 .amounts { display: grid; grid-template-columns: 1fr 1fr; gap: .5rem }
-.amounts input { width: 100%; min-width: 0 }
+.amount { width: 100%; min-width: 0 }
 .amounts label, legend { font-size: .86rem; font-weight: 600 }
 
 fieldset { display: block; min-width: 0; margin: 0; padding: 0; border: 0 }

@@ -10,6 +10,7 @@ import ../rules/money
 import ../rules/plan { Plan }
 import ../rules/printer { Binding, Delivery, Paper }
 import ../rules/problems { Problem, Rule }
+import ./controls { BudgetField, ChoiceButton, CopiesField }
 import ./explanations
 import ./words
 
@@ -19,11 +20,11 @@ pub view Options(plan: Plan) {
     <div class="amounts">
       <label>
         "Copies"
-        <input inputmode="numeric" value={plan.copies} on.change={desk.choose([:copies(value)])}/>
+        <CopiesField class="amount" inputmode="numeric"/>
       </label>
       <label>
         "Budget ($)"
-        <input inputmode="numeric" value={plan.budget} on.change={desk.choose([:budget(value)])}/>
+        <BudgetField class="amount" inputmode="numeric"/>
       </label>
     </div>
     <Group title="Pages" note="{plan.signatures} signatures of 16 pages.">
@@ -79,14 +80,14 @@ view Option(plan: Plan, change: Change, label: Str) {
     )
   }
 
-  <button
+  <ChoiceButton
     class="plain option"
     class.blocked={@obstacle is not none}
     aria-pressed={@is_chosen}
     aria-label={explanations.decided(@outcome, change.decision())}
     aria-description={if @obstacle is none { @hint } else { "Blocked: {@hint}" }}
     data-tip={@warning}
-    on.click={desk.choose([change])}
+    wanted={[change]}
   >
     <b>
       if @warning is not none {
@@ -95,7 +96,7 @@ view Option(plan: Plan, change: Change, label: Str) {
       {label}
     </b>
     <small>{@hint}</small>
-  </button>
+  </ChoiceButton>
 }
 
 table short_reason(rule: Rule) -> Str {

@@ -3,10 +3,14 @@ import time
 import widgets/dialog
 import ../desk
 import ../rules/calendar { Day, short_date }
+import ../rules/changes { Change }
 import ../rules/plan { Name, Pages, Plan, Section }
 import ../rules/printer { Ink, Shipment }
 import ../rules/revision
+import ./controls { ChoiceButton, ChoiceForm }
 import ./words
+
+type Entry = filled(Section) | lacking(Text)
 
 pub view SectionForm(plan: Plan, section: Section) {
   live is_new = plan.section(section.id) is none
@@ -20,23 +24,28 @@ pub view SectionForm(plan: Plan, section: Section) {
   var mistake: Text? = none
 
   live photos_on = if @date is some(date) { calendar.from_date(date) } else { none }
+  live entry = read_entry()
+  live wanted: List<Change>? = if @entry is :filled(revised) {
+    revision.changes_for(plan, revised, @before)
+  } else {
+    none
+  }
 
-  fn refuse(why: Str) { @mistake = why }
-
-  fn save() {
-    new_name = Name.of(words.as_shown(@name)) else return refuse("Give the section a short name.")
-    length = @pages else return refuse("Say how many pages it has.")
-    when = @photos_on else return refuse("Choose a date from August 2026 to August 2027.")
+  fn read_entry() -> Entry {
+    new_name = Name.of(words.as_shown(@name)) else return :lacking("Give the section a short name.")
+    length = @pages else return :lacking("Say how many pages it has.")
+    when = @photos_on else return :lacking("Choose a date from August 2026 to August 2027.")
     ink: Ink = if @is_color { :color } else { :black }
+    :filled(Section { id: section.id, name: new_name, pages: length, ink, photos_on: when })
+  }
 
-    @mistake = none
-    revised = Section { id: section.id, name: new_name, pages: length, ink, photos_on: when }
-    desk.choose(revision.changes_for(plan, revised, @before))
+  fn point_out_mistake() {
+    @mistake = if @entry is :lacking(why) { why } else { none }
   }
 
   <dialog.AlertDialog aria-labelledby="form-title" on.close={desk.close_form()}>
     <h2 id="form-title">{@title}</h2>
-    <form on.submit={save()}>
+    <ChoiceForm wanted={@wanted} on.submit={point_out_mistake()}>
       <label>"Name" <input maxlength="40" autofocus value={edit @name}/></label>
       <div class="pair">
         <label>"Number of pages" <input inputmode="numeric" value={edit @pages}/></label>
@@ -58,14 +67,14 @@ pub view SectionForm(plan: Plan, section: Section) {
       if @mistake is some(why) { <p class="alert danger" role="alert">{why}</p> }
       <footer>
         if not @is_new {
-          <button type="button" class="ghost danger" on.click={desk.choose([:remove(section.id)])}>
+          <ChoiceButton type="button" class="ghost danger" wanted={[:remove(section.id)]}>
             "Remove"
-          </button>
+          </ChoiceButton>
         }
         <button type="button" class="end" on.click={desk.close_form()}>"Cancel"</button>
         <button class="primary">"Save"</button>
       </footer>
-    </form>
+    </ChoiceForm>
   </dialog.AlertDialog>
 }
 

@@ -1,11 +1,12 @@
 // The list of sections, to size, color and put in order.
 import icons { Icon }
-import extra/sortable { Sortable }
 import ../desk
 import ../rules/calendar { short_date }
+import ../rules/changes { Change }
 import ../rules/plan { Pages, Plan, Section }
 import ../rules/printer
 import ../rules/problems
+import ./controls { ChoiceButton, SectionOrder }
 import ./marks { InkMark }
 import ./spotlight
 
@@ -25,16 +26,9 @@ pub view Sections(plan: Plan) {
     if plan.sections.is_empty() {
       <p class="empty">"The book is blank. Add its first section."</p>
     }
-    <Sortable
-      class="ladder"
-      items={plan.sections}
-      id={section => section.id}
-      name={section => section.name}
-      label="Sections, in order"
-      on.move={desk.choose([:move(value.id, value.before)])}
-    >
+    <SectionOrder class="ladder">
       view row(section) { <SectionRow plan={plan} section={section}/> }
-    </Sortable>
+    </SectionOrder>
     <p class="advice">"Drag a section to move it. Press its name to set its date."</p>
   </section>
 }
@@ -47,10 +41,6 @@ fn usage(plan: Plan) -> Text {
 view SectionRow(plan: Plan, section: Section) {
   live is_color = section.ink == :color
 
-  fn resize(by: Int) {
-    if Pages.of(section.pages + by) is some(pages) { desk.choose([:resize(section.id, pages)]) }
-  }
-
   <div
     class="section"
     on.pointerenter={spotlight.aim(section.id)}
@@ -61,35 +51,40 @@ view SectionRow(plan: Plan, section: Section) {
       <b>{section.name}</b>
       <PhotoDate plan={plan} section={section}/>
     </button>
-    <button
+    <ChoiceButton
       class="ghost icon small"
       aria-label="{section.name} in color"
       aria-pressed={@is_color}
       data-tip={if @is_color { "Switch to black & white" } else { "Switch to color" }}
-      on.click={desk.choose([:ink(section.id, if @is_color { :black } else { :color })])}
+      wanted={[:ink(section.id, if @is_color { :black } else { :color })]}
     >
       <InkMark ink={section.ink}/>
-    </button>
+    </ChoiceButton>
     <div class="stepper">
-      <button
+      <ChoiceButton
         class="ghost icon small"
         aria-label="Take a page from {section.name}"
         disabled={section.pages == 1}
-        on.click={resize(-1)}
+        wanted={resizing(section, -1)}
       >
         <Icon name={icons.minus}/>
-      </button>
+      </ChoiceButton>
       <span class="length">"{section.pages}"</span>
-      <button
+      <ChoiceButton
         class="ghost icon small"
         aria-label="Add a page to {section.name}"
         disabled={section.pages == printer.max_pages}
-        on.click={resize(1)}
+        wanted={resizing(section, 1)}
       >
         <Icon name={icons.plus}/>
-      </button>
+      </ChoiceButton>
     </div>
   </div>
+}
+
+fn resizing(section: Section, by: Int) -> List<Change> {
+  pages = Pages.of(section.pages + by) else return []
+  [:resize(section.id, pages)]
 }
 
 view PhotoDate(plan: Plan, section: Section) {

@@ -1,0 +1,87 @@
+// The only views that can change the plan or the pin, as app.stet claims. Build a new control from
+// one of these. Each acts only on a click, a key, a drop, or an entry that she has confirmed.
+// No claim can say that, so keep this file small, and give it no task, timer or other handler.
+import extra/sortable { Sortable }
+import widgets/shortcuts { Command }
+import ../desk
+import ../pin
+import ../rules/changes { Change, Proposal }
+import ../rules/editor { Book }
+import ../rules/plan { Section }
+
+pub view ChoiceButton(wanted: List<Change>, children: view(), ...button) {
+  <button on.click={desk.choose(wanted)} ...>children()</button>
+}
+
+// `wanted` is none while the form isn't filled in.
+pub view ChoiceForm(wanted: List<Change>?, children: view(), ...form) {
+  <form on.submit={if wanted is some(filled) { desk.choose(filled) }} ...>
+    children()
+  </form>
+}
+
+pub view CopiesField(...input) {
+  <input value={desk.plan.copies} on.change={desk.choose([:copies(value)])} .../>
+}
+
+pub view BudgetField(...input) {
+  <input value={desk.plan.budget} on.change={desk.choose([:budget(value)])} .../>
+}
+
+pub view SectionOrder(row: view(Section), ...ul) {
+  <Sortable
+    items={desk.plan.sections}
+    id={section => section.id}
+    name={section => section.name}
+    label="Sections, in order"
+    row={row}
+    on.move={desk.choose([:move(value.id, value.before)])}
+    ...
+  />
+}
+
+pub view AcceptButton(proposal: Proposal, children: view(), ...button) {
+  <button on.click={desk.accept(proposal)} ...>children()</button>
+}
+
+pub view OpenButton(book: Book, children: view(), ...button) {
+  <button disabled={book == desk.plan} on.click={desk.open(book)} ...>children()</button>
+}
+
+pub view StartOverButton(children: view(), ...button) {
+  <button disabled={desk.is_example} on.click={desk.start_over()} ...>children()</button>
+}
+
+pub view UndoButton(children: view(), ...button) {
+  <button disabled={not desk.can_undo} on.click={desk.undo()} ...>children()</button>
+}
+
+pub view RedoButton(children: view(), ...button) {
+  <button disabled={not desk.can_redo} on.click={desk.redo()} ...>children()</button>
+}
+
+type Shortcut = undo | redo
+
+const commands = [
+  Command { id: Shortcut.undo, label: "Undo", keys: "mod+z" },
+  Command { id: Shortcut.redo, label: "Redo", keys: "mod+shift+z" },
+]
+
+pub view UndoKeys(children: view(), ...div) {
+  var listener = shortcuts.Listener()
+
+  fn hear(key: KeyEvent) {
+    match @listener.press(key, commands) {
+      some(:undo) => desk.undo()
+      some(:redo) => desk.redo()
+      none => {}
+    }
+  }
+
+  <div on.keydown={hear(event)} ...>children()</div>
+}
+
+// Pins this book, or unpins if it's none.
+pub view SetPinButton(book: Book?, children: view(), ...button) {
+  <button disabled={book == pin.pinned} on.click={pin.set(book)} ...>children()</button>
+}
