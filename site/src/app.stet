@@ -39,6 +39,7 @@ claim never uses Editor.open except [desk.open, Editor.accept]
 claim never uses Editor.undo except [desk.undo]
 claim never uses Editor.redo except [desk.redo]
 claim never uses Editor.new except [desk.load]
+claim never uses desk.save except [desk.accept, desk.open, desk.undo, desk.redo]
 claim never uses Storage.set except [desk.save, pin.set]
 
 view Page() {

@@ -47,6 +47,9 @@ pub fn close_form() { @editing = none }
 
 // Makes the changes that she asked for, or else shows her what blocks them.
 pub fn choose(wanted: [Change]) {
+  // No fix comes along with her choice unless she accepts it.
+  claim before accept(proposal) { proposal.changes == wanted }
+
   goal = Goal.choosing(@plan, wanted)
   if goal.obstacles([]).is_empty() { accept(goal.proposal([])) } else { ask(goal) }
 }
@@ -56,6 +59,10 @@ pub fn ask(goal: Goal) { @asking = goal }
 pub fn dismiss() { @asking = none }
 
 pub fn accept(proposal: Proposal) {
+  // Just what she approved is made, as the one step that an undo reverses.
+  claim before Editor.accept(_, made) { made == proposal }
+  claim Editor.accept.calls.size == 1
+
   (@asking, @editing) = (none, none)
   if @editor.accept(proposal) {
     save()
@@ -75,6 +82,8 @@ pub fn start_over() {
 }
 
 pub fn undo() {
+  claim Editor.undo.calls.size == 1
+
   @editor.undo()
   save()
 }

@@ -85,3 +85,15 @@ fn after_accept_and_undo(take editor: Editor, fix: Proposal) -> Plan {
   if editor.accept(fix) { editor.undo() }
   editor.plan
 }
+
+pub proof fn one_redo_brings_it_back(editor: Editor, fix: Proposal) {
+  require fix.base == editor.plan and fix.outcome() != editor.plan and is_book(fix.outcome())
+  claim after_accept_undo_and_redo(editor, fix) == fix.outcome()
+}
+
+fn after_accept_undo_and_redo(take editor: Editor, fix: Proposal) -> Plan {
+  _ = editor.accept(fix)
+  editor.undo()
+  editor.redo()
+  editor.plan
+}

@@ -10,6 +10,9 @@ pub fn next_after(plan: Plan, id: Int) -> Int? {
 
 // The fewest changes that put this version of a section in the plan, just ahead of `before`.
 pub fn changes_for(plan: Plan, section: Section, before: Int?) -> List<Change> {
+  // The form changes only its own section.
+  claim every change in result { change.decision().section_id() == section.id }
+
   id = section.id
   var needed = List<Change>()
   if plan.section(id) is some(was) {

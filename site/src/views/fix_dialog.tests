@@ -1,4 +1,6 @@
+import json
 import test_tabs { css, open_tab }
+import ../rules/sample { first_plan }
 import ./helpers { gauges, whole_plan }
 
 with test_tabs
@@ -58,6 +60,19 @@ test "one undo reverses a fix of several changes, and one redo brings it back" {
   expect whole_plan(tab) == before
   tab.press("ctrl+shift+z")
   expect whole_plan(tab) == fixed
+}
+
+test "each Accept saves the plan that its own fix describes" {
+  var moved = Plan { ..first_plan, delivery: :june_7 }, without_prom = first_plan
+  moved.sections[4..12].rotate_right(1)
+  without_prom.sections.remove(3)
+  described = [moved, Plan { ..first_plan, binding: :softcover }, without_prom]
+
+  number = each(1..=3)
+  tab = open_tab("/")
+  tab.click("Make it ready…")
+  tab.click("Accept fix {number}")
+  expect tab.stored(:local, "plan") == json.encode(described[number - 1])
 }
 
 test "a fix for one problem says which problems it leaves" {
