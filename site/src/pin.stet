@@ -24,10 +24,13 @@ pub live is_unreadable = @saved.is_unreadable
 pub action set(book: Book?) {
   restart if running
 
-  displaced = copy @saved.value
+  displaced = copy @pinned
   @saved.set(Saved { book })
-  if displaced.book is none { return }
+  if displaced is none { return }
 
   notice = if book is none { "The plan was unpinned." } else { "This replaced the pinned plan." }
-  if await toasts.show_with_button(notice, "Put it back") { @saved.set(displaced) }
+  if not await toasts.show_with_button(notice, "Put it back") { return }
+
+  // If another tab has pinned a plan meanwhile, that one is displaced in its turn.
+  if @pinned == book { @saved.set(Saved { book: displaced }) } else { set(displaced) }
 }

@@ -69,6 +69,16 @@ test "a pin that's replaced or removed can be put back" {
   expect tab.is_visible("Pinned plan, $17,920")
 }
 
+test "putting a pin back doesn't lose the one that another tab has made since" {
+  (here, there) = (open_tab("/"), open_tab("/"))
+  for step in ["Pin this plan", "Softcover", "Compare", "Unpin"] { here.click(step) }
+  for step in ["Pin this plan", "Compare"] { there.click(step) }
+  here.click("Put it back")
+  expect there.is_visible("Pinned plan, $17,920")
+  here.click("Put it back")
+  expect there.is_visible("Pinned plan, $15,220") and not here.is_visible("Put it back")
+}
+
 test "a saved pin that the page couldn't have made isn't offered, and she can pin another" {
   (twins, too_many) = (with_section_ids([1, 2, 1]), with_section_ids(List.filled_by(31, id => id)))
   tab = open_with_pin(first_plan, each(twins, too_many, Plan { ..first_plan, signatures: 9 }))
