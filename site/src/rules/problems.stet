@@ -60,7 +60,7 @@ pub fn is_ready(plan: Plan) -> Bool {
   claim result
     == (can_be_made(plan)
       and (every section in plan.sections { section.ready_on() <= plan.deadline(:final) })
-      and final_load(folded) <= plan.binding.final_room
+      and folded.count(signature => signature.shipment == :final) <= plan.binding.final_room
       and bill.itemize(plan, folded).sum(line => line.amount()) <= plan.budget * 100)
 
   find(plan).is_empty()

@@ -70,6 +70,8 @@ pub spec fn is_scheduled(plan: Plan, signature: Signature) -> Bool {
   (signature.ink == :color) == (any page in signature.pages { page.ink == :color })
     // One late page holds it all back.
     and signature.is_late == (any page in signature.pages { page.ready_on > plan.deadline(:final) })
+    // A late one counts toward the final shipment.
+    and (not signature.is_late or signature.shipment == :final)
     // Otherwise it's promised for the earliest shipment that all its pages can meet.
     and (signature.is_late or can_meet(plan, signature.pages, signature.shipment))
     and every other: Shipment {
