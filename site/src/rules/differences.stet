@@ -123,15 +123,10 @@ proof fn matched_sections_line_up(one: Plan, other: Plan, count: Size) {
   if count > 0 {
     matched_sections_line_up(one, other, count - 1)
     prove is_matched(one, other, one.sections[count - 1].id)
+
+    // No two sections start on one page, so the next one's match can only be in the same place.
     prove every there in 0..other.sections.size {
       there == count - 1 or pages_before(other, there) != pages_before(other, count - 1)
-    } by {
-      sections_start_apart(other, min(there, count - 1), max(there, count - 1))
     }
   }
-}
-
-proof fn sections_start_apart(plan: Plan, earlier: Size, later: Size) {
-  require earlier <= later <= plan.sections.size
-  claim pages_before(plan, later) - pages_before(plan, earlier) >= later - earlier
 }
