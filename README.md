@@ -22,27 +22,35 @@ The plan and the pin are kept in the browser and shared by its tabs. The undo hi
 
 ## The rules, and what checks them
 
-The rules are in site/src/rules, which has no state or views. desk.stet and pin.stet hold the state, and site/src/views draws it. The proofs are about calls that return: they don't rule out a panic.
+The rules are in site/src/rules, which has no state or views. desk.stet and pin.stet hold the state, and site/src/views draws it. The proofs are about calls that return: they don't rule out a panic, and none says what a view draws.
 
 | Rule | Proved | Only tested |
 |-|-|-|
-| Every page belongs to exactly one signature. | The signatures hold pages 1 to the last, sixteen each. The plan being edited never has more pages than its book, and each page of each section is in its place. | That the map draws them. |
-| One late page holds back its signature, and one color page colors it. | Both. A signature that isn't late gets the earliest shipment that all its pages can meet, and no promises that she could keep would put fewer in the final one. | Counting the deadlines back from delivery. |
+| Every page belongs to exactly one signature. | The signatures hold pages 1 to the last, sixteen each. If the sections fit the book, each page of each one is in its place. | That the map draws them. |
+| One late page holds back its signature, and one color page colors it. | Both. A late signature counts toward the final shipment. Any other gets the earliest shipment that all its pages can meet, and no promises that she could keep would put fewer in the final one. | Which pages the map blames. |
+| Deadlines are counted back from delivery. | The final one leaves exactly the binding's weeks, a week for silk to dry and a week for over 600 copies. The others come in order, 11, 7 and 3 weeks before it. Later delivery, fewer copies or giving up silk never brings one forward. | Each binding's weeks, the delivery dates, and writing a day as a date. |
 | A plan is ready only when every page can meet its deadline and the cost fits the budget. | It's ready exactly when it can be bound, no section is late, the final shipment has room and the bill's lines fit the budget. A ready plan promises no page before its photographs exist. The bill equals the signatures' costs plus cover, binding and freight. | The prices, and the figures on the screen. |
-| Her choices never change without her approval. | A change touches only the decision that it names. A fix is applied whole or not at all, and never to a plan other than the one it was offered for. | That only her own actions apply changes, that a change sets the value it names, and that a fix's words match it. |
-| One undo reverses an accepted fix entirely. | Accepting a fix and undoing once gives back the same plan. | The buttons, the keys, redo and saving. |
-| Unavailable choices name their blockers and offer changes that would free them. | Every fix is checked, on every search, before it's offered, so each clears what it was asked to. | Which choices are locked, that the search finds a fix, that a fix keeps her choice and needs all its changes, and which decisions are named. |
+| A fix, or an edit of hers, does what it lists and nothing else. | Each change sets the value that it names, unless a later one overrides it. Every other option, and every other name, size, ink and date, stays. No section comes or goes unless a change says so, and those that aren't moved keep their order. A single move puts its section where it says. The changes are made whole or not at all, and only to the plan that they were offered for. | That a fix's words match its changes, and that the form's changes match what she entered. |
+| Her choices never change without her approval. | Only the controls in views/controls.stet can reach the functions that edit or save the plan or the pin, whatever is added later (see below). Making a choice applies no fix along with it, and accepting applies just the fix that was accepted. | That those controls act only when she uses them, and that each is given the change that its label names. What's pinned and put back, and following another tab. |
+| One undo reverses an accepted fix entirely. | Accepting is one step. Undoing once gives back the same plan, and redoing once gives back the fixed one. | The buttons, the keys and saving. |
+| Unavailable choices name their blockers and offer changes that would free them. | Every fix is checked, on every search, before it's offered. So each clears what it was asked to, doesn't take back her choice, changes no photograph's date, adds or renames no section, and leaves the first and last sections at the ends unless it drops them. | Which choices are locked, that the search finds a fix, that the check has nothing to drop, that a fix needs all its changes, and which decisions are named. |
+| A book can be made, and has at most 30 sections, no two with the same id. | A change to the current plan is taken exactly when it leaves such a book. This is also the type `Book`, which the plan, its history and the pin all have. It's checked at run time when a saved plan or pin is read. | What she's told when one is refused. |
+| Compare shows every difference and no false one. | For any two books, each of the ten figures has one row exactly when it differs. So does each section, if it's in just one book or differs in name, size, ink, date or first page. There are no rows exactly when the books are the same. | The words in the cells, against a model on generated pairs, and that the table draws every row. That a new section can't pass for one in the history, the pin or the example by taking its id. |
 
 The search is greedy, so there may be a gentler fix than those it offers.
+
+**To add a control,** build it from a view in views/controls.stet. The claims at the top of app.stet make the compiler refuse any other handler, task or timer that could change the plan, the pin or their storage, and package.stet stops code from clicking for her. They can't tell a click from another event inside controls.stet. Nor would they see new code in desk.stet or editor.stet that assigned the plan directly. So read a change to those three files, or to pin.stet, with this rule in mind.
 
 ## Where the brief was silent
 
 - The planner picks each signature's shipment, and she steers that by the sections' order, sizes and dates. Today's date plays no part.
 - An option is locked if it would cause a new problem, and has a warning if it would deepen an old one. She may choose a locked one anyway, unless the book couldn't be made at all.
 - Changes to her sections and budget are taken at once, since they're often facts. Only outgrowing the book blocks one. Every fix says which problems it would leave.
-- A fix never changes a photograph's date, and never moves the first or the last section.
+- A fix never changes a photograph's date, and never moves the first or the last section, though it may offer to leave one out.
 - Pages that no section uses are printed blank for autographs, and don't stop a plan from being ready.
 - A late signature counts toward the final shipment. A book has at most 30 sections.
+- A saved plan that the page couldn't have made gives way to the example, and such a pin is left out of Compare. The page says so in both cases.
+- Extra spaces in a section's name are dropped.
 
 ## Stet's parts
 
