@@ -1,3 +1,4 @@
+import json
 import test_tabs { css, open_tab }
 import ./rules/plan { Plan }
 import ./views/helpers { gauges, open_with, whole_plan, with_section_ids }
@@ -31,6 +32,17 @@ test "a change in another tab withdraws this one's offers and its history" {
   there.click("Softcover")
   expect not here.is_visible("Accept fix 1") and here.is_disabled("Undo")
   expect gauges(here)[2] == "$14,500 of $19,500" and whole_plan(here) == whole_plan(there)
+}
+
+test "a tab that slept through another's change doesn't save over it" {
+  tab = open_tab("/")
+  tab.store(:local, "plan", json.encode(Plan { ..example, copies: 333 }), is_heard: false)
+  tab.click("Softcover")
+  expect tab.value("Copies") == "333"
+  expect tab.is_visible("Another tab has changed the plan, so nothing was done.")
+  tab.click("Softcover")
+  expect tab.stored(:local, "plan")
+    == json.encode(Plan { ..example, copies: 333, binding: :softcover })
 }
 
 test "a saved plan that the page couldn't have made gives way to the example" {

@@ -1,3 +1,4 @@
+import json
 import test_tabs { BrowserTab, css, open_tab }
 import ../rules/examples { Edit, crowded, edited }
 import ../rules/sample { first_plan }
@@ -77,6 +78,14 @@ test "putting a pin back doesn't lose the one that another tab has made since" {
   expect there.is_visible("Pinned plan, $17,920")
   here.click("Put it back")
   expect there.is_visible("Pinned plan, $15,220") and not here.is_visible("Put it back")
+}
+
+test "a pin that was made while this tab slept is offered back too" {
+  tab = open_tab("/")
+  theirs = json.encode(Plan { ..first_plan, binding: :softcover })
+  tab.store(:local, "pinned", `{"book":` + theirs + "}", is_heard: false)
+  for step in ["Pin this plan", "Compare", "Put it back"] { tab.click(step) }
+  expect tab.is_visible("Pinned plan, $15,220")
 }
 
 test "a saved pin that the page couldn't have made isn't offered, and she can pin another" {
