@@ -1,4 +1,8 @@
-import test_tabs { open_tab, wait }
+import json
+import test_tabs { BrowserTab, open_tab, wait }
+import ../rules/changes { applied }
+import ../rules/sample { first_plan }
+import ./helpers { enter }
 
 with test_tabs
 
@@ -32,4 +36,41 @@ test "no control acts when it's only shown, pointed at or focused" {
   tab.show()
   tab.reload()
   expect (tab.stored(:local, "plan"), tab.stored(:local, "pinned")) == saved
+}
+
+test "no control saves over a change that was made while this tab slept" {
+  set_time_limit(120s)
+  tab = open_tab("/")
+  for step in ["Pin this plan", "70 lb matte", "176 pages", "Undo", "Compare"] { tab.click(step) }
+
+  // Catching up clears the history, so each run can try only one way of using it.
+  controls = [
+    each("Undo", "Redo", "ctrl+z", "ctrl+shift+z"),
+    "Add a page to Clubs",
+    "Copies",
+    "Budget ($)",
+    "Move Prom",
+    "Accept fix 1",
+    "Save",
+    "Start over",
+    "Go back to it",
+  ]
+  for at, control in controls {
+    if control == "Accept fix 1" { tab.click("Make it ready…") }
+    if control == "Save" { tab.click("Edit Prom") }
+    theirs = json.encode(applied(first_plan, [:photos(4, 274 + at)]))
+    tab.store(:local, "plan", theirs, is_heard: false)
+    use(tab, control)
+    expect tab.stored(:local, "plan") == theirs
+    tab.click("Dismiss")
+  }
+}
+
+fn use(tab: BrowserTab, control: Str) {
+  match control {
+    "ctrl+z" | "ctrl+shift+z" => tab.press(control)
+    "Copies" | "Budget ($)" => enter(tab, control, "300")
+    "Move Prom" => for key in ["space", "down", "space"] { tab.press_in(control, key) }
+    else => tab.click(control)
+  }
 }
