@@ -42,6 +42,9 @@ claim never uses Editor.new except [desk.load]
 claim never uses desk.save except [desk.accept, desk.open, desk.undo, desk.redo]
 claim never uses Storage.set except [desk.save, pin.set]
 
+// No tab saves a plan without first looking at what the others have saved.
+claim before desk.save() { desk.check_up_to_date returned true }
+
 view Page() {
   <UndoKeys class="planner">
     <header class="masthead">

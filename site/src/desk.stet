@@ -45,6 +45,16 @@ pub fn open_blank_form() {
 
 pub fn close_form() { @editing = none }
 
+// A tab that the browser has frozen doesn't hear what the others save. If this one has missed a
+// change, it catches up, tells her and returns false, since she was looking at an older plan.
+pub fn check_up_to_date() -> Bool {
+  seen = copy @plan
+  @saved.read_again()
+  if @plan == seen { return true }
+  toasts.show("Another tab has changed the plan, so nothing was done.", kind: :warning)
+  false
+}
+
 // Makes the changes that she asked for, or else shows her what blocks them.
 pub fn choose(wanted: [Change]) {
   // No fix comes along with her choice unless she accepts it.

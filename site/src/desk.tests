@@ -45,6 +45,16 @@ test "a tab that slept through another's change doesn't save over it" {
     == json.encode(Plan { ..example, copies: 333, binding: :softcover })
 }
 
+test "with no room to save, her changes and their history last until the tab closes" {
+  tab = open_tab("/")
+  tab.click("176 pages")
+  tab.set_storage_full(true)
+  for step in ["160 pages", "Softcover", "70 lb matte"] { tab.click(step) }
+  expect gauges(tab)[2] == "$14,500 of $19,500"
+  tab.click("Undo")
+  expect gauges(tab)[2] == "$15,220 of $19,500"
+}
+
 test "a saved plan that the page couldn't have made gives way to the example" {
   twins = Plan { ..example, sections: [example.sections[0], example.sections[0]] }
   too_many = with_section_ids(List.filled_by(31, id => id))

@@ -24,6 +24,8 @@ pub live is_unreadable = @saved.is_unreadable
 pub action set(book: Book?) {
   restart if running
 
+  // This tab may have been frozen while another pinned a plan.
+  @saved.read_again()
   displaced = copy @pinned
   @saved.set(Saved { book })
   if displaced is none { return }

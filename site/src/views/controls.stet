@@ -3,29 +3,39 @@
 // No claim can say that, so keep this file small, and give it no task, timer or other handler.
 import extra/sortable { Sortable }
 import widgets/shortcuts { Command }
-import ../desk
+import ../desk { check_up_to_date }
 import ../pin
 import ../rules/changes { Change, Proposal }
 import ../rules/editor { Book }
 import ../rules/plan { Section }
 
 pub view ChoiceButton(wanted: List<Change>, children: view(), ...button) {
-  <button on.click={desk.choose(wanted)} ...>children()</button>
+  <button on.click={if check_up_to_date() { desk.choose(wanted) }} ...>
+    children()
+  </button>
 }
 
 // `wanted` is none while the form isn't filled in.
 pub view ChoiceForm(wanted: List<Change>?, children: view(), ...form) {
-  <form on.submit={if wanted is some(filled) { desk.choose(filled) }} ...>
+  <form on.submit={if wanted is some(filled) and check_up_to_date() { desk.choose(filled) }} ...>
     children()
   </form>
 }
 
 pub view CopiesField(...input) {
-  <input value={desk.plan.copies} on.change={desk.choose([:copies(value)])} .../>
+  <input
+    value={desk.plan.copies}
+    on.change={if check_up_to_date() { desk.choose([:copies(value)]) }}
+    ...
+  />
 }
 
 pub view BudgetField(...input) {
-  <input value={desk.plan.budget} on.change={desk.choose([:budget(value)])} .../>
+  <input
+    value={desk.plan.budget}
+    on.change={if check_up_to_date() { desk.choose([:budget(value)]) }}
+    ...
+  />
 }
 
 pub view SectionOrder(row: view(Section), ...ul) {
@@ -35,29 +45,39 @@ pub view SectionOrder(row: view(Section), ...ul) {
     name={section => section.name}
     label="Sections, in order"
     row={row}
-    on.move={desk.choose([:move(value.id, value.before)])}
+    on.move={if check_up_to_date() { desk.choose([:move(value.id, value.before)]) }}
     ...
   />
 }
 
 pub view AcceptButton(proposal: Proposal, children: view(), ...button) {
-  <button on.click={desk.accept(proposal)} ...>children()</button>
+  <button on.click={if check_up_to_date() { desk.accept(proposal) }} ...>
+    children()
+  </button>
 }
 
 pub view OpenButton(book: Book, children: view(), ...button) {
-  <button disabled={book == desk.plan} on.click={desk.open(book)} ...>children()</button>
+  <button disabled={book == desk.plan} on.click={if check_up_to_date() { desk.open(book) }} ...>
+    children()
+  </button>
 }
 
 pub view StartOverButton(children: view(), ...button) {
-  <button disabled={desk.is_example} on.click={desk.start_over()} ...>children()</button>
+  <button disabled={desk.is_example} on.click={if check_up_to_date() { desk.start_over() }} ...>
+    children()
+  </button>
 }
 
 pub view UndoButton(children: view(), ...button) {
-  <button disabled={not desk.can_undo} on.click={desk.undo()} ...>children()</button>
+  <button disabled={not desk.can_undo} on.click={if check_up_to_date() { desk.undo() }} ...>
+    children()
+  </button>
 }
 
 pub view RedoButton(children: view(), ...button) {
-  <button disabled={not desk.can_redo} on.click={desk.redo()} ...>children()</button>
+  <button disabled={not desk.can_redo} on.click={if check_up_to_date() { desk.redo() }} ...>
+    children()
+  </button>
 }
 
 type Shortcut = undo | redo
@@ -72,8 +92,8 @@ pub view UndoKeys(children: view(), ...div) {
 
   fn hear(key: KeyEvent) {
     match @listener.press(key, commands) {
-      some(:undo) => desk.undo()
-      some(:redo) => desk.redo()
+      some(:undo) => if check_up_to_date() { desk.undo() }
+      some(:redo) => if check_up_to_date() { desk.redo() }
       none => {}
     }
   }
