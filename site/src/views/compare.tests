@@ -70,6 +70,15 @@ test "a pin that's replaced or removed can be put back" {
   expect tab.is_visible("Pinned plan, $17,920")
 }
 
+test "a pin can still be put back after she has pinned another" {
+  tab = open_tab("/")
+  for step in ["Pin this plan", "Softcover", "Compare", "Unpin", "Pin this plan", "Put it back"] {
+    tab.click(step)
+  }
+
+  expect tab.is_visible("Pinned plan, $17,920")
+}
+
 test "putting a pin back doesn't lose the one that another tab has made since" {
   (here, there) = (open_tab("/"), open_tab("/"))
   for step in ["Pin this plan", "Softcover", "Compare", "Unpin"] { here.click(step) }
