@@ -79,6 +79,23 @@ test "a pin can still be put back after she has pinned another" {
   expect tab.is_visible("Pinned plan, $17,920")
 }
 
+test "whatever she pins and unpins, each plan that's displaced is on offer" {
+  set_time_limit(120s)
+  tab = open_tab("/")
+  for step in ["Pin this plan", "Compare"] { tab.click(step) }
+  var displaced = List<Text>(), pinned: Text? = "$17,920"
+  for (choice, cost) in [("Softcover", "$15,220"), ("70 lb matte", "$14,500")] {
+    tab.click(choice)
+    if pinned is some(was) { displaced.push(was) }
+    is_unpinning = pinned is not none and each(false, true)
+    tab.click(if is_unpinning { "Unpin" } else { "Pin this plan" })
+    pinned = if is_unpinning { none } else { cost }
+  }
+
+  expect tab.count("Put it back") == displaced.size
+  for cost in displaced { expect tab.count(css("[data-kind]"), showing: cost) == 1 }
+}
+
 test "putting a pin back doesn't lose the one that another tab has made since" {
   (here, there) = (open_tab("/"), open_tab("/"))
   for step in ["Pin this plan", "Softcover", "Compare", "Unpin"] { here.click(step) }
