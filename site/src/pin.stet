@@ -3,7 +3,9 @@
 import json { Json }
 import storage
 import widgets/toasts
+import ./rules/bill
 import ./rules/editor { Book }
+import ./rules/money
 import ./rules/plan { Plan }
 
 // Saved text may have been written by hand, so the plan in it counts only if it's a Book.
@@ -22,17 +24,18 @@ pub live is_unreadable = @saved.is_unreadable
 
 // The pin may be her only copy of a plan, so one that's displaced can be had back.
 pub action set(book: Book?) {
-  restart if running
+  overlap if running
 
   // This tab may have been frozen while another pinned a plan.
   @saved.read_again()
   displaced = copy @pinned
   @saved.set(Saved { book })
-  if displaced is none { return }
 
-  notice = if book is none { "The plan was unpinned." } else { "This replaced the pinned plan." }
+  // Several of these notices may show at once, so each names its plan by the cost.
+  cost = displaced.map(plan => money.dollars(bill.cost_of(plan))) else return
+  notice = "The {cost} plan is no longer pinned."
   if not await toasts.show_with_button(notice, "Put it back") { return }
 
-  // If another tab has pinned a plan meanwhile, that one is displaced in its turn.
+  // If another plan has been pinned meanwhile, that one is displaced in its turn.
   if @pinned == book { @saved.set(Saved { book: displaced }) } else { set(displaced) }
 }
