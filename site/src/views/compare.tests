@@ -186,3 +186,17 @@ test "nor is it when the removed one comes back by starting over" {
   for step in ["Pin this plan", "Start over", "Compare"] { tab.click(step) }
   expect table_rows(tab, 3).last() == "Band | pp. 134–137, color, Feb 1 | Left out"
 }
+
+test "nor when it comes back with a pin that's put back" {
+  tab = open_tab("/")
+  add_section(tab, "Band")
+  for step in ["Pin this plan", "Undo"] { tab.click(step) }
+  tab.reload()
+  for step in ["Compare", "Unpin"] { tab.click(step) }
+  add_section(tab, "Choir")
+  tab.click("Put it back")
+  expect table_rows(tab, 3) == [
+    "Choir | Left out | pp. 146–149, color, Feb 1",
+    "Band | pp. 146–149, color, Feb 1 | Left out",
+  ]
+}
