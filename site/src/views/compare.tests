@@ -192,8 +192,10 @@ test "nor when it comes back with a pin that's put back" {
   add_section(tab, "Band")
   for step in ["Pin this plan", "Undo"] { tab.click(step) }
   tab.reload()
-  for step in ["Compare", "Unpin"] { tab.click(step) }
-  add_section(tab, "Choir")
+  for step in ["Compare", each("Unpin", "Pin this plan")] { tab.click(step) }
+
+  // Another tab has no way to know of the displaced pin.
+  add_section(if each(true, false) { open_tab("/") } else { tab }, "Choir")
   tab.click("Put it back")
   expect table_rows(tab, 3) == [
     "Choir | Left out | pp. 146–149, color, Feb 1",
