@@ -38,7 +38,9 @@ pub var editing: Section? = none
 pub fn open_form(section: Section) { @editing = section }
 
 pub fn open_blank_form() {
-  id = @editor.unused_id(example.sections + (pin.pinned?.sections else []))
+  // Starting at random also avoids ids that can't be seen from here, as in another tab's old pin.
+  first_try = Random.below(1_000_000_000)
+  id = @editor.unused_id(example.sections + (pin.pinned?.sections else []), first_try: first_try)
   photos_on = calendar.day("2027-02-01")
   @editing = Section { id, name: "Untitled", pages: 4, ink: :color, photos_on }
 }

@@ -60,12 +60,12 @@ fn note_ids(edit ids: Set<Int>, sections: [Section]) {
 
 // An id for a new section. Compare matches sections by id, so with that of a past section, or of
 // one that's `elsewhere`, the new one would pass for the old one renamed.
-pub fn Editor.unused_id(self, elsewhere: [Section]) -> Int {
+pub fn Editor.unused_id(self, elsewhere: [Section], first_try: Int = 1) -> Int {
   claim every section in @plan.sections + elsewhere { section.id != result }
   claim not @past_ids.has(result)
 
   known = @plan.sections + elsewhere
-  var id = 1
+  var id = first_try
   while @past_ids.has(id) or known.any(section => section.id == id) { id += 1 }
 
   id
