@@ -90,3 +90,12 @@ test "with every section removed, the book is blank and can be started again" {
   tab.click("Save")
   expect tab.is_visible("Band, pp. 1–4")
 }
+
+test "what she has typed outlasts a change in another tab" {
+  (here, there) = (open_tab("/"), open_tab("/"))
+  here.click("Add section")
+  here.type("Name", "Band")
+  there.click("Softcover")
+  here.click("Save")
+  expect there.is_visible("Band, pp. 146–149") and there.is_visible("Ready for the printer")
+}
