@@ -1,4 +1,7 @@
-import test_tabs { css, open_tab }
+import json
+import test_tabs { css, open_tab, wait }
+import ../rules/changes { applied }
+import ../rules/sample { first_plan }
 import ./helpers { gauges, whole_plan }
 
 with test_tabs
@@ -98,4 +101,47 @@ test "what she has typed outlasts a change in another tab" {
   there.click("Softcover")
   here.click("Save")
   expect there.is_visible("Band, pp. 146–149") and there.is_visible("Ready for the printer")
+}
+
+test "whatever else another tab changes, saving the form keeps the work of both" {
+  set_time_limit(120s)
+  band = Section { id: 20, name: "Band", pages: 1, ink: :black, photos_on: 0 }
+
+  // Prom is 4, and its form says that it comes before 5.
+  theirs: List<Change> = each(
+    [:copies(300)],
+    [:rename(5, "Class of 2027"), :resize(5, 20), :ink(5, :black), :photos(5, 0)],
+    [:remove(5)],
+    [:move(5, 2)],
+    [:move(4, none)],
+    [:add(band), :move(20, 5)],
+  )
+  tab = open_tab("/")
+  tab.click("Edit Prom")
+  tab.type("Name", "Formal")
+  tab.store(:local, "plan", json.encode(applied(first_plan, theirs)))
+  tab.click("Save")
+  expect tab.stored(:local, "plan")
+    == json.encode(applied(first_plan, theirs + [Change.rename(4, "Formal")]))
+}
+
+test "a place that she has picked stays picked, unless another tab removes it" {
+  (removed, neighbor) = each((7, "Clubs"), (9, "Seniors"))
+  tab = open_tab("/")
+  tab.click("Edit Prom")
+  tab.type("Place", "Before Clubs")
+  tab.store(:local, "plan", json.encode(applied(first_plan, [:remove(removed)])))
+  tab.click("Save")
+  expect tab.texts(css(".section b")).join(", ").contains("Prom, {neighbor}")
+}
+
+test "if another tab changes the form's own section, the form closes and she's told" {
+  theirs: Change =
+    each(:remove(4), :rename(4, "Ball"), :resize(4, 5), :ink(4, :black), :photos(4, 0))
+  tab = open_tab("/")
+  tab.click("Edit Prom")
+  tab.store(:local, "plan", json.encode(applied(first_plan, [theirs])))
+  wait(1m)
+  expect tab.is_visible("Another tab has changed Prom, so its form was closed.")
+  expect not tab.is_visible("Save")
 }
