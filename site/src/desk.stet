@@ -109,8 +109,15 @@ fn load() -> Editor { Editor(@saved.value) }
 
 fn save() { @saved.set(@editor.plan) }
 
-// This tab's history and open dialogs are about an older plan, and would erase the other's work.
+// This tab's history and offers are about an older plan, and would erase the other's work. So would
+// the form, but only if its own section has changed.
 fn follow_other_tab() {
+  older = copy @plan
   @editor = load()
-  (@asking, @editing) = (none, none)
+  @asking = none
+  if @editing is some(section) and @plan.section(section.id) != older.section(section.id) {
+    notice = "Another tab has changed {section.name}, so its form was closed."
+    toasts.show(notice, kind: :warning, duration: 0s)
+    close_form()
+  }
 }

@@ -57,11 +57,12 @@ test "no control saves over a change that was made while this tab slept" {
   ]
   for at, control in controls {
     if control == "Accept fix 1" { tab.click("Make it ready…") }
-    if control == "Save" { tab.click("Edit Prom") }
+    if control == "Save" { tab.click("Edit Clubs") }
     theirs = json.encode(applied(first_plan, [:photos(4, 274 + at)]))
     tab.store(:local, "plan", theirs, is_heard: false)
     use(tab, control)
     expect tab.stored(:local, "plan") == theirs
+    if control == "Save" { tab.click("Cancel") }
     tab.click("Dismiss")
   }
 }

@@ -12,6 +12,9 @@ import ./words
 
 type Entry = filled(Section) | lacking(Text)
 
+// Just ahead of the section with this id, or else at the end.
+data Place { before: Int? }
+
 pub view SectionForm(plan: Plan, section: Section) {
   live is_new = plan.section(section.id) is none
   live title = if @is_new { Text("Add a section") } else { "Edit {section.name}" }
@@ -20,8 +23,14 @@ pub view SectionForm(plan: Plan, section: Section) {
   var pages: Pages? = section.pages
   var date: time.Date? = calendar.to_date(section.photos_on)
   var is_color = section.ink == :color
-  var before: Int? = first_place(plan, section.id)
+  var picked: Place? = none
   var mistake: Text? = none
+
+  // Another tab may move or remove sections while the form is open.
+  live before = match @picked {
+    some(place) if is_in(plan, place) => place.before
+    else => first_place(plan, section.id)
+  }
 
   live photos_on = if @date is some(date) { calendar.from_date(date) } else { none }
   live entry = read_entry()
@@ -56,7 +65,7 @@ pub view SectionForm(plan: Plan, section: Section) {
       }
       <label>
         "Place"
-        <select value={edit @before}>
+        <select value={@before} on.change={@picked = Place { before: value }}>
           for other in plan.sections {
             if other.id != section.id { <option value="{other.id}">"Before {other.name}"</option> }
           }
@@ -76,6 +85,10 @@ pub view SectionForm(plan: Plan, section: Section) {
       </footer>
     </ChoiceForm>
   </dialog.AlertDialog>
+}
+
+fn is_in(plan: Plan, place: Place) -> Bool {
+  place.before is none or plan.sections.any(section => section.id == place.before)
 }
 
 // A new section goes ahead of the last one, which is usually the index.
