@@ -72,6 +72,16 @@ test "copies that she can't afford go back unless she chooses them anyway" {
   expect tab.is_visible("Not ready: 3 problems")
 }
 
+test "Ctrl+Z reverses a fix that she reached from the Copies field" {
+  tab = open_tab("/")
+  before = whole_plan(tab)
+  enter(tab, "Copies", "500")
+  tab.click("Accept fix 1")
+  expect tab.is_focused("Copies") and gauges(tab)[2] == "$20,585 of $20,600"
+  tab.press("ctrl+z")
+  expect gauges(tab)[2] == "$17,920 of $19,500" and whole_plan(tab) == before
+}
+
 test "a dollar decides whether a plan is ready" {
   tab = open_tab("/")
   tab.click("Softcover")
