@@ -75,3 +75,27 @@ fn use(tab: BrowserTab, control: Str) {
     else => tab.click(control)
   }
 }
+
+test "the undo keys work wherever the focus is, once her entry is confirmed" {
+  set_time_limit(120s)
+  tab = open_tab("/")
+  field = each("Copies", "Budget ($)")
+  enter(tab, field, "300")
+  entered = tab.stored(:local, "plan")
+  for focused in [field, "Copies", "Budget ($)", "Softcover", "Spreads", "Move Prom", "Edit Prom"] {
+    tab.press_in(focused, "ctrl+z")
+    expect tab.stored(:local, "plan") == json.encode(first_plan) and tab.value(field) != "300"
+    tab.press("ctrl+shift+z")
+    expect tab.stored(:local, "plan") == entered and tab.value(field) == "300"
+  }
+}
+
+test "they leave the plan alone while she's typing, or has entered what isn't a number" {
+  set_time_limit(120s)
+  tab = open_tab("/")
+  tab.click("Softcover")
+  field = each("Copies", "Budget ($)")
+  if each(true, false) { tab.type(field, "300") } else { enter(tab, field, "lots") }
+  tab.press("ctrl+z")
+  expect tab.stored(:local, "plan") == json.encode(applied(first_plan, [:binding(:softcover)]))
+}
