@@ -1,6 +1,6 @@
 // The only views that can change the plan or the pin, as app.stet claims. Build a new control from
 // one of these. Each acts only on a click, a key, a drop, or an entry that she has confirmed.
-// No claim can say that, so keep this file small, and give it no task, timer or other handler.
+// No claim can say that, so keep this file small, and let nothing else in it reach the plan.
 import extra/sortable { Sortable }
 import widgets/shortcuts { Command }
 import ../desk { check_up_to_date }
@@ -22,20 +22,20 @@ pub view ChoiceForm(wanted: List<Change>?, children: view(), ...form) {
   </form>
 }
 
+// While the focused field has an entry that she hasn't confirmed, the undo keys are for its text.
+var is_typing = false
+
+fn confirm_entry(change: Change) {
+  @is_typing = false
+  if check_up_to_date() { desk.choose([change]) }
+}
+
 pub view CopiesField(...input) {
-  <input
-    value={desk.plan.copies}
-    on.change={if check_up_to_date() { desk.choose([:copies(value)]) }}
-    ...
-  />
+  <input value={desk.plan.copies} on.change={confirm_entry(:copies(value))} .../>
 }
 
 pub view BudgetField(...input) {
-  <input
-    value={desk.plan.budget}
-    on.change={if check_up_to_date() { desk.choose([:budget(value)]) }}
-    ...
-  />
+  <input value={desk.plan.budget} on.change={confirm_entry(:budget(value))} .../>
 }
 
 pub view SectionOrder(row: view(Section), ...ul) {
@@ -91,14 +91,17 @@ pub view UndoKeys(children: view(), ...div) {
   var listener = shortcuts.Listener()
 
   fn hear(key: KeyEvent) {
-    match @listener.press(key, commands) {
+    in_text_field = key.in_text_field and @is_typing
+    match @listener.press(KeyEvent { ..key, in_text_field }, commands) {
       some(:undo) => if check_up_to_date() { desk.undo() }
       some(:redo) => if check_up_to_date() { desk.redo() }
       none => {}
     }
   }
 
-  <div on.keydown={hear(event)} ...>children()</div>
+  <div on.keydown={hear(event)} on.input={@is_typing = true} on.focusin={@is_typing = false} ...>
+    children()
+  </div>
 }
 
 // Pins this book, or unpins if it's none.
