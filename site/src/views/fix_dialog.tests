@@ -1,7 +1,7 @@
 import json
 import test_tabs { css, open_tab }
 import ../rules/sample { first_plan }
-import ./helpers { gauges, whole_plan }
+import ./helpers { enter, gauges, whole_plan }
 
 with test_tabs
 
@@ -82,4 +82,15 @@ test "a fix for one problem says which problems it leaves" {
     == "Not ready: The final shipment has 2 signatures too many."
   tab.click("Accept fix 1")
   expect tab.is_visible("Not ready: 1 problem")
+}
+
+test "if two sections have one name, a fix says which it would leave out" {
+  tab = open_tab("/")
+  tab.click("Edit Homecoming")
+  enter(tab, "Name", "Dance")
+  tab.click("Edit Prom")
+  enter(tab, "Name", "Dance")
+  tab.click("Make it ready…")
+  expect tab.texts(css(".fix .changes li")).last() == "Leave Dance (2 of 2) out of the book"
+  expect tab.texts(css(".obstacles strong"))[0] == "Dance (2 of 2) is 7 days late."
 }
