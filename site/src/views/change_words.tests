@@ -1,7 +1,8 @@
+import unicode
 import ../rules/calendar { day }
 import ../rules/examples { Edit, edited }
 import ../rules/fixes { Goal }
-import ../rules/plan { Section }
+import ../rules/plan { Name, Section }
 import ../rules/sample { first_plan }
 
 test "each kind of change says just what it does" {
@@ -27,5 +28,31 @@ test "no change in a fix goes unmentioned" (edits: List<Edit>, wanted: Edit) {
   goal = Goal.choosing(plan, [wanted.change(plan)])
   for extras in fixes.find(goal) {
     expect describe_all(goal.proposal([]).outcome(), extras).size == extras.size
+  }
+}
+
+fn changes_to(id: Int) -> List<Change> {
+  [:remove(id), :resize(id, 1), :ink(id, :black), :photos(id, 0), :move(id, none), :move(0, id)]
+}
+
+test "fixes to different sections never read the same, whatever they're called" {
+  var sections = List<Section>()
+  for id in 0..4 {
+    // The first two look alike, though their accents are typed differently.
+    name: Name = each("Caf\u{e9}", "Cafe\u{301}", "Band")
+    sections.push(Section { ..first_plan.sections[0], id, name })
+  }
+
+  plan = Plan { ..first_plan, sections }
+  var sentences = Set<Text>()
+  for change in [1, 2, 3].flat_map(changes_to) {
+    expect sentences.add(unicode.nfc(describe_all(plan, [change])[0]))
+  }
+
+  // A section is called the same all through a fix, though its namesakes move or go.
+  for earlier in changes_to(1) {
+    for change in changes_to(2) {
+      expect describe_all(plan, [earlier, change])[1] == describe_all(plan, [change])[0]
+    }
   }
 }
