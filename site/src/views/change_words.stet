@@ -6,9 +6,13 @@ import ../rules/plan { Plan }
 import ./explanations { ink_words, name_of, section_of }
 import ../rules/printer
 
-// Gives one sentence for each change, in terms of the plan as the earlier ones leave it.
+// Gives one sentence for each change, in terms of the plan as the earlier ones leave it. Their
+// moves and removals are left out of that, since they would renumber sections that share a name.
 pub fn describe_all(plan: Plan, changes: [Change]) -> List<Text> {
-  List.filled_by(changes.size, at => describe(applied(plan, changes[..at]), changes[at]))
+  List.filled_by(changes.size, at => {
+    earlier = changes[..at].filter(change => not (change is :move(_, _) | :remove(_)))
+    describe(applied(plan, earlier), changes[at])
+  })
 }
 
 fn describe(plan: Plan, change: Change) -> Text {

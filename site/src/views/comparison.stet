@@ -4,7 +4,7 @@ import ../rules/differences { Figure }
 import ../rules/editor { Book }
 import ../rules/money
 import ../rules/plan { Plan }
-import ./explanations { ink_words, name_of }
+import ./explanations { ink_words, section_of }
 import ./text_table { Row }
 import ./words
 
@@ -21,7 +21,7 @@ pub fn rows(pinned: Book, current: Book) -> List<Row> {
   })
 
   of_sections = differences.sections(pinned, current).map(id => {
-    name = current.section(id)?.name else name_of(pinned, id)
+    name = current.section(id)?.name else section_of(pinned, id).name
     Row { id: "{id}", cells: [name, summary(pinned, id, name), summary(current, id, name)] }
   })
 

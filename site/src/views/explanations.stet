@@ -1,4 +1,5 @@
 // Puts problems and decisions into words.
+import unicode
 import ../rules/calendar { short_date }
 import ../rules/changes { Decision }
 import ../rules/money
@@ -70,15 +71,23 @@ pub fn ink_words(ink: Ink) -> Text { ink.label.lower_ascii() }
 
 pub fn place_of(plan: Plan, id: Int) -> Text {
   words.page_range(
-    signatures.pages_before(plan, position_of(plan, id)) + 1,
+    signatures.pages_before(plan, position_of(plan.sections, id)) + 1,
     section_of(plan, id).pages,
   )
 }
 
-fn position_of(plan: Plan, id: Int) -> Size {
-  plan.sections.find_where(section => section.id == id) else panic("no section has this id")
+fn position_of(sections: [Section], id: Int) -> Size {
+  sections.find_where(section => section.id == id) else panic("no section has this id")
 }
 
-pub fn section_of(plan: Plan, id: Int) -> read Section { plan.sections[position_of(plan, id)] }
+pub fn section_of(plan: Plan, id: Int) -> read Section {
+  plan.sections[position_of(plan.sections, id)]
+}
 
-pub fn name_of(plan: Plan, id: Int) -> Text { section_of(plan, id).name }
+// Sections that share a name are numbered from the front of the book, as in "Divider (2 of 3)".
+pub fn name_of(plan: Plan, id: Int) -> Text {
+  name = section_of(plan, id).name
+  namesakes = plan.sections.filter(other => unicode.name_key(other.name) == unicode.name_key(name))
+  if namesakes.size == 1 { return name }
+  "{name} ({position_of(namesakes, id) + 1} of {namesakes.size})"
+}
