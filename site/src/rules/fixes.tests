@@ -23,6 +23,12 @@ test "a short budget is met by the most copies that it can buy, or by the least 
   expect fixes.has([:copies(360)]) and fixes.has([:budget(17_950)])
 }
 
+test "those copies count what a shorter run saves in rush fees" {
+  // 400 softcover copies cost exactly this.
+  plan = Plan { ..first_plan, binding: :softcover, copies: 700, budget: 15_220 }
+  expect find(Goal.mending(plan, :budget)).has([:copies(400)])
+}
+
 test "a date that no deadline could meet may still be entered" {
   expect Goal.choosing(first_plan, [:photos(1, 358)]).works([])
 }
