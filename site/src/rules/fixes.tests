@@ -1,4 +1,6 @@
+import ./bill
 import ./examples { Edit, crowded, edited }
+import ./printer { Binding, Delivery }
 import ./sample { first_plan }
 
 test "the first plan is made ready by a later week and a move, another binding, or no prom" {
@@ -27,6 +29,15 @@ test "those copies count what a shorter run saves in rush fees" {
   // 400 softcover copies cost exactly this.
   plan = Plan { ..first_plan, binding: :softcover, copies: 700, budget: 15_220 }
   expect find(Goal.mending(plan, :budget)).has([:copies(400)])
+}
+
+test "whatever she had ordered, a budget that just buys some copies is offered that many" {
+  (binding, delivery) = (each(Binding.softcover, Binding.hardcover), each(Delivery.all))
+  affordable = Plan { ..first_plan, binding, delivery, copies: each(200, 590, 600) }
+  budget = bill.cost_of(affordable).ceil_div(100)
+  plan = Plan { ..affordable, budget, copies: each(601, 700, 2000) }
+  over = problems.find(plan).last() else panic("it isn't over budget")
+  expect remedies.for_problem(plan, over, []).has([:copies(affordable.copies)])
 }
 
 test "a date that no deadline could meet may still be entered" {
