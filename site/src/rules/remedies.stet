@@ -5,7 +5,6 @@ import ./changes { Change, Decision }
 import ./plan { Budget, Plan, Section }
 import ./printer { Binding, Copies, Delivery, Paper }
 import ./problems { Problem }
-import ./signatures
 
 // The first change is the point of the step, and any others make room for it.
 pub type Step = List<Change>
@@ -27,8 +26,7 @@ pub fn for_problem(plan: Plan, problem: Problem, kept: [Decision]) -> List<Step>
         + removals(plan, last)
         + all_at_once(plan, last)
     }
-    :budget =>
-      savings(plan, kept) + fewer_copies(plan, problem.excess) + more_money(plan, problem.excess)
+    :budget => savings(plan, kept) + fewer_copies(plan) + more_money(plan, problem.excess)
   }
 
   steps.filter(step => not step.is_empty() and not step.any(change => kept.has(change.decision())))
@@ -124,13 +122,16 @@ fn moves(plan: Plan) -> List<Step> {
   steps
 }
 
-// The most copies that she can afford, rounded down to a ten.
-fn fewer_copies(plan: Plan, cents_over: Int) -> List<Step> {
-  folded = signatures.fold(plan)
-  one_copy = bill.total(Plan { ..plan, copies: 101 }, folded)
-    - bill.total(Plan { ..plan, copies: 100 }, folded)
-  copies = Copies.of((plan.copies - cents_over.ceil_div(one_copy)) / 10 * 10) else return []
-  only(:copies(copies))
+// The most copies that she can afford, rounded down to a ten. Each run is priced in full, since a
+// shorter one may have later deadlines, and so fewer rush fees.
+fn fewer_copies(plan: Plan) -> List<Step> {
+  var smaller = copy plan
+  for tens in reverse printer.min_copies.ceil_div(10)..=plan.copies / 10 {
+    smaller.copies = 10 * tens
+    if bill.cost_of(smaller) <= plan.budget_cents() { return only(:copies(smaller.copies)) }
+  }
+
+  []
 }
 
 // The budget that the plan needs, rounded up to $50.
