@@ -1,5 +1,5 @@
 import json
-import test_tabs { css, open_tab }
+import test_tabs { css, open_tab, role, wait }
 import ../rules/sample { first_plan }
 import ./helpers { enter, gauges, whole_plan }
 
@@ -29,6 +29,14 @@ test "a fix's strip draws each section at its size and in its ink" {
       "flex-grow: {pages};"
     )
   }
+}
+
+test "the keyboard can find out where a fix puts each section" {
+  tab = open_tab("/")
+  tab.click("Make it ready…")
+  tab.press_in("Accept fix 1", "tab")
+  wait(1s)
+  expect tab.has_text(role(:tooltip), "Prom pp. 30–35, Spring sports pp. 36–47, Seniors pp. 48–69")
 }
 
 test "looking at fixes changes nothing" {
