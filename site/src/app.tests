@@ -14,6 +14,16 @@ test "every view fits a phone, a tablet and a laptop" {
   }
 }
 
+test "wherever the pointer gets a tip, the keyboard has a stop that gives one" {
+  set_time_limit(120s)
+  tab = open_tab("/")
+  stop = ":is(button, [tabindex='0'])[data-tip]"
+  for step in ["Pin this plan", "Schedule", "Bill", "Compare", "Terms", "Make it ready…"] {
+    tab.click(step)
+    expect tab.count(css("[data-tip]")) == tab.count(css("{stop}, {stop} [data-tip]"))
+  }
+}
+
 test "both clicks of a double click count when they stay on one control" {
   tab = open_tab("/")
   tab.resize(1440, 900)
