@@ -3,10 +3,11 @@ import ../rules/calendar { short_date }
 import ../rules/plan { Plan }
 import ../rules/runs
 import ../rules/signatures
+import ./explanations { place_of }
 import ./marks
 
 pub view Strip(plan: Plan) {
-  <ol class="strip" aria-label="Each signature's deadline">
+  <ol class="strip" aria-label="Each signature's deadline" tabindex="0" data-tip={contents(plan)}>
     for signature in signatures.fold(plan) {
       <li class="shipment-{signature.shipment.name}" class.late={signature.is_late}>
         <div class="slivers">
@@ -24,4 +25,10 @@ pub view Strip(plan: Plan) {
       </li>
     }
   </ol>
+}
+
+// Only a pointer can reach the slivers' own tips, so the keyboard gets them all in one.
+fn contents(plan: Plan) -> Text {
+  if plan.sections.is_empty() { return "The book is blank." }
+  plan.sections.map(section => "{section.name} {place_of(plan, section.id)}").join(", ")
 }
