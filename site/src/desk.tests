@@ -63,6 +63,15 @@ test "a saved plan that the page couldn't have made gives way to the example" {
   expect gauges(tab)[2] == "$17,920 of $19,500"
 }
 
+test "if what's saved turns unreadable, the plan that's open isn't called the example" {
+  tab = open_tab("/")
+  tab.click("Softcover")
+  tab.store(:local, "plan", "junk")
+  expect gauges(tab)[2] == "$15,220 of $19,500"
+  expect tab.texts(css(".alert"))
+    == ["Your saved plan couldn't be read. Your next change will save this one in its place."]
+}
+
 test "no section can be added past the printer's limit" {
   count = each(29, 30)
   sections = List.filled_by(count, id => Section { ..example.sections[0], id })
