@@ -72,6 +72,19 @@ test "if what's saved turns unreadable, the plan that's open isn't called the ex
     == ["Your saved plan couldn't be read. Your next change will save this one in its place."]
 }
 
+test "however it learns of that, it says that the plan is the example just when it is" {
+  tab = open_tab("/")
+  if each(false, true) { tab.click("Softcover") }
+  tab.store(:local, "plan", each(Text("junk"), json.encode(Plan { ..example, signatures: 9 })))
+  if each(false, true) { tab.reload() }
+  expect tab.has_text(css(".alert"), "the example") == tab.is_disabled("Start over")
+
+  tab.click("70 lb matte")
+  changed = whole_plan(tab)
+  tab.reload()
+  expect whole_plan(tab) == changed and tab.count(css(".alert")) == 0
+}
+
 test "no section can be added past the printer's limit" {
   count = each(29, 30)
   sections = List.filled_by(count, id => Section { ..example.sections[0], id })
