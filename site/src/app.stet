@@ -58,7 +58,11 @@ view Page() {
     </header>
     if desk.is_save_unreadable {
       <p class="alert warning" role="alert">
-        "Your saved plan couldn't be read, so this is the example."
+        if desk.is_example {
+          "Your saved plan couldn't be read, so this is the example."
+        } else {
+          "Your saved plan couldn't be read. Your next change will save this one in its place."
+        }
       </p>
     }
     <main>
