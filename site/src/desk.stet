@@ -101,6 +101,8 @@ pub fn undo() {
 }
 
 pub fn redo() {
+  claim Editor.redo.calls.size == 1
+
   @editor.redo()
   save()
 }

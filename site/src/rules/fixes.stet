@@ -16,6 +16,13 @@ pub data Goal { base: Plan, wanted: List<Change> = [], tolerated: List<Rule> = [
 // One of the printer's options is blocked by any rule that it would newly break. Her sections and
 // her budget are often facts, such as the date of prom, so only the firm rules block those.
 pub fn Goal.choosing(plan: Plan, wanted: [Change]) -> Goal {
+  claim result.base == plan and result.wanted == wanted
+
+  // She's never offered a book that can't be made.
+  claim if problems.can_be_made(plan) {
+    every rule in result.tolerated { not (rule is :fit | :spine | :minimum_run) }
+  }
+
   tolerated = if wanted.any(is_printer_option) {
     problems.broken_rules(plan)
   } else {
@@ -30,6 +37,13 @@ fn is_printer_option(change: Change) -> Bool {
 }
 
 pub fn Goal.mending(plan: Plan, rule: Rule) -> Goal {
+  claim result.base == plan and result.wanted.is_empty()
+
+  // A fix for one problem clears that one, and brings no new one.
+  claim every other in result.tolerated {
+    other != rule and any problem in problems.find(plan) { problem.rule == other }
+  }
+
   Goal { base: plan, tolerated: problems.broken_rules(plan).filter(other => other != rule) }
 }
 
