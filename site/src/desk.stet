@@ -19,6 +19,9 @@ live saved =
 
 var editor = load()
 
+// Only her controls can save, so this fails any test in which other code changes the plan.
+tested claim @editor.plan == @saved.value
+
 pub live plan = @editor.plan
 pub live folded = signatures.fold(@plan)
 pub live cost = bill.total(@plan, @folded)
