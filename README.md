@@ -8,6 +8,15 @@ It's written in Stet and runs in the browser, with no server. Stet's pages are e
     stet test           # runs the tests, some of which need Chromium
     stet prove          # proves the claims
 
+## Questions for the owner
+
+1. **Should a deadline that has passed stop a plan from being ready?** Today's date plays no part, so on March 1 a plan with signatures due February 22 is "Ready for the printer". The earliest deadline of any plan is January 11, 2027. To do better, the page would have to ask which signatures she has sent.
+2. **Should Undo outlast a reload?** It doesn't, nor a change in another tab. After either, an accepted fix stands, and a plan that **Start over** or **Go back to it** replaced is gone. A displaced pin is on offer for ten seconds. The page could save the history, or ask before replacing a plan or a pin.
+3. **Should blank pages stop a plan from being ready?** They don't, even if the book has no sections at all. There could be a limit, or a warning.
+4. **May a fix make something else worse?** A fix for the budget may make a late section later, and the first way offered to make room for a page may put a ready plan over budget. Each says what it would leave. Such fixes could be listed last, or dropped.
+5. **May a fix leave out the first or the last section?** It may, so a late index can be offered for removal. Otherwise some plans would have no fix.
+6. **Must her last minute of work outlast a browser's crash?** It may not. Stet's `:unsent` storage would keep it, but plans that are already saved would have to be moved there.
+
 ## Using it
 
 It opens on a plan that isn't ready. Press **Make it ready…** to see ways to fix that, or work it out yourself.
@@ -16,9 +25,9 @@ It opens on a plan that isn't ready. Press **Make it ready…** to see ways to f
 - **Sections** are dragged into order, sized, and switched between color and black & white. Press one, in the list or on the map, to set the date of its photographs.
 - **Spreads** maps every page, with each signature's deadline, ink and cost. **Schedule** shows what to promise for each shipment, **Bill** itemizes the cost, and **Terms** has the printer's rules.
 - **Pin this plan**, try something else, and see the two under **Compare**.
-- Ctrl+Z undoes and Ctrl+Shift+Z redoes, with ⌘ on a Mac.
+- Ctrl+Z undoes and Ctrl+Shift+Z redoes, with ⌘ on a Mac. While she's typing, they undo and redo her text.
 
-The plan and the pin are kept in the browser and shared by its tabs. The undo history lasts until a reload, or until another tab changes the plan.
+The plan and the pin are kept in the browser and shared by its tabs. The undo history lasts until a reload, or until another tab changes the plan. An open form stays open through such a change, unless it's to the form's own section. A tab that slept through one catches up at her next change, and tells her in place of making it.
 
 ## The rules, and what checks them
 
@@ -29,28 +38,29 @@ The rules are in site/src/rules, which has no state or views. desk.stet and pin.
 | Every page belongs to exactly one signature. | The signatures hold pages 1 to the last, sixteen each. If the sections fit the book, each page of each one is in its place. | That the map draws them. |
 | One late page holds back its signature, and one color page colors it. | Both. A late signature counts toward the final shipment. Any other gets the earliest shipment that all its pages can meet, and no promises that she could keep would put fewer in the final one. | Which pages the map blames. |
 | Deadlines are counted back from delivery. | The final one leaves exactly the binding's weeks, a week for silk to dry and a week for over 600 copies. The others come in order, 11, 7 and 3 weeks before it. Later delivery, fewer copies or giving up silk never brings one forward. | Each binding's weeks, the delivery dates, and writing a day as a date. |
-| A plan is ready only when every page can meet its deadline and the cost fits the budget. | It's ready exactly when it can be bound, no section is late, the final shipment has room and the bill's lines fit the budget. A ready plan promises no page before its photographs exist. The bill equals the signatures' costs plus cover, binding and freight. | The prices, and the figures on the screen. |
+| A plan is ready only when every page can meet its deadline and the cost fits the budget. | It's ready exactly when it can be bound, no section is late, the final shipment has room and the bill's lines fit the budget. A ready plan promises no page before its photographs exist. The bill equals the signatures' costs plus cover, binding and freight. | The prices, the spine's thickness, each binding's limits, and the figures on the screen. |
 | A fix, or an edit of hers, does what it lists and nothing else. | Each change sets the value that it names, unless a later one overrides it. Every other option, and every other name, size, ink and date, stays. No section comes or goes unless a change says so, and those that aren't moved keep their order. A single move puts its section where it says. The changes are made whole or not at all, and only to the plan that they were offered for. | That a fix's words match its changes, and that the form's changes match what she entered. |
-| Her choices never change without her approval. | Only the controls in views/controls.stet can reach the functions that edit or save the plan or the pin, whatever is added later (see below). Making a choice applies no fix along with it, and accepting applies just the fix that was accepted. | That those controls act only when she uses them, and that each is given the change that its label names. What's pinned and put back, and following another tab. |
+| Her choices never change without her approval. | Only the controls in views/controls.stet can reach the functions that edit or save the plan or the pin, whatever is added later (see below). Making a choice applies no fix along with it, and accepting applies just the fix that was accepted. No plan is saved until a check for other tabs' changes has passed. | That those controls act only when she uses them, and that each is given the change that its label names. That nothing changes the plan without saving it, after every event of every page test. What's pinned and put back, and noticing and following another tab. |
 | One undo reverses an accepted fix entirely. | Accepting is one step. Undoing once gives back the same plan, and redoing once gives back the fixed one. | The buttons, the keys and saving. |
-| Unavailable choices name their blockers and offer changes that would free them. | Every fix is checked, on every search, before it's offered. So each clears what it was asked to, doesn't take back her choice, changes no photograph's date, adds or renames no section, and leaves the first and last sections at the ends unless it drops them. | Which choices are locked, that the search finds a fix, that the check has nothing to drop, that a fix needs all its changes, and which decisions are named. |
-| A book can be made, and has at most 30 sections, no two with the same id. | A change to the current plan is taken exactly when it leaves such a book. This is also the type `Book`, which the plan, its history and the pin all have. It's checked at run time when a saved plan or pin is read. | What she's told when one is refused. |
-| Compare shows every difference and no false one. | For any two books, each of the ten figures has one row exactly when it differs. So does each section, if it's in just one book or differs in name, size, ink, date or first page. There are no rows exactly when the books are the same. | The words in the cells, against a model on generated pairs, and that the table draws every row. That a new section can't pass for one in the history, the pin or the example by taking its id. |
+| Unavailable choices name their blockers and offer changes that would free them. | Every fix is checked, on every search, before it's offered. So each clears what it was asked to, doesn't take back her choice, changes no photograph's date, adds or renames no section, and leaves the first and last sections at the ends unless it drops them. A fix for one problem brings no new one, though it may deepen another. | Which choices are locked, that the search finds a fix, that the check has nothing to drop, that a fix needs all its changes, and which decisions are named. |
+| A book can be made, and has at most 30 sections, no two with the same id. | A change that she accepts for the current plan is made exactly when it leaves such a book. This is also the type `Book`, which the plan, its history and the pin all have. It's checked at run time when a saved plan or pin is read. | What she's told when one is refused. |
+| Compare shows every difference and no false one. | For any two books, each of the ten figures has one row exactly when it differs. So does each section, if it's in just one book or differs in name, size, ink, date or first page. There are no rows exactly when the books are the same. | The words in the cells, against a model on generated pairs, and that the table draws every row. That a new section doesn't pass for an old one by taking its id. |
 
 The search is greedy, so there may be a gentler fix than those it offers.
 
-**To add a control,** build it from a view in views/controls.stet. The claims at the top of app.stet make the compiler refuse any other handler, task or timer that could change the plan, the pin or their storage, and package.stet stops code from clicking for her. They can't tell a click from another event inside controls.stet. Nor would they see new code in desk.stet or editor.stet that assigned the plan directly. So read a change to those three files, or to pin.stet, with this rule in mind.
+**To add a control,** build it from a view in views/controls.stet. The claims at the top of app.stet make the compiler refuse any other handler, task or timer that could change the plan, the pin or their storage, and package.stet stops code from clicking for her. They can't tell a click from another event inside controls.stet. Nor would they see new code in desk.stet or editor.stet that assigned the plan directly, which is caught only if a test runs it. So read a change to those three files, or to pin.stet, with this rule in mind.
 
 ## Where the brief was silent
 
-- The planner picks each signature's shipment, and she steers that by the sections' order, sizes and dates. Today's date plays no part.
+- The planner picks each signature's shipment, and she steers that by the sections' order, sizes and dates.
 - An option is locked if it would cause a new problem, and has a warning if it would deepen an old one. She may choose a locked one anyway, unless the book couldn't be made at all.
 - Changes to her sections and budget are taken at once, since they're often facts. Only outgrowing the book blocks one. Every fix says which problems it would leave.
 - A fix never changes a photograph's date, and never moves the first or the last section, though it may offer to leave one out.
 - Pages that no section uses are printed blank for autographs, and don't stop a plan from being ready.
 - A late signature counts toward the final shipment. A book has at most 30 sections.
-- A saved plan that the page couldn't have made gives way to the example, and such a pin is left out of Compare. The page says so in both cases.
-- Extra spaces in a section's name are dropped.
+- A saved plan that the page couldn't have made gives way to the example, or to the plan that's already open, and such a pin is left out of Compare. The page says so in both cases.
+- Extra spaces in a section's name are dropped. Sections may share a name, and fixes and problems then number them from the front, as in "Divider (2 of 3)".
+- A fix's changes are made in the order listed, so a later one may move or drop the neighbor that an earlier one names.
 
 ## Stet's parts
 
