@@ -126,11 +126,13 @@ test "whatever else another tab changes, saving the form keeps the work of both"
 }
 
 test "a place that she has picked stays picked, unless another tab removes it" {
-  (removed, neighbor) = each((7, "Clubs"), (9, "Seniors"))
+  (removed, neighbor, neighbor_id) = each((7, "Clubs", "9"), (9, "Seniors", "5"))
   tab = open_tab("/")
   tab.click("Edit Prom")
+  expect tab.value("Place") == "5"
   tab.type("Place", "Before Clubs")
   tab.store(:local, "plan", json.encode(applied(first_plan, [:remove(removed)])))
+  expect tab.value("Place") == neighbor_id
   tab.click("Save")
   expect tab.texts(css(".section b")).join(", ").contains("Prom, {neighbor}")
 }
