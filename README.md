@@ -8,15 +8,6 @@ It's written in Stet and runs in the browser, with no server. Stet's pages are e
     stet test           # runs the tests, some of which need Chromium
     stet prove          # proves the claims
 
-## Questions for the owner
-
-1. **Should a deadline that has passed stop a plan from being ready?** Today's date plays no part, so on March 1 a plan with signatures due February 22 is "Ready for the printer". The earliest deadline of any plan is January 11, 2027. To do better, the page would have to ask which signatures she has sent.
-2. **Should Undo outlast a reload?** It doesn't, nor a change in another tab. After either, an accepted fix stands, and a plan that **Start over** or **Go back to it** replaced is gone. A displaced pin is on offer for ten seconds. The page could save the history, or ask before replacing a plan or a pin.
-3. **Should blank pages stop a plan from being ready?** They don't, even if the book has no sections at all. There could be a limit, or a warning.
-4. **May a fix make something else worse?** A fix for the budget may make a late section later, and the first way offered to make room for a page may put a ready plan over budget. Each says what it would leave. Such fixes could be listed last, or dropped.
-5. **May a fix leave out the first or the last section?** It may, so a late index can be offered for removal. Otherwise some plans would have no fix.
-6. **Must her last minute of work outlast a browser's crash?** It may not. Stet's `:unsent` storage would keep it, but plans that are already saved would have to be moved there.
-
 ## Using it
 
 It opens on a plan that isn't ready. Press **Make it ready…** to see ways to fix that, or work it out yourself.
@@ -27,7 +18,17 @@ It opens on a plan that isn't ready. Press **Make it ready…** to see ways to f
 - **Pin this plan**, try something else, and see the two under **Compare**.
 - Ctrl+Z undoes and Ctrl+Shift+Z redoes, with ⌘ on a Mac. While she's typing, they undo and redo her text.
 
-The plan and the pin are kept in the browser and shared by its tabs. The undo history lasts until a reload, or until another tab changes the plan. An open form stays open through such a change, unless it's to the form's own section. A tab that slept through one catches up at her next change, and tells her in place of making it.
+The plan, its history and the pin are kept in the browser and shared by its tabs. An open form stays open through another tab's change, unless it's to the form's own section. A tab that slept through a change catches up at her next one, and tells her in place of making it.
+
+## The owner's rules and limits
+
+- **Undo outlasts a reload,** or closing the page, for the last 100 steps, and so does Redo. That includes Start over and Go back to it. Undo in any tab takes back the latest change, whichever tab made it. The pin is outside the history, and a displaced one is on offer for ten seconds.
+- **Nothing that's wrong with the saved history loses or changes her plan.** One that can't be read, holds a book that the page couldn't have made, or doesn't belong to the saved plan is dropped. A plan that was saved without one opens with nothing to undo. If there's no room for the history, the plan is still saved.
+- **Harmless fixes come first,** and then the rest, each group gentlest first. A fix is harmless if it leaves no section out, and the plan after it is in no way worse than the one that she has now: no section is late by more days, the final shipment has no more signatures too many, and the cost is no further over budget. A new problem counts as worse.
+- **Sixteen or more blank pages get a warning** in the verdict, whether or not the plan is ready. It isn't a problem, locks no option and has no fix. Even a book with no sections can be ready.
+- **A fix may offer to leave out the first or the last section,** since she must approve it.
+- **Today's date plays no part,** so a plan can be ready after its deadlines have passed.
+- **A browser's crash may lose her last minute of work.**
 
 ## The rules, and what checks them
 
@@ -55,8 +56,8 @@ The search is greedy, so there may be a gentler fix than those it offers.
 - The planner picks each signature's shipment, and she steers that by the sections' order, sizes and dates.
 - An option is locked if it would cause a new problem, and has a warning if it would deepen an old one. She may choose a locked one anyway, unless the book couldn't be made at all.
 - Changes to her sections and budget are taken at once, since they're often facts. Only outgrowing the book blocks one. Every fix says which problems it would leave.
-- A fix never changes a photograph's date, and never moves the first or the last section, though it may offer to leave one out.
-- Pages that no section uses are printed blank for autographs, and don't stop a plan from being ready.
+- A fix never changes a photograph's date, and never moves the first or the last section.
+- Pages that no section uses are printed blank for autographs.
 - A late signature counts toward the final shipment. A book has at most 30 sections.
 - A saved plan that the page couldn't have made gives way to the example, or to the plan that's already open, and such a pin is left out of Compare. The page says so in both cases.
 - Extra spaces in a section's name are dropped. Sections may share a name, and fixes and problems then number them from the front, as in "Divider (2 of 3)".
