@@ -40,6 +40,7 @@ The rules are in site/src/rules, which has no state or views. desk.stet and pin.
 | One late page holds back its signature, and one color page colors it. | Both. A late signature counts toward the final shipment. Any other gets the earliest shipment that all its pages can meet, and no promises that she could keep would put fewer in the final one. | Which pages the map blames. |
 | Deadlines are counted back from delivery. | The final one leaves exactly the binding's weeks, a week for silk to dry and a week for over 600 copies. The others come in order, 11, 7 and 3 weeks before it. Later delivery, fewer copies or giving up silk never brings one forward. | Each binding's weeks, the delivery dates, and writing a day as a date. |
 | A plan is ready only when every page can meet its deadline and the cost fits the budget. | It's ready exactly when it can be bound, no section is late, the final shipment has room and the bill's lines fit the budget. A ready plan promises no page before its photographs exist. The bill equals the signatures' costs plus cover, binding and freight. | The prices, the spine's thickness, each binding's limits, and the figures on the screen. |
+| Sixteen or more blank pages get a warning. | There's a number to warn of exactly when the sections leave 16 or more pages, and it's how many they leave. Being ready, above, doesn't depend on it. | That the verdict shows it, and that it locks no option. |
 | A fix, or an edit of hers, does what it lists and nothing else. | Each change sets the value that it names, unless a later one overrides it. Every other option, and every other name, size, ink and date, stays. No section comes or goes unless a change says so, and those that aren't moved keep their order. A single move puts its section where it says. The changes are made whole or not at all, and only to the plan that they were offered for. | That a fix's words match its changes, and that the form's changes match what she entered. |
 | Her choices never change without her approval. | Only the controls in views/controls.stet can reach the functions that edit or save the plan or the pin, whatever is added later (see below). Making a choice applies no fix along with it, and accepting applies just the fix that was accepted. No plan is saved until a check for other tabs' changes has passed. | That those controls act only when she uses them, and that each is given the change that its label names. That nothing changes the plan without saving it, after every event of every page test. What's pinned and put back, and noticing and following another tab. |
 | One undo reverses an accepted fix entirely. | Accepting is one step. Undoing once gives back the same plan, and redoing once gives back the fixed one. | The buttons, the keys and saving. |

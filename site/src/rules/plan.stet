@@ -34,6 +34,14 @@ pub fn Plan.pages_used(self) -> Int { @sections.sum(section => section.pages) }
 // This is negative if the sections don't fit.
 pub fn Plan.pages_left(self) -> Int { @page_count() - @pages_used() }
 
+// How many pages are blank, if that's a signature's worth or more, and so probably money wasted.
+pub fn Plan.blank_pages_to_warn_of(self) -> Int? {
+  spec blank = 16 * @signatures - @sections.sum(section => section.pages)
+  claim if blank >= 16 { result == blank } else { result is none }
+
+  if @pages_left() >= printer.signature_pages { @pages_left() } else { none }
+}
+
 pub fn Plan.spine(self) -> Int { @signatures * @paper.thickness }
 
 pub fn Plan.budget_cents(self) -> Int { @budget * 100 }

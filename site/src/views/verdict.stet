@@ -1,4 +1,4 @@
-// Says whether the plan is ready, how near it is to each limit, and what's in its way.
+// Says whether the plan is ready, how near it is to each limit, and what's in its way or wasted.
 import icons { Icon }
 import ../desk
 import ../rules/blockers
@@ -28,6 +28,9 @@ pub view Verdict() {
       }
     </header>
     <Gauges plan={desk.plan}/>
+    if desk.plan.blank_pages_to_warn_of() is some(count) {
+      <p class="caution"><Icon name={icons.info}/>"{count} pages will be printed blank"</p>
+    }
     for problem in desk.found key problem.rule {
       <div class="problem">
         <Explanation plan={desk.plan} problem={problem}/>

@@ -1,4 +1,6 @@
 import test_tabs { css, open_tab }
+import ../rules/sample { first_plan }
+import ./helpers { gauges, open_with }
 
 with test_tabs
 
@@ -15,4 +17,30 @@ test "the first plan's problems are explained, with the decisions behind them" {
     "Prom photographed May 1", "Week of May 31", "Hardcover",
     "Week of May 31", "Hardcover", "Prom on pp. 30–35", "Spring sports on pp. 134–145",
   ]
+}
+
+test "sixteen or more blank pages get a warning, and the plan is still ready" {
+  tab = open_tab("/")
+  for step in ["Softcover", "176 pages"] { tab.click(step) }
+  expect tab.is_visible("Ready for the printer") and gauges(tab)[2] == "$15,860 of $19,500"
+  expect tab.texts(css(".verdict .caution")) == ["20 pages will be printed blank"]
+  expect tab.count(css(".verdict button")) == 0
+
+  for _ in 11..15 { tab.click("Add a page to Ads & index") }
+  expect tab.texts(css(".verdict .caution")) == ["16 pages will be printed blank"]
+  tab.click("Add a page to Ads & index")
+  expect tab.count(css(".verdict .caution")) == 0 and tab.count(css(".blank .page")) == 15
+}
+
+test "a plan that isn't ready is warned too, and has no more problems for it" {
+  tab = open_tab("/")
+  tab.click("192 pages")
+  expect tab.texts(css(".verdict .caution")) == ["36 pages will be printed blank"]
+  expect tab.is_visible("Not ready: 2 problems") and tab.count(css(".problem")) == 2
+}
+
+test "a book with no sections is ready, with a warning of all its pages" {
+  tab = open_with(Plan { ..first_plan, sections: [] })
+  expect tab.texts(css(".verdict .caution")) == ["160 pages will be printed blank"]
+  expect tab.is_visible("Ready for the printer")
 }
