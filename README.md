@@ -45,6 +45,7 @@ The rules are in site/src/rules, which has no state or views. desk.stet and pin.
 | Her choices never change without her approval. | Only the controls in views/controls.stet can reach the functions that edit or save the plan or the pin, whatever is added later (see below). Making a choice applies no fix along with it, and accepting applies just the fix that was accepted. No plan is saved until a check for other tabs' changes has passed. | That those controls act only when she uses them, and that each is given the change that its label names. That nothing changes the plan without saving it, after every event of every page test. What's pinned and put back, and noticing and following another tab. |
 | One undo reverses an accepted fix entirely. | Accepting is one step. Undoing once gives back the same plan, and redoing once gives back the fixed one. | The buttons, the keys and saving. |
 | Unavailable choices name their blockers and offer changes that would free them. | Every fix is checked, on every search, before it's offered. So each clears what it was asked to, doesn't take back her choice, changes no photograph's date, adds or renames no section, and leaves the first and last sections at the ends unless it drops them. A fix for one problem brings no new one, though it may deepen another. | Which choices are locked, that the search finds a fix, that the check has nothing to drop, that a fix needs all its changes, and which decisions are named. |
+| No harmless fix is listed after one that isn't. | That, and putting them first adds and drops none. A fix counts as harmless exactly when it keeps every section, and leaves no section later, no more signatures too many and no more money over budget than now. So a harmless fix keeps a ready plan ready. | That each group keeps the search's order, and that the dialog draws them in order. |
 | A book can be made, and has at most 30 sections, no two with the same id. | A change that she accepts for the current plan is made exactly when it leaves such a book. This is also the type `Book`, which the plan, its history and the pin all have. It's checked at run time when a saved plan or pin is read. | What she's told when one is refused. |
 | Compare shows every difference and no false one. | For any two books, each of the ten figures has one row exactly when it differs. So does each section, if it's in just one book or differs in name, size, ink, date or first page. There are no rows exactly when the books are the same. | The words in the cells, against a model on generated pairs, and that the table draws every row. That a new section doesn't pass for an old one by taking its id. |
 

@@ -92,8 +92,28 @@ fn keeps_the_ends(before: [Section], after: [Section]) -> Bool {
   true
 }
 
-// Returns the extra changes of each fix, gentlest first.
+// A fix is measured against the plan that she has now, and not the one that she asked for.
+fn Goal.is_harmless(self, extras: [Change]) -> Bool {
+  spec after = applied(@base, @wanted + extras)
+  claim result
+    == ((every was in @base.sections {
+      any now in after.sections { now.id == was.id }
+    }) and problems.is_no_worse(after, @base))
+
+  outcome = @proposal(extras).outcome()
+  @base.sections.all(was => outcome.section(was.id) is not none)
+    and problems.is_no_worse(outcome, @base)
+}
+
+// Returns the extra changes of each fix: the harmless ones and then the rest, each gentlest first.
 pub fn find(goal: Goal) -> List<Step> {
+  // No harmless fix is listed after one that isn't.
+  claim every later in 0..result.size {
+    every earlier in 0..later {
+      goal.is_harmless(result[earlier]) or not goal.is_harmless(result[later])
+    }
+  }
+
   claim every extras in result {
     every problem in problems.find(goal.proposal(extras).outcome()) {
       goal.tolerated.has(problem.rule)
@@ -114,7 +134,27 @@ pub fn find(goal: Goal) -> List<Step> {
     ends_stay(goal.proposal([]).outcome().sections, goal.proposal(extras).outcome().sections)
   }
 
-  search(goal).filter(extras => goal.works(extras) and goal.allows(extras))
+  checked = search(goal).filter(extras => goal.works(extras) and goal.allows(extras))
+  prove every extras in checked {
+    every problem in problems.find(goal.proposal(extras).outcome()) {
+      goal.tolerated.has(problem.rule)
+    }
+  }
+
+  harmless_first(goal, checked)
+}
+
+fn harmless_first(goal: Goal, fixes: [Step]) -> List<Step> {
+  claim is_permutation(result, fixes)
+  claim every extras in result { fixes.has(extras) }
+  claim every later in 0..result.size {
+    every earlier in 0..later {
+      goal.is_harmless(result[earlier]) or not goal.is_harmless(result[later])
+    }
+  }
+
+  fixes.filter(extras => goal.is_harmless(extras))
+    + fixes.filter(extras => not goal.is_harmless(extras))
 }
 
 // Starts from the best step of each kind, so that the fixes are real alternatives.

@@ -1,7 +1,9 @@
 import ./bill
+import ./calendar
 import ./examples { Edit, crowded, edited }
 import ./printer { Binding, Delivery }
 import ./sample { first_plan }
+import ./signatures
 
 test "the first plan is made ready by a later week and a move, another binding, or no prom" {
   expect find(Goal { base: first_plan })
@@ -63,12 +65,57 @@ test "a late section at either end stays there, though moving it would free its 
   expect_good_fixes(goal)
 }
 
+test "a fix that shortens a delay is harmless, and one that lengthens it isn't" {
+  goal = Goal { base: Plan { ..first_plan, delivery: :may_24 } }
+  expect goal.is_harmless([]) and goal.is_harmless([:delivery(:may_31)])
+  expect not goal.is_harmless([:delivery(:may_17)])
+}
+
+test "a dollar further over budget is harm, but spending up to the budget isn't" {
+  goal = Goal { base: Plan { ..first_plan, budget: 17_800 } }
+  expect not goal.is_harmless([:budget(17_799)]) and goal.is_harmless([:budget(17_801)])
+  expect Goal { base: first_plan }.is_harmless([:budget(17_920)])
+  expect not Goal { base: first_plan }.is_harmless([:budget(17_919)])
+}
+
+test "one more signature too many is harm, and so is another late section" {
+  goal = Goal { base: first_plan }
+  expect not goal.is_harmless([:photos(8, calendar.day("2027-04-20"))])
+  expect not goal.is_harmless([:photos(12, calendar.day("2027-04-25"))])
+  expect goal.is_harmless([:photos(12, calendar.day("2027-04-24"))])
+}
+
+// The owner's words, as a plain model that doesn't use the list of problems.
+fn does_harm(before: Plan, after: Plan) -> Bool {
+  for was in before.sections {
+    if not after.sections.any(now => now.id == was.id) { return true }
+  }
+
+  for now in after.sections {
+    if lateness(after, now.id) > lateness(before, now.id) { return true }
+  }
+
+  too_many(after) > too_many(before) or overspend(after) > overspend(before)
+}
+
+fn lateness(plan: Plan, id: Int) -> Int {
+  section = plan.section(id) else return 0
+  max(0, section.photos_on + 2 - plan.deadline(:final))
+}
+
+fn too_many(plan: Plan) -> Int {
+  max(0, signatures.fold(plan).count(one => one.shipment == :final) - plan.binding.final_room)
+}
+
+fn overspend(plan: Plan) -> Int { max(0, bill.cost_of(plan) - plan.budget * 100) }
+
 // Checks what the proof of `find` leaves out. It also looks at the search's own answers, since a
 // bad one would be dropped unseen, and she would be left with fewer fixes.
 fn expect_good_fixes(goal: Goal) {
   fixes = find(goal)
   expect fixes.is_empty() == goal.works([])
-  expect search(goal) == fixes
+  expect search(goal).sorted_by(extras => does_harm(goal.base, goal.proposal(extras).outcome()))
+    == fixes
 
   asked = goal.proposal([]).outcome().sections
   for extras in fixes {

@@ -42,6 +42,12 @@ pub proof fn ready_plans_keep_their_promises(plan: Plan) {
   }
 }
 
+// A fix that's listed as harmless never takes a ready plan and leaves it unready.
+pub proof fn no_worse_than_ready_is_ready(plan: Plan, earlier: Plan) {
+  require problems.is_ready(earlier)
+  claim problems.is_no_worse(plan, earlier) == problems.is_ready(plan)
+}
+
 // She couldn't do better by hand: any promises that she could keep would put at least as many
 // signatures in the final shipment.
 pub proof fn no_promises_do_better(plan: Plan, promises: [Shipment]) {

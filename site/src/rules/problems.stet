@@ -75,6 +75,67 @@ pub fn worsened(plan: Plan, before: [Problem]) -> Problem? {
   find(plan).first_where(now => before.any(was => was.rule == now.rule and was.excess < now.excess))
 }
 
+// Each section is on time, or was late by at least as many days.
+spec fn is_no_later(plan: Plan, earlier: Plan) -> Bool {
+  every now in plan.sections {
+    spec late = now.ready_on() - plan.deadline(:final)
+    late <= 0 or any was in earlier.sections {
+      was.id == now.id and was.ready_on() - earlier.deadline(:final) >= late
+    }
+  }
+}
+
+spec fn signatures_too_many(plan: Plan) -> Int {
+  max(
+    0,
+    signatures.fold(plan).count(signature => signature.shipment == :final)
+      - plan.binding.final_room,
+  )
+}
+
+spec fn cents_over(plan: Plan) -> Int { max(0, bill.cost_of(plan) - plan.budget * 100) }
+
+// What `find` lists, in the teacher's terms.
+proof fn problems_are_listed(plan: Plan) {
+  spec found = find(plan)
+  claim every problem in found {
+    problem.excess > 0 and match problem.rule {
+      :deadline(id) => any section in plan.sections {
+        section.id == id and days_late(plan, section) == problem.excess
+      }
+      :final_shipment => problem.excess == signatures_too_many(plan)
+      :budget => problem.excess == cents_over(plan)
+      else => not can_be_made(plan)
+    }
+  }
+
+  claim can_be_made(plan) or any problem in found { problem.rule.is_firm() }
+  claim every section in plan.sections {
+    days_late(plan, section) <= 0 or any problem in found {
+      problem.rule == :deadline(section.id) and problem.excess == days_late(plan, section)
+    }
+  }
+
+  claim signatures_too_many(plan) == 0 or any problem in found { problem.rule == :final_shipment }
+  claim cents_over(plan) == 0 or any problem in found { problem.rule == :budget }
+}
+
+// Whether each of the plan's problems is one that the `earlier` plan had at least as much of.
+pub fn is_no_worse(plan: Plan, earlier: Plan) -> Bool {
+  claim if can_be_made(earlier) {
+    result
+      == (can_be_made(plan)
+        and is_no_later(plan, earlier)
+        and signatures_too_many(plan) <= signatures_too_many(earlier)
+        and cents_over(plan) <= cents_over(earlier))
+  }
+
+  proof problems_are_listed(plan)
+  proof problems_are_listed(earlier)
+  before = find(earlier)
+  find(plan).all(now => before.any(was => was.rule == now.rule and was.excess >= now.excess))
+}
+
 // The plan's problems, apart from those with the rules that are let off.
 pub fn beyond(plan: Plan, tolerated: [Rule]) -> List<Problem> {
   find(plan).filter(problem => not tolerated.has(problem.rule))

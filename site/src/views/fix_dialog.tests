@@ -102,3 +102,52 @@ test "if two sections have one name, a fix says which it would leave out" {
   expect tab.texts(css(".fix .changes li")).last() == "Leave Dance (2 of 2) out of the book"
   expect tab.texts(css(".obstacles strong"))[0] == "Dance (2 of 2) is 7 days late."
 }
+
+test "the fix that keeps a plan ready comes before one that overspends or drops a section" {
+  tab = open_tab("/")
+  tab.click("Softcover")
+  enter(tab, "Budget ($)", "15500")
+  tab.click("Edit Ads & index")
+  enter(tab, "Number of pages", "16")
+  expect tab.texts(css(".fix .changes li")) == [
+    "Cut Underclass from 26 to 25 pages",
+    "Go from 160 to 176 pages",
+    "Leave Prom out of the book",
+  ]
+  expect tab.texts(css(".fix .price b")) == ["$14,410", "$15,860", "$14,870"]
+  expect tab.texts(css(".fix .outlook")) == [
+    "Ready for the printer",
+    "Not ready: The cost is $360 over budget.",
+    "Ready for the printer",
+  ]
+
+  tab.click(css(".fix .primary"))
+  expect tab.is_visible("Ready for the printer") and gauges(tab)[2] == "$14,410 of $15,500"
+}
+
+test "a fix for lateness that goes further over budget comes after one that doesn't" {
+  tab = open_tab("/")
+  enter(tab, "Budget ($)", "17800")
+  tab.click("Fix: Prom is 7 days late")
+  expect tab.texts(css(".fix .changes li")) == [
+    "Make it softcover instead of hardcover",
+    "Move delivery from May 31 to Jun 7",
+    "Leave Prom out of the book",
+  ]
+  expect tab.texts(css(".fix .price b")) == ["$15,220", "$18,370", "$17,570"]
+  expect tab.texts(css(".fix .outlook"))[1].contains("The cost is $570 over budget.")
+}
+
+test "a fix for the cost that makes a section later comes last" {
+  tab = open_tab("/")
+  enter(tab, "Budget ($)", "17800")
+  tab.click("Fix: The cost is $120 over budget")
+  expect tab.texts(css(".fix .changes li")) == [
+    "Put Prom just before Spring musical",
+    "Print on 70 lb matte instead of 80 lb gloss",
+    "Change the budget from $17,800 to $17,950",
+    "Print Spring sports in black & white",
+    "Move delivery from May 31 to May 24",
+  ]
+  expect tab.texts(css(".fix .outlook"))[4].contains("Prom is 14 days late.")
+}
