@@ -67,4 +67,4 @@ The search is greedy, so there may be a gentler fix than those it offers.
 
 ## Stet's parts
 
-The page uses the starter's look, data_table, sortable, undo, icons, dialog, toasts, tabs, tooltips and shortcuts. It leaves out panes, because the columns have to restack on small screens; zoomable, because the map reflows to fit; diff_view, which compares text and not plans; and menus, because every option shows its price or its lock without being opened. The map and the timeline are drawings, so they aren't data tables.
+The page uses the starter's look, data_table, sortable, icons, dialog, toasts, tabs, tooltips and shortcuts. It leaves out undo, whose history can't be listed or saved; panes, because the columns have to restack on small screens; zoomable, because the map reflows to fit; diff_view, which compares text and not plans; and menus, because every option shows its price or its lock without being opened. The map and the timeline are drawings, so they aren't data tables.

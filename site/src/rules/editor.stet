@@ -1,10 +1,13 @@
 // The plan that she's working on, with its history. Only the functions here can change it.
-import json
-import extra/undo
+import json { Json }
 import ./changes { Proposal }
 import ./plan { Plan, Section }
 import ./printer
 import ./problems { can_be_made }
+
+// An open page remembers this many steps, and saves this many for its next visit.
+const max_steps = 1000
+const saved_steps = 100
 
 pub type Book = Plan where is_book(it)
 
@@ -30,11 +33,36 @@ fn has_twins(sections: [Section]) -> Bool {
 // Saved text may have been written by hand, so this checks what the page's controls would have.
 pub fn read_book(saved: Str) -> Book? { Book.of(try json.try_decode<Plan>(saved)) }
 
-// `past_ids` has the id of every section that Undo or Redo could bring back.
-pub type Editor { pub readonly plan: Book, history: undo.History<Book>, past_ids: Set<Int> = Set() }
-  claim @history.max_steps > 0
+// Undo brings back the last plan in `past`, and Redo the last in `future`.
+pub type Editor { pub readonly plan: Book, past: List<Book>, future: List<Book> }
+Editor is Json
 
-pub fn Editor.new(plan: Book) -> Editor { Editor { plan, history: undo.History<Book>.new() } }
+pub fn Editor.new(plan: Book) -> Editor {
+  claim result.plan == plan and not result.can_undo() and not result.can_redo()
+
+  Editor { plan, past: [], future: [] }
+}
+
+// The history as it's saved, with the plan that it belongs to. Every step that can be redone is
+// kept, since the furthest of them is her latest work.
+pub fn Editor.history_text(self) -> Text { json.encode(@as_saved()) }
+
+fn Editor.as_saved(self) -> Editor {
+  spec kept = min(@past.size, 100)
+  claim result.plan == @plan and result.future == @future
+  claim result.past == @past[@past.size - kept..]
+
+  Editor { plan: @plan, past: @past[max(0, @past.size - saved_steps)..], future: @future }
+}
+
+// Gives none unless the text is a history of this plan, with nothing but Books in it.
+pub fn Editor.restore(plan: Book, history_text: Str) -> Editor? {
+  // Whatever the text says, it can't change her plan.
+  claim if result is some(editor) { editor.plan == plan }
+
+  found = try json.try_decode<Editor>(history_text)
+  if found.plan == plan { found } else { none }
+}
 
 // Makes all of the changes as one step, or else none of them.
 pub fn Editor.accept(edit self, proposal: Proposal) -> Bool {
@@ -50,31 +78,38 @@ pub fn Editor.accept(edit self, proposal: Proposal) -> Bool {
 // Puts another plan in this one's place, as one step.
 pub fn Editor.open(edit self, plan: Book) {
   if plan == @plan { return }
-  note_ids(edit @past_ids, @plan.sections + plan.sections)
-  @history.record(replace(edit @plan, plan))
-}
-
-fn note_ids(edit ids: Set<Int>, sections: [Section]) {
-  for section in sections { ids.add(section.id) }
+  if @past.size >= max_steps { @past.remove(0) }
+  @past.push(replace(edit @plan, plan))
+  @future.clear()
 }
 
 // An id for a new section. Compare matches sections by id, so with that of a past section, or of
 // one that's `elsewhere`, the new one would pass for the old one renamed.
 pub fn Editor.unused_id(self, elsewhere: [Section], first_try: Int = 1) -> Int {
   claim every section in @plan.sections + elsewhere { section.id != result }
-  claim not @past_ids.has(result)
+  claim every book in @past + @future {
+    every section in book.sections { section.id != result }
+  }
 
-  known = @plan.sections + elsewhere
+  known = @plan.sections + elsewhere + (@past + @future).flat_map(book => book.sections)
   var id = first_try
-  while @past_ids.has(id) or known.any(section => section.id == id) { id += 1 }
+  while known.any(section => section.id == id) { id += 1 }
 
   id
 }
 
-pub fn Editor.can_undo(self) -> Bool { @history.can_undo() }
-pub fn Editor.can_redo(self) -> Bool { @history.can_redo() }
-pub fn Editor.undo(edit self) { @history.undo(edit @plan) }
-pub fn Editor.redo(edit self) { @history.redo(edit @plan) }
+pub fn Editor.can_undo(self) -> Bool { not @past.is_empty() }
+pub fn Editor.can_redo(self) -> Bool { not @future.is_empty() }
+
+pub fn Editor.undo(edit self) {
+  earlier = @past.pop() else return
+  @future.push(replace(edit @plan, earlier))
+}
+
+pub fn Editor.redo(edit self) {
+  later = @future.pop() else return
+  @past.push(replace(edit @plan, later))
+}
 
 pub proof fn one_undo_reverses_a_fix(editor: Editor, fix: Proposal) {
   require fix.outcome() != editor.plan
@@ -96,4 +131,23 @@ fn after_accept_undo_and_redo(take editor: Editor, fix: Proposal) -> Plan {
   editor.undo()
   editor.redo()
   editor.plan
+}
+
+// A reload, or another tab, gets all that was saved.
+pub proof fn a_saved_history_reads_back(editor: Editor) {
+  claim Editor.restore(editor.plan, editor.history_text()) == editor.as_saved()
+}
+
+pub proof fn undo_and_redo_outlast_a_reload(editor: Editor, fix: Proposal) {
+  require fix.base == editor.plan and fix.outcome() != editor.plan and is_book(fix.outcome())
+  claim undone_and_redone_across_reloads(editor, fix) == (editor.plan, fix.outcome())
+}
+
+fn undone_and_redone_across_reloads(take editor: Editor, fix: Proposal) -> (Plan, Plan)? {
+  _ = editor.accept(fix)
+  var second = try Editor.restore(editor.plan, editor.history_text())
+  second.undo()
+  var third = try Editor.restore(second.plan, second.history_text())
+  third.redo()
+  (second.plan, third.plan)
 }
