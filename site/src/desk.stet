@@ -1,6 +1,7 @@
 // The page's state. Views read it, and change it only through the functions here.
 import storage
 import widgets/toasts
+import ./history
 import ./pin
 import ./rules/bill
 import ./rules/calendar
@@ -110,9 +111,18 @@ pub fn redo() {
   save()
 }
 
-fn load() -> Editor { Editor(@saved.value) }
+fn load() -> Editor { saved_history() else Editor(@saved.value) }
 
-fn save() { @saved.set(@editor.plan) }
+// The example only stands in for a plan that's missing or unreadable, so no history belongs to it.
+fn saved_history() -> Editor? { history.read(try @saved.found) }
+
+// The old history goes first, so that it can't take the plan's room, or outlast a failed save and
+// later pass for the new one.
+fn save() {
+  history.erase()
+  @saved.set(@editor.plan)
+  if not @saved.has_failed { history.write(@editor) }
+}
 
 // This tab's history and offers are about an older plan, and would erase the other's work. So would
 // the form, but only if its own section has changed.

@@ -1,7 +1,7 @@
 import json
-import test_tabs { css, open_tab }
+import test_tabs { BrowserTab, css, open_tab }
 import ./rules/plan { Plan }
-import ./views/helpers { gauges, open_with, whole_plan, with_section_ids }
+import ./views/helpers { enter, gauges, open_with, whole_plan, with_section_ids }
 
 with test_tabs
 
@@ -24,13 +24,95 @@ test "starting over can be undone" {
   expect gauges(tab)[2] == "$15,220 of $19,500"
 }
 
-test "a change in another tab withdraws this one's offers and its history" {
+test "one undo reverses a fix after a reload, and one redo brings it back after another" {
+  tab = open_tab("/")
+  before = whole_plan(tab)
+  for step in ["Make it ready…", "Accept fix 1"] { tab.click(step) }
+  fixed = whole_plan(tab)
+  tab.reload()
+  tab.click("Undo")
+  expect tab.attribute("Week of May 31", "aria-pressed") == "true"
+  expect tab.is_visible("Spring sports on pp. 134–145") and gauges(tab)[2] == "$17,920 of $19,500"
+  expect whole_plan(tab) == before and tab.is_disabled("Undo")
+
+  tab.reload()
+  tab.click("Redo")
+  expect tab.is_visible("Ready for the printer") and gauges(tab)[2] == "$18,830 of $19,500"
+  expect whole_plan(tab) == fixed and tab.is_disabled("Redo")
+}
+
+test "starting over, or going back to the pin, can be undone after a reload" {
+  tab = open_tab("/")
+  for step in ["Pin this plan", "Compare"] { tab.click(step) }
+  enter(tab, "Copies", "450")
+  tab.click(each("Start over", "Go back to it"))
+  tab.reload()
+  expect tab.value("Copies") == "400"
+  tab.click("Undo")
+  expect tab.value("Copies") == "450" and gauges(tab)[2] == "$19,252.50 of $19,500"
+  tab.click("Compare")
+  expect tab.is_visible("Pinned plan, $17,920")
+}
+
+test "a hundred steps can be undone after she closes the page and comes back" {
+  set_time_limit(120s)
+  first = open_tab("/")
+  for step in 1..=101 { enter(first, "Budget ($)", "{20_000 + step}") }
+  first.close()
+  tab = open_tab("/")
+  for _ in 0..100 { tab.click("Undo") }
+  expect gauges(tab)[2] == "$17,920 of $20,001"
+}
+
+fn has_no_history(tab: BrowserTab) -> Bool { tab.is_disabled("Undo") and tab.is_disabled("Redo") }
+
+test "a plan that was saved without a history opens as it is, with nothing to undo" {
+  tab = open_with(Plan { ..example, binding: :softcover })
+  expect gauges(tab)[2] == "$15,220 of $19,500" and has_no_history(tab)
+}
+
+test "a spoiled history is dropped, and the plan still opens" {
+  set_time_limit(120s)
+  tab = open_tab("/")
+  for step in ["Softcover", "70 lb matte", "Undo"] { tab.click(step) }
+  softcover = tab.stored(:local, "plan")
+  sound = tab.stored(:local, "history") else panic("no history was saved")
+  spoiled: List<Text> = [
+    "junk",
+    "",
+    "[".repeat(100_000),
+    sound.replace("hardcover", "stapled"),
+    sound.replace("matte", "vellum"),
+    sound.replace("19500", "19501"),
+  ]
+  for text in spoiled {
+    tab.store(:local, "history", text)
+    tab.reload()
+    expect gauges(tab)[2] == "$15,220 of $19,500" and has_no_history(tab)
+    expect tab.stored(:local, "plan") == softcover and tab.count(css(".alert")) == 0
+  }
+
+  tab.click("176 pages")
+  tab.reload()
+  tab.click("Undo")
+  expect tab.stored(:local, "plan") == softcover and tab.is_disabled("Undo")
+}
+
+test "no history belongs to a saved plan that's missing or unreadable" {
+  tab = open_tab("/")
+  for step in ["Softcover", "Start over"] { tab.click(step) }
+  tab.store(:local, "plan", each(some(Text("junk")), none))
+  tab.reload()
+  expect gauges(tab)[2] == "$17,920 of $19,500" and has_no_history(tab)
+}
+
+test "a change in another tab withdraws this one's offers" {
   (here, there) = (open_tab("/"), open_tab("/"))
   here.click("70 lb matte")
   here.click("Make it ready…")
   expect here.is_visible("Accept fix 1")
   there.click("Softcover")
-  expect not here.is_visible("Accept fix 1") and here.is_disabled("Undo")
+  expect not here.is_visible("Accept fix 1")
   expect gauges(here)[2] == "$14,500 of $19,500" and whole_plan(here) == whole_plan(there)
 }
 
