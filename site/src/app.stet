@@ -40,7 +40,7 @@ claim never uses Editor.undo except [desk.undo]
 claim never uses Editor.redo except [desk.redo]
 claim never uses Editor.new except [desk.load]
 claim never uses desk.save except [desk.accept, desk.open, desk.undo, desk.redo]
-claim never uses Editor.restore except [desk.load]
+claim never uses Editor.restore except [desk.load, desk.follow_history]
 claim never uses Storage.set except [desk.save, pin.set]
 
 // No tab saves a plan without first looking at what the others have saved.

@@ -18,6 +18,8 @@ const example: Book = sample.first_plan
 live saved =
   storage.slot("plan", example, from_text: read_book, on.outside_change: follow_other_tab())
 
+live history_watch = storage.watch(history.storage_key, on.outside_change: follow_history())
+
 var editor = load()
 
 // Only her controls can save, so this fails any test in which other code changes the plan.
@@ -53,10 +55,12 @@ pub fn close_form() { @editing = none }
 
 // A tab that the browser has frozen doesn't hear what the others save. If this one has missed a
 // change, it catches up, tells her and returns false, since she was looking at an older plan.
+// The history counts too, since the missed changes may have ended where they began.
 pub fn check_up_to_date() -> Bool {
-  seen = copy @plan
+  seen = @editor.as_saved()
   @saved.read_again()
-  if @plan == seen { return true }
+  follow_history()
+  if @editor.as_saved() == seen { return true }
   toasts.show("Another tab has changed the plan, so nothing was done.", kind: :warning)
   false
 }
@@ -122,6 +126,12 @@ fn save() {
   history.erase()
   @saved.set(@editor.plan)
   if not @saved.has_failed { history.write(@editor) }
+}
+
+// Another tab's history may arrive after its plan. If it's just this tab's own, as it was saved,
+// the older steps that weren't saved are kept.
+fn follow_history() {
+  if saved_history() is some(theirs) and theirs != @editor.as_saved() { @editor = theirs }
 }
 
 // This tab's history and offers are about an older plan, and would erase the other's work. So would

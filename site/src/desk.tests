@@ -1,4 +1,5 @@
 import json
+import random
 import test_tabs { BrowserTab, css, open_tab }
 import ./rules/plan { Plan }
 import ./views/helpers { enter, gauges, open_with, whole_plan, with_section_ids }
@@ -114,6 +115,146 @@ test "a change in another tab withdraws this one's offers" {
   there.click("Softcover")
   expect not here.is_visible("Accept fix 1")
   expect gauges(here)[2] == "$14,500 of $19,500" and whole_plan(here) == whole_plan(there)
+}
+
+test "undo in any tab takes back the latest change, whichever tab made it" {
+  (first, second) = (open_tab("/"), open_tab("/"))
+  first.click("Softcover")
+  expect gauges(second)[2] == "$15,220 of $19,500"
+  softcover = whole_plan(first)
+  second.click("70 lb matte")
+  expect gauges(first)[2] == "$14,500 of $19,500"
+
+  first.click("Undo")
+  for tab in [first, second] { expect whole_plan(tab) == softcover }
+  second.click("Undo")
+  for tab in [first, second] {
+    expect gauges(tab)[2] == "$17,920 of $19,500" and tab.is_disabled("Undo")
+  }
+
+  first.click("Redo")
+  for tab in [first, second] { expect whole_plan(tab) == softcover }
+}
+
+test "one undo in another tab reverses a fix, and nothing else" {
+  (here, there) = (open_tab("/"), open_tab("/"))
+  there.click("70 lb matte")
+  before = whole_plan(there)
+  for step in ["Make it ready…", "Accept fix 1"] { here.click(step) }
+  expect there.is_visible("Ready for the printer")
+  there.press("ctrl+z")
+  expect whole_plan(here) == before and whole_plan(there) == before
+}
+
+type Act = grow | shrink | start_over | undo | redo | reload
+
+test "two tabs that take turns at random walk one history" {
+  set_time_limit(120s)
+  tabs = [open_tab("/"), open_tab("/")]
+  var budgets: List<Int> = [19_500], at = 0
+  var rng = random.new(each(1, 2))
+  for _ in 0..30 {
+    (tab, act) = (tabs[rng.below(2)], Act.all[rng.below(Act.all.size)])
+    var next = budgets[at]
+    match act {
+      :grow | :shrink => {
+        next += if act is :grow { 1 } else { -1 }
+        enter(tab, "Budget ($)", "{next}")
+      }
+      :start_over => if next != 19_500 {
+        next = 19_500
+        tab.click("Start over")
+      }
+      :undo => {
+        tab.press("ctrl+z")
+        at = max(0, at - 1)
+      }
+      :redo => {
+        tab.press("ctrl+shift+z")
+        at = min(budgets.size - 1, at + 1)
+      }
+      :reload => tab.reload()
+    }
+
+    if act is :grow | :shrink | :start_over and next != budgets[at] {
+      at += 1
+      budgets = budgets[..at] + [next]
+    }
+
+    for one in tabs {
+      expect gauges(one)[2] == "$17,920 of ${budgets[at].with_commas()}"
+      expect (one.is_disabled("Undo"), one.is_disabled("Redo")) == (at == 0, at == budgets.size - 1)
+    }
+  }
+}
+
+// What another tab would have after opening the example, and then each of these.
+fn after_opening(books: [Book]) -> Editor {
+  var theirs = Editor(example)
+  for book in books { theirs.open(book) }
+  theirs
+}
+
+const softcover_plan: Book = Plan { ..example, binding: :softcover }
+const longer_run: Book = Plan { ..example, copies: 450 }
+
+test "an open tab keeps the steps that are too old to save" {
+  set_time_limit(120s)
+  theirs = after_opening(List.filled_by(100, step => Plan { ..example, budget: 20_000 + step }))
+  tab = open_with(theirs.plan)
+  tab.store(:local, "history", theirs.history_text())
+  for step in ["Softcover", "70 lb matte"] { tab.click(step) }
+  for _ in 0..102 { tab.click("Undo") }
+  expect gauges(tab)[2] == "$17,920 of $19,500"
+}
+
+test "another tab's plan and history may arrive in either order" {
+  tab = open_tab("/")
+  writes: List<(Text, Text)> = [
+    ("plan", json.encode(longer_run)),
+    ("history", after_opening([softcover_plan, longer_run]).history_text()),
+  ]
+  for (key, text) in each(writes, writes.reversed()) { tab.store(:local, key, text) }
+  tab.click("Undo")
+  expect tab.stored(:local, "plan") == json.encode(softcover_plan)
+}
+
+test "a tab that slept catches up on the history, even if the plan has ended where it began" {
+  tab = open_tab("/")
+  tab.click("Softcover")
+  (latest, previous): (Book, Book) =
+    each((longer_run, softcover_plan), (softcover_plan, longer_run))
+  theirs = after_opening([softcover_plan, previous, latest])
+  tab.store(:local, "plan", json.encode(latest), is_heard: false)
+  tab.store(:local, "history", theirs.history_text(), is_heard: false)
+
+  tab.click(each("Undo", "70 lb matte"))
+  expect tab.is_visible("Another tab has changed the plan, so nothing was done.")
+  expect tab.stored(:local, "plan") == json.encode(latest)
+  expect tab.stored(:local, "history") == theirs.history_text()
+  tab.click("Undo")
+  expect tab.stored(:local, "plan") == json.encode(previous)
+}
+
+test "a history that's spoiled under an open tab doesn't hold up her next change" {
+  set_time_limit(120s)
+  tab = open_tab("/")
+  tab.click("Softcover")
+  spoiled: Text? = each(none, some(Text("junk")), some(after_opening([longer_run]).history_text()))
+  tab.store(:local, "history", spoiled, is_heard: each(true, false))
+  tab.click("70 lb matte")
+  expect gauges(tab)[2] == "$14,500 of $19,500"
+  tab.reload()
+  tab.click("Undo")
+  expect gauges(tab)[2] == "$15,220 of $19,500"
+}
+
+test "nor does a saved plan that has turned unreadable unnoticed" {
+  tab = open_tab("/")
+  tab.click("Softcover")
+  tab.store(:local, "plan", "junk", is_heard: false)
+  tab.click("70 lb matte")
+  expect gauges(tab)[2] == "$14,500 of $19,500"
 }
 
 test "a tab that slept through another's change doesn't save over it" {

@@ -47,7 +47,7 @@ pub fn Editor.new(plan: Book) -> Editor {
 // kept, since the furthest of them is her latest work.
 pub fn Editor.history_text(self) -> Text { json.encode(@as_saved()) }
 
-fn Editor.as_saved(self) -> Editor {
+pub fn Editor.as_saved(self) -> Editor {
   spec kept = min(@past.size, 100)
   claim result.plan == @plan and result.future == @future
   claim result.past == @past[@past.size - kept..]

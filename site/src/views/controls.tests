@@ -43,7 +43,7 @@ test "no control saves over a change that was made while this tab slept" {
   tab = open_tab("/")
   for step in ["Pin this plan", "70 lb matte", "176 pages", "Undo", "Compare"] { tab.click(step) }
 
-  // Catching up clears the history, so each run can try only one way of using it.
+  // Catching up on a plan with no history clears this tab's, so a run can use that only once.
   controls = [
     each("Undo", "Redo", "ctrl+z", "ctrl+shift+z"),
     "Add a page to Clubs",
