@@ -278,6 +278,53 @@ test "with no room to save, her changes and their history last until the tab clo
   expect gauges(tab)[2] == "$15,220 of $19,500"
 }
 
+fn says_it_could_not_save(tab: BrowserTab) -> Bool { tab.has_text(css("body"), "save") }
+
+test "a history that a failed save left behind doesn't later pass for the current one" {
+  tab = open_tab("/")
+  tab.click("Softcover")
+  tab.set_storage_full(true)
+  for step in ["70 lb matte", "80 lb gloss", "Undo"] { tab.click(step) }
+  expect gauges(tab)[2] == "$14,500 of $19,500" and says_it_could_not_save(tab)
+}
+
+// Leaves at most 500 bytes of Chromium's 5 MB, which is half of what the example plan takes.
+fn fill_storage(tab: BrowserTab) {
+  // Asking about layout moves the test to Chromium, where the limit is real.
+  _ = tab.bounding_box("Undo")
+  used = tab.stored_keys(:local).sum(key => key.size + (tab.stored(:local, key) else "").size)
+  tab.store(:local, "filler", "x".repeat(5 * 1024 * 1024 - used - 500))
+}
+
+test "with no room for the history, the plan is still saved, even if it has grown" {
+  set_time_limit(120s)
+  tab = open_with(with_section_ids([1]))
+  for step in ["Softcover", "70 lb matte", "176 pages", "192 pages"] { tab.click(step) }
+  fill_storage(tab)
+  tab.click("Start over")
+  expect tab.stored(:local, "plan") == json.encode(example)
+    and tab.stored(:local, "history") is none
+  expect not says_it_could_not_save(tab)
+
+  tab.click("Undo")
+  expect tab.count(css(".section")) == 1
+  tab.click("Redo")
+  tab.reload()
+  expect gauges(tab)[2] == "$17,920 of $19,500" and has_no_history(tab)
+}
+
+test "the history doesn't take the pin's room" {
+  set_time_limit(120s)
+  tab = open_tab("/")
+  tab.click("Softcover")
+  fill_storage(tab)
+  tab.click("Pin this plan")
+  expect not says_it_could_not_save(tab)
+  tab.reload()
+  tab.click("Compare")
+  expect tab.is_visible("Pinned plan, $15,220")
+}
+
 test "a saved plan that the page couldn't have made gives way to the example" {
   twins = Plan { ..example, sections: [example.sections[0], example.sections[0]] }
   too_many = with_section_ids(List.filled_by(31, id => id))

@@ -3,6 +3,7 @@
 import json { Json }
 import storage
 import widgets/toasts
+import ./history
 import ./rules/bill
 import ./rules/editor { Book }
 import ./rules/money
@@ -29,7 +30,7 @@ pub action set(book: Book?) {
   // This tab may have been frozen while another pinned a plan.
   @saved.read_again()
   displaced = copy @pinned
-  @saved.set(Saved { book })
+  save(book)
 
   // Several of these notices may show at once, so each names its plan by the cost.
   cost = displaced.map(plan => money.dollars(bill.cost_of(plan))) else return
@@ -37,5 +38,13 @@ pub action set(book: Book?) {
   if not await toasts.show_with_button(notice, "Put it back") { return }
 
   // If another plan has been pinned meanwhile, that one is displaced in its turn.
-  if @pinned == book { @saved.set(Saved { book: displaced }) } else { set(displaced) }
+  if @pinned == book { save(displaced) } else { set(displaced) }
+}
+
+// If there's no room for both, the pin is worth more than the saved history.
+fn save(book: Book?) {
+  @saved.set(Saved { book })
+  if not @saved.has_failed { return }
+  history.erase()
+  @saved.set(Saved { book })
 }
