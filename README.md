@@ -32,7 +32,7 @@ The plan, its history and the pin are kept in the browser and shared by its tabs
 
 ## The rules, and what checks them
 
-The rules are in site/src/rules, which has no state or views. desk.stet and pin.stet hold the state, and site/src/views draws it. The proofs are about calls that return: they don't rule out a panic, and none says what a view draws.
+The rules are in site/src/rules, which has no state or views. desk.stet and pin.stet hold the state, history.stet stores the undo history, and site/src/views draws it. The proofs are about calls that return: they don't rule out a panic, and none says what a view draws.
 
 | Rule | Proved | Only tested |
 |-|-|-|
@@ -43,15 +43,16 @@ The rules are in site/src/rules, which has no state or views. desk.stet and pin.
 | Sixteen or more blank pages get a warning. | There's a number to warn of exactly when the sections leave 16 or more pages, and it's how many they leave. Being ready, above, doesn't depend on it. | That the verdict shows it, and that it locks no option. |
 | A fix, or an edit of hers, does what it lists and nothing else. | Each change sets the value that it names, unless a later one overrides it. Every other option, and every other name, size, ink and date, stays. No section comes or goes unless a change says so, and those that aren't moved keep their order. A single move puts its section where it says. The changes are made whole or not at all, and only to the plan that they were offered for. | That a fix's words match its changes, and that the form's changes match what she entered. |
 | Her choices never change without her approval. | Only the controls in views/controls.stet can reach the functions that edit or save the plan or the pin, whatever is added later (see below). Making a choice applies no fix along with it, and accepting applies just the fix that was accepted. No plan is saved until a check for other tabs' changes has passed. | That those controls act only when she uses them, and that each is given the change that its label names. That nothing changes the plan without saving it, after every event of every page test. What's pinned and put back, and noticing and following another tab. |
-| One undo reverses an accepted fix entirely. | Accepting is one step. Undoing once gives back the same plan, and redoing once gives back the fixed one. | The buttons, the keys and saving. |
+| One undo reverses an accepted fix entirely, even after a reload or from another tab. | Accepting is one step. Undoing once gives back the same plan, and redoing once gives back the fixed one, even if the history is written out and read back before each. Its text reads back with the last 100 steps to undo and every step to redo. | The buttons, the keys, keeping that text in the browser, and sharing it between tabs. |
+| Nothing that's wrong with the saved history loses or changes her plan. | Whatever text is read as a plan's history, it's either refused or leaves that plan as it is. | Which histories are refused, that the plan then opens, and that the plan and the pin get the history's room when storage is full. |
 | Unavailable choices name their blockers and offer changes that would free them. | Every fix is checked, on every search, before it's offered. So each clears what it was asked to, doesn't take back her choice, changes no photograph's date, adds or renames no section, and leaves the first and last sections at the ends unless it drops them. A fix for one problem brings no new one, though it may deepen another. | Which choices are locked, that the search finds a fix, that the check has nothing to drop, that a fix needs all its changes, and which decisions are named. |
 | No harmless fix is listed after one that isn't. | That, and putting them first adds and drops none. A fix counts as harmless exactly when it keeps every section, and leaves no section later, no more signatures too many and no more money over budget than now. So a harmless fix keeps a ready plan ready. | That each group keeps the search's order, and that the dialog draws them in order. |
-| A book can be made, and has at most 30 sections, no two with the same id. | A change that she accepts for the current plan is made exactly when it leaves such a book. This is also the type `Book`, which the plan, its history and the pin all have. It's checked at run time when a saved plan or pin is read. | What she's told when one is refused. |
+| A book can be made, and has at most 30 sections, no two with the same id. | A change that she accepts for the current plan is made exactly when it leaves such a book. This is also the type `Book`, which the plan, its history and the pin all have. It's checked at run time when a saved plan, history or pin is read. | What she's told when one is refused. |
 | Compare shows every difference and no false one. | For any two books, each of the ten figures has one row exactly when it differs. So does each section, if it's in just one book or differs in name, size, ink, date or first page. There are no rows exactly when the books are the same. | The words in the cells, against a model on generated pairs, and that the table draws every row. That a new section doesn't pass for an old one by taking its id. |
 
 The search is greedy, so there may be a gentler fix than those it offers.
 
-**To add a control,** build it from a view in views/controls.stet. The claims at the top of app.stet make the compiler refuse any other handler, task or timer that could change the plan, the pin or their storage, and package.stet stops code from clicking for her. They can't tell a click from another event inside controls.stet. Nor would they see new code in desk.stet or editor.stet that assigned the plan directly, which is caught only if a test runs it. So read a change to those three files, or to pin.stet, with this rule in mind.
+**To add a control,** build it from a view in views/controls.stet. The claims at the top of app.stet make the compiler refuse any other handler, task or timer that could change the plan, the pin or their storage, and package.stet stops code from clicking for her. They can't tell a click from another event inside controls.stet. Nor would they see new code in desk.stet or editor.stet that assigned the plan directly, which is caught only if a test runs it. So read a change to those three files, or to pin.stet or history.stet, with this rule in mind.
 
 ## Where the brief was silent
 
@@ -62,6 +63,8 @@ The search is greedy, so there may be a gentler fix than those it offers.
 - Pages that no section uses are printed blank for autographs.
 - A late signature counts toward the final shipment. A book has at most 30 sections.
 - A saved plan that the page couldn't have made gives way to the example, or to the plan that's already open, and such a pin is left out of Compare. The page says so in both cases.
+- A tab remembers up to 1,000 steps until it's reloaded or follows another tab. The saved history has the last 100, and every step that can be redone.
+- When storage is full, the saved history gives way to the plan and the pin, with no notice. Undo then works only in the tab that made the change, until it's reloaded. An open tab also keeps its own history if the saved one is spoiled.
 - Extra spaces in a section's name are dropped. Sections may share a name, and fixes and problems then number them from the front, as in "Divider (2 of 3)".
 - A fix's changes are made in the order listed, so a later one may move or drop the neighbor that an earlier one names.
 
