@@ -27,8 +27,19 @@ The plan, its history and the pin are kept in the browser and shared by its tabs
 - **Harmless fixes come first,** and then the rest, each group gentlest first. A fix is harmless if it leaves no section out, and the plan after it is in no way worse than the one that she has now: no section is late by more days, the final shipment has no more signatures too many, and the cost is no further over budget. A new problem counts as worse.
 - **Sixteen or more blank pages get a warning** in the verdict, whether or not the plan is ready. It isn't a problem, locks no option and has no fix. Even a book with no sections can be ready.
 - **A fix may offer to leave out the first or the last section,** since she must approve it.
-- **Today's date plays no part,** so a plan can be ready after its deadlines have passed.
+- **Today's date only gives a warning.** From the day after an open shipment's deadline, by her computer's calendar, the verdict says that the earliest such shipment isn't recorded as sent. It isn't a problem, so a plan can be ready after its deadlines have passed.
 - **A browser's crash may lose her last minute of work.**
+
+## What has gone to the printer
+
+- **The earliest open shipment can be sent,** even if the plan isn't ready, with any of its signatures or none. It then keeps its date for good, and each unsent signature takes the earliest open shipment that it can meet. The final one goes only with every remaining signature, none late, and within its limit.
+- **She can reopen the latest sent shipment.** Sending and reopening are each one step of Undo, and no fix does either. Only Reopen, Undo, Redo and Start over take a sending back.
+- **Each page of a sent signature stays** the same page of the same section, in the same ink. A blank one stays blank, and in the book.
+- **Paper and copies are fixed once any signature is sent,** and page count, binding and delivery once the final shipment is. Until then a change moves only the open deadlines, which must all fall after the last sent shipment's date.
+- **Names, photograph dates and the budget stay free.** A sent page is never late, though its section's unsent pages can be.
+- **A choice or an edit that breaks these rules is blocked,** and can't be chosen anyway. The page names what's in the way, and offers fixes that keep her edit. If making one other section longer or shorter would free it, such a fix is among them. No fix for anything else changes what's sent.
+- **While any shipment is sent, Go back to it keeps today's shipments,** and is refused if the pinned plan would break these rules. With none sent, it restores the pinned plan whole.
+- **A plan with nothing sent** has the schedule, bill and fixes that it always had. So has any plan, pin or history that was saved before shipments were recorded.
 
 ## The rules, and what checks them
 
