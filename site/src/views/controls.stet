@@ -8,6 +8,7 @@ import ../pin
 import ../rules/changes { Change, Proposal }
 import ../rules/editor { Book }
 import ../rules/plan { Section }
+import ./dollars { Dollars }
 
 pub view ChoiceButton(wanted: List<Change>, children: view(), ...button) {
   <button on.click={if check_up_to_date() { desk.choose(wanted) }} ...>
@@ -35,7 +36,11 @@ pub view CopiesField(...input) {
 }
 
 pub view BudgetField(...input) {
-  <input value={desk.plan.budget} on.change={confirm_entry(:budget(value))} .../>
+  <input
+    value={Dollars { amount: desk.plan.budget }}
+    on.change={confirm_entry(:budget(value.amount))}
+    ...
+  />
 }
 
 pub view SectionOrder(row: view(Section), ...ul) {

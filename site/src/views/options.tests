@@ -91,6 +91,14 @@ test "a dollar decides whether a plan is ready" {
   expect tab.texts(css(".problem strong")) == ["The cost is $1 over budget."]
 }
 
+test "a budget may be typed with a dollar sign" {
+  tab = open_tab("/")
+  enter(tab, "Budget ($)", "$14,000")
+  expect gauges(tab)[2] == "$17,920 of $14,000"
+  tab.click("Undo")
+  expect tab.value("Budget ($)") == "19500"
+}
+
 test "slow paper and a long run are named when they bring a deadline forward" {
   tab = open_tab("/")
   enter(tab, "Budget ($)", "40000")
