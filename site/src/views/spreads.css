@@ -40,32 +40,36 @@
 .late .why { color: var(--late); font-weight: 600 }
 .legend { margin: 0; font-size: .76rem; color: var(--muted-foreground) }
 
-.sheet { grid-area: sheet; display: grid; grid-template-columns: repeat(16, minmax(0, 1fr)) }
+.sheet { grid-area: sheet; display: grid; grid-template-columns: repeat(16, minmax(0, 1fr)); grid-auto-flow: dense }
 
 .run {
   --photo: oklch(68% .14 var(--hue));
   --other-photo: oklch(83% .1 calc(var(--hue) + 25));
   display: grid;
+  grid-row: 1;
   grid-template-columns: subgrid;
+  align-content: end;
   gap: 0;
   padding: 0;
   border-radius: 0;
   transition: opacity .15s;
 }
-.run.dimmed { opacity: .4 }
+.dimmed { opacity: .4 }
 .run.ink-black { --photo: #85827e; --other-photo: #c6c3be }
 
 .run-name {
   grid-column: 1 / -1;
-  overflow: hidden;
   padding-inline: 3px;
   font-size: .7rem;
   font-weight: 600;
   line-height: 1.35;
   text-align: start;
-  text-overflow: ellipsis;
-  white-space: nowrap;
+  white-space: normal;
+  overflow-wrap: anywhere;
 }
+.callout { display: flex; gap: .2em; margin-top: 2px }
+.callout::before { content: "↑" / "" }
+.callout.spreads-left { flex-direction: row-reverse; text-align: end }
 .blank .run-name { color: var(--muted-foreground); font-style: italic; font-weight: 400 }
 
 /* A page is a right-hand one unless it has the class "left". The margins part the spreads. */
@@ -106,7 +110,7 @@
 }
 .blank .page::before { background: repeating-linear-gradient(transparent 0 5px, #d9e0ec 5px 6px) }
 
-.overdue .run-name { color: var(--late) }
+.overdue .run-name, .overdue.run-name { color: var(--late) }
 .overdue .page { box-shadow: 0 0 0 1.5px var(--late) }
 .overdue .page::before { background: repeating-linear-gradient(135deg, #c62f24 0 2px, #ffe3de 2px 5px) }
 

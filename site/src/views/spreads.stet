@@ -4,6 +4,7 @@ import ../rules/bill
 import ../rules/calendar { short_date }
 import ../rules/money
 import ../rules/plan { Plan, Section }
+import ../rules/printer { signature_pages }
 import ../rules/runs { Run }
 import ../rules/signatures { Signature }
 import ./marks { InkMark }
@@ -31,7 +32,10 @@ view SignatureRow(plan: Plan, signature: Signature) {
       <small>{words.page_range(signature.pages[0].number, signature.pages.size)}</small>
     </div>
     <div class="sheet">
-      for run in runs.within(plan, signature) { <PageRun plan={plan} run={run}/> }
+      for run in runs.within(plan, signature) {
+        <PageRun plan={plan} run={run}/>
+        if not has_room_for_name(run) { <Callout plan={plan} run={run}/> }
+      }
     </div>
     <div class="facts">
       <span class="due">
@@ -66,7 +70,7 @@ view PageRun(plan: Plan, run: Run) {
       class="plain run ink-{section.ink.name}"
       class.dimmed={spotlight.dims(section.id)}
       class.overdue={run.is_late(plan)}
-      style.grid-column="span {run.pages.size}"
+      style.grid-column="{first_column(run)} / span {run.pages.size}"
       style.--hue="{marks.hue(section)}"
       data-tip="{section.name}: photographs on {short_date(section.photos_on)}"
       aria-label="{section.name}, {words.page_range(run.first_page, run.pages.size)}"
@@ -74,7 +78,7 @@ view PageRun(plan: Plan, run: Run) {
     >
       <Leaves run={run}/>
     </button>
-    none => <div class="run blank" style.grid-column="span {run.pages.size}">
+    none => <div class="run blank" style.grid-column="{first_column(run)} / span {run.pages.size}">
       <Leaves run={run}/>
     </div>
   }
@@ -82,10 +86,44 @@ view PageRun(plan: Plan, run: Run) {
 
 // The pictures on a page are only decoration, and take turns among four layouts.
 view Leaves(run: Run) {
-  <span class="run-name">{run.name()}</span>
+  if has_room_for_name(run) { <span class="run-name">{run.name()}</span> }
   for page in run.pages {
     <span class="page layout-{(page.number * 7 / 3) % 4}" class.left={page.number % 2 == 0}>
       "{page.number}"
     </span>
   }
+}
+
+// About this many letters fit over a page on a phone. A name that proves wider wraps.
+const letters_a_page = 3
+
+// Whether the name fits over the run's pages in two lines, with no word broken.
+fn has_room_for_name(run: Run) -> Bool {
+  (name, room) = (run.name(), letters_a_page * run.pages.size)
+  name.char_count() <= 2 * room and name.split(' ').list().all(word => word.char_count() <= room)
+}
+
+fn first_column(run: Run) -> Int { (run.first_page - 1) % signature_pages + 1 }
+
+// The name of a short run goes under it, with an arrow, and spreads toward the middle of the row.
+view Callout(plan: Plan, run: Run) {
+  first = first_column(run)
+  past_last = first + run.pages.size
+  width = (run.name().char_count() + 2).ceil_div(letters_a_page)
+  spreads_left = first > signature_pages / 2
+  (from, to) = if spreads_left {
+    (max(1, past_last - width), past_last)
+  } else {
+    (first, min(first + width, signature_pages + 1))
+  }
+
+  <span
+    class="run-name callout"
+    class.spreads-left={spreads_left}
+    class.dimmed={run.section is some(section) and spotlight.dims(section.id)}
+    class.overdue={run.is_late(plan)}
+    style.grid-column="{from} / {to}"
+  >
+    {run.name()}
+  </span>
 }

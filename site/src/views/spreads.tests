@@ -1,4 +1,7 @@
 import test_tabs { css, open_tab }
+import ../rules/plan { Name }
+import ../rules/sample { first_plan }
+import ./helpers { open_with }
 
 with test_tabs
 
@@ -32,4 +35,42 @@ test "a signature says which pages hold it back, and which waste its color" {
     == ["Waits for 6 pages of Spring musical · 1 page pays for unused color"]
   expect tab.texts(css(".signature:nth-child(10) .why"))
     == ["Waits for 1 page of Spring sports · 15 pages pay for unused color"]
+}
+
+test "a run that's too short for its name has it underneath, starting or ending at its page" {
+  tab = open_tab("/")
+  tab.resize(1280, 1400)
+  expect tab.texts(css(".callout")) == ["Underclass", "Faculty", "Clubs", "Spring sports"]
+
+  (page, name) =
+    (tab.bounding_box("Faculty, p. 97"), tab.bounding_box(css(".callout", text: "Faculty")))
+  expect (name.x - page.x).abs() < 1.0 and name.y >= page.y + page.height
+  (last, label) =
+    (tab.bounding_box("Underclass, p. 64"), tab.bounding_box(css(".callout", text: "Underclass")))
+  expect (label.x + label.width - last.x - last.width).abs() < 1.0
+}
+
+test "no name on the map is cut off or covered, however short its run" {
+  set_time_limit(120s)
+  names: List<Name> = [
+    "Underclass",
+    "WWW",
+    "Science fair and the robotics tournament",
+    "M".repeat(40),
+  ]
+  slivers = List.filled_by(30, id => Section {
+    ..first_plan.sections[0],
+    id,
+    name: names[id % 4],
+    pages: 1 + id / 20,
+  })
+
+  tab = open_with(each(first_plan, Plan { ..first_plan, sections: slivers }))
+  for width in [390, 1280, 1700] {
+    tab.resize(width, 800)
+    expect not tab.overflows_horizontally(css(".run-name"))
+    expect tab.count(css(".run-name")) == tab.count(css(".run"))
+    boxes = tab.bounding_boxes(css(".run-name"))
+    for at, box in boxes { expect not boxes[..at].any(other => other.overlaps(box)) }
+  }
 }
