@@ -35,7 +35,7 @@ claim never uses pin.set except [SetPinButton]
 
 // There's no way around those functions, to the plan itself or to what's saved.
 claim never uses Editor.accept except [desk.accept]
-claim never uses Editor.open except [desk.open, Editor.accept]
+claim never uses Editor.open except [desk.open, Editor.accept, Editor.send, Editor.reopen]
 claim never uses Editor.undo except [desk.undo]
 claim never uses Editor.redo except [desk.redo]
 claim never uses Editor.new except [desk.load]

@@ -4,6 +4,7 @@ import ./changes { Proposal }
 import ./plan { Plan, Section }
 import ./printer
 import ./problems { can_be_made }
+import ./shipping
 
 // An open page remembers this many steps, and saves this many for its next visit.
 const max_steps = 1000
@@ -12,14 +13,19 @@ const saved_steps = 100
 pub type Book = Plan where is_book(it)
 
 // The printer could make it, so each of its sections' pages has a signature to go in. Its sections
-// are within the printer's limit, and an id names just one of them.
+// are within the printer's limit, and an id names just one of them. What it says was sent could
+// have been.
 pub fn is_book(plan: Plan) -> Bool {
   claim result
     == (can_be_made(plan)
       and plan.sections.size <= 30
-      and plan.sections.all_distinct(section => section.id))
+      and plan.sections.all_distinct(section => section.id)
+      and shipping.is_possible(plan))
 
-  can_be_made(plan) and plan.sections.size <= printer.max_sections and not has_twins(plan.sections)
+  can_be_made(plan)
+    and plan.sections.size <= printer.max_sections
+    and not has_twins(plan.sections)
+    and shipping.is_possible(plan)
 }
 
 fn has_twins(sections: [Section]) -> Bool {
@@ -72,6 +78,19 @@ pub fn Editor.accept(edit self, proposal: Proposal) -> Bool {
   outcome = proposal.outcome()
   if proposal.base != @plan or not is_book(outcome) { return false }
   @open(outcome)
+  true
+}
+
+// Sends the earliest open shipment as one step, if this is still the plan that she was `shown`.
+pub fn Editor.send(edit self, shown: Plan, unfinished: [Int]) -> Bool {
+  shown == @plan and @open_if_book(shipping.after_sending(shown, unfinished))
+}
+
+// Reopens the latest sent shipment as one step, unless it would then be due too early.
+pub fn Editor.reopen(edit self) -> Bool { @open_if_book(shipping.after_reopening(@plan)) }
+
+fn Editor.open_if_book(edit self, take plan: Plan?) -> Bool {
+  @open(Book.of(plan else return false) else return false)
   true
 }
 

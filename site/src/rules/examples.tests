@@ -6,6 +6,7 @@ import ./editor { Book }
 import ./plan { Name, Pages, Plan, Section }
 import ./printer { Binding, Copies, Delivery, Ink, Paper, SignatureCount }
 import ./sample { first_plan }
+import ./shipping
 
 pub type SectionId = Int where 1 <= it <= 13
 pub type Thousands = Int where 0 <= it <= 30
@@ -68,4 +69,26 @@ pub fn crowded(late: u32) -> Book {
   })
 
   Plan { ..first_plan, signatures: 12, delivery: :august_16, sections }
+}
+
+// The ticket's cases start here.
+pub const softcover: Book = Plan { ..first_plan, binding: :softcover }
+
+// The plan after a shipment has gone for each of the lists, without the signatures in that list.
+pub fn sent_without(take plan: Book, unfinished: [List<Int>]) -> Book {
+  for numbers in unfinished {
+    plan = shipping.after_sending(plan, numbers) else panic("this shipment can't go")
+  }
+
+  plan
+}
+
+// Signatures 1, 5, 6 and 7 have gone.
+pub fn first_sent() -> Book { sent_without(softcover, [[]]) }
+
+// The numbers of the signatures whose bits are set.
+pub fn numbers_in(bits: u16) -> List<Int> {
+  List
+    .filled_by(printer.max_signatures, at => at + 1)
+    .filter(number => ((bits >> (number - 1)) & 1) == 1)
 }

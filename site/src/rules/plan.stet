@@ -1,4 +1,5 @@
-// A plan is the teacher's choices and nothing else. Everything else is worked out from it.
+// A plan is the teacher's choices and her record of what has gone to the printer. Everything else
+// is worked out from it.
 import json { Json }
 import ./calendar { Day }
 import ./printer { Binding, Copies, Delivery, Ink, Paper, Shipment, SignatureCount }
@@ -11,6 +12,10 @@ pub type Budget = Int where 0 <= it <= 999_999, "Enter whole dollars, up to 999,
 
 pub data Section { key id: Int, name: Name, pages: Pages, ink: Ink, photos_on: Day }
 
+// A shipment that has gone, with the numbers of the signatures that were in it.
+pub data Sending { on: Day, signatures: List<Int> }
+
+// Shipments go in order, so `sent` has the first one, then the second, as far as she has got.
 pub data Plan {
   signatures: SignatureCount,
   paper: Paper,
@@ -19,9 +24,11 @@ pub data Plan {
   delivery: Delivery,
   budget: Budget,
   sections: List<Section>,
+  sent: List<Sending> = [],
 }
 
 pub Section is Json
+pub Sending is Json
 pub Plan is Json
 
 // The first day on which the section's pages could go to the printer.
@@ -50,12 +57,39 @@ pub fn Plan.section(self, id: Int) -> Section? {
   @sections.first_where(section => section.id == id)
 }
 
+pub fn Plan.is_open(self, shipment: Shipment) -> Bool { Int(shipment) >= @sent.size }
+
+pub fn Plan.is_all_sent(self) -> Bool { not @is_open(:final) }
+
+pub fn Plan.next_shipment(self) -> Shipment? { Shipment.all.get(@sent.size) }
+
+pub fn Plan.last_sent(self) -> Shipment? { Shipment.all.get(@sent.size - 1) }
+
+// The shipment that the signature with this number went in, if it has gone.
+pub fn Plan.sent_in(self, number: Int) -> Shipment? {
+  Shipment.all.get(try @sent.find_where(sending => sending.signatures.has(number)))
+}
+
+pub fn Plan.is_sent(self, number: Int) -> Bool { @sent_in(number) is not none }
+
 // The weeks that the printer needs between the final shipment and delivery.
 pub fn Plan.lead_weeks(self) -> Int {
   @binding.weeks + @paper.drying_weeks + (if @copies > printer.long_run { 1 } else { 0 })
 }
 
+// A shipment that has gone keeps its date for good.
 pub fn Plan.deadline(self, shipment: Shipment) -> Day {
+  claim if @is_open(shipment) {
+    result == @counted_back(shipment)
+  } else {
+    result == @sent[Int(shipment)].on
+  }
+
+  @sent.get(Int(shipment))?.on else @counted_back(shipment)
+}
+
+// The deadline that the delivery week gives a shipment, for as long as it's open.
+pub fn Plan.counted_back(self, shipment: Shipment) -> Day {
   // No pages are ever due so late that there's no time to bind them.
   claim result + 7 * @binding.weeks <= @delivery.monday
 

@@ -1,7 +1,7 @@
 // Finds what stands between a plan and the press.
 import ./bill
 import ./plan { Plan, Section }
-import ./signatures { Signature }
+import ./signatures { Signature, has_gone }
 
 pub type Rule = fit | spine | minimum_run | deadline(section_id: Int) | final_shipment | budget
 
@@ -18,16 +18,21 @@ pub fn can_be_made(plan: Plan) -> Bool {
     and plan.copies >= plan.binding.min_run
 }
 
-// This is zero or less for a section that's on time.
-pub fn days_late(plan: Plan, section: Section) -> Int { section.ready_on() - plan.deadline(:final) }
+// This is zero or less for a section that's on time, as one that has all been sent always is.
+pub fn days_late(plan: Plan, section: Section) -> Int {
+  late = section.ready_on() - plan.deadline(:final)
+  if late > 0 and has_gone(plan, section.id) { 0 } else { late }
+}
 
 pub fn final_load(folded: [Signature]) -> Int {
   folded.count(signature => signature.shipment == :final)
 }
 
-// The sections that no shipment before the final one could take.
+// The sections still to be sent that no shipment before the final one could take.
 pub fn last_sections(plan: Plan) -> List<Section> {
-  plan.sections.filter(section => section.ready_on() > plan.deadline(:third))
+  plan.sections.filter(
+    section => section.ready_on() > plan.deadline(:third) and not has_gone(plan, section.id)
+  )
 }
 
 // Measures the plan against every rule, including those that it keeps.
@@ -59,7 +64,9 @@ pub fn is_ready(plan: Plan) -> Bool {
   spec folded = signatures.fold(plan)
   claim result
     == (can_be_made(plan)
-      and (every section in plan.sections { section.ready_on() <= plan.deadline(:final) })
+      and (every section in plan.sections {
+        section.ready_on() <= plan.deadline(:final) or has_gone(plan, section.id)
+      })
       and folded.count(signature => signature.shipment == :final) <= plan.binding.final_room
       and bill.itemize(plan, folded).sum(line => line.amount()) <= plan.budget * 100)
 
@@ -75,12 +82,14 @@ pub fn worsened(plan: Plan, before: [Problem]) -> Problem? {
   find(plan).first_where(now => before.any(was => was.rule == now.rule and was.excess < now.excess))
 }
 
-// Each section is on time, or was late by at least as many days.
+// Each section is on time or has gone, or was late by at least as many days.
 spec fn is_no_later(plan: Plan, earlier: Plan) -> Bool {
   every now in plan.sections {
     spec late = now.ready_on() - plan.deadline(:final)
-    late <= 0 or any was in earlier.sections {
-      was.id == now.id and was.ready_on() - earlier.deadline(:final) >= late
+    late <= 0 or has_gone(plan, now.id) or any was in earlier.sections {
+      was.id == now.id
+        and not has_gone(earlier, was.id)
+        and was.ready_on() - earlier.deadline(:final) >= late
     }
   }
 }

@@ -13,6 +13,7 @@ pub data Signature {
   ink: Ink,
   shipment: Shipment,
   is_late: Bool,
+  is_sent: Bool,
 }
 
 // The number of pages that come before the section at this position.
@@ -20,6 +21,26 @@ pub fn pages_before(plan: Plan, position: Size) -> Int {
   require position <= plan.sections.size
 
   plan.sections[..position].sum(section => section.pages)
+}
+
+// The numbers of those of a section's pages that haven't gone to the printer.
+pub fn unsent_pages(plan: Plan, position: Size) -> List<Int> {
+  require position < plan.sections.size
+
+  first = pages_before(plan, position) + 1
+  List
+    .filled_by(plan.sections[position].pages, offset => first + offset)
+    .filter(number => not plan.is_sent((number - 1) / signature_pages + 1))
+}
+
+// Whether every page of the section with this id has been sent.
+pub fn has_gone(plan: Plan, id: Int) -> Bool {
+  if plan.sent.is_empty() { return false }
+  for at, section in plan.sections {
+    if section.id == id and not unsent_pages(plan, at).is_empty() { return false }
+  }
+
+  true
 }
 
 // Whether a page has what the plan puts at its number.
@@ -68,14 +89,29 @@ pub fn can_meet(plan: Plan, pages: [Page], shipment: Shipment) -> Bool {
 pub spec fn is_scheduled(plan: Plan, signature: Signature) -> Bool {
   // One color page makes it all color.
   (signature.ink == :color) == (any page in signature.pages { page.ink == :color })
-    // One late page holds it all back.
-    and signature.is_late == (any page in signature.pages { page.ready_on > plan.deadline(:final) })
+    and signature.is_sent == plan.is_sent(signature.number)
+    and if signature.is_sent {
+      // One that has gone stays in its shipment, and is never late.
+      plan.sent_in(signature.number) == signature.shipment and not signature.is_late
+    } else {
+      is_promised(plan, signature)
+    }
+}
+
+spec fn is_promised(plan: Plan, signature: Signature) -> Bool {
+  // One late page holds it all back. It's also too late once the final shipment has gone.
+  signature.is_late
+      == (plan.is_all_sent()
+        or any page in signature.pages { page.ready_on > plan.deadline(:final) })
     // A late one counts toward the final shipment.
     and (not signature.is_late or signature.shipment == :final)
-    // Otherwise it's promised for the earliest shipment that all its pages can meet.
-    and (signature.is_late or can_meet(plan, signature.pages, signature.shipment))
+    // Otherwise it's promised for the earliest open shipment that all its pages can meet.
+    and (signature.is_late
+      or (plan.is_open(signature.shipment) and can_meet(plan, signature.pages, signature.shipment)))
     and every other: Shipment {
-      if Int(other) < Int(signature.shipment) { not can_meet(plan, signature.pages, other) }
+      if plan.is_open(other) and Int(other) < Int(signature.shipment) {
+        not can_meet(plan, signature.pages, other)
+      }
     }
 }
 
@@ -83,9 +119,22 @@ fn schedule(plan: Plan, number: Int, pages: [Page]) -> Signature {
   claim result.number == number and result.pages == pages
   claim is_scheduled(plan, result)
 
-  earliest = Shipment.all.first_where(shipment => can_meet(plan, pages, shipment))
+  gone = plan.sent_in(number)
+  earliest = if gone is not none {
+    gone
+  } else {
+    Shipment.all.first_where(shipment => plan.is_open(shipment) and can_meet(plan, pages, shipment))
+  }
+
   ink: Ink = if pages.any(page => page.ink == :color) { :color } else { :black }
-  Signature { number, pages, ink, shipment: earliest else :final, is_late: earliest is none }
+  Signature {
+    number,
+    pages,
+    ink,
+    shipment: earliest else :final,
+    is_late: earliest is none,
+    is_sent: gone is not none,
+  }
 }
 
 pub fn fold(plan: Plan) -> List<Signature> {
