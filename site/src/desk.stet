@@ -71,7 +71,7 @@ pub fn choose(wanted: [Change]) {
   claim before accept(proposal) { proposal.changes == wanted }
 
   goal = Goal.choosing(@plan, wanted)
-  if goal.obstacles([]).is_empty() { accept(goal.proposal([])) } else { ask(goal) }
+  if goal.works([]) { accept(goal.proposal([])) } else { ask(goal) }
 }
 
 pub fn ask(goal: Goal) { @asking = goal }

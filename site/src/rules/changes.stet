@@ -129,6 +129,7 @@ fn apply(edit plan: Plan, change: Change) {
   claim decision == :copies or plan.copies == old plan.copies
   claim decision == :delivery or plan.delivery == old plan.delivery
   claim decision == :budget or plan.budget == old plan.budget
+  claim plan.sent == old plan.sent
   claim is_made(old plan.sections, change, plan.sections)
   claim is_in_effect(change, plan)
 
@@ -231,6 +232,7 @@ spec fn are_in_effect(changes: [Change], count: Int, plan: Plan) -> Bool {
 pub fn applied(plan: Plan, changes: [Change]) -> Plan {
   claim are_in_effect(changes, changes.size, result)
   claim keeps_the_options(plan, changes, result)
+  claim result.sent == plan.sent
   claim loses_no_section(plan.sections, changes, result.sections)
   claim invents_no_section(plan.sections, changes, result.sections)
   claim unmoved(result.sections, changes) == unmoved(plan.sections, changes)

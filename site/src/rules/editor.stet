@@ -1,6 +1,7 @@
 // The plan that she's working on, with its history. Only the functions here can change it.
 import json { Json }
 import ./changes { Proposal }
+import ./clashes
 import ./plan { Plan, Section }
 import ./printer
 import ./problems { can_be_made }
@@ -70,13 +71,18 @@ pub fn Editor.restore(plan: Book, history_text: Str) -> Editor? {
   if found.plan == plan { found } else { none }
 }
 
+// Whether she may go from one plan to the other without taking a sending back.
+pub fn may_become(before: Plan, after: Plan) -> Bool {
+  is_book(after) and clashes.between(before, after).is_empty()
+}
+
 // Makes all of the changes as one step, or else none of them.
 pub fn Editor.accept(edit self, proposal: Proposal) -> Bool {
-  claim result == (proposal.base == old @plan and is_book(proposal.outcome()))
+  claim result == (proposal.base == old @plan and may_become(proposal.base, proposal.outcome()))
   claim if result { @plan == proposal.outcome() } else { identical(self, old self) }
 
   outcome = proposal.outcome()
-  if proposal.base != @plan or not is_book(outcome) { return false }
+  if proposal.base != @plan or not may_become(@plan, outcome) { return false }
   @open(outcome)
   true
 }
@@ -141,7 +147,9 @@ fn after_accept_and_undo(take editor: Editor, fix: Proposal) -> Plan {
 }
 
 pub proof fn one_redo_brings_it_back(editor: Editor, fix: Proposal) {
-  require fix.base == editor.plan and fix.outcome() != editor.plan and is_book(fix.outcome())
+  require fix.base == editor.plan
+    and fix.outcome() != editor.plan
+    and may_become(fix.base, fix.outcome())
   claim after_accept_undo_and_redo(editor, fix) == fix.outcome()
 }
 
@@ -158,7 +166,9 @@ pub proof fn a_saved_history_reads_back(editor: Editor) {
 }
 
 pub proof fn undo_and_redo_outlast_a_reload(editor: Editor, fix: Proposal) {
-  require fix.base == editor.plan and fix.outcome() != editor.plan and is_book(fix.outcome())
+  require fix.base == editor.plan
+    and fix.outcome() != editor.plan
+    and may_become(fix.base, fix.outcome())
   claim undone_and_redone_across_reloads(editor, fix) == (editor.plan, fix.outcome())
 }
 

@@ -1,8 +1,8 @@
 // Generated plans for tests. They start from the first plan, since one that's wholly random seldom
 // comes near any limit.
 import ./calendar { Day }
-import ./changes { Change, applied }
-import ./editor { Book }
+import ./changes { Change, Proposal, applied }
+import ./editor { Book, Editor }
 import ./plan { Name, Pages, Plan, Section }
 import ./printer { Binding, Copies, Delivery, Ink, Paper, SignatureCount }
 import ./sample { first_plan }
@@ -91,4 +91,22 @@ pub fn numbers_in(bits: u16) -> List<Int> {
   List
     .filled_by(printer.max_signatures, at => at + 1)
     .filter(number => ((bits >> (number - 1)) & 1) == 1)
+}
+
+// What she does before a shipment, and the signatures that she then leaves out of it.
+pub data Stage { edits: List<Edit>, unfinished: u16 }
+
+// A plan that has sent its first shipment, and then as many of the `later` ones as could go.
+pub fn under_way(first: Stage, later: [Stage]) -> Book {
+  var desk = Editor(softcover)
+  for stage in [first] + later[..min(later.size, 3)] {
+    for one in stage.edits {
+      _ = desk.accept(Proposal { base: desk.plan, changes: [one.change(desk.plan)] })
+    }
+
+    unfinished = if desk.plan.next_shipment() == :final { [] } else { numbers_in(stage.unfinished) }
+    _ = desk.send(copy desk.plan, unfinished)
+  }
+
+  desk.plan
 }

@@ -1,6 +1,7 @@
 // Searches for sets of changes that would free a choice or clear a problem. The search is greedy,
 // so it may miss the gentlest fix, but each one is checked before it's offered.
 import ./changes { Change, Decision, Proposal, applied }
+import ./clashes { Clash }
 import ./plan { Plan, Section }
 import ./problems { Problem, Rule }
 import ./remedies { Step }
@@ -56,7 +57,14 @@ pub fn Goal.obstacles(self, extras: [Change]) -> List<Problem> {
   problems.beyond(applied(@base, @wanted + extras), @tolerated)
 }
 
-fn Goal.works(self, extras: [Change]) -> Bool { @obstacles(extras).is_empty() }
+// What the wanted changes and these extra ones would do to what's sent. None of it is tolerated.
+pub fn Goal.clashes(self, extras: [Change]) -> List<Clash> {
+  if @base.sent.is_empty() { [] } else { clashes.between(@base, applied(@base, @wanted + extras)) }
+}
+
+pub fn Goal.works(self, extras: [Change]) -> Bool {
+  @clashes(extras).is_empty() and @obstacles(extras).is_empty()
+}
 
 // A fix doesn't take back what she asked for, or drop the section that she asked about.
 spec fn spares(extra: Change, wanted: Change) -> Bool {
@@ -118,6 +126,11 @@ pub fn find(goal: Goal) -> List<Step> {
     every problem in problems.find(goal.proposal(extras).outcome()) {
       goal.tolerated.has(problem.rule)
     }
+  }
+
+  // No fix touches what has been sent.
+  claim every extras in result {
+    clashes.between(goal.base, goal.proposal(extras).outcome()).is_empty()
   }
 
   claim every extras in result {
@@ -222,8 +235,9 @@ fn helpful_steps(goal: Goal, extras: [Change]) -> List<Step> {
   worst = obstacles.min_by(problem => rank(problem.rule)) else return []
   plan = goal.proposal(extras).outcome()
 
-  var tried =
-    remedies.for_problem(plan, worst, kept(goal)).map(step => (step, goal.obstacles(extras + step)))
+  var tried = remedies.for_problem(plan, worst, kept(goal))
+    .filter(step => goal.clashes(extras + step).is_empty())
+    .map(step => (step, goal.obstacles(extras + step)))
   tried.retain(((_, left)) => distance(left) < distance(obstacles))
   tried.sort_by(
     ((step, left)) => (sacrifice(plan, step) + problem_weight * left.size, distance(left))

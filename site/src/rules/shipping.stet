@@ -8,6 +8,10 @@ pub fn load(plan: Plan, shipment: Shipment) -> List<Signature> {
   fold(plan).filter(signature => signature.shipment == shipment)
 }
 
+pub fn sent_numbers(plan: Plan) -> List<Int> {
+  every_number(plan).filter(number => plan.is_sent(number))
+}
+
 // A reason why the final shipment can't go. The lists are of signatures' numbers.
 pub type Holdup = left_behind(List<Int>) | late(List<Int>) | too_many(Int)
 

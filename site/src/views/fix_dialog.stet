@@ -4,6 +4,7 @@ import widgets/dialog
 import ../desk
 import ../rules/bill
 import ../rules/changes { Change }
+import ../rules/editor
 import ../rules/fixes { Goal }
 import ../rules/money
 import ../rules/plan { Plan }
@@ -12,11 +13,12 @@ import ./change_words { describe_all }
 import ./controls { AcceptButton }
 import ./explanations
 import ./strip { Strip }
-import ./verdict { Explanation }
+import ./verdict { ClashExplanation, Explanation }
 
 pub view FixDialog(goal: Goal) {
   live offered = fixes.find(goal)
   live unfixed = goal.proposal([]).outcome()
+  live clashes = goal.clashes([])
   live is_choice = not goal.wanted.is_empty()
 
   <dialog.AlertDialog class="fixes" aria-labelledby="fixes-title" on.close={desk.dismiss()}>
@@ -27,7 +29,12 @@ pub view FixDialog(goal: Goal) {
       <p class="wanted">"You asked: {describe_all(goal.base, goal.wanted).join(". ")}."</p>
     }
     <div class="obstacles">
+      for at, clash in @clashes key at {
+        <ClashExplanation before={goal.base} after={@unfixed} clash={clash}/>
+      }
       for problem in goal.obstacles([]) key problem.rule {
+        // A schedule and a bill mean nothing for a book that differs from what was printed.
+        if not @clashes.is_empty() and not problem.rule.is_firm() { continue }
         <Explanation
           plan={@unfixed}
           problem={problem}
@@ -42,7 +49,7 @@ pub view FixDialog(goal: Goal) {
     if @offered.is_empty() { <p>"The planner found no changes that would do it."</p> }
     <footer>
       <small>"A fix makes only the changes that it lists, and one Undo takes them all back."</small>
-      if @is_choice and problems.can_be_made(@unfixed) {
+      if @is_choice and editor.may_become(goal.base, @unfixed) {
         <AcceptButton proposal={goal.proposal([])}>"Choose it anyway"</AcceptButton>
       }
       <button on.click={desk.dismiss()}>"Keep my plan"</button>

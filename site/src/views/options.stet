@@ -12,6 +12,7 @@ import ../rules/printer { Binding, Delivery, Paper }
 import ../rules/problems { Problem, Rule }
 import ./controls { BudgetField, ChoiceButton, CopiesField }
 import ./explanations
+import ./sent_words
 import ./words
 
 pub view Options(plan: Plan) {
@@ -64,17 +65,17 @@ view Group(title: Str, note: Str, children: view()) {
 // A blocked option isn't disabled, since pressing it is how she learns what would free it.
 view Option(plan: Plan, change: Change, label: Str) {
   live outcome = applied(plan, [change])
-  live obstacle = Goal.choosing(plan, [change]).obstacles([]).first()
+  live block = block_on(plan, change)
   live worse = problems.worsened(@outcome, desk.found)
   live is_chosen = @outcome == plan
-  live hint = match @obstacle {
-    some(problem) => Text(short_reason(problem.rule))
+  live hint = match @block {
+    some(block) => block.hint
     none if @is_chosen => "chosen"
     none => money.difference(bill.cost_of(@outcome) - desk.cost)
   }
 
-  live warning: Text? = match @obstacle {
-    some(problem) => blocked_by(@outcome, problem, change)
+  live warning: Text? = match @block {
+    some(block) => block.tip
     none => @worse.map(
       problem => "This makes a problem worse: {explanations.headline(@outcome, problem)}."
     )
@@ -82,21 +83,37 @@ view Option(plan: Plan, change: Change, label: Str) {
 
   <ChoiceButton
     class="plain option"
-    class.blocked={@obstacle is not none}
+    class.blocked={@block is not none}
     aria-pressed={@is_chosen}
     aria-label={explanations.decided(@outcome, change.decision())}
-    aria-description={if @obstacle is none { @hint } else { "Blocked: {@hint}" }}
+    aria-description={if @block is none { @hint } else { "Blocked: {@hint}" }}
     data-tip={@warning}
     wanted={[change]}
   >
     <b>
       if @warning is not none {
-        <Icon name={if @obstacle is none { icons.triangle_alert } else { icons.lock }}/>
+        <Icon name={if @block is none { icons.triangle_alert } else { icons.lock }}/>
       }
       {label}
     </b>
     <small>{@hint}</small>
   </ChoiceButton>
+}
+
+data Block { hint: Text, tip: Text }
+
+fn block_on(plan: Plan, change: Change) -> Block? {
+  goal = Goal.choosing(plan, [change])
+  if goal.clashes([]).first() is some(clash) {
+    hint = if clash == :too_early { "too early" } else { "pages sent" }
+    return Block { hint, tip: "Blocked by {sent_words.blocker(plan, clash)}. Press to see why." }
+  }
+
+  problem = try goal.obstacles([]).first()
+  Block {
+    hint: short_reason(problem.rule),
+    tip: blocked_by(applied(plan, [change]), problem, change),
+  }
 }
 
 table short_reason(rule: Rule) -> Str {

@@ -1,5 +1,6 @@
 import test_tabs { css, open_tab }
-import ./helpers { enter, gauges, whole_plan }
+import ../rules/examples { first_sent, sent_without, softcover }
+import ./helpers { enter, gauges, open_with, whole_plan }
 
 with test_tabs
 
@@ -114,4 +115,30 @@ test "a number that makes no sense changes nothing" {
   tab = open_tab("/")
   enter(tab, each("Copies", "Budget ($)"), each("", "lots", "-5", "12.5", "99999999999999999999"))
   expect gauges(tab)[2] == "$17,920 of $19,500" and tab.is_disabled("Undo")
+}
+
+test "once a signature is sent, paper and copies are blocked, and can't be chosen anyway" {
+  tab = open_with(first_sent())
+  expect tab.attribute("70 lb matte", "aria-description") == "Blocked: pages sent"
+  expect tab.attribute("70 lb matte", "data-tip")
+    == "Blocked by sent signatures 1, 5, 6 and 7. Press to see why."
+
+  subject = each("paper", "number of copies")
+  if subject == "paper" { tab.click("70 lb matte") } else { enter(tab, "Copies", "450") }
+  expect tab.texts(css(".obstacles p"))
+    == ["Blocked by sent signatures 1, 5, 6 and 7. The {subject} can no longer change."]
+  expect tab.is_visible("The planner found no changes that would do it.")
+  expect not tab.is_visible("Choose it anyway")
+  tab.click("Keep my plan")
+  expect tab.value("Copies") == "400" and tab.is_disabled("Undo")
+}
+
+test "a week is blocked if an open shipment would be due by the day that the last one went" {
+  tab = open_with(sent_without(Plan { ..softcover, delivery: :june_21 }, [[]]))
+  expect tab.attribute("Week of May 24", "aria-description") == "Blocked: too early"
+  tab.click("Week of May 24")
+  expect tab.texts(css(".obstacles p")) == [
+    "Blocked by the first shipment, sent Mar 15. The second shipment would be due Mar 15, and has to come after it.",
+  ]
+  expect not tab.is_visible("Choose it anyway")
 }

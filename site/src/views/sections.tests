@@ -1,5 +1,6 @@
 import test_tabs { css, open_tab }
-import ./helpers { gauges, whole_plan }
+import ../rules/examples { first_sent }
+import ./helpers { gauges, open_with, whole_plan }
 
 with test_tabs
 
@@ -63,4 +64,27 @@ test "pointing at a section picks it out on the map" {
   tab = open_tab("/")
   tab.hover(css(".section b", text: "Prom"))
   expect tab.texts(css(".run:not(.dimmed, .blank) .run-name")) == ["Prom", "Prom"]
+}
+
+test "an edit that leaves the sent pages alone is taken at once, and any other is blocked" {
+  tab = open_with(first_sent())
+  for key in ["space", "down", "space"] { tab.press_in("Move Prom", key) }
+  expect tab.texts(css(".section b"))[4..6] == ["Prom", "Spring musical"]
+  expect gauges(tab)[2] == "$15,045 of $19,500"
+  tab.click("Undo")
+
+  tab.click("Take a page from Clubs")
+  expect gauges(tab)[2] == "$14,410 of $19,500"
+  before = whole_plan(tab)
+  for (control, blocker) in [
+    ("Take a page from Clubs", "signature 7"),
+    ("Underclass in color", "signatures 5 and 6"),
+  ] {
+    tab.click(control)
+    expect tab.texts(css(".obstacles strong")) == ["Blocked by sent {blocker}."]
+    expect tab.is_visible("The planner found no changes that would do it.")
+    expect not tab.is_visible("Choose it anyway")
+    tab.click("Keep my plan")
+    expect whole_plan(tab) == before
+  }
 }

@@ -4,11 +4,13 @@ import ../desk
 import ../rules/blockers
 import ../rules/calendar { short_date }
 import ../rules/changes { Decision }
+import ../rules/clashes { Clash }
 import ../rules/fixes { Goal }
 import ../rules/money
 import ../rules/plan { Plan }
 import ../rules/problems { Problem }
 import ./explanations
+import ./sent_words
 
 pub view Verdict() {
   <section class="verdict panel" class.ready={desk.is_ready} aria-label="Verdict" tabindex="-1">
@@ -79,5 +81,14 @@ pub view Explanation(plan: Plan, problem: Problem, making: [Decision] = []) {
         <li>{explanations.decided(plan, decision)}</li>
       }
     </ul>
+  </div>
+}
+
+pub view ClashExplanation(before: Plan, after: Plan, clash: Clash) {
+  <div class="explanation">
+    <p>
+      <strong>"Blocked by {sent_words.blocker(before, clash)}."</strong>
+      " {sent_words.reason(after, clash)}"
+    </p>
   </div>
 }

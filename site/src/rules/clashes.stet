@@ -1,0 +1,65 @@
+// Finds the ways in which going from one plan to another would change what has gone to the printer.
+import ./changes { Decision }
+import ./plan { Plan }
+import ./printer { Ink, signature_pages }
+import ./shipping
+import ./signatures { pages_before }
+
+// `too_early` is an open shipment that's due no later than the last sent one went.
+pub type Clash = choice(Decision) | too_early | pages(signatures: List<Int>)
+
+// Both plans have the same record of what's sent.
+pub fn between(before: Plan, after: Plan) -> List<Clash> {
+  if before.sent.is_empty() { return [] }
+
+  var found = changed_choices(before, after).map(decision => Clash.choice(decision))
+  if not shipping.are_in_order(after) { found.push(:too_early) }
+  changed = shipping.sent_numbers(before)
+    .filter(number => first_change_in(before, after, number) is not none)
+  if not changed.is_empty() { found.push(:pages(changed)) }
+  found
+}
+
+fn changed_choices(before: Plan, after: Plan) -> List<Decision> {
+  var changed = List<Decision>()
+  if not shipping.sent_numbers(before).is_empty() {
+    if after.paper != before.paper { changed.push(:paper) }
+    if after.copies != before.copies { changed.push(:copies) }
+  }
+
+  if before.is_all_sent() {
+    if after.signatures != before.signatures { changed.push(:page_count) }
+    if after.binding != before.binding { changed.push(:binding) }
+    if after.delivery != before.delivery { changed.push(:delivery) }
+  }
+
+  changed
+}
+
+// The first page of this signature that would be different, or out of the book.
+fn first_change_in(before: Plan, after: Plan, signature: Int) -> Int? {
+  for page in (signature - 1) * signature_pages + 1..=signature * signature_pages {
+    if signature > after.signatures or content(after, page) != content(before, page) { return page }
+  }
+
+  none
+}
+
+// What's printed on a page: the `nth` page of a section, in an ink.
+pub data Content { section_id: Int, nth: Int, ink: Ink }
+
+// Gives none for a blank page.
+pub fn content(plan: Plan, page: Int) -> Content? {
+  var passed = 0
+  for at, section in plan.sections {
+    invariant passed == pages_before(plan, at)
+
+    if page <= passed + section.pages {
+      return Content { section_id: section.id, nth: page - passed, ink: section.ink }
+    }
+
+    passed += section.pages
+  }
+
+  none
+}
