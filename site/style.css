@@ -23,6 +23,7 @@ h2, h3 { font-family: var(--font-heading); font-variant-numeric: lining-nums }
 .shipment-third { --shipment: #2f6690; --on-shipment: #fff }
 .shipment-final { --shipment: #f2b13c; --on-shipment: #3d2800 }
 .shipment-final.late { --shipment: #c62f24; --on-shipment: #fff }
+:is(.shipment-first, .shipment-second, .shipment-third, .shipment-final).sent { --shipment: #2c7a53; --on-shipment: #fff }
 
 .ink-mark { flex: none }
 

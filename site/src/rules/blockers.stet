@@ -13,6 +13,8 @@ pub fn behind(plan: Plan, rule: Rule) -> List<Decision> {
     :spine => [:page_count, :paper, :binding]
     :minimum_run => [:copies, :binding]
     :deadline(id) => [Decision.photos(id)] + setting_deadlines(plan)
+    // With no earlier shipment left, no date or order could take a signature out of the final one.
+    :final_shipment if not plan.is_open(:third) => [:binding, :page_count]
     :final_shipment => setting_deadlines(plan)
       + problems.last_sections(plan).map(section => Decision.place(section.id))
     :budget => {

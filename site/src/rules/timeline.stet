@@ -3,19 +3,29 @@ import ./plan { Plan, Section }
 import ./printer { Shipment }
 import ./signatures
 
-// `shipment` takes the first of the section's pages to go. `slack` is how many days its
-// photographs could slip and still make that, and is negative if they're late already.
-pub data Track { section: Section, shipment: Shipment, slack: Int }
+// `shipment` takes the next of the section's pages to go, or took the first if they have all gone.
+// `slack` is how many days its photographs could slip and still make that. It's negative if they're
+// late already, and none if there's nothing left to send.
+pub data Track { section: Section, shipment: Shipment, slack: Int? }
+
+pub fn Track.is_late(self) -> Bool { @slack is some(days) and days < 0 }
 
 // Gives the sections in the order that they're photographed.
 pub fn tracks(plan: Plan) -> List<Track> {
-  folded = signatures.fold(plan).sorted_by(signature => Int(signature.shipment))
+  folded =
+    signatures.fold(plan).sorted_by(signature => (signature.is_sent, Int(signature.shipment)))
   var found = List<Track>()
   for at, section in plan.sections {
     first = folded.find_where(signature => signature.pages.any(page => page.section == at))
       else panic("the section isn't in the book")
     shipment = folded[first].shipment
-    found.push(Track { section, shipment, slack: plan.deadline(shipment) - section.ready_on() })
+    slack: Int? = if folded[first].is_sent {
+      none
+    } else {
+      plan.deadline(shipment) - section.ready_on()
+    }
+
+    found.push(Track { section, shipment, slack })
   }
 
   found.sorted_by(track => track.section.photos_on)

@@ -37,17 +37,25 @@ pub fn reason(plan: Plan, problem: Problem) -> Text {
       "Its spine is {words.millimeters(plan.spine())}, and a {binding.name} book's {limit}."
     }
     :minimum_run => "A {binding.name} book needs a run of at least {binding.min_run} copies."
-    :deadline(_) => {
+    :deadline(id) => {
       due = plan.deadline(:final)
-      "Its photographs must exist by {short_date(due - printer.layout_days)} to be laid out for the final deadline, {short_date(due)}."
+      "Its photographs must exist by {short_date(due - printer.layout_days)} to be laid out for the final deadline, {short_date(due)}.{still_to_send(plan, id)}"
     }
     :final_shipment => {
       waiting = signatures.fold(plan).filter(signature => signature.shipment == :final)
       numbers = words.listed(waiting.map(signature => "{signature.number}"))
-      "Signatures {numbers} wait for it, and a {binding.name} book may send only {binding.final_room}."
+      closed = if plan.is_open(:third) { "" } else { " Every earlier shipment has been sent." }
+      "Signatures {numbers} wait for it, and a {binding.name} book may send only {binding.final_room}.{closed}"
     }
     :budget => "The bill comes to {money.dollars(plan.budget_cents() + problem.excess)}, and the budget is {money.dollars(plan.budget_cents())}."
   }
+}
+
+// Where part of a late section has gone, this names the rest.
+fn still_to_send(plan: Plan, id: Int) -> Text {
+  unsent = signatures.unsent_pages(plan, position_of(plan.sections, id))
+  if unsent.size == section_of(plan, id).pages { return "" }
+  " It's late because of {words.page_ranges(unsent)}, still to be sent."
 }
 
 // Says what she has decided, as in "400 copies".

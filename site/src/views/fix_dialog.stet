@@ -88,10 +88,11 @@ pub view Outlook(plan: Plan) {
   <p class="outlook" class.ready={left.is_empty()}>
     if left.is_empty() {
       <Icon name={icons.circle_check}/>
-      "Ready for the printer"
+      if plan.is_all_sent() { "Every page is sent" } else { "Ready for the printer" }
     } else {
       <Icon name={icons.triangle_alert}/>
-      "Not ready: {left.join(". ")}."
+      if plan.is_all_sent() { "Every page is sent. " } else { "Not ready: " }
+      "{left.join(". ")}."
     }
   </p>
 }

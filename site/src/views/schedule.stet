@@ -14,6 +14,7 @@ pub view Schedule(plan: Plan) {
       for shipment in Shipment.all {
         <Marker
           class="shipment-{shipment.name}"
+          class.sent={not plan.is_open(shipment)}
           plan={plan}
           label={shipment.label}
           when={plan.deadline(shipment)}
@@ -28,20 +29,24 @@ pub view Schedule(plan: Plan) {
     </ol>
   </div>
   <p class="legend">
-    "Each dot is the day of a section's photographs. Its bar runs to the day that its first pages are due. A bar with no dot starts before the chart does."
+    "Each dot is the day of a section's photographs. Its bar runs to the day that its next pages are due. A bar with no dot starts before the chart does."
   </p>
 }
 
 view ShipmentCard(plan: Plan, shipment: Shipment) {
   carried = desk.folded.filter(signature => signature.shipment == shipment)
   room = plan.binding.final_room
+  is_sent = not plan.is_open(shipment)
+  date = short_date(plan.deadline(shipment))
 
-  <li class="shipment shipment-{shipment.name}">
+  <li class="shipment shipment-{shipment.name}" class.sent={is_sent}>
     <small>"{shipment.label} shipment"</small>
-    <b>{short_date(plan.deadline(shipment))}</b>
+    <b>
+      if is_sent { "Sent {date}" } else { {date} }
+    </b>
     <div class="load">
       for signature in carried {
-        <span class="shipment-{shipment.name}" class.late={signature.is_late}>
+        <span class="shipment-{shipment.name}" class.late={signature.is_late} class.sent={is_sent}>
           "{signature.number}"
         </span>
       }
@@ -62,9 +67,12 @@ view Marker(plan: Plan, label: Str, when: Day, ...div) {
 view TrackRow(plan: Plan, track: Track) {
   photos = percent(plan, track.section.photos_on)
   due = percent(plan, plan.deadline(track.shipment))
-  days = track.slack.abs().with_noun("day", "days")
 
-  <li class="track shipment-{track.shipment.name}" class.late={track.slack < 0}>
+  <li
+    class="track shipment-{track.shipment.name}"
+    class.late={track.is_late()}
+    class.sent={track.slack is none}
+  >
     <span class="subject">
       <b>{track.section.name}</b><small>" {short_date(track.section.photos_on)}"</small>
     </span>
@@ -76,8 +84,13 @@ view TrackRow(plan: Plan, track: Track) {
       ></span>
       if photos > 0.0 { <span class="dot" style.left="{photos.round_to(1)}%"></span> }
     </span>
-    <small class="slack" class.overdue={track.slack < 0}>
-      if track.slack < 0 { "{days} late" } else { "{days} spare" }
+    <small class="slack" class.overdue={track.is_late()}>
+      match track.slack {
+        some(
+          days
+        ) => "{days.abs().with_noun("day", "days")} {if days < 0 { "late" } else { "spare" }}"
+        none => "Sent"
+      }
     </small>
   </li>
 }

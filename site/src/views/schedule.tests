@@ -1,4 +1,8 @@
 import test_tabs { css, open_tab }
+import ../rules/calendar { day }
+import ../rules/changes { applied }
+import ../rules/examples { first_sent }
+import ./helpers { open_with }
 
 with test_tabs
 
@@ -31,4 +35,17 @@ test "the timeline runs from each section's photographs to its first deadline" {
   ] {
     expect (tab.attribute(css(target), "style") else "").contains(style)
   }
+}
+
+test "the timeline runs to a section's next unsent page, or says that it's sent" {
+  tab = open_with(applied(first_sent(), [
+    :photos(7, day("2027-05-20")), :photos(8, day("2027-05-21")),
+  ]))
+  tab.click("Schedule")
+  expect tab.texts(css(".shipment b")) == ["Sent Feb 22", "Mar 22", "Apr 19", "May 10"]
+  expect tab.texts(css(".track.sent .subject b")) == ["Opening", "Homecoming", "Faculty"]
+
+  // Clubs has just p. 113 left, which is due Mar 22.
+  expect tab.texts(css(".track", showing: "Clubs"))[0].ends_with("29 days spare")
+  expect tab.texts(css(".slack"))[11..] == ["12 days late", "Sent"]
 }

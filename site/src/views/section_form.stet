@@ -7,6 +7,7 @@ import ../rules/changes { Change }
 import ../rules/plan { Name, Pages, Plan, Section }
 import ../rules/printer { Ink, Shipment }
 import ../rules/revision
+import ../rules/signatures
 import ./controls { ChoiceButton, ChoiceForm }
 import ./words
 
@@ -97,7 +98,14 @@ fn first_place(plan: Plan, id: Int) -> Int? {
 }
 
 fn forecast(plan: Plan, section: Section) -> Text {
-  match Shipment.all.first_where(shipment => section.ready_on() <= plan.deadline(shipment)) {
+  if plan.is_all_sent() { return "Every page is sent, so no date can make it late." }
+  if plan.section(section.id) is not none and signatures.has_gone(plan, section.id) {
+    return "All its pages have been sent, so no date can make them late."
+  }
+
+  match Shipment.all.first_where(
+    shipment => plan.is_open(shipment) and section.ready_on() <= plan.deadline(shipment)
+  ) {
     some(shipment) =>
       "That's in time for the {shipment.name} shipment, due {short_date(plan.deadline(shipment))}."
     none => "That's too late for the final shipment, due {short_date(plan.deadline(:final))}."

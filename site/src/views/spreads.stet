@@ -26,7 +26,11 @@ pub view SpreadMap() {
 view SignatureRow(plan: Plan, signature: Signature) {
   due = short_date(plan.deadline(signature.shipment))
 
-  <li class="signature shipment-{signature.shipment.name}" class.late={signature.is_late}>
+  <li
+    class="signature shipment-{signature.shipment.name}"
+    class.late={signature.is_late}
+    class.sent={signature.is_sent}
+  >
     <div class="folio">
       <b>"{signature.number}"</b>
       <small>{words.page_range(signature.pages[0].number, signature.pages.size)}</small>
@@ -39,7 +43,13 @@ view SignatureRow(plan: Plan, signature: Signature) {
     </div>
     <div class="facts">
       <span class="due">
-        if signature.is_late { "Misses {due}" } else { "Due {due}" }
+        if signature.is_sent {
+          "Sent {due}"
+        } else if signature.is_late {
+          "Misses {due}"
+        } else {
+          "Due {due}"
+        }
       </span>
       <span class="ink">
         <InkMark ink={signature.ink}/>if signature.ink == :color { "Color" } else { "B&W" }

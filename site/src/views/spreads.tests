@@ -1,4 +1,7 @@
 import test_tabs { css, open_tab }
+import ../rules/calendar { day }
+import ../rules/changes { applied }
+import ../rules/examples { first_sent, sent_without, softcover }
 import ../rules/plan { Name }
 import ../rules/sample { first_plan }
 import ./helpers { open_with }
@@ -73,4 +76,22 @@ test "no name on the map is cut off or covered, however short its run" {
     boxes = tab.bounding_boxes(css(".run-name"))
     for at, box in boxes { expect not boxes[..at].any(other => other.overlaps(box)) }
   }
+}
+
+test "the map shows what's sent, and blames no page for a shipment that has gone" {
+  tab = open_with(sent_without(softcover, [[7]]))
+  expect tab.texts(css(".signature .due")) == [
+    "Sent Feb 22", "Due May 10", "Due May 10", "Due Mar 22", "Sent Feb 22",
+    "Sent Feb 22", "Due Mar 22", "Due Mar 22", "Due Apr 19", "Due Apr 19",
+  ]
+  expect tab.texts(css(".signature:nth-child(4) .why")) == ["1 page pays for unused color"]
+}
+
+test "of a late section, only the pages that haven't gone are striped" {
+  tab = open_with(applied(first_sent(), [
+    :photos(7, day("2027-05-20")), :photos(8, day("2027-05-20")),
+  ]))
+  expect tab.texts(css(".overdue .page")) == ["64"]
+  expect tab.texts(css(".signature.late .folio b")) == ["4"]
+  expect tab.count(css(".signature .why"), showing: "Underclass") == 1
 }

@@ -9,7 +9,11 @@ import ./marks
 pub view Strip(plan: Plan) {
   <ol class="strip" aria-label="Each signature's deadline" tabindex="0" data-tip={contents(plan)}>
     for signature in signatures.fold(plan) {
-      <li class="shipment-{signature.shipment.name}" class.late={signature.is_late}>
+      <li
+        class="shipment-{signature.shipment.name}"
+        class.late={signature.is_late}
+        class.sent={signature.is_sent}
+      >
         <div class="slivers">
           for run in runs.within(plan, signature) {
             <span
@@ -21,7 +25,13 @@ pub view Strip(plan: Plan) {
             ></span>
           }
         </div>
-        if signature.is_late { "Late" } else { {short_date(plan.deadline(signature.shipment))} }
+        if signature.is_sent {
+          "Sent"
+        } else if signature.is_late {
+          "Late"
+        } else {
+          {short_date(plan.deadline(signature.shipment))}
+        }
       </li>
     }
   </ol>

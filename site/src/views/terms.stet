@@ -22,7 +22,10 @@ pub view Terms() {
         "The final shipment is due ahead of delivery by the time for binding and drying, and a week more for over {printer.long_run} copies. The others are due {listed(earlier)} weeks before it."
       </li>
       <li>
-        "Each signature is promised for the earliest shipment that it can meet. The final one takes only a few, at {dollars(printer.rush_fee)} extra each."
+        "Each signature is promised for the earliest open shipment that it can meet. The final one takes only a few, at {dollars(printer.rush_fee)} extra each."
+      </li>
+      <li>
+        "A page that has been sent can't change. The first signature to go fixes the paper and the copies, and the final shipment fixes the page count, the binding and the delivery week."
       </li>
     </ul>
     <TextTable

@@ -17,7 +17,9 @@ pub view Verdict() {
     <header>
       <Icon name={if desk.is_ready { icons.circle_check } else { icons.triangle_alert }}/>
       <h2 aria-live="polite">
-        if desk.is_ready {
+        if desk.plan.is_all_sent() {
+          "Every page is sent"
+        } else if desk.is_ready {
           "Ready for the printer"
         } else {
           "Not ready: {desk.found.size.with_noun("problem", "problems")}"

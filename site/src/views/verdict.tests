@@ -1,6 +1,7 @@
 import test_tabs { css, open_tab }
+import ../rules/examples { first_sent, sent_without, softcover }
 import ../rules/sample { first_plan }
-import ./helpers { gauges, open_with }
+import ./helpers { enter, gauges, open_with }
 
 with test_tabs
 
@@ -43,4 +44,39 @@ test "a book with no sections is ready, with a warning of all its pages" {
   tab = open_with(Plan { ..first_plan, sections: [] })
   expect tab.texts(css(".verdict .caution")) == ["160 pages will be printed blank"]
   expect tab.is_visible("Ready for the printer")
+}
+
+test "a section that has all gone is never late, and one that's partly gone names the rest" {
+  tab = open_with(first_sent())
+  tab.click("Edit Faculty")
+  tab.type("Photographs exist on", "2027-05-20")
+  expect tab.is_visible("All its pages have been sent, so no date can make them late.")
+  tab.click("Save")
+  expect tab.is_visible("Ready for the printer") and tab.count(css(".section .overdue")) == 0
+
+  tab.click("Edit Underclass")
+  expect tab.is_visible("That's in time for the second shipment, due Mar 22.")
+  enter(tab, "Photographs exist on", "2027-05-20")
+  expect tab.texts(css(".problem p")) == [
+    "Underclass is 12 days late. Its photographs must exist by May 8 to be laid out for the final deadline, May 10. It's late because of p. 64, still to be sent.",
+  ]
+  expect gauges(tab) == ["144 of 160", "3 with room for 3", "$15,395 of $19,500"]
+}
+
+test "a crowded final shipment isn't blamed on dates once the others have gone" {
+  tab = open_with(sent_without(softcover, [[7], [7], [7, 9]]))
+  expect tab.texts(css(".problem p")) == [
+    "The final shipment has 1 signature too many. Signatures 2, 3, 7 and 9 wait for it, and a softcover book may send only 3. Every earlier shipment has been sent.",
+  ]
+  expect tab.texts(css(".blockers li")) == ["Softcover", "160 pages"]
+}
+
+test "once every page is sent the verdict says so, and still reports the budget" {
+  tab = open_with(sent_without(softcover, [[], [], [], []]))
+  expect tab.texts(css(".verdict h2")) == ["Every page is sent"] and tab.count(css(".problem")) == 0
+  enter(tab, "Budget ($)", "15000")
+  expect tab.texts(css(".verdict :is(h2, strong)"))
+    == ["Every page is sent", "The cost is $220 over budget."]
+  tab.click("Make it ready…")
+  expect tab.texts(css(".fix .changes li")) == ["Change the budget from $15,000 to $15,250"]
 }

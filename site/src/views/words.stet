@@ -11,6 +11,13 @@ pub fn page_range(first: Int, count: Int) -> Text {
   if count == 1 { "p. {first}" } else { "pp. {first}–{first + count - 1}" }
 }
 
+// Gives "p. 64 and pp. 81–89", for page numbers that are in order.
+pub fn page_ranges(numbers: [Int]) -> Text {
+  firsts = numbers.filter(number => not numbers.has(number - 1))
+  lasts = numbers.filter(number => not numbers.has(number + 1))
+  listed(List.filled_by(firsts.size, at => page_range(firsts[at], lasts[at] - firsts[at] + 1)))
+}
+
 // A browser shows a run of spaces as one, and none at either end.
 pub fn as_shown(typed: Str) -> Text { unicode.words(typed).map(word => Text(word)).join(" ") }
 
@@ -22,4 +29,5 @@ expect [listed(["a"]), listed(["a", "b"]), listed(["a", "b", "c"])]
   == ["a", "a and b", "a, b and c"]
 
 expect [page_range(7, 1), page_range(17, 16)] == ["p. 7", "pp. 17–32"]
+expect page_ranges([64, 81, 82, 83]) == "p. 64 and pp. 81–83"
 expect [as_shown(" Ads  & index "), as_shown("  ")] == ["Ads & index", ""]
