@@ -7,12 +7,13 @@ import ./pin
 import ./rules/editor { Editor }
 import ./views/controls {
   AcceptButton, BudgetField, ChoiceButton, ChoiceForm, CopiesField, OpenButton, RedoButton,
-  SectionOrder, SetPinButton, StartOverButton, UndoButton, UndoKeys,
+  ReopenButton, SectionOrder, SendButton, SetPinButton, StartOverButton, UndoButton, UndoKeys,
 }
 import ./views/fix_dialog { FixDialog }
 import ./views/options { Options }
 import ./views/section_form { SectionForm }
 import ./views/sections { Sections }
+import ./views/send_dialog { SendDialog }
 import ./views/verdict { Verdict }
 import ./views/workspace { Workspace }
 
@@ -29,6 +30,8 @@ claim never uses desk.choose except [
 claim never uses desk.accept except [AcceptButton, desk.choose]
 claim never uses desk.start_over except [StartOverButton]
 claim never uses desk.open except [OpenButton, desk.start_over]
+claim never uses desk.send except [SendButton]
+claim never uses desk.reopen except [ReopenButton]
 claim never uses desk.undo except [UndoButton, UndoKeys]
 claim never uses desk.redo except [RedoButton, UndoKeys]
 claim never uses pin.set except [SetPinButton]
@@ -36,10 +39,21 @@ claim never uses pin.set except [SetPinButton]
 // There's no way around those functions, to the plan itself or to what's saved.
 claim never uses Editor.accept except [desk.accept]
 claim never uses Editor.open except [desk.open, Editor.accept, Editor.send, Editor.reopen]
+claim never uses Editor.send except [desk.send]
+claim never uses Editor.reopen except [desk.reopen]
 claim never uses Editor.undo except [desk.undo]
 claim never uses Editor.redo except [desk.redo]
 claim never uses Editor.new except [desk.load]
-claim never uses desk.save except [desk.accept, desk.open, desk.undo, desk.redo]
+
+claim never uses desk.save except [
+  desk.accept,
+  desk.open,
+  desk.send,
+  desk.reopen,
+  desk.undo,
+  desk.redo,
+]
+
 claim never uses Editor.restore except [desk.load, desk.follow_history]
 claim never uses Storage.set except [desk.save, pin.set]
 
@@ -74,6 +88,9 @@ view Page() {
     </main>
     if desk.editing is some(section) {
       <SectionForm key={section.id} plan={desk.plan} section={section}/>
+    }
+    if desk.is_sending and desk.plan.next_shipment() is some(shipment) {
+      <SendDialog plan={desk.plan} shipment={shipment}/>
     }
     if desk.asking is some(goal) { <FixDialog goal={goal}/> }
     <toasts.ToastList/>

@@ -8,7 +8,7 @@ import ./rules/calendar
 import ./rules/changes { Change, Proposal }
 import ./rules/editor { Book, Editor, read_book }
 import ./rules/fixes { Goal }
-import ./rules/plan { Section }
+import ./rules/plan { Plan, Section }
 import ./rules/problems
 import ./rules/sample
 import ./rules/signatures
@@ -53,6 +53,11 @@ pub fn open_blank_form() {
 
 pub fn close_form() { @editing = none }
 
+// Whether she's being asked which of the next shipment's signatures were finished.
+pub var is_sending = false
+
+pub fn set_sending(is_on: Bool) { @is_sending = is_on }
+
 // A tab that the browser has frozen doesn't hear what the others save. If this one has missed a
 // change, it catches up, tells her and returns false, since she was looking at an older plan.
 // The history counts too, since the missed changes may have ended where they began.
@@ -84,11 +89,24 @@ pub fn accept(proposal: Proposal) {
   claim Editor.accept.calls.size == 1
 
   (@asking, @editing) = (none, none)
-  if @editor.accept(proposal) {
-    save()
-  } else {
-    toasts.show("The plan has changed since that was offered, so nothing was done.", kind: :warning)
-  }
+  if @editor.accept(proposal) { save() } else { say_it_is_stale() }
+}
+
+pub fn send(shown: Plan, unfinished: [Int]) {
+  claim Editor.send.calls.size == 1
+
+  @is_sending = false
+  if @editor.send(shown, unfinished) { save() } else { say_it_is_stale() }
+}
+
+pub fn reopen() {
+  claim Editor.reopen.calls.size == 1
+
+  if @editor.reopen() { save() } else { say_it_is_stale() }
+}
+
+fn say_it_is_stale() {
+  toasts.show("The plan has changed since that was offered, so nothing was done.", kind: :warning)
 }
 
 pub fn open(book: Book) {
@@ -140,6 +158,15 @@ fn follow_other_tab() {
   older = copy @plan
   @editor = load()
   @asking = none
+  if @is_sending and @plan != older {
+    toasts.show(
+      "Another tab has changed the plan, so nothing was sent from this one.",
+      kind: :warning,
+      duration: 0s,
+    )
+    @is_sending = false
+  }
+
   if @editing is some(section) and @plan.section(section.id) != older.section(section.id) {
     notice = "Another tab has changed {section.name}, so its form was closed."
     toasts.show(notice, kind: :warning, duration: 0s)

@@ -31,6 +31,13 @@ pub fn tracks(plan: Plan) -> List<Track> {
   found.sorted_by(track => track.section.photos_on)
 }
 
+// Whether a change of week has brought an open deadline to within a fortnight of a sent one.
+pub fn is_crowded(plan: Plan) -> Bool {
+  [Shipment.second, :third, :final].any(
+    shipment => plan.deadline(shipment) - plan.deadline(Shipment.all[Int(shipment) - 1]) <= 14
+  )
+}
+
 // How far along the timeline a day is. It starts four weeks before the first deadline, and anything
 // earlier sits at its start.
 pub fn percent(plan: Plan, when: Int) -> F64 {

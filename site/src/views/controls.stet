@@ -7,7 +7,7 @@ import ../desk { check_up_to_date }
 import ../pin
 import ../rules/changes { Change, Proposal }
 import ../rules/editor { Book }
-import ../rules/plan { Section }
+import ../rules/plan { Plan, Section }
 import ./dollars { Dollars }
 
 pub view ChoiceButton(wanted: List<Change>, children: view(), ...button) {
@@ -57,6 +57,18 @@ pub view SectionOrder(row: view(Section), ...ul) {
 
 pub view AcceptButton(proposal: Proposal, children: view(), ...button) {
   <button on.click={if check_up_to_date() { desk.accept(proposal) }} ...>
+    children()
+  </button>
+}
+
+pub view SendButton(plan: Plan, unfinished: List<Int>, children: view(), ...button) {
+  <button on.click={if check_up_to_date() { desk.send(plan, unfinished) }} ...>
+    children()
+  </button>
+}
+
+pub view ReopenButton(children: view(), ...button) {
+  <button on.click={if check_up_to_date() { desk.reopen() }} ...>
     children()
   </button>
 }

@@ -38,3 +38,19 @@ pub fn with_section_ids(ids: [Int]) -> Plan {
 pub fn table_rows(tab: BrowserTab, columns: Int) -> List<Text> {
   tab.texts(css(".work tbody :is(th, td)")).chunks(columns).map(cells => cells.join(" | "))
 }
+
+// Sends the next shipment, without these signatures.
+pub fn send(tab: BrowserTab, unfinished: [Int] = []) {
+  for step in ["Schedule", "Send"] { tab.click(step) }
+  for number in unfinished { tab.click("Signature {number}") }
+  tab.click("Confirm")
+}
+
+// Each shipment's date and signatures, as Schedule shows them.
+pub fn shipments(tab: BrowserTab) -> List<Text> {
+  dates = tab.texts(css(".shipment b"))
+  List.filled_by(
+    dates.size,
+    at => "{dates[at]}: {tab.texts(css(".shipment:nth-child({at + 1}) .load span")).join(" ")}",
+  )
+}

@@ -3,13 +3,21 @@ import ../desk
 import ../rules/calendar { Day, short_date }
 import ../rules/plan { Plan }
 import ../rules/printer { Shipment }
+import ../rules/shipping
 import ../rules/timeline { Track, percent }
+import ./controls { ReopenButton }
+import ./sent_words
 
 pub view Schedule(plan: Plan) {
-  <ol class="shipments">
-    for shipment in Shipment.all { <ShipmentCard plan={plan} shipment={shipment}/> }
+  live why_closed = why_it_stays_closed(plan)
+
+  <ol class="shipments" aria-label="Shipments" tabindex="-1">
+    for shipment in Shipment.all {
+      <ShipmentCard plan={plan} shipment={shipment} may_reopen={@why_closed is none}/>
+    }
   </ol>
-  <div class="timeline">
+  if @why_closed is some(why) { <p class="legend stays-closed">{why}</p> }
+  <div class="timeline" class.crowded={timeline.is_crowded(plan)}>
     <div class="markers">
       for shipment in Shipment.all {
         <Marker
@@ -33,7 +41,14 @@ pub view Schedule(plan: Plan) {
   </p>
 }
 
-view ShipmentCard(plan: Plan, shipment: Shipment) {
+// A reopened shipment is counted back from delivery again, which may have moved since it went.
+fn why_it_stays_closed(plan: Plan) -> Text? {
+  (shipment, reopened) = (try plan.last_sent(), try shipping.after_reopening(plan))
+  if shipping.are_in_order(reopened) { return none }
+  "To reopen the {shipment.name} shipment, first choose a later delivery week or a quicker binding. It would be due {short_date(reopened.deadline(shipment))}, and has to come after {sent_words.blocker(reopened, :too_early)}."
+}
+
+view ShipmentCard(plan: Plan, shipment: Shipment, may_reopen: Bool) {
   carried = desk.folded.filter(signature => signature.shipment == shipment)
   room = plan.binding.final_room
   is_sent = not plan.is_open(shipment)
@@ -55,6 +70,13 @@ view ShipmentCard(plan: Plan, shipment: Shipment) {
       {carried.size.with_noun("signature", "signatures")}
       if shipment == :final { ", limit {room}" }
     </small>
+    <div class="action">
+      if plan.next_shipment() == shipment {
+        <button class="small primary" on.click={desk.set_sending(true)}>"Send"</button>
+      } else if plan.last_sent() == shipment {
+        <ReopenButton class="small" disabled={not may_reopen}>"Reopen"</ReopenButton>
+      }
+    </div>
   </li>
 }
 

@@ -1,7 +1,7 @@
 import test_tabs { css, open_tab }
 import ../rules/calendar { day }
 import ../rules/changes { applied }
-import ../rules/examples { first_sent }
+import ../rules/examples { first_sent, sent_without, softcover }
 import ./helpers { open_with }
 
 with test_tabs
@@ -48,4 +48,12 @@ test "the timeline runs to a section's next unsent page, or says that it's sent"
   // Clubs has just p. 113 left, which is due Mar 22.
   expect tab.texts(css(".track", showing: "Clubs"))[0].ends_with("29 days spare")
   expect tab.texts(css(".slack"))[11..] == ["12 days late", "Sent"]
+}
+
+test "the dates of shipments that are a week apart don't cover each other" {
+  sent = sent_without(Plan { ..softcover, delivery: :june_21 }, [[]])
+  tab = open_with(Plan { ..sent, delivery: :may_31 })
+  tab.click("Schedule")
+  labels = tab.bounding_boxes(css(".marker span"))
+  for at, label in labels { expect not labels[..at].any(other => other.overlaps(label)) }
 }
