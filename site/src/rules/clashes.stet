@@ -10,13 +10,26 @@ pub type Clash = choice(Decision) | too_early | pages(signatures: List<Int>)
 
 // Both plans have the same record of what's sent.
 pub fn between(before: Plan, after: Plan) -> List<Clash> {
+  var found = apart_from_pages(before, after)
+  changed = shipping.sent_numbers(before)
+    .filter(number => first_change_in(before, after, number) is not none)
+  if not changed.is_empty() { found.push(:pages(changed)) }
+  found
+}
+
+// This stops at the first clash, which suits a search.
+pub fn are_any(before: Plan, after: Plan) -> Bool {
+  claim result == not between(before, after).is_empty()
+
+  not before.sent.is_empty()
+    and (first_change(before, after) is not none or not apart_from_pages(before, after).is_empty())
+}
+
+pub fn apart_from_pages(before: Plan, after: Plan) -> List<Clash> {
   if before.sent.is_empty() { return [] }
 
   var found = changed_choices(before, after).map(decision => Clash.choice(decision))
   if not shipping.are_in_order(after) { found.push(:too_early) }
-  changed = shipping.sent_numbers(before)
-    .filter(number => first_change_in(before, after, number) is not none)
-  if not changed.is_empty() { found.push(:pages(changed)) }
   found
 }
 
@@ -34,6 +47,17 @@ fn changed_choices(before: Plan, after: Plan) -> List<Decision> {
   }
 
   changed
+}
+
+// The first sent page that would be different, or out of the book.
+pub fn first_change(before: Plan, after: Plan) -> Int? {
+  for signature in 1..=before.signatures {
+    if before.is_sent(signature) and first_change_in(before, after, signature) is some(page) {
+      return page
+    }
+  }
+
+  none
 }
 
 // The first page of this signature that would be different, or out of the book.

@@ -73,7 +73,7 @@ pub fn Editor.restore(plan: Book, history_text: Str) -> Editor? {
 
 // Whether she may go from one plan to the other without taking a sending back.
 pub fn may_become(before: Plan, after: Plan) -> Bool {
-  is_book(after) and clashes.between(before, after).is_empty()
+  is_book(after) and not clashes.are_any(before, after)
 }
 
 // Makes all of the changes as one step, or else none of them.

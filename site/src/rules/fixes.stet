@@ -5,6 +5,7 @@ import ./clashes { Clash }
 import ./plan { Plan, Section }
 import ./problems { Problem, Rule }
 import ./remedies { Step }
+import ./revision { next_after }
 
 const max_fixes = 5
 
@@ -63,7 +64,8 @@ pub fn Goal.clashes(self, extras: [Change]) -> List<Clash> {
 }
 
 pub fn Goal.works(self, extras: [Change]) -> Bool {
-  @clashes(extras).is_empty() and @obstacles(extras).is_empty()
+  outcome = applied(@base, @wanted + extras)
+  not clashes.are_any(@base, outcome) and problems.beyond(outcome, @tolerated).is_empty()
 }
 
 // A fix doesn't take back what she asked for, or drop the section that she asked about.
@@ -83,8 +85,17 @@ spec fn ends_stay(before: [Section], after: [Section]) -> Bool {
 // Whether the extra changes leave alone all that isn't the planner's to change.
 fn Goal.allows(self, extras: [Change]) -> Bool {
   hers = kept(self)
+  (asked, fixed) = (@proposal([]).outcome(), @proposal(extras).outcome())
   not extras.any(change => hers.has(change.decision()) or is_only_hers(change))
-    and keeps_the_ends(@proposal([]).outcome().sections, @proposal(extras).outcome().sections)
+    and keeps_the_ends(asked.sections, fixed.sections)
+    and (not extras.any(change => change is :move(_, _)) or keeps_her_places(@wanted, asked, fixed))
+}
+
+// Moving its new neighbor would take back a move of hers as surely as moving the section would.
+fn keeps_her_places(wanted: [Change], asked: Plan, fixed: Plan) -> Bool {
+  wanted.all(
+    change => not (change is :move(id, _) and next_after(fixed, id) != next_after(asked, id))
+  )
 }
 
 fn is_only_hers(change: Change) -> Bool { change is :add(_) | :rename(_, _) | :photos(_, _) }
@@ -206,7 +217,7 @@ fn covers(fix: [Change], other: [Change]) -> Bool {
   other.all(theirs => fix.any(ours => ours.decision() == theirs.decision()))
 }
 
-// Every step shortens the `distance`, so this ends.
+// Every step lessens the `disturbance`, or leaves none and shortens the `distance`, so this ends.
 fn finish(goal: Goal, take extras: Step) -> Step {
   loop {
     steps = helpful_steps(goal, extras)
@@ -231,18 +242,66 @@ fn pare_down(goal: Goal, extras: [Change]) -> Step {
 
 // The steps that bring the goal nearer, best first.
 fn helpful_steps(goal: Goal, extras: [Change]) -> List<Step> {
+  if goal.clashes(extras).first() is some(clash) { return steps_out_of(clash, goal, extras) }
+
   obstacles = goal.obstacles(extras)
   worst = obstacles.min_by(problem => rank(problem.rule)) else return []
   plan = goal.proposal(extras).outcome()
 
-  var tried = remedies.for_problem(plan, worst, kept(goal))
-    .filter(step => goal.clashes(extras + step).is_empty())
-    .map(step => (step, goal.obstacles(extras + step)))
+  steps = around_what_is_sent(goal, plan, remedies.for_problem(plan, worst, kept(goal)))
+  var tried = steps.map(step => (step, goal.obstacles(extras + step)))
   tried.retain(((_, left)) => distance(left) < distance(obstacles))
   tried.sort_by(
     ((step, left)) => (sacrifice(plan, step) + problem_weight * left.size, distance(left))
   )
   tried.map(((step, _)) => step)
+}
+
+// Keeps the steps that leave what's sent alone. A section can still be left out from between sent
+// signatures, if another takes over its pages.
+fn around_what_is_sent(goal: Goal, plan: Plan, take steps: List<Step>) -> List<Step> {
+  if goal.base.sent.is_empty() { return steps }
+
+  var safe = List<Step>()
+  for step in take steps {
+    after = applied(plan, step)
+    if not clashes.are_any(goal.base, after) {
+      safe.push(step)
+    } else if step[0] is :remove(_) {
+      refills = remedies.realignments(goal.base, after, kept(goal))
+      safe.append(
+        refills
+          .filter(refill => not clashes.are_any(goal.base, applied(after, refill)))
+          .map(refill => step + refill)
+      )
+    }
+  }
+
+  safe
+}
+
+// The steps that leave less of what's sent disturbed, best first.
+fn steps_out_of(clash: Clash, goal: Goal, extras: [Change]) -> List<Step> {
+  plan = goal.proposal(extras).outcome()
+  now = disturbance(goal.base, plan)
+  var steps = remedies.for_clash(goal.base, plan, clash, kept(goal))
+  steps.retain(
+    step => disturbance(goal.base, applied(plan, step)) < now and goal.allows(extras + step)
+  )
+
+  var tried = steps.map(step => {
+    left = goal.clashes(extras + step).size + problems.find(applied(plan, step)).size
+    (step, sacrifice(plan, step) + problem_weight * left)
+  })
+
+  tried.sort_by(((step, cost)) => (cost, step.size))
+  tried.map(((step, _)) => step)
+}
+
+// Sent pages are put back from the front of the book, so they count from the first that's wrong.
+fn disturbance(base: Plan, plan: Plan) -> (Int, Int) {
+  pages = clashes.first_change(base, plan).map(page => base.page_count() - page + 1) else 0
+  (clashes.apart_from_pages(base, plan).size, pages)
 }
 
 // The decisions that a fix has to leave as she asked for them.

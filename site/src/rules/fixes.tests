@@ -1,6 +1,7 @@
 import ./bill
 import ./calendar
-import ./examples { Edit, crowded, edited }
+import ./editor
+import ./examples { Edit, Stage, crowded, edited, first_sent, sent_without, softcover, under_way }
 import ./printer { Binding, Delivery }
 import ./sample { first_plan }
 import ./signatures
@@ -160,4 +161,68 @@ test "a short budget isn't a reason to drop more sections" {
   })
 
   expect dropped[0] == dropped[1]
+}
+
+test "with the first shipment sent, a short budget isn't met from the paper, the copies or its pages" {
+  plan = Plan { ..first_sent(), budget: 14_500 }
+  fixes = find(Goal { base: plan })
+  expect fixes.has([:budget(15_250)]) and fixes.size > 1
+  expect_fixes_around_sent(Goal { base: plan })
+}
+
+test "a late section can be left out from between sent signatures, if another takes its pages" {
+  plan = sent_without(first_plan, [[]])
+  expect find(Goal.mending(plan, :deadline(4))).has([:remove(4), :resize(6, 12)])
+}
+
+test "a section that grows by more than any neighbor could give takes pages from several" {
+  fixes = find(Goal.choosing(first_sent(), [:resize(4, 30)]))
+  expect fixes.has([:resize(3, 7), :resize(5, 7)])
+}
+
+test "a move past sent signatures is freed by filling the gap and making room" {
+  goal = Goal.choosing(first_sent(), [:move(4, 12)])
+  expect not find(goal).is_empty()
+  expect_fixes_around_sent(goal)
+}
+
+test "a fix doesn't take back her move by moving the neighbor" {
+  goal = Goal.choosing(first_sent(), [:move(7, 6)])
+  expect goal.works([:move(6, 7)]) and not goal.allows([:move(6, 7)])
+  expect_fixes_around_sent(goal)
+}
+
+test "a binding that would bring a deadline too near is freed by a later week" {
+  plan = Plan { ..sent_without(Plan { ..softcover, delivery: :june_21 }, [[]]), delivery: :may_31 }
+  expect find(Goal.choosing(plan, [:binding(:hardcover)]))[0][0] is :delivery(_)
+}
+
+test "a book is trimmed to fit from the pages after the last that was sent" {
+  fixes = find(Goal.choosing(first_sent(), [:signatures(9)]))
+  expect fixes.has([:resize(9, 15), :resize(10, 8), :resize(11, 8), :resize(12, 8), :resize(13, 8)])
+}
+
+test "with only the final shipment left, it's relieved by dropping a blank signature" {
+  plan = sent_without(Plan { ..softcover, signatures: 11 }, [[7, 11], [7, 11], [7, 11]])
+  expect find(Goal { base: plan }) == [[:signatures(10)]]
+}
+
+// There may be no fix now. Each one that's found is one that she can accept, and needs all of it.
+fn expect_fixes_around_sent(goal: Goal) {
+  fixes = find(goal)
+  expect search(goal).size == fixes.size
+  for extras in fixes {
+    expect editor.may_become(goal.base, goal.proposal(extras).outcome())
+    for at in 0..extras.size { expect not goal.works(extras[..at] + extras[at + 1..]) }
+  }
+}
+
+test "whatever has been sent, the fixes for a choice or a problem leave it alone" (
+  first: Stage,
+  later: List<Stage>,
+  wanted: Edit,
+) {
+  plan = under_way(first, later)
+  expect_fixes_around_sent(Goal.choosing(plan, [wanted.change(plan)]))
+  expect_fixes_around_sent(Goal { base: plan })
 }

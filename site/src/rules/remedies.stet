@@ -2,9 +2,12 @@
 // of them changes the date of a section's photographs, since she can't move prom.
 import ./bill
 import ./changes { Change, Decision }
-import ./plan { Budget, Plan, Section }
+import ./clashes { Clash }
+import ./plan { Budget, Pages, Plan, Section }
 import ./printer { Binding, Copies, Delivery, Paper }
 import ./problems { Problem }
+import ./shipping
+import ./signatures { pages_before }
 
 // The first change is the point of the step, and any others make room for it.
 pub type Step = List<Change>
@@ -18,6 +21,8 @@ pub fn for_problem(plan: Plan, problem: Problem, kept: [Decision]) -> List<Step>
     :spine => papers() + bindings(plan) + page_counts(plan, kept)
     :minimum_run => bindings(plan) + only(:copies(plan.binding.min_run))
     :deadline(id) => later_deadlines(plan) + only(:remove(id))
+    // Once the other shipments have gone, every unsent signature is in the final one.
+    :final_shipment if not plan.is_open(:third) => bindings(plan) + page_counts(plan, kept)
     :final_shipment => {
       last = problems.last_sections(plan)
       later_deadlines(plan)
@@ -29,6 +34,42 @@ pub fn for_problem(plan: Plan, problem: Problem, kept: [Decision]) -> List<Step>
     :budget => savings(plan, kept) + fewer_copies(plan) + more_money(plan, problem.excess)
   }
 
+  sparing(steps, kept)
+}
+
+// The `plan` is what the `base` would become, and has this clash with it.
+pub fn for_clash(base: Plan, plan: Plan, clash: Clash, kept: [Decision]) -> List<Step> {
+  match clash {
+    :choice(_) => []
+    :too_early => sparing(later_deadlines(plan), kept)
+    :pages(_) => realignments(base, plan, kept) + sparing(moves(plan), kept)
+  }
+}
+
+// Ways to bring the first sent page that has slid back to its place, by changing the length of the
+// sections ahead of it.
+pub fn realignments(base: Plan, plan: Plan, kept: [Decision]) -> List<Step> {
+  page = clashes.first_change(base, plan) else return []
+  (position, now_on) = match clashes.content(base, page) {
+    some(sent) => {
+      at = plan.sections.find_where(section => section.id == sent.section_id) else return []
+      (at, pages_before(plan, at) + sent.nth)
+    }
+    none => (plan.sections.size, plan.pages_used() + 1)
+  }
+
+  var steps = List<Step>()
+  for section in reverse plan.sections[..position] {
+    length = section.pages + page - now_on
+    if length == 0 { steps.push([:remove(section.id)]) }
+    if Pages.of(length) is some(pages) { steps.push([:resize(section.id, pages)]) }
+  }
+
+  steps.push(cut(plan, now_on - page, position, last_sent_page(plan, page - 1), kept))
+  sparing(steps, kept)
+}
+
+fn sparing(steps: [Step], kept: [Decision]) -> List<Step> {
   steps.filter(step => not step.is_empty() and not step.any(change => kept.has(change.decision())))
 }
 
@@ -69,17 +110,39 @@ fn page_counts(plan: Plan, kept: [Decision]) -> List<Step> {
   })
 }
 
-// Takes a page at a time from whichever section is longest, until the sections fit.
+// Shortens the sections until they fit.
 fn trim(plan: Plan, page_count: Int, kept: [Decision]) -> Step {
-  var trimmed = plan.sections.filter(section => not kept.has(:size(section.id)))
-  for _ in page_count..plan.pages_used() {
-    longest = trimmed.map(section => section.pages).max() else break
-    at = trimmed.find_where(section => section.pages == longest and longest > 1) else break
-    trimmed[at].pages -= 1
+  settled = last_sent_page(plan, plan.page_count())
+  cut(plan, plan.pages_used() - page_count, plan.sections.size, settled, kept)
+}
+
+// The last page, up to `limit`, that has been sent. It's 0 if none has.
+fn last_sent_page(plan: Plan, limit: Int) -> Int {
+  last = shipping.sent_numbers(plan)
+      .last_where(number => (number - 1) * printer.signature_pages < limit)
+    else return 0
+  min(last * printer.signature_pages, limit)
+}
+
+data Cut { id: Int, was: Pages, pages: Pages, least: Int }
+
+// Takes `count` pages from the sections ahead of `position`, a page at a time from whichever is
+// longest. The book's first `settled` pages stay as they are.
+fn cut(plan: Plan, count: Int, position: Size, settled: Int, kept: [Decision]) -> Step {
+  var cuts = List<Cut>()
+  for at, section in plan.sections[..position] {
+    if kept.has(:size(section.id)) { continue }
+    least = max(1, settled - pages_before(plan, at))
+    cuts.push(Cut { id: section.id, was: section.pages, pages: section.pages, least })
   }
 
-  trimmed.retain(section => not plan.sections.has(section))
-  trimmed.map(section => Change.resize(section.id, section.pages))
+  for _ in 0..count {
+    longest = cuts.filter(one => one.pages > one.least).map(one => one.pages).max() else break
+    at = cuts.find_where(one => one.pages == longest and longest > one.least) else break
+    cuts[at].pages -= 1
+  }
+
+  cuts.filter(one => one.pages != one.was).map(one => Change.resize(one.id, one.pages))
 }
 
 // Where several late sections share each signature, no one of them can free it. So these steps
