@@ -2,12 +2,16 @@
 // so it may miss the gentlest fix, but each one is checked before it's offered.
 import ./changes { Change, Decision, Proposal, applied }
 import ./clashes { Clash }
-import ./plan { Plan, Section }
+import ./plan { Pages, Plan, Section }
+import ./printer
 import ./problems { Problem, Rule }
 import ./remedies { Step }
 import ./revision { next_after }
 
 const max_fixes = 5
+
+// This many of them may just change another section's length, which leaves room for other kinds.
+const max_resizes = 3
 
 // In choosing a step, each problem that it leaves counts as this much sacrifice.
 const problem_weight = 10
@@ -193,14 +197,50 @@ fn search(goal: Goal) -> List<Step> {
   found.retain(extras => goal.works(extras))
   found.sort_by(extras => (sacrifice(goal.base, extras), extras.size))
 
-  var fixes = List<Step>()
+  var fixes = resizes(goal)
   for extras in found {
     if fixes.size < max_fixes and not fixes.any(gentler => covers(extras, gentler)) {
       fixes.push(extras)
     }
   }
 
-  fixes
+  fixes.sorted_by(extras => (sacrifice(goal.base, extras), extras.size))
+}
+
+// The fixes that free her choice by making one other section longer or shorter. Around sent pages
+// only an exact length may do, so every length that the book has room for is tried.
+fn resizes(goal: Goal) -> List<Step> {
+  if goal.base.sent.is_empty() or goal.wanted.is_empty() or goal.works([]) { return [] }
+
+  asked = goal.proposal([]).outcome()
+  var found = List<Step>()
+  for section in asked.sections.sorted_by(section => -section.pages) {
+    if goal.is_about(section.id) { continue }
+    if nearest_length(goal, section, section.pages + asked.pages_left()) is some(pages) {
+      found.push([:resize(section.id, pages)])
+    }
+  }
+
+  var best = harmless_first(goal, found)
+  best.truncate(max_resizes)
+  best
+}
+
+fn Goal.is_about(self, id: Int) -> Bool {
+  @wanted.any(change => change.decision().section_id() == id)
+}
+
+fn nearest_length(goal: Goal, section: Section, longest: Int) -> Pages? {
+  var best: Pages? = none
+  for length in 1..=min(longest, printer.max_pages) {
+    if best is some(pages) and (pages - section.pages).abs() <= (length - section.pages).abs() {
+      break
+    }
+
+    if goal.works([:resize(section.id, length)]) { best = length }
+  }
+
+  best
 }
 
 // Money is settled last. Otherwise a budget that was raised just enough would make every earlier

@@ -226,3 +226,44 @@ test "whatever has been sent, the fixes for a choice or a problem leave it alone
   expect_fixes_around_sent(Goal.choosing(plan, [wanted.change(plan)]))
   expect_fixes_around_sent(Goal { base: plan })
 }
+
+// Every way to free the goal by resizing one section that isn't `hers`, found by trying them all.
+fn every_resize(goal: Goal, hers: Int?) -> List<Step> {
+  var steps = List<Step>()
+  for section in goal.base.sections {
+    for pages in 1..=min(192, section.pages + goal.proposal([]).outcome().pages_left()) {
+      step: Step = [:resize(section.id, pages)]
+      if section.id != hers and editor.may_become(goal.base, goal.proposal(step).outcome()) {
+        steps.push(step)
+      }
+    }
+  }
+
+  steps
+}
+
+type Shift = Int where -12 <= it <= 12
+
+test "if one other section's length would free an edit, such a fix is offered" (
+  first: Stage,
+  later: List<Stage>,
+  places: (u8, u8),
+  shift: Shift,
+) {
+  plan = under_way(first, later)
+  section = plan.sections.get(Int(places.0) % max(1, plan.sections.size)) else return
+  other = plan.sections[Int(places.1) % plan.sections.size]
+  resized = Pages.of(section.pages + shift) else return
+  wanted: List<Change> = [
+    :resize(section.id, resized),
+    :remove(section.id),
+    :move(section.id, other.id),
+  ]
+  for change in wanted {
+    goal = Goal.choosing(plan, [change])
+    if goal.works([]) { continue }
+    expect_fixes_around_sent(goal)
+    possible = every_resize(goal, section.id)
+    expect find(goal).any(extras => possible.has(extras)) == not possible.is_empty()
+  }
+}

@@ -1,7 +1,8 @@
 import json
 import test_tabs { css, open_tab, role, wait }
+import ../rules/examples { first_sent }
 import ../rules/sample { first_plan }
-import ./helpers { enter, gauges, whole_plan }
+import ./helpers { enter, gauges, open_with, whole_plan }
 
 with test_tabs
 
@@ -150,4 +151,58 @@ test "a fix for the cost that makes a section later comes last" {
     "Move delivery from May 31 to May 24",
   ]
   expect tab.texts(css(".fix .outlook"))[4].contains("Prom is 14 days late.")
+}
+
+test "a longer Prom is blocked by sent signatures, and freed by shortening one other section" {
+  tab = open_with(first_sent())
+  before = whole_plan(tab)
+  tab.click("Edit Prom")
+  enter(tab, "Number of pages", "8")
+  expect tab.texts(css(".obstacles strong")) == ["Blocked by sent signatures 5, 6 and 7."]
+  expect not tab.is_visible("Choose it anyway")
+  expect tab.texts(css(".fix .changes li"))[..3] == [
+    "Cut Seniors from 22 to 20 pages",
+    "Cut Student life from 16 to 14 pages",
+    "Cut Spring musical from 6 to 4 pages",
+  ]
+  expect tab.texts(css(".fix .price b"))[..3] == List.filled(3, Text("$15,220"))
+  expect tab.texts(css(".fix .outlook"))[..3] == List.filled(3, Text("Ready for the printer"))
+
+  tab.click("Accept fix 1")
+  expect tab.texts(css(".section .length"))[3..5] == ["8", "20"]
+  tab.click("Undo")
+  expect whole_plan(tab) == before and tab.count(css(".signature.sent")) == 4
+}
+
+test "removing Prom is freed by giving its pages to one other section" {
+  tab = open_with(first_sent())
+  for step in ["Edit Prom", "Remove"] { tab.click(step) }
+  expect tab.texts(css(".obstacles strong")) == ["Blocked by sent signatures 5, 6 and 7."]
+  expect tab.texts(css(".fix .changes li"))[..3] == [
+    "Grow Seniors from 22 to 28 pages",
+    "Grow Student life from 16 to 22 pages",
+    "Grow Spring musical from 6 to 12 pages",
+  ]
+  expect tab.texts(css(".fix .price b"))[..3] == List.filled(3, Text("$14,870"))
+}
+
+test "with the first shipment sent, each fix for a short budget leaves its signatures as they went" {
+  tab = open_with(Plan { ..first_sent(), budget: 14_500 })
+  sent = tab.texts(css(".signature.sent"))
+  tab.click("Make it ready…")
+  offered = tab.count(css(".fix"))
+  expect offered > 1
+  for number in 1..=offered {
+    tab.click("Accept fix {number}")
+    expect tab.is_visible("Ready for the printer") and tab.texts(css(".signature.sent")) == sent
+    expect tab.value("Copies") == "400" and tab.attribute("80 lb gloss", "aria-pressed") == "true"
+    for step in ["Undo", "Make it ready…"] { tab.click(step) }
+  }
+}
+
+test "a signature that's added after the first shipment is due for the second" {
+  tab = open_with(first_sent())
+  tab.click("176 pages")
+  expect gauges(tab)[2] == "$15,860 of $19,500"
+    and tab.texts(css(".signature .due"))[10] == "Due Mar 22"
 }
