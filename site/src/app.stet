@@ -6,7 +6,7 @@ import ./desk
 import ./pin
 import ./rules/editor { Editor }
 import ./views/controls {
-  AcceptButton, BudgetField, ChoiceButton, ChoiceForm, CopiesField, OpenButton, RedoButton,
+  AcceptButton, BudgetField, ChoiceButton, ChoiceForm, CopiesField, GoBackButton, RedoButton,
   ReopenButton, SectionOrder, SendButton, SetPinButton, StartOverButton, UndoButton, UndoKeys,
 }
 import ./views/fix_dialog { FixDialog }
@@ -29,7 +29,7 @@ claim never uses desk.choose except [
 
 claim never uses desk.accept except [AcceptButton, desk.choose]
 claim never uses desk.start_over except [StartOverButton]
-claim never uses desk.open except [OpenButton, desk.start_over]
+claim never uses desk.go_back except [GoBackButton]
 claim never uses desk.send except [SendButton]
 claim never uses desk.reopen except [ReopenButton]
 claim never uses desk.undo except [UndoButton, UndoKeys]
@@ -38,7 +38,16 @@ claim never uses pin.set except [SetPinButton]
 
 // There's no way around those functions, to the plan itself or to what's saved.
 claim never uses Editor.accept except [desk.accept]
-claim never uses Editor.open except [desk.open, Editor.accept, Editor.send, Editor.reopen]
+
+claim never uses Editor.open except [
+  desk.start_over,
+  Editor.accept,
+  Editor.go_back,
+  Editor.send,
+  Editor.reopen,
+]
+
+claim never uses Editor.go_back except [desk.go_back]
 claim never uses Editor.send except [desk.send]
 claim never uses Editor.reopen except [desk.reopen]
 claim never uses Editor.undo except [desk.undo]
@@ -47,7 +56,8 @@ claim never uses Editor.new except [desk.load]
 
 claim never uses desk.save except [
   desk.accept,
-  desk.open,
+  desk.go_back,
+  desk.start_over,
   desk.send,
   desk.reopen,
   desk.undo,

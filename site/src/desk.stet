@@ -109,13 +109,13 @@ fn say_it_is_stale() {
   toasts.show("The plan has changed since that was offered, so nothing was done.", kind: :warning)
 }
 
-pub fn open(book: Book) {
-  @editor.open(book)
-  save()
+pub fn go_back(pinned: Book) {
+  if @editor.go_back(pinned) { save() } else { say_it_is_stale() }
 }
 
 pub fn start_over() {
-  open(example)
+  @editor.open(example)
+  save()
   toasts.show("This is the example plan again. Undo brings yours back.")
 }
 

@@ -360,3 +360,34 @@ test "no section can be added past the printer's limit" {
   sections = List.filled_by(count, id => Section { ..example.sections[0], id })
   expect open_with(Plan { ..example, sections }).is_visible("Add section") == (count == 29)
 }
+
+// As the page wrote it before shipments were recorded.
+fn older_plan(budget: Int) -> Text {
+  `{"signatures":10,"paper":"gloss","binding":"softcover","copies":400,"delivery":"may_31","budget":`
+    + "{budget}"
+    + `,"sections":[{"id":1,"name":"Opening","pages":5,"ink":"color","photos_on":41}]}`
+}
+
+test "a plan, a pin and a history from before shipments were recorded open with nothing sent" {
+  tab = open_tab("/")
+  tab.store(:local, "plan", older_plan(2))
+  tab.store(:local, "pinned", `{"book":` + older_plan(4) + "}")
+  tab.store(
+    :local,
+    "history",
+    `{"plan":`
+      + older_plan(2)
+      + `,"past":[`
+      + older_plan(1)
+      + `],"future":[`
+      + older_plan(3)
+      + "]}",
+  )
+  tab.reload()
+  for (step, budget) in [
+    ("Compare", "2"), ("Redo", "3"), ("Undo", "2"), ("Undo", "1"), ("Go back to it", "4"),
+  ] {
+    tab.click(step)
+    expect tab.value("Budget ($)") == budget and tab.count(css(".alert, .sent")) == 0
+  }
+}

@@ -2,7 +2,7 @@
 import ./bill
 import ./calendar { Day }
 import ./editor { Book }
-import ./plan { Plan, Section }
+import ./plan { Plan, Section, Sending }
 import ./printer { Binding, Paper }
 import ./problems { final_load }
 import ./signatures { fold, pages_before }
@@ -19,6 +19,10 @@ pub table Figure   | label: Str {
   color_signatures | "Color signatures"
   budget           | "Budget"
   cost             | "Cost"
+  first_sent       | "First shipment sent"
+  second_sent      | "Second shipment sent"
+  third_sent       | "Third shipment sent"
+  final_sent       | "Final shipment sent"
 }
 
 spec fn agree_on(one: Plan, other: Plan, figure: Figure) -> Bool {
@@ -36,6 +40,10 @@ spec fn agree_on(one: Plan, other: Plan, figure: Figure) -> Bool {
       fold(one).count(it => it.ink == :color) == fold(other).count(it => it.ink == :color)
     :budget => one.budget == other.budget
     :cost => bill.total(one, fold(one)) == bill.total(other, fold(other))
+    :first_sent => one.sent.get(0) == other.sent.get(0)
+    :second_sent => one.sent.get(1) == other.sent.get(1)
+    :third_sent => one.sent.get(2) == other.sent.get(2)
+    :final_sent => one.sent.get(3) == other.sent.get(3)
   }
 }
 
@@ -47,6 +55,7 @@ pub type Value =
   | day(Day)
   | load(signatures: Int, room: Int)
   | cents(Int)
+  | sent(Sending?)
 
 pub fn value(plan: Plan, figure: Figure) -> Value {
   match figure {
@@ -60,6 +69,10 @@ pub fn value(plan: Plan, figure: Figure) -> Value {
     :color_signatures => :count(fold(plan).count(signature => signature.ink == :color))
     :budget => :cents(plan.budget_cents())
     :cost => :cents(bill.cost_of(plan))
+    :first_sent => :sent(plan.sending(:first))
+    :second_sent => :sent(plan.sending(:second))
+    :third_sent => :sent(plan.sending(:third))
+    :final_sent => :sent(plan.sending(:final))
   }
 }
 

@@ -87,6 +87,17 @@ pub fn Editor.accept(edit self, proposal: Proposal) -> Bool {
   true
 }
 
+// What going back to a pinned plan would give. It never takes a sending back.
+pub fn going_back(current: Plan, pinned: Plan) -> Plan {
+  if current.sent.is_empty() { pinned } else { Plan { ..pinned, sent: current.sent } }
+}
+
+// Returns to the pinned plan as one step, unless that would change what has been sent.
+pub fn Editor.go_back(edit self, pinned: Book) -> Bool {
+  outcome = going_back(@plan, pinned)
+  may_become(@plan, outcome) and @open_if_book(outcome)
+}
+
 // Sends the earliest open shipment as one step, if this is still the plan that she was `shown`.
 pub fn Editor.send(edit self, shown: Plan, unfinished: [Int]) -> Bool {
   shown == @plan and @open_if_book(shipping.after_sending(shown, unfinished))

@@ -1,5 +1,5 @@
 import ./changes { Change }
-import ./examples { Edit, crowded }
+import ./examples { Edit, Stage, crowded, edited, first_sent, sent_without, softcover, under_way }
 import ./sample { first_plan }
 
 const band = Section { id: 99, name: "Band", pages: 1, ink: :black, photos_on: 0 }
@@ -171,4 +171,25 @@ test "a reload doesn't free the id of a section that Undo or Redo could bring ba
   expect editor.make([:remove(13)]) and editor.make([:add(Section { ..band, id: 14 })])
   editor.undo()
   expect editor.reloaded().unused_id([]) == 15
+}
+
+test "a pin can't bring back another paper, an early week or a moved page" {
+  var editor = Editor(sent_without(Plan { ..softcover, delivery: :june_21 }, [[]]))
+  before = copy editor.plan
+  change: Change = each(:paper(:matte), :copies(401), :delivery(:may_24), :resize(4, 5))
+  expect not editor.go_back(changes.applied(softcover, [change])) and editor.plan == before
+}
+
+test "going back to a pin is refused just when Compare has a reason to show" (
+  first: Stage,
+  later: List<Stage>,
+  edits: List<Edit>,
+) {
+  current = under_way(first, later)
+  for pinned in [edited(edits), under_way(first, []), first_sent()] {
+    var editor = Editor(current)
+    expect editor.go_back(pinned)
+      == clashes.between(current, going_back(current, pinned)).is_empty()
+    expect editor.plan.sent == current.sent
+  }
 }

@@ -59,6 +59,8 @@ pub fn Plan.section(self, id: Int) -> Section? {
 
 pub fn Plan.is_open(self, shipment: Shipment) -> Bool { Int(shipment) >= @sent.size }
 
+pub fn Plan.sending(self, shipment: Shipment) -> read Sending? { @sent.get(Int(shipment)) }
+
 pub fn Plan.is_all_sent(self) -> Bool { not @is_open(:final) }
 
 pub fn Plan.next_shipment(self) -> Shipment? { Shipment.all.get(@sent.size) }
@@ -85,7 +87,7 @@ pub fn Plan.deadline(self, shipment: Shipment) -> Day {
     result == @sent[Int(shipment)].on
   }
 
-  @sent.get(Int(shipment))?.on else @counted_back(shipment)
+  @sending(shipment)?.on else @counted_back(shipment)
 }
 
 // The deadline that the delivery week gives a shipment, for as long as it's open.

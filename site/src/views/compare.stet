@@ -3,14 +3,16 @@ import icons { Icon }
 import ../desk
 import ../pin
 import ../rules/bill
-import ../rules/editor { Book }
+import ../rules/clashes
+import ../rules/editor { Book, going_back }
 import ../rules/money
 import ../rules/plan { Plan }
 import ./comparison
-import ./controls { OpenButton, SetPinButton }
+import ./controls { GoBackButton, SetPinButton }
 import ./fix_dialog { Outlook }
 import ./strip { Strip }
 import ./text_table { TextTable }
+import ./verdict { ClashExplanation }
 
 pub view PinButton() {
   <SetPinButton class="small" book={desk.plan}>
@@ -32,11 +34,30 @@ pub view Compare() {
 }
 
 view SideBySide(pinned: Book, current: Book) {
+  live restored = going_back(current, pinned)
+  live in_the_way = clashes.between(current, @restored)
+
   <div class="compare stack">
     <Overview title="Pinned plan" plan={pinned}>
-      <OpenButton class="small" book={pinned}>"Go back to it"</OpenButton>
+      <GoBackButton
+        class="small"
+        disabled={@restored == current or not @in_the_way.is_empty()}
+        pinned={pinned}
+      >
+        "Go back to it"
+      </GoBackButton>
       <SetPinButton class="small ghost" book={none}>"Unpin"</SetPinButton>
     </Overview>
+    if not @in_the_way.is_empty() {
+      <div class="refusal">
+        <p>"You can't go back to it, since that would change what has been sent."</p>
+        for at, clash in @in_the_way key at {
+          <ClashExplanation before={current} after={@restored} clash={clash}/>
+        }
+      </div>
+    } else if @restored != pinned {
+      <p class="note">"Going back to it keeps today's shipments."</p>
+    }
     <Overview title="Current plan" plan={current}>
       <span class="badge">{money.difference(bill.cost_of(current) - bill.cost_of(pinned))}</span>
     </Overview>

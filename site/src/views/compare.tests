@@ -1,8 +1,10 @@
 import json
 import test_tabs { BrowserTab, css, open_tab }
-import ../rules/examples { Edit, crowded, edited }
+import ../rules/examples { Edit, crowded, edited, first_sent, sent_without, softcover }
 import ../rules/sample { first_plan }
-import ./helpers { enter, gauges, open_with_pin, table_rows, with_section_ids }
+import ./helpers {
+  enter, gauges, open_with, open_with_pin, send, table_rows, whole_plan, with_section_ids,
+}
 import ./words { as_shown }
 
 with test_tabs
@@ -201,4 +203,45 @@ test "nor when it comes back with a pin that's put back" {
     "Choir | Left out | pp. 146–149, color, Feb 1",
     "Band | pp. 146–149, color, Feb 1 | Left out",
   ]
+}
+
+// Pins the softcover with Prom in this place, undoes that, and sends the first shipment.
+fn pin_then_send(place: Str) -> BrowserTab {
+  tab = open_with(softcover)
+  tab.click("Edit Prom")
+  tab.type("Place", place)
+  for step in ["Save", "Pin this plan", "Undo"] { tab.click(step) }
+  send(tab)
+  tab.click("Compare")
+  tab
+}
+
+test "going back to a pin keeps today's shipments" {
+  tab = pin_then_send("Before Spring musical")
+  expect table_rows(tab, 3).filter(row => row.contains("sent"))
+    == ["First shipment sent | Not sent | Sent Feb 22, with signatures 1, 5, 6 and 7"]
+  before = whole_plan(tab)
+  tab.click("Go back to it")
+  expect gauges(tab)[2] == "$15,045 of $19,500" and tab.is_disabled("Go back to it")
+  expect table_rows(tab, 3)
+    == ["First shipment sent | Not sent | Sent Feb 22, with signatures 1, 5, 6 and 7"]
+  tab.click("Undo")
+  expect whole_plan(tab) == before
+}
+
+test "it's refused, with the reason, if the pinned plan would change what was sent" {
+  tab = pin_then_send("Before Spring sports")
+  expect tab.is_disabled("Go back to it")
+  expect tab.texts(css(".refusal strong")) == ["Blocked by sent signatures 5, 6 and 7."]
+}
+
+test "a pin's own shipments come back only if none is sent now" {
+  pinned = Plan { ..sent_without(softcover, [[7], [4, 7, 8]]), budget: 16_000 }
+  current = each(softcover, first_sent())
+  tab = open_with_pin(current, pinned)
+  tab.click("Compare")
+  expect table_rows(tab, 3).has("Second shipment sent | Sent Mar 22, with no signatures | Not sent")
+  tab.click("Go back to it")
+  sent = if current == softcover { pinned.sent } else { current.sent }
+  expect tab.stored(:local, "plan") == json.encode(Plan { ..pinned, sent })
 }

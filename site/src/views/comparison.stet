@@ -5,6 +5,7 @@ import ../rules/editor { Book }
 import ../rules/money
 import ../rules/plan { Plan }
 import ./explanations { ink_words, section_of }
+import ./sent_words
 import ./text_table { Row }
 import ./words
 
@@ -36,6 +37,9 @@ fn figure_words(plan: Plan, figure: Figure) -> Text {
     :day(when) => short_date(when)
     :load(signatures, room) => "{signatures} with room for {room}"
     :cents(cents) => money.dollars(cents)
+    :sent(none) => "Not sent"
+    :sent(some(sending)) =>
+      "Sent {short_date(sending.on)}, with {sent_words.signatures(sending.signatures)}"
   }
 }
 

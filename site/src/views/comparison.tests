@@ -1,6 +1,6 @@
 import ../rules/bill
 import ../rules/calendar
-import ../rules/examples { Edit, edited }
+import ../rules/examples { Edit, Stage, edited, under_way }
 import ../rules/plan { Section }
 import ../rules/sample { first_plan }
 import ../rules/signatures
@@ -20,7 +20,16 @@ fn facts(plan: Plan) -> List<(Text, Text)> {
     ("Color signatures", "{folded.count(signature => signature.ink == :color)}"),
     ("Budget", "${plan.budget.with_commas()}"),
     ("Cost", money.dollars(bill.itemize(plan, folded).sum(line => line.amount()))),
+    ("First shipment sent", sending_facts(plan, 0)),
+    ("Second shipment sent", sending_facts(plan, 1)),
+    ("Third shipment sent", sending_facts(plan, 2)),
+    ("Final shipment sent", sending_facts(plan, 3)),
   ]
+}
+
+fn sending_facts(plan: Plan, at: Int) -> Text {
+  if at >= plan.sent.size { return "Not sent" }
+  "Sent {short_date(plan.sent[at].on)}, with {sent_words.signatures(plan.sent[at].signatures)}"
 }
 
 fn section_facts(plan: Plan, subject: Section) -> Text {
@@ -69,6 +78,13 @@ test "the rows are those of a plain model" (
   shown = rows(pinned, current)
   expect shown.map(row => row.cells) == model(pinned, current)
   expect Set.of(shown.map(row => row.id)).size == shown.size
+}
+
+test "so they are when shipments have been sent" (first: Stage, other: Stage, later: List<Stage>) {
+  current = under_way(first, later)
+  for pinned in [edited(first.edits), under_way(first, []), under_way(other, later)] {
+    expect rows(pinned, current).map(row => row.cells) == model(pinned, current)
+  }
 }
 
 test "two sections of one length that swap places are both listed, and no others" {

@@ -73,8 +73,8 @@ pub view ReopenButton(children: view(), ...button) {
   </button>
 }
 
-pub view OpenButton(book: Book, children: view(), ...button) {
-  <button disabled={book == desk.plan} on.click={if check_up_to_date() { desk.open(book) }} ...>
+pub view GoBackButton(pinned: Book, children: view(), ...button) {
+  <button on.click={if check_up_to_date() { desk.go_back(pinned) }} ...>
     children()
   </button>
 }

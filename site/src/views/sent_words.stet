@@ -7,8 +7,9 @@ import ../rules/printer { Shipment }
 import ../rules/shipping
 import ./words
 
-// Gives "signature 7" or "signatures 5, 6 and 7".
+// Gives "signature 7", "signatures 5, 6 and 7" or "no signatures".
 pub fn signatures(numbers: [Int]) -> Text {
+  if numbers.is_empty() { return "no signatures" }
   noun = if numbers.size == 1 { "signature" } else { "signatures" }
   "{noun} {words.listed(numbers.map(number => "{number}"))}"
 }
