@@ -11,8 +11,11 @@ const first_date = time.Date { year: 2026, month: 8, day: 1 }
 
 pub const last_day_of_school = day("2027-06-11")
 
+// Counts as a Day does, but goes on before and after the school year.
+pub fn day_count(date: time.Date) -> Int { time.days_between(first_date, date) }
+
 // Returns none for a date outside the school year.
-pub fn from_date(date: time.Date) -> Day? { Day.of(time.days_between(first_date, date)) }
+pub fn from_date(date: time.Date) -> Day? { Day.of(day_count(date)) }
 
 pub fn to_date(when: Day) -> time.Date { time.Date.from_day_number(first_date.day_number() + when) }
 

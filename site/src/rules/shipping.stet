@@ -45,6 +45,19 @@ pub fn after_reopening(take plan: Plan) -> Plan? {
   plan
 }
 
+// The earliest open shipment whose deadline was before today.
+pub fn overdue(plan: Plan, today: Int) -> Shipment? {
+  claim every shipment: Shipment {
+    if plan.is_open(shipment) and plan.deadline(shipment) < today {
+      result is some(named) and Int(named) <= Int(shipment)
+    }
+  }
+
+  claim if result is some(named) { plan.is_open(named) and plan.deadline(named) < today }
+
+  Shipment.all.first_where(shipment => plan.is_open(shipment) and plan.deadline(shipment) < today)
+}
+
 // Whether every shipment, sent or open, falls after the one before it.
 pub fn are_in_order(plan: Plan) -> Bool {
   plan.deadline(:first) < plan.deadline(:second) < plan.deadline(:third) < plan.deadline(:final)

@@ -9,7 +9,7 @@ dt, dd { margin: 0; color: var(--muted-foreground); font-size: .78rem }
 dd b { color: var(--foreground); font: 600 1.35rem/1.2 var(--font-heading); font-variant-numeric: lining-nums }
 .over b { color: var(--late) }
 
-.caution { display: flex; gap: .35rem; align-items: center; margin: .5rem 0 0; color: var(--caution); font-size: .84rem; font-weight: 600 }
+.caution, .reminder { display: flex; gap: .35rem; align-items: center; margin: .5rem 0 0; color: var(--caution); font-size: .84rem; font-weight: 600 }
 
 .problem {
   display: flex;

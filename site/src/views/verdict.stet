@@ -9,6 +9,8 @@ import ../rules/fixes { Goal }
 import ../rules/money
 import ../rules/plan { Plan }
 import ../rules/problems { Problem }
+import ../rules/shipping
+import ../today
 import ./explanations
 import ./sent_words
 
@@ -32,6 +34,13 @@ pub view Verdict() {
       }
     </header>
     <Gauges plan={desk.plan}/>
+    if today.date is some(date)
+        and shipping.overdue(desk.plan, calendar.day_count(date)) is some(shipment) {
+      <p class="reminder">
+        <Icon name={icons.calendar_clock}/>
+        "The {shipment.name} shipment, due {short_date(desk.plan.deadline(shipment))}, isn't recorded as sent"
+      </p>
+    }
     if desk.plan.blank_pages_to_warn_of() is some(count) {
       <p class="caution"><Icon name={icons.info}/>"{count} pages will be printed blank"</p>
     }

@@ -1,7 +1,10 @@
-import test_tabs { css, open_tab }
+import clock { FakeClock }
+import json
+import test_tabs { BrowserTab, css, open_blank_tab, open_tab, wait }
+import time
 import ../rules/examples { first_sent, sent_without, softcover }
 import ../rules/sample { first_plan }
-import ./helpers { enter, gauges, open_with }
+import ./helpers { enter, gauges, open_with, send, whole_plan }
 
 with test_tabs
 
@@ -79,4 +82,47 @@ test "once every page is sent the verdict says so, and still reports the budget"
     == ["Every page is sent", "The cost is $220 over budget."]
   tab.click("Make it ready…")
   expect tab.texts(css(".fix .changes li")) == ["Change the budget from $15,000 to $15,250"]
+}
+
+fn clock_at(moment: Str) -> FakeClock {
+  FakeClock { ms: (time.parse(moment) else panic("this isn't a time")).ms() }
+}
+
+fn reminders(tab: BrowserTab) -> List<Text> { tab.texts(css(".verdict .reminder")) }
+
+test "from the day after a deadline the verdict warns, until the shipment is sent" {
+  set_time_limit(120s)
+  with Clock = clock_at("2027-02-22T23:50:00Z") {
+    tab = open_with(softcover)
+    expect reminders(tab).is_empty()
+
+    wait(12m)
+    expect reminders(tab) == ["The first shipment, due Feb 22, isn't recorded as sent"]
+    expect tab.is_visible("Ready for the printer") and tab.is_disabled("Undo")
+    send(tab)
+    expect reminders(tab).is_empty()
+  }
+}
+
+test "the warning names the earliest open shipment, by the date where she is" {
+  set_time_limit(120s)
+  (moment, zone, count, warning) = each(
+    ("2027-03-23T03:00:00Z", "America/Chicago", 1, ""),
+    (
+      "2027-03-22T16:00:00Z",
+      "Asia/Tokyo",
+      1,
+      "The second shipment, due Mar 22, isn't recorded as sent",
+    ),
+    ("2031-01-01T12:00:00Z", "UTC", 0, "The first shipment, due Feb 22, isn't recorded as sent"),
+    ("2031-01-01T12:00:00Z", "UTC", 4, ""),
+    ("2020-06-01T12:00:00Z", "UTC", 0, ""),
+  )
+  with Clock = clock_at(moment) {
+    tab = open_blank_tab()
+    tab.set_time_zone(zone)
+    tab.store(:local, "plan", json.encode(sent_without(softcover, List.filled(count, List<Int>()))))
+    tab.visit("/")
+    expect reminders(tab).join("") == warning and tab.count(css(".problem")) == 0
+  }
 }
