@@ -11,8 +11,7 @@ pub type Clash = choice(Decision) | too_early | pages(signatures: List<Int>)
 // Both plans have the same record of what's sent.
 pub fn between(before: Plan, after: Plan) -> List<Clash> {
   var found = apart_from_pages(before, after)
-  changed = shipping.sent_numbers(before)
-    .filter(number => first_change_in(before, after, number) is not none)
+  changed = changed_signatures(before, after)
   if not changed.is_empty() { found.push(:pages(changed)) }
   found
 }
@@ -33,6 +32,19 @@ pub fn apart_from_pages(before: Plan, after: Plan) -> List<Clash> {
   found
 }
 
+// The sent signatures that are named as being in the way are just those that would change.
+fn changed_signatures(before: Plan, after: Plan) -> List<Int> {
+  claim every number in result {
+    1 <= number <= before.signatures and before.is_sent(number) and not stays(before, after, number)
+  }
+
+  claim every number in 1..=before.signatures {
+    result.has(number) or not before.is_sent(number) or stays(before, after, number)
+  }
+
+  shipping.sent_numbers(before).filter(number => first_change_in(before, after, number) is not none)
+}
+
 fn changed_choices(before: Plan, after: Plan) -> List<Decision> {
   var changed = List<Decision>()
   if not shipping.sent_numbers(before).is_empty() {
@@ -51,6 +63,10 @@ fn changed_choices(before: Plan, after: Plan) -> List<Decision> {
 
 // The first sent page that would be different, or out of the book.
 pub fn first_change(before: Plan, after: Plan) -> Int? {
+  claim (result is none) == every signature in 1..=before.signatures {
+    not before.is_sent(signature) or stays(before, after, signature)
+  }
+
   for signature in 1..=before.signatures {
     if before.is_sent(signature) and first_change_in(before, after, signature) is some(page) {
       return page
@@ -60,8 +76,16 @@ pub fn first_change(before: Plan, after: Plan) -> Int? {
   none
 }
 
+spec fn stays(before: Plan, after: Plan, signature: Int) -> Bool {
+  signature <= after.signatures and every page in 16 * signature - 15..=16 * signature {
+    content(after, page) == content(before, page)
+  }
+}
+
 // The first page of this signature that would be different, or out of the book.
 fn first_change_in(before: Plan, after: Plan, signature: Int) -> Int? {
+  claim (result is none) == stays(before, after, signature)
+
   for page in (signature - 1) * signature_pages + 1..=signature * signature_pages {
     if signature > after.signatures or content(after, page) != content(before, page) { return page }
   }
@@ -74,9 +98,21 @@ pub data Content { section_id: Int, nth: Int, ink: Ink }
 
 // Gives none for a blank page.
 pub fn content(plan: Plan, page: Int) -> Content? {
+  claim every at in 0..plan.sections.size {
+    spec nth = page - pages_before(plan, at)
+    if 1 <= nth <= plan.sections[at].pages {
+      result is some(found)
+        and found.section_id == plan.sections[at].id
+        and found.nth == nth
+        and found.ink == plan.sections[at].ink
+    }
+  }
+
+  claim if page >= 1 { (result is none) == (page > plan.pages_used()) }
+
   var passed = 0
   for at, section in plan.sections {
-    invariant passed == pages_before(plan, at)
+    invariant passed == pages_before(plan, at) and (at == 0 or passed < page)
 
     if page <= passed + section.pages {
       return Content { section_id: section.id, nth: page - passed, ink: section.ink }

@@ -80,6 +80,7 @@ pub fn may_become(before: Plan, after: Plan) -> Bool {
 pub fn Editor.accept(edit self, proposal: Proposal) -> Bool {
   claim result == (proposal.base == old @plan and may_become(proposal.base, proposal.outcome()))
   claim if result { @plan == proposal.outcome() } else { identical(self, old self) }
+  claim @plan.sent == old @plan.sent
 
   outcome = proposal.outcome()
   if proposal.base != @plan or not may_become(@plan, outcome) { return false }
@@ -94,17 +95,40 @@ pub fn going_back(current: Plan, pinned: Plan) -> Plan {
 
 // Returns to the pinned plan as one step, unless that would change what has been sent.
 pub fn Editor.go_back(edit self, pinned: Book) -> Bool {
+  claim result == may_become(old @plan, going_back(old @plan, pinned))
+  claim if not result {
+    identical(self, old self)
+  } else if old @plan.sent.is_empty() {
+    @plan == pinned
+  } else {
+    @plan == Plan { ..pinned, sent: old @plan.sent }
+  }
+
   outcome = going_back(@plan, pinned)
   may_become(@plan, outcome) and @open_if_book(outcome)
 }
 
 // Sends the earliest open shipment as one step, if this is still the plan that she was `shown`.
 pub fn Editor.send(edit self, shown: Plan, unfinished: [Int]) -> Bool {
+  claim if result {
+    shown == old @plan and shipping.after_sending(shown, unfinished) == @plan
+  } else {
+    identical(self, old self)
+  }
+
   shown == @plan and @open_if_book(shipping.after_sending(shown, unfinished))
 }
 
 // Reopens the latest sent shipment as one step, unless it would then be due too early.
-pub fn Editor.reopen(edit self) -> Bool { @open_if_book(shipping.after_reopening(@plan)) }
+pub fn Editor.reopen(edit self) -> Bool {
+  claim if result {
+    shipping.after_reopening(old @plan) == @plan
+  } else {
+    identical(self, old self)
+  }
+
+  @open_if_book(shipping.after_reopening(@plan))
+}
 
 fn Editor.open_if_book(edit self, take plan: Plan?) -> Bool {
   @open(Book.of(plan else return false) else return false)
@@ -168,6 +192,21 @@ fn after_accept_undo_and_redo(take editor: Editor, fix: Proposal) -> Plan {
   _ = editor.accept(fix)
   editor.undo()
   editor.redo()
+  editor.plan
+}
+
+pub proof fn one_undo_reverses_a_sending_or_a_reopening(editor: Editor, unfinished: [Int]) {
+  claim after_send_and_undo(editor, unfinished) == editor.plan
+  claim after_reopen_and_undo(editor) == editor.plan
+}
+
+fn after_send_and_undo(take editor: Editor, unfinished: [Int]) -> Plan {
+  if editor.send(copy editor.plan, unfinished) { editor.undo() }
+  editor.plan
+}
+
+fn after_reopen_and_undo(take editor: Editor) -> Plan {
+  if editor.reopen() { editor.undo() }
   editor.plan
 }
 

@@ -86,6 +86,27 @@ spec fn ends_stay(before: [Section], after: [Section]) -> Bool {
   }
 }
 
+// Something is sent and her choice is blocked, but would be freed by some length that the book has
+// room for, of a section that she didn't ask about.
+spec fn is_freed_by_a_length(goal: Goal) -> Bool {
+  spec asked = goal.proposal([]).outcome()
+  not goal.base.sent.is_empty()
+    and not goal.wanted.is_empty()
+    and not goal.works([])
+    and any section in asked.sections {
+      not goal.is_about(section.id)
+        and has_a_length(goal, section.id, section.pages + asked.pages_left())
+    }
+}
+
+spec fn has_a_length(goal: Goal, id: Int, longest: Int) -> Bool {
+  any pages: Pages { pages <= longest and goal.is_fixed_by([:resize(id, pages)]) }
+}
+
+spec fn is_one_resize(goal: Goal, extras: [Change]) -> Bool {
+  extras.size == 1 and extras[0] is :resize(id, _) and not goal.is_about(id)
+}
+
 // Whether the extra changes leave alone all that isn't the planner's to change.
 fn Goal.allows(self, extras: [Change]) -> Bool {
   hers = kept(self)
@@ -101,6 +122,8 @@ fn keeps_her_places(wanted: [Change], asked: Plan, fixed: Plan) -> Bool {
     change => not (change is :move(id, _) and next_after(fixed, id) != next_after(asked, id))
   )
 }
+
+fn Goal.is_fixed_by(self, extras: [Change]) -> Bool { @works(extras) and @allows(extras) }
 
 fn is_only_hers(change: Change) -> Bool { change is :add(_) | :rename(_, _) | :photos(_, _) }
 
@@ -162,7 +185,12 @@ pub fn find(goal: Goal) -> List<Step> {
     ends_stay(goal.proposal([]).outcome().sections, goal.proposal(extras).outcome().sections)
   }
 
-  checked = search(goal).filter(extras => goal.works(extras) and goal.allows(extras))
+  // If making one other section longer or shorter would free her choice, a fix does just that.
+  claim if is_freed_by_a_length(goal) {
+    any extras in result { is_one_resize(goal, extras) }
+  }
+
+  checked = search(goal).filter(extras => goal.is_fixed_by(extras))
   prove every extras in checked {
     every problem in problems.find(goal.proposal(extras).outcome()) {
       goal.tolerated.has(problem.rule)
@@ -175,6 +203,7 @@ pub fn find(goal: Goal) -> List<Step> {
 fn harmless_first(goal: Goal, fixes: [Step]) -> List<Step> {
   claim is_permutation(result, fixes)
   claim every extras in result { fixes.has(extras) }
+  claim every extras in fixes { result.has(extras) }
   claim every later in 0..result.size {
     every earlier in 0..later {
       goal.is_harmless(result[earlier]) or not goal.is_harmless(result[later])
@@ -187,6 +216,10 @@ fn harmless_first(goal: Goal, fixes: [Step]) -> List<Step> {
 
 // Starts from the best step of each kind, so that the fixes are real alternatives.
 fn search(goal: Goal) -> List<Step> {
+  claim if is_freed_by_a_length(goal) {
+    any extras in result { is_one_resize(goal, extras) and goal.is_fixed_by(extras) }
+  }
+
   var kinds = List<Kind>(), found = List<Step>()
   for step in helpful_steps(goal, []) {
     if kinds.has(kind_of(step[0])) { continue }
@@ -197,33 +230,63 @@ fn search(goal: Goal) -> List<Step> {
   found.retain(extras => goal.works(extras))
   found.sort_by(extras => (sacrifice(goal.base, extras), extras.size))
 
-  var fixes = resizes(goal)
-  for extras in found {
+  sure = resizes(goal)
+  fixes = topped_up(goal.base, sure, found)
+  prove if not sure.is_empty() {
+    fixes.has(sure[0]) and is_one_resize(goal, sure[0]) and goal.is_fixed_by(sure[0])
+  }
+
+  fixes
+}
+
+// Adds to the `sure` fixes the first of the others that aren't just more of the same.
+fn topped_up(plan: Plan, sure: [Step], others: [Step]) -> List<Step> {
+  claim every extras in sure { result.has(extras) }
+
+  var fixes: List<Step> = sure
+  for extras in others {
     if fixes.size < max_fixes and not fixes.any(gentler => covers(extras, gentler)) {
       fixes.push(extras)
     }
   }
 
-  fixes.sorted_by(extras => (sacrifice(goal.base, extras), extras.size))
+  fixes.sorted_by(extras => (sacrifice(plan, extras), extras.size))
 }
 
 // The fixes that free her choice by making one other section longer or shorter. Around sent pages
 // only an exact length may do, so every length that the book has room for is tried.
 fn resizes(goal: Goal) -> List<Step> {
+  claim every extras in result { is_one_resize(goal, extras) and goal.is_fixed_by(extras) }
+  claim result.is_empty() == not is_freed_by_a_length(goal)
+
   if goal.base.sent.is_empty() or goal.wanted.is_empty() or goal.works([]) { return [] }
 
   asked = goal.proposal([]).outcome()
+  longest_first = asked.sections.sorted_by(section => -section.pages)
+  var best = harmless_first(goal, resizes_of(goal, longest_first, asked.pages_left()))
+  best.truncate(max_resizes)
+  best
+}
+
+fn resizes_of(goal: Goal, sections: [Section], pages_left: Int) -> List<Step> {
+  claim every extras in result { is_one_resize(goal, extras) and goal.is_fixed_by(extras) }
+  claim result.is_empty() == every section in sections {
+    goal.is_about(section.id) or not has_a_length(goal, section.id, section.pages + pages_left)
+  }
+
   var found = List<Step>()
-  for section in asked.sections.sorted_by(section => -section.pages) {
+  for at, section in sections {
+    invariant found.is_empty() == every tried in sections[..at] {
+      goal.is_about(tried.id) or not has_a_length(goal, tried.id, tried.pages + pages_left)
+    }
+
     if goal.is_about(section.id) { continue }
-    if nearest_length(goal, section, section.pages + asked.pages_left()) is some(pages) {
+    if nearest_length(goal, section, section.pages + pages_left) is some(pages) {
       found.push([:resize(section.id, pages)])
     }
   }
 
-  var best = harmless_first(goal, found)
-  best.truncate(max_resizes)
-  best
+  found
 }
 
 fn Goal.is_about(self, id: Int) -> Bool {
@@ -231,13 +294,16 @@ fn Goal.is_about(self, id: Int) -> Bool {
 }
 
 fn nearest_length(goal: Goal, section: Section, longest: Int) -> Pages? {
+  claim (result is not none) == has_a_length(goal, section.id, longest)
+  claim if result is some(pages) { goal.is_fixed_by([:resize(section.id, pages)]) }
+
   var best: Pages? = none
   for length in 1..=min(longest, printer.max_pages) {
     if best is some(pages) and (pages - section.pages).abs() <= (length - section.pages).abs() {
       break
     }
 
-    if goal.works([:resize(section.id, length)]) { best = length }
+    if goal.is_fixed_by([:resize(section.id, length)]) { best = length }
   }
 
   best

@@ -9,7 +9,15 @@ pub fn load(plan: Plan, shipment: Shipment) -> List<Signature> {
 }
 
 pub fn sent_numbers(plan: Plan) -> List<Int> {
-  every_number(plan).filter(number => plan.is_sent(number))
+  claim every number in result { 1 <= number <= plan.signatures and plan.is_sent(number) }
+  claim every number in 1..=plan.signatures { result.has(number) or not plan.is_sent(number) }
+
+  var sent = List<Int>()
+  for number in 1..=plan.signatures {
+    if plan.is_sent(number) { sent.push(number) }
+  }
+
+  sent
 }
 
 // A reason why the final shipment can't go. The lists are of signatures' numbers.
@@ -33,6 +41,30 @@ fn numbers(folded: [Signature]) -> List<Int> { folded.map(signature => signature
 
 // The plan once its earliest open shipment has gone, or none if that can't go.
 pub fn after_sending(plan: Plan, unfinished: [Int]) -> Plan? {
+  spec folded = fold(plan)
+
+  // Any shipment but the final one can go. That needs all that's left, on time and within its
+  // limit.
+  claim (result is not none)
+    == (plan.sent.size < 3
+      or (plan.sent.size == 3
+        and (every one in folded {
+          one.shipment != :final or not (one.is_late or unfinished.has(one.number))
+        })
+        and folded.count(one => one.shipment == :final) <= plan.binding.final_room))
+
+  // It closes that shipment on its deadline, with the signatures that she left ticked, and no more.
+  claim if result is some(after) and plan.next_shipment() is some(next) {
+    after == Plan { ..plan, sent: after.sent }
+      and after.sent.size == plan.sent.size + 1
+      and after.sent[..plan.sent.size] == plan.sent
+      and after.sent[plan.sent.size].on == plan.deadline(next)
+      and every one in folded {
+        after.sent[plan.sent.size].signatures.has(one.number)
+          == (one.shipment == next and not unfinished.has(one.number))
+      }
+  }
+
   shipment = try plan.next_shipment()
   if not holdups(plan, unfinished).is_empty() { return none }
   going = numbers(load(plan, shipment)).filter(number => not unfinished.has(number))
@@ -41,6 +73,12 @@ pub fn after_sending(plan: Plan, unfinished: [Int]) -> Plan? {
 
 // The plan with its latest sent shipment open again, or none if nothing has been sent.
 pub fn after_reopening(take plan: Plan) -> Plan? {
+  spec sent = old plan.sent
+  claim (result is none) == sent.is_empty()
+  claim if result is some(after) {
+    after == Plan { ..old plan, sent: after.sent } and after.sent == sent[..sent.size - 1]
+  }
+
   _ = try plan.sent.pop()
   plan
 }

@@ -35,9 +35,29 @@ pub fn unsent_pages(plan: Plan, position: Size) -> List<Int> {
 
 // Whether every page of the section with this id has been sent.
 pub fn has_gone(plan: Plan, id: Int) -> Bool {
+  claim result
+    == (not plan.sent.is_empty() and every at in 0..plan.sections.size {
+      plan.sections[at].id != id
+        or every index in pages_before(plan, at)..pages_before(plan, at) + plan.sections[at].pages {
+          plan.is_sent(index / 16 + 1)
+        }
+    })
+
   if plan.sent.is_empty() { return false }
   for at, section in plan.sections {
-    if section.id == id and not unsent_pages(plan, at).is_empty() { return false }
+    if section.id == id and not are_all_sent(plan, pages_before(plan, at), section.pages) {
+      return false
+    }
+  }
+
+  true
+}
+
+fn are_all_sent(plan: Plan, skipped: Int, count: Int) -> Bool {
+  claim result == every index in skipped..skipped + count { plan.is_sent(index / 16 + 1) }
+
+  for index in skipped..skipped + count {
+    if not plan.is_sent(index / signature_pages + 1) { return false }
   }
 
   true
