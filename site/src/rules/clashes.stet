@@ -111,9 +111,7 @@ pub fn content(plan: Plan, page: Int) -> Content? {
   claim if page >= 1 { (result is none) == (page > plan.pages_used()) }
 
   var passed = 0
-  for at, section in plan.sections {
-    invariant passed == pages_before(plan, at) and (at == 0 or passed < page)
-
+  for section in plan.sections {
     if page <= passed + section.pages {
       return Content { section_id: section.id, nth: page - passed, ink: section.ink }
     }

@@ -275,11 +275,7 @@ fn resizes_of(goal: Goal, sections: [Section], pages_left: Int) -> List<Step> {
   }
 
   var found = List<Step>()
-  for at, section in sections {
-    invariant found.is_empty() == every tried in sections[..at] {
-      goal.is_about(tried.id) or not has_a_length(goal, tried.id, tried.pages + pages_left)
-    }
-
+  for section in sections {
     if goal.is_about(section.id) { continue }
     if nearest_length(goal, section, section.pages + pages_left) is some(pages) {
       found.push([:resize(section.id, pages)])

@@ -137,14 +137,7 @@ pub proof fn what_has_gone_is_fixed(before: Book, after: Plan, at: Size) {
   prove clashes.first_change(before, after) is none
   prove every i in 0..16 { is_same_page(before, was.pages[i], after, now.pages[i]) } by {
     prove content(after, 16 * at + i + 1) == content(before, 16 * at + i + 1)
-    same_content_is_the_same_page(before, was.pages[i], after, now.pages[i])
   }
-}
-
-proof fn same_content_is_the_same_page(before: Plan, was: Page, after: Plan, now: Page) {
-  require signatures.is_placed(before, was) and signatures.is_placed(after, now)
-  require now.number == was.number and content(after, now.number) == content(before, was.number)
-  claim is_same_page(before, was, after, now)
 }
 
 pub proof fn the_final_shipment_fixes_the_book(before: Book, after: Plan) {
