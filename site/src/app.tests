@@ -1,4 +1,6 @@
 import test_tabs { css, open_tab }
+import ./rules/examples { first_sent }
+import ./views/helpers { open_with_pin }
 
 with test_tabs
 
@@ -61,4 +63,16 @@ test "the page survives being used at random" {
   pages = tab.texts(css(".map .page"))
   expect pages.size >= 80
     and pages == List.filled_by(16 * tab.count(css(".signature")), i => "{i + 1}")
+}
+
+test "with a shipment sent, every view fits a phone, and survives being used at random" {
+  set_time_limit(120s)
+  tab = open_with_pin(first_sent(), examples.crowded(0))
+  tab.resize(390, 800)
+  for step in ["Spreads", "Compare", "Schedule", "Send"] {
+    tab.click(step)
+    expect not tab.overflows_horizontally(css("html, dialog"))
+  }
+
+  tab.run_random_steps(80)
 }

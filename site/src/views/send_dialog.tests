@@ -1,5 +1,5 @@
 import json
-import test_tabs { css, open_tab }
+import test_tabs { css, open_tab, wait }
 import ../rules/examples { first_sent, sent_without, softcover }
 import ./helpers { enter, gauges, open_with, send, shipments, whole_plan }
 
@@ -146,4 +146,26 @@ test "a section's form that's open while another tab sends can't change the sent
   send(there)
   here.click("Save")
   expect here.texts(css(".obstacles strong")) == ["Blocked by sent signatures 5, 6 and 7."]
+}
+
+test "nothing is sent or reopened by pointing at a button, or by the days going by" {
+  set_time_limit(120s)
+  tab = open_with(first_sent())
+  tab.click("Schedule")
+  for control in ["Reopen", "Send", "Confirm"] {
+    tab.hover(control)
+    tab.focus(control)
+    if control == "Send" { tab.click(control) }
+  }
+
+  wait(24h)
+  expect tab.stored(:local, "plan") == json.encode(first_sent())
+}
+
+test "the keyboard keeps its place among the shipments when its button goes" {
+  tab = open_with(softcover)
+  send(tab)
+  expect tab.is_focused(css(".shipments"))
+  tab.press_in("Reopen", "enter")
+  expect tab.is_focused(css(".shipments")) and shipments(tab)[0] == "Feb 22: 1 5 6 7"
 }
