@@ -8,6 +8,10 @@ It's written in Stet and runs in the browser, with no server. Stet's pages are e
     stet test           # runs the tests, some of which need Chromium
     stet prove          # proves the claims
 
+## A question for the owner
+
+**Should Reopen be refused when the shipment would then be due too early?** A reopened shipment is counted back from delivery again. If she has since brought delivery forward, that can put it on or before the day that the shipment ahead of it went, and open deadlines must fall after that. So Schedule refuses, and tells her to choose a later week or a quicker binding first. It can't happen to the first shipment or the final one.
+
 ## Using it
 
 It opens on a plan that isn't ready. Press **Make it ready…** to see ways to fix that, or work it out yourself.
@@ -15,10 +19,11 @@ It opens on a plan that isn't ready. Press **Make it ready…** to see ways to f
 - **The book** has the pages, paper, binding, copies, delivery week and budget. Each option shows what it would cost. Press a locked one to see the decisions that block it and the changes that would free it.
 - **Sections** are dragged into order, sized, and switched between color and black & white. Press one, in the list or on the map, to set the date of its photographs.
 - **Spreads** maps every page, with each signature's deadline, ink and cost. **Schedule** shows what to promise for each shipment, **Bill** itemizes the cost, and **Terms** has the printer's rules.
+- **Send**, in Schedule, records that a shipment has gone, and the planner works around it from then on. **Reopen** takes back the latest.
 - **Pin this plan**, try something else, and see the two under **Compare**.
 - Ctrl+Z undoes and Ctrl+Shift+Z redoes, with ⌘ on a Mac. While she's typing, they undo and redo her text.
 
-The plan, its history and the pin are kept in the browser and shared by its tabs. An open form stays open through another tab's change, unless it's to the form's own section. A tab that slept through a change catches up at her next one, and tells her in place of making it.
+The plan, its history and the pin are kept in the browser and shared by its tabs. An open form stays open through another tab's change, unless it's to the form's own section. The list of signatures to send closes at any change. A tab that slept through a change catches up at her next one, and tells her in place of making it.
 
 ## The owner's rules and limits
 
@@ -48,29 +53,37 @@ The rules are in site/src/rules, which has no state or views. desk.stet and pin.
 | Rule | Proved | Only tested |
 |-|-|-|
 | Every page belongs to exactly one signature. | The signatures hold pages 1 to the last, sixteen each. If the sections fit the book, each page of each one is in its place. | That the map draws them. |
-| One late page holds back its signature, and one color page colors it. | Both. A late signature counts toward the final shipment. Any other gets the earliest shipment that all its pages can meet, and no promises that she could keep would put fewer in the final one. | Which pages the map blames. |
-| Deadlines are counted back from delivery. | The final one leaves exactly the binding's weeks, a week for silk to dry and a week for over 600 copies. The others come in order, 11, 7 and 3 weeks before it. Later delivery, fewer copies or giving up silk never brings one forward. | Each binding's weeks, the delivery dates, and writing a day as a date. |
-| A plan is ready only when every page can meet its deadline and the cost fits the budget. | It's ready exactly when it can be bound, no section is late, the final shipment has room and the bill's lines fit the budget. A ready plan promises no page before its photographs exist. The bill equals the signatures' costs plus cover, binding and freight. | The prices, the spine's thickness, each binding's limits, and the figures on the screen. |
+| One late page holds back its signature, and one color page colors it. | Both, though a sent signature is never late. A late one counts toward the final shipment. Any other unsent one gets the earliest open shipment that all its pages can meet, and no promises that she could keep would put fewer in the final one. | Which pages the map blames. |
+| Open deadlines are counted back from delivery. | The final one leaves exactly the binding's weeks, a week for silk to dry and a week for over 600 copies. The others are 11, 7 and 3 weeks before it. A sent shipment keeps its date, and all four, sent or open, come in order. Later delivery, fewer copies or giving up silk never brings one forward. | Each binding's weeks, the delivery dates, and writing a day as a date. |
+| A plan is ready only when every page can meet its deadline and the cost fits the budget. | It's ready exactly when it can be bound, no section with an unsent page is late, the final shipment has room and the bill's lines fit the budget. A ready plan promises no unsent page before its photographs exist. The bill equals the signatures' costs plus cover, binding and freight. | The prices, the spine's thickness, each binding's limits, and the figures on the screen. |
+| Every signature is in exactly one shipment, and no unsent one is promised for a closed shipment. | Both, for any book. Sending closes the earliest open shipment on its deadline, with just the signatures that she left ticked, and changes nothing else. The rules refuse only the final one, exactly when a signature is unticked or late or there are too many. Reopening takes back just the latest. One undo reverses either. | That a sending which those rules allow is always recorded, when a reopening is refused, and what the dialog, the map and Schedule show. |
+| No edit, fix or return to the pin changes a sent signature's pages, ink, date or cost. | That, and none of them changes the record of what's sent, except a return to the pin with nothing sent, which restores it whole. Paper and copies stay once a signature is sent, and page count, binding and delivery once the final shipment is. The signatures that are found to be in an edit's way are just those that it would change. | That everything else stays free, against a model on generated plans, and the words for what's in the way. |
+| A plan with nothing sent gets the schedule, bill and fixes that it always did. | With nothing sent, the claims on its schedule and its bill are the ones that it always had. | The fixes, and that older saved plans, pins and histories open. |
+| The verdict warns of a shipment that isn't recorded as sent. | Given a day, the shipment to warn of is the earliest open one whose deadline was before it, if there is one. Being ready, above, doesn't depend on the day. | Reading her calendar, which is done once a minute, and that the verdict shows it. |
 | Sixteen or more blank pages get a warning. | There's a number to warn of exactly when the sections leave 16 or more pages, and it's how many they leave. Being ready, above, doesn't depend on it. | That the verdict shows it, and that it locks no option. |
 | A fix, or an edit of hers, does what it lists and nothing else. | Each change sets the value that it names, unless a later one overrides it. Every other option, and every other name, size, ink and date, stays. No section comes or goes unless a change says so, and those that aren't moved keep their order. A single move puts its section where it says. The changes are made whole or not at all, and only to the plan that they were offered for. | That a fix's words match its changes, and that the form's changes match what she entered. |
 | Her choices never change without her approval. | Only the controls in views/controls.stet can reach the functions that edit or save the plan or the pin, whatever is added later (see below). Making a choice applies no fix along with it, and accepting applies just the fix that was accepted. No plan is saved until a check for other tabs' changes has passed. | That those controls act only when she uses them, and that each is given the change that its label names. That nothing changes the plan without saving it, after every event of every page test. What's pinned and put back, and noticing and following another tab. |
 | One undo reverses an accepted fix entirely, even after a reload or from another tab. | Accepting is one step. Undoing once gives back the same plan, and redoing once gives back the fixed one, even if the history is written out and read back before each. Its text reads back with the last 100 steps to undo and every step to redo. | The buttons, the keys, keeping that text in the browser, and sharing it between tabs. |
 | Nothing that's wrong with the saved history loses or changes her plan. | Whatever text is read as a plan's history, it's either refused or leaves that plan as it is. | Which histories are refused, that the plan then opens, and that the plan and the pin get the history's room when storage is full. |
-| Unavailable choices name their blockers and offer changes that would free them. | Every fix is checked, on every search, before it's offered. So each clears what it was asked to, doesn't take back her choice, changes no photograph's date, adds or renames no section, and leaves the first and last sections at the ends unless it drops them. A fix for one problem brings no new one, though it may deepen another. | Which choices are locked, that the search finds a fix, that the check has nothing to drop, that a fix needs all its changes, and which decisions are named. |
+| Unavailable choices name their blockers and offer changes that would free them. | Every fix is checked, on every search, before it's offered. So each clears what it was asked to, doesn't take back her choice, leaves what's sent alone, changes no photograph's date, adds or renames no section, and leaves the first and last sections at the ends unless it drops them. A fix for one problem brings no new one, though it may deepen another. With a shipment sent, if some length of one other section fits the book and passes that check for a blocked choice, such a fix is offered. | Which choices are locked, that the search finds any other fix, that the check has nothing to drop and passes each length that frees an edit, that no fix takes back her move by moving its neighbor, that a fix needs all its changes, and which decisions are named. |
 | No harmless fix is listed after one that isn't. | That, and putting them first adds and drops none. A fix counts as harmless exactly when it keeps every section, and leaves no section later, no more signatures too many and no more money over budget than now. So a harmless fix keeps a ready plan ready. | That each group keeps the search's order, and that the dialog draws them in order. |
-| A book can be made, and has at most 30 sections, no two with the same id. | A change that she accepts for the current plan is made exactly when it leaves such a book. This is also the type `Book`, which the plan, its history and the pin all have. It's checked at run time when a saved plan, history or pin is read. | What she's told when one is refused. |
-| Compare shows every difference and no false one. | For any two books, each of the ten figures has one row exactly when it differs. So does each section, if it's in just one book or differs in name, size, ink, date or first page. There are no rows exactly when the books are the same. | The words in the cells, against a model on generated pairs, and that the table draws every row. That a new section doesn't pass for an old one by taking its id. |
+| A book can be made, has at most 30 sections, no two with the same id, and has a record of shipments that she could have sent. | A change that she accepts for the current plan is made exactly when it leaves such a book, and doesn't clash with what's sent. This is also the type `Book`, which the plan, its history and the pin all have. It's checked at run time when a saved plan, history or pin is read. | What she's told when one is refused. |
+| Compare shows every difference and no false one. | For any two books, each of the ten figures, and each shipment's sent date and signatures, has one row exactly when it differs. So does each section, if it's in just one book or differs in name, size, ink, date or first page. There are no rows exactly when the books are the same. | The words in the cells, against a model on generated pairs, and that the table draws every row. That a new section doesn't pass for an old one by taking its id. |
 
-The search is greedy, so there may be a gentler fix than those it offers.
+The search is greedy, so there may be a gentler fix than those it offers. Once something is sent there may be no fix at all, and it can miss one that takes several changes.
 
 **To add a control,** build it from a view in views/controls.stet. The claims at the top of app.stet make the compiler refuse any other handler, task or timer that could change the plan, the pin or their storage, and package.stet stops code from clicking for her. They can't tell a click from another event inside controls.stet. Nor would they see new code in desk.stet or editor.stet that assigned the plan directly, which is caught only if a test runs it. So read a change to those three files, or to pin.stet or history.stet, with this rule in mind.
 
 ## Where the brief was silent
 
 - The planner picks each signature's shipment, and she steers that by the sections' order, sizes and dates.
-- An option is locked if it would cause a new problem, and has a warning if it would deepen an old one. She may choose a locked one anyway, unless the book couldn't be made at all.
-- Changes to her sections and budget are taken at once, since they're often facts. Only outgrowing the book blocks one. Every fix says which problems it would leave.
+- An option is locked if it would cause a new problem, and has a warning if it would deepen an old one. She may choose a locked one anyway, unless the book couldn't be made at all, or it would change what's sent.
+- Changes to her sections and budget are taken at once, since they're often facts. Only outgrowing the book, or changing a sent page, blocks one. Every fix says which problems it would leave.
 - A fix never changes a photograph's date, and never moves the first or the last section.
+- A shipment's date is its deadline when it was sent, whatever the day that she records it.
+- A shipment that went empty leaves paper and copies free. The verdict says that every page is sent only once the final shipment is, even an empty one, and still lists a cost that's over budget.
+- Up to three of the five fixes for a blocked choice just change another section's length, each by as little as will do.
+- A budget is whole dollars, with or without a dollar sign. A name that doesn't fit over its pages on the map goes under them, with an arrow.
 - Pages that no section uses are printed blank for autographs.
 - A late signature counts toward the final shipment. A book has at most 30 sections.
 - A saved plan that the page couldn't have made gives way to the example, or to the plan that's already open, and such a pin is left out of Compare. The page says so in both cases.
