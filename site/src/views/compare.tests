@@ -1,11 +1,11 @@
 import json
 import test_tabs { BrowserTab, css, open_tab }
+import unicode
 import ../rules/examples { Edit, crowded, edited, first_sent, sent_without, softcover }
 import ../rules/sample { first_plan }
 import ./helpers {
   enter, gauges, open_with, open_with_pin, send, table_rows, whole_plan, with_section_ids,
 }
-import ./words { as_shown }
 
 with test_tabs
 
@@ -134,10 +134,22 @@ test "she can go back to a saved pin of thirty sections" {
   expect tab.count(css(".section")) == 30
 }
 
+// A text as a tab reads it back. Its spaces are JavaScript's, which differ from Unicode's in two
+// characters.
+fn as_read(text: Str) -> Text {
+  var spaced = ""
+  for char in text.chars {
+    is_space = char == '\u{feff}' or (char != '\u{85}' and unicode.trim("{char}").is_empty())
+    spaced.push_char(if is_space { ' ' } else { char })
+  }
+
+  spaced.split(' ').list().filter(word => not word.is_empty()).map(word => Text(word)).join(" ")
+}
+
 fn expect_every_row(pinned: Book, current: Book) {
   tab = open_with_pin(current, pinned)
   tab.click("Compare")
-  cells = comparison.rows(pinned, current).flat_map(row => row.cells.map(cell => as_shown(cell)))
+  cells = comparison.rows(pinned, current).flat_map(row => row.cells.map(cell => as_read(cell)))
   expect table_rows(tab, 1) == cells
   expect tab.is_visible(css(".compare .empty")) == (pinned == current)
 }
@@ -145,6 +157,14 @@ fn expect_every_row(pinned: Book, current: Book) {
 test "the table draws every row, for any two plans" (here: List<Edit>, there: List<Edit>) {
   set_time_limit(120s)
   expect_every_row(edited(here), edited(there))
+}
+
+test "it does for a name that's only an unusual space" {
+  set_time_limit(120s)
+  expect_every_row(
+    edited([:rename(1, each("\u{85}", "\u{feff}", "\u{a0}", "\u{2028}"))]),
+    first_plan,
+  )
 }
 
 test "it does for two full books that share no section, and for a blank one" {
