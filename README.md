@@ -10,7 +10,7 @@ It's written in Stet and runs in the browser, with no server. Stet's pages are e
 
 ## A question for the owner
 
-**Should Reopen be refused when the shipment would then be due too early?** A reopened shipment is counted back from delivery again. If she has since brought delivery forward, that can put it on or before the day that the shipment ahead of it went, and open deadlines must fall after that. So Schedule refuses, and tells her to choose a later week or a quicker binding first. It can't happen to the first shipment or the final one.
+**Should opening a file be able to take a sending back?** The ticket for files says to carry on from the file's plan, with no further question. But it doesn't lift the rules that only Reopen, Undo, Redo and Start over take a sending back, and that what's sent stays as it went. So the page keeps those, and refuses a file that lacks one of today's sent shipments or would change what went in them. It tells her to Start over first, after which any plan opens. A browser with nothing sent never refuses a file for this.
 
 ## Using it
 
@@ -21,6 +21,7 @@ It opens on a plan that isn't ready. Press **Make it ready…** to see ways to f
 - **Spreads** maps every page, with each signature's deadline, ink and cost. **Schedule** shows what to promise for each shipment, **Bill** itemizes the cost, and **Terms** has the printer's rules.
 - **Send**, in Schedule, records that a shipment has gone, and the planner works around it from then on. **Reopen** takes back the latest.
 - **Pin this plan**, try something else, and see the two under **Compare**.
+- **Save to a file** downloads the plan, to keep or carry, and **Open a file…** carries on from one.
 - Ctrl+Z undoes and Ctrl+Shift+Z redoes, with ⌘ on a Mac. While she's typing, they undo and redo her text.
 
 The plan, its history and the pin are kept in the browser and shared by its tabs. An open form stays open through another tab's change, unless it's to the form's own section. The list of signatures to send closes at any change. A tab that slept through a change catches up at her next one, and tells her in place of making it.
@@ -33,18 +34,30 @@ The plan, its history and the pin are kept in the browser and shared by its tabs
 - **Sixteen or more blank pages get a warning** in the verdict, whether or not the plan is ready. It isn't a problem, locks no option and has no fix. Even a book with no sections can be ready.
 - **A fix may offer to leave out the first or the last section,** since she must approve it.
 - **Today's date only gives a warning.** From the day after an open shipment's deadline, by her computer's calendar, the verdict says that the earliest such shipment isn't recorded as sent. It isn't a problem, so a plan can be ready after its deadlines have passed.
+- **With no fix to offer,** the dialog says so, and has no heading for fixes.
 - **A browser's crash may lose her last minute of work.**
 
 ## What has gone to the printer
 
 - **The earliest open shipment can be sent,** even if the plan isn't ready, with any of its signatures or none. It then keeps its date for good, and each unsent signature takes the earliest open shipment that it can meet. The final one goes only with every remaining signature, none late, and within its limit.
 - **She can reopen the latest sent shipment.** Sending and reopening are each one step of Undo, and no fix does either. Only Reopen, Undo, Redo and Start over take a sending back.
+- **Reopen is refused when the shipment would then be due too early.** A reopened shipment is counted back from delivery again, and has to fall after the day that the one ahead of it went. Schedule tells her to choose a later week or a quicker binding first.
 - **Each page of a sent signature stays** the same page of the same section, in the same ink. A blank one stays blank, and in the book.
 - **Paper and copies are fixed once any signature is sent,** and page count, binding and delivery once the final shipment is. Until then a change moves only the open deadlines, which must all fall after the last sent shipment's date.
 - **Names, photograph dates and the budget stay free.** A sent page is never late, though its section's unsent pages can be.
 - **A choice or an edit that breaks these rules is blocked,** and can't be chosen anyway. The page names what's in the way, and offers fixes that keep her edit. If making one other section longer or shorter would free it, such a fix is among them. No fix for anything else changes what's sent.
 - **While any shipment is sent, Go back to it keeps today's shipments,** and is refused if the pinned plan would break these rules. With none sent, it restores the pinned plan whole.
 - **A plan with nothing sent** has the schedule, bill and fixes that it always had. So has any plan, pin or history that was saved before shipments were recorded.
+
+## Files
+
+- **Save to a file downloads the current plan,** ready or not, as heron-2027-plan.json. That has its shipments, but not the pin or the history. Saving changes nothing, and isn't a step of Undo.
+- **A saved file opens in a fresh browser as exactly the same plan.**
+- **Opening is one step of Undo,** with no further question. It's kept through a reload, shows in her other tabs, and leaves the pin as it was. The page says which file it opened.
+- **A file with the current plan adds no step,** and the page says that they're the same. She can pick the same file twice in a row, and canceling the choice does nothing.
+- **A file is refused, by name,** if it can't be read, isn't a plan, or holds a book that the page couldn't have made. That changes nothing: not the plan, its history or the pin.
+- **While any shipment is sent, a file has to agree with it,** or it's refused likewise (see the question above). It must have today's sent shipments, with the same dates and signatures, and keep all that they fix. It may have sent more.
+- **Both work by keyboard,** and fit on a phone without crowding out Undo and Redo.
 
 ## The rules, and what checks them
 
