@@ -2,6 +2,7 @@
 h2, h3, p { margin: 0 }
 h2 { outline: none; font-size: 1.45rem }
 h3 { margin-top: 1rem; font-size: 1.2rem }
+.no-fix { margin-top: 1rem }
 .wanted, .changes, .outlook { overflow-wrap: anywhere }
 
 .obstacles { display: grid; gap: .6rem; margin: .8rem 0 0; padding: .1rem .8rem; border-left: 3px solid var(--late) }

@@ -42,11 +42,14 @@ pub view FixDialog(goal: Goal) {
         />
       }
     </div>
-    <h3>
-      if @is_choice { "You can have it if you also…" } else { "Ways to fix it" }
-    </h3>
+    if @offered.is_empty() {
+      <p class="no-fix">"The planner found no changes that would do it."</p>
+    } else {
+      <h3>
+        if @is_choice { "You can have it if you also…" } else { "Ways to fix it" }
+      </h3>
+    }
     for at, extras in @offered key at { <Fix goal={goal} extras={extras} number={at + 1}/> }
-    if @offered.is_empty() { <p>"The planner found no changes that would do it."</p> }
     <footer>
       <small>"A fix makes only the changes that it lists, and one Undo takes them all back."</small>
       if @is_choice and editor.may_become(goal.base, @unfixed) {

@@ -1,8 +1,8 @@
 import json
 import test_tabs { css, open_tab, role, wait }
-import ../rules/examples { first_sent }
+import ../rules/examples { first_sent, sent_without, softcover }
 import ../rules/sample { first_plan }
-import ./helpers { enter, gauges, open_with, whole_plan }
+import ./helpers { enter, gauges, open_with, send, whole_plan }
 
 with test_tabs
 
@@ -205,4 +205,27 @@ test "a signature that's added after the first shipment is due for the second" {
   tab.click("176 pages")
   expect gauges(tab)[2] == "$15,860 of $19,500"
     and tab.texts(css(".signature .due"))[10] == "Due Mar 22"
+}
+
+test "a blocked choice has a heading over its fixes, and none if no fix was found" {
+  tab = open_tab("/")
+  tab.click("Softcover")
+  send(tab)
+  enter(tab, "Copies", "450")
+  expect tab.texts(css(".obstacles strong")) == ["Blocked by sent signatures 1, 5, 6 and 7."]
+  expect tab.is_visible("The planner found no changes that would do it.")
+  expect tab.count(css(".fixes h3")) == 0
+
+  for step in ["Keep my plan", "Edit Prom"] { tab.click(step) }
+  enter(tab, "Number of pages", "8")
+  expect tab.texts(css(".fixes h3")) == ["You can have it if you also…"]
+  expect not tab.is_visible("The planner found no changes that would do it.")
+}
+
+test "a problem that no fix was found for has no heading either" {
+  // Four signatures are left for a final shipment that takes three.
+  tab = open_with(sent_without(softcover, [[7], [7], [7, 9]]))
+  tab.click("Make it ready…")
+  expect tab.is_visible("The planner found no changes that would do it.")
+  expect tab.count(css(".fixes h3")) == 0
 }
