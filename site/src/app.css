@@ -1,21 +1,13 @@
-.masthead {
-  position: sticky;
-  top: 0;
-  z-index: 5;
-  display: flex;
-  flex-wrap: wrap;
-  gap: .5rem;
-  align-items: center;
-  padding: .55rem 1rem;
-  background: #1b3049;
-  color: #fff;
-}
+.masthead, .title-bar { position: sticky; top: 0; z-index: 5; display: flex; align-items: center }
+.title-bar { flex: auto; flex-wrap: wrap; gap: .5rem; padding: .55rem 1rem }
+.masthead { color: #fff }
+.masthead, .masthead > :global(*) { background: #1b3049 }
 .masthead hgroup { display: flex; flex-wrap: wrap; gap: 0 1rem; align-items: baseline; margin-right: auto }
 .masthead h1 { margin: 0; font-size: 1.5rem }
 .masthead h1 span { color: #f2b13c; font-style: italic; font-weight: 400 }
 .masthead p { margin: 0; color: #c3cfdd }
-.masthead button { color: inherit }
-.masthead button:hover:enabled { background: #fff2 }
+.masthead :global(button) { color: inherit }
+.masthead :global(button:hover:enabled) { background: #fff2 }
 
 main {
   display: grid;
@@ -44,13 +36,15 @@ main > :global(.work) { grid-area: work }
 }
 
 @media (width < 78rem) {
+  /* The file buttons get a row of their own, which scrolls away while Undo and Redo stay. */
+  .masthead { display: contents }
   main { grid-template: "verdict sections" auto "work sections" auto "work options" 1fr / minmax(0, 1fr) 22rem }
 }
 
 @media (width < 50rem) {
   main { grid-template: "verdict" "work" "sections" "options" / minmax(0, 1fr); padding: .6rem .5rem }
-  .masthead { gap: 0; padding: .3rem .4rem .3rem .7rem }
+  .title-bar { gap: 0; padding: .3rem .4rem .3rem .7rem }
   .masthead h1 { font-size: 1.15rem }
-  .masthead p, .masthead button :global(svg) { display: none }
-  .masthead button { padding-inline: .55rem }
+  .masthead p, .title-bar button :global(svg) { display: none }
+  .masthead :global(button) { padding-inline: .55rem }
 }

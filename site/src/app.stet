@@ -9,6 +9,7 @@ import ./views/controls {
   AcceptButton, BudgetField, ChoiceButton, ChoiceForm, CopiesField, GoBackButton, RedoButton,
   ReopenButton, SectionOrder, SendButton, SetPinButton, StartOverButton, UndoButton, UndoKeys,
 }
+import ./views/file_buttons { FileButtons }
 import ./views/fix_dialog { FixDialog }
 import ./views/options { Options }
 import ./views/section_form { SectionForm }
@@ -73,13 +74,16 @@ claim before desk.save() { desk.check_up_to_date returned true }
 view Page() {
   <UndoKeys class="planner">
     <header class="masthead">
-      <hgroup>
-        <h1>"The Heron " <span>"2027"</span></h1>
-        <p>"Signature planner · Alder Creek High School"</p>
-      </hgroup>
-      <StartOverButton class="ghost">"Start over"</StartOverButton>
-      <UndoButton class="ghost"><Icon name={icons.undo_2}/>"Undo"</UndoButton>
-      <RedoButton class="ghost"><Icon name={icons.redo_2}/>"Redo"</RedoButton>
+      <div class="title-bar">
+        <hgroup>
+          <h1>"The Heron " <span>"2027"</span></h1>
+          <p>"Signature planner · Alder Creek High School"</p>
+        </hgroup>
+        <StartOverButton class="ghost">"Start over"</StartOverButton>
+        <UndoButton class="ghost"><Icon name={icons.undo_2}/>"Undo"</UndoButton>
+        <RedoButton class="ghost"><Icon name={icons.redo_2}/>"Redo"</RedoButton>
+      </div>
+      <FileButtons/>
     </header>
     if desk.is_save_unreadable {
       <p class="alert warning" role="alert">
