@@ -8,7 +8,7 @@ import ./signatures { pages_before }
 // `too_early` is an open shipment that's due no later than the last sent one went.
 pub type Clash = choice(Decision) | too_early | pages(signatures: List<Int>)
 
-// Both plans have the same record of what's sent.
+// Whatever `before` records as sent, `after` does too.
 pub fn between(before: Plan, after: Plan) -> List<Clash> {
   var found = apart_from_pages(before, after)
   changed = changed_signatures(before, after)
