@@ -5,8 +5,9 @@ import widgets/tooltips
 import ./desk
 import ./pin
 import ./rules/editor { Editor }
+import ./rules/plan_file
 import ./views/controls {
-  AcceptButton, BudgetField, ChoiceButton, ChoiceForm, CopiesField, GoBackButton, RedoButton,
+  AcceptButton, BudgetField, ChoiceButton, ChoiceForm, CopiesField, GoBackButton, OpenFileButton, RedoButton,
   ReopenButton, SectionOrder, SendButton, SetPinButton, StartOverButton, UndoButton, UndoKeys,
 }
 import ./views/file_buttons { FileButtons }
@@ -33,6 +34,7 @@ claim never uses desk.start_over except [StartOverButton]
 claim never uses desk.go_back except [GoBackButton]
 claim never uses desk.send except [SendButton]
 claim never uses desk.reopen except [ReopenButton]
+claim never uses desk.open_file except [OpenFileButton]
 claim never uses desk.undo except [UndoButton, UndoKeys]
 claim never uses desk.redo except [RedoButton, UndoKeys]
 claim never uses pin.set except [SetPinButton]
@@ -46,8 +48,10 @@ claim never uses Editor.open except [
   Editor.go_back,
   Editor.send,
   Editor.reopen,
+  plan_file.open,
 ]
 
+claim never uses plan_file.open except [desk.open_file]
 claim never uses Editor.go_back except [desk.go_back]
 claim never uses Editor.send except [desk.send]
 claim never uses Editor.reopen except [desk.reopen]
@@ -61,6 +65,7 @@ claim never uses desk.save except [
   desk.start_over,
   desk.send,
   desk.reopen,
+  desk.open_file,
   desk.undo,
   desk.redo,
 ]

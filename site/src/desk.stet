@@ -9,6 +9,7 @@ import ./rules/changes { Change, Proposal }
 import ./rules/editor { Book, Editor, read_book }
 import ./rules/fixes { Goal }
 import ./rules/plan { Plan, Section }
+import ./rules/plan_file
 import ./rules/problems
 import ./rules/sample
 import ./rules/signatures
@@ -117,6 +118,34 @@ pub fn start_over() {
   @editor.open(example)
   save()
   toasts.show("This is the example plan again. Undo brings yours back.")
+}
+
+// `text` is none if the file couldn't be read.
+pub fn open_file(name: Str, text: Str?) {
+  claim plan_file.open.calls.size <= 1
+  claim before save() { plan_file.open returned :opened }
+  claim never uses pin.set
+
+  match plan_file.open(edit @editor, text else return refuse(name, "It couldn't be read as a plan.")) {
+    :opened => {
+      // Anything that she began while a slow file was being read is about the older plan.
+      (@asking, @editing, @is_sending) = (none, none, false)
+      save()
+      toasts.show("Opened {name}. Undo brings back the plan that you had.")
+    }
+    :same_plan => toasts.show("{name} and the current plan are the same.")
+    :not_a_plan => refuse(name, "It isn't a plan, or it's damaged.")
+    :not_a_book => refuse(name, "It holds a book that this page couldn't have made.")
+    :changes_what_is_sent => refuse(
+      name,
+      "It would take back or change what has been sent. To open it anyway, press Start over first.",
+    )
+  }
+}
+
+// This stays until she dismisses it, or she might carry on as if the file had opened.
+fn refuse(name: Str, why: Str) {
+  toasts.show("{name} wasn't opened. {why}", kind: :error, duration: 0s)
 }
 
 pub fn undo() {

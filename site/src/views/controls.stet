@@ -1,7 +1,9 @@
 // The only views that can change the plan or the pin, as app.stet claims. Build a new control from
-// one of these. Each acts only on a click, a key, a drop, or an entry that she has confirmed.
-// No claim can say that, so keep this file small, and let nothing else in it reach the plan.
+// one of these. Each acts only on a click, a key, a drop, a file that she has picked, or an entry
+// that she has confirmed. No claim can say that, so keep this file small, and let nothing else in
+// it reach the plan.
 import extra/sortable { Sortable }
+import uploads
 import widgets/shortcuts { Command }
 import ../desk { check_up_to_date }
 import ../pin
@@ -83,6 +85,20 @@ pub view StartOverButton(children: view(), ...button) {
   <button disabled={desk.is_example} on.click={if check_up_to_date() { desk.start_over() }} ...>
     children()
   </button>
+}
+
+pub view OpenFileButton(children: view(), ...button) {
+  action open(file: File) {
+    queue if running
+
+    // Another tab may change the plan during the wait, so the check comes after it.
+    text = await Files.read_text(file)
+    if check_up_to_date() { desk.open_file(Files.name(file), text) }
+  }
+
+  <uploads.FileButton accept=".json,application/json" multiple={false} on.files={for file in value { open(file) }} ...>
+    children()
+  </uploads.FileButton>
 }
 
 pub view UndoButton(children: view(), ...button) {

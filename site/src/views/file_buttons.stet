@@ -2,6 +2,7 @@
 import icons { Icon }
 import ../desk
 import ../rules/plan_file
+import ./controls { OpenFileButton }
 
 pub view FileButtons() {
   // This may be the only copy that she keeps, so it mustn't come from a tab that's out of date.
@@ -15,5 +16,6 @@ pub view FileButtons() {
     <button class="ghost" on.click={download()}>
       <Icon name={icons.download}/>"Save to a file"
     </button>
+    <OpenFileButton class="ghost"><Icon name={icons.folder_open}/>"Open a file…"</OpenFileButton>
   </div>
 }

@@ -3,7 +3,7 @@ import test_tabs { BrowserTab, css, open_tab }
 import ../rules/examples { first_sent, softcover }
 import ../rules/plan { Plan }
 import ../rules/sample { first_plan }
-import ./helpers { gauges, open_with, send, whole_plan }
+import ./helpers { enter, gauges, open_with, send, shipments, whole_plan }
 
 with test_tabs
 
@@ -53,4 +53,128 @@ test "a plan that the browser had no room for can still be saved to a file" {
   tab.click("Softcover")
   file = json.decode<Plan>(save(tab))
   expect file.binding == :softcover and file.sent.size == 1
+}
+
+const saved_name = "heron-2027-plan.json"
+
+fn pick(tab: BrowserTab, name: Str, contents: [u8]) {
+  tab.add_file(name, "application/json", contents)
+  tab.type("Open a file…", name)
+}
+
+// The toasts, oldest first, each without its button.
+fn notices(tab: BrowserTab) -> List<Text> {
+  tab.texts(css(".toast")).reversed().map(text => text.replace(" ×", ""))
+}
+
+const matte_softcover = Plan { ..softcover, paper: :matte }
+
+test "a saved file opens in another browser as one step, which a reload and a second tab keep" {
+  school = open_tab("/")
+  for step in ["Softcover", "70 lb matte"] { school.click(step) }
+  (file, shown) = (save(school), whole_plan(school))
+  school.click("Undo")
+  expect gauges(school)[2] == "$15,220 of $19,500"
+
+  (home, second) = (open_tab("/", browser: "home"), open_tab("/", browser: "home"))
+  example = whole_plan(home)
+  pick(home, saved_name, file)
+  expect home.is_visible("Opened heron-2027-plan.json. Undo brings back the plan that you had.")
+  for tab in [home, second] {
+    expect tab.is_visible("Ready for the printer") and gauges(tab)[2] == "$14,500 of $19,500"
+    expect whole_plan(tab) == shown
+  }
+
+  home.reload()
+  home.click("Undo")
+  expect whole_plan(home) == example and home.is_disabled("Undo")
+  home.click("Redo")
+  expect whole_plan(home) == shown
+}
+
+test "its shipments go with it" {
+  school = open_tab("/")
+  school.click("Softcover")
+  send(school, unfinished: [7])
+  home = open_tab("/", browser: "home")
+  pick(home, saved_name, save(school))
+  expect home.texts(css(".signature.sent .due")) == List.filled(3, Text("Sent Feb 22"))
+  home.click("Schedule")
+  expect shipments(home)[..2] == ["Sent Feb 22: 1 5 6", "Mar 22: 4 7 8"]
+  expect home.is_visible("Ready for the printer") and gauges(home)[2] == "$15,220 of $19,500"
+}
+
+test "a name with quotes, an accent and an emoji comes back exactly" {
+  school = open_tab("/")
+  school.click("Edit Prom")
+  enter(school, "Name", `Prom "Étoiles" 🌙`)
+  home = open_tab("/", browser: "home")
+  pick(home, saved_name, save(school))
+  expect home.texts(css(".section b"))[3] == `Prom "Étoiles" 🌙`
+  expect home.is_visible("Not ready: 2 problems") and gauges(home)[2] == "$17,920 of $19,500"
+  expect whole_plan(home) == whole_plan(school)
+}
+
+test "a file with the current plan adds no step" {
+  tab = open_tab("/")
+  pick(tab, saved_name, save(tab))
+  expect tab.is_visible("heron-2027-plan.json and the current plan are the same.")
+  expect tab.is_disabled("Undo") and kept(tab) == [none, none, none]
+}
+
+test "opening leaves the pin, and the same file can be picked twice in a row" {
+  tab = open_tab("/")
+  for step in ["Pin this plan", "Compare"] { tab.click(step) }
+  pick(tab, saved_name, json.encode(matte_softcover))
+  expect tab.texts(css(".compare h3")) == ["Pinned plan, $17,920", "Current plan, $14,500"]
+
+  tab.click("Week of Jun 7")
+  expect gauges(tab)[2] == "$14,950 of $19,500"
+  tab.type("Open a file…", saved_name)
+  expect tab.attribute("Week of May 31", "aria-pressed") == "true"
+  tab.click("Undo")
+  expect tab.attribute("Week of Jun 7", "aria-pressed") == "true"
+  expect tab.texts(css(".compare h3")) == ["Pinned plan, $17,920", "Current plan, $14,950"]
+}
+
+test "a bad file is refused by name, and changes nothing" {
+  tab = open_tab("/")
+  for step in ["Softcover", "Pin this plan", "Undo"] { tab.click(step) }
+  before = (kept(tab), whole_plan(tab))
+  sound = json.encode(matte_softcover)
+  pick(tab, "empty.json", "")
+  pick(tab, "prom.jpg", [0xff, 0xd8, 0xff, 0xe0, 0, 16])
+  pick(tab, "half.json", sound[..sound.size / 2])
+  pick(tab, "edited.json", sound.replace(`"Seniors","pages":22`, `"Seniors","pages":60`))
+  expect notices(tab) == [
+    "empty.json wasn't opened. It isn't a plan, or it's damaged.",
+    "prom.jpg wasn't opened. It couldn't be read as a plan.",
+    "half.json wasn't opened. It isn't a plan, or it's damaged.",
+    "edited.json wasn't opened. It holds a book that this page couldn't have made.",
+  ]
+  expect (kept(tab), whole_plan(tab)) == before and tab.is_disabled("Undo")
+  tab.click("Redo")
+  expect gauges(tab)[2] == "$15,220 of $19,500"
+}
+
+test "a file from before a sending is refused until she starts over" {
+  tab = open_with(first_sent())
+  before = kept(tab)
+  pick(tab, "january.json", json.encode(softcover))
+  expect notices(tab) == [
+    "january.json wasn't opened. It would take back or change what has been sent. To open it anyway, press Start over first.",
+  ]
+  expect kept(tab) == before and tab.count(css(".signature.sent")) == 4
+
+  tab.click("Start over")
+  tab.type("Open a file…", "january.json")
+  expect tab.stored(:local, "plan") == json.encode(softcover)
+}
+
+test "a file doesn't open over a change that was made while this tab slept" {
+  tab = open_tab("/")
+  tab.store(:local, "plan", json.encode(first_sent()), is_heard: false)
+  pick(tab, saved_name, json.encode(matte_softcover))
+  expect tab.is_visible("Another tab has changed the plan, so nothing was done.")
+  expect tab.stored(:local, "plan") == json.encode(first_sent())
 }
