@@ -27,6 +27,9 @@ h2, h3 { font-family: var(--font-heading); font-variant-numeric: lining-nums }
 
 .ink-mark { flex: none }
 
+/* A file's name can be long, with no space to break at. */
+.toast { overflow-wrap: anywhere }
+
 .panel {
   min-width: 0;
   padding: .7rem .9rem .85rem;

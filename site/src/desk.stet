@@ -143,9 +143,8 @@ pub fn open_file(name: Str, text: Str?) {
   }
 }
 
-// This stays until she dismisses it, or she might carry on as if the file had opened.
 fn refuse(name: Str, why: Str) {
-  toasts.show("{name} wasn't opened. {why}", kind: :error, duration: 0s)
+  toasts.show("{name} wasn't opened. {why}", kind: :error, duration: 15s)
 }
 
 pub fn undo() {

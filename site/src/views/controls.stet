@@ -2,8 +2,8 @@
 // one of these. Each acts only on a click, a key, a drop, a file that she has picked, or an entry
 // that she has confirmed. No claim can say that, so keep this file small, and let nothing else in
 // it reach the plan.
-import extra/sortable { Sortable }
 import uploads
+import extra/sortable { Sortable }
 import widgets/shortcuts { Command }
 import ../desk { check_up_to_date }
 import ../pin
@@ -96,7 +96,12 @@ pub view OpenFileButton(children: view(), ...button) {
     if check_up_to_date() { desk.open_file(Files.name(file), text) }
   }
 
-  <uploads.FileButton accept=".json,application/json" multiple={false} on.files={for file in value { open(file) }} ...>
+  <uploads.FileButton
+    accept=".json,application/json"
+    multiple={false}
+    on.files={for file in value { open(file) }}
+    ...
+  >
     children()
   </uploads.FileButton>
 }

@@ -18,7 +18,7 @@ test "no control acts when it's only shown, pointed at or focused" {
       "Compare",
       [
         "Softcover", "Copies", "Budget ($)", "Move Prom", "Start over", "Undo", "Redo",
-        "Pin this plan", "Unpin", "Go back to it",
+        "Pin this plan", "Unpin", "Go back to it", "Save to a file", "Open a file…",
       ],
     ),
     ("Week of May 17", ["Accept fix 1", "Choose it anyway"]),

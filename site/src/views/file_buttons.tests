@@ -1,7 +1,7 @@
 import json
 import test_tabs { BrowserTab, css, open_tab }
-import ../rules/examples { first_sent, softcover }
-import ../rules/plan { Plan }
+import ../rules/examples { crowded, first_sent, softcover }
+import ../rules/plan { Plan, Section, Sending }
 import ../rules/sample { first_plan }
 import ./helpers { enter, gauges, open_with, send, shipments, whole_plan }
 
@@ -177,4 +177,74 @@ test "a file doesn't open over a change that was made while this tab slept" {
   pick(tab, saved_name, json.encode(matte_softcover))
   expect tab.is_visible("Another tab has changed the plan, so nothing was done.")
   expect tab.stored(:local, "plan") == json.encode(first_sent())
+}
+
+test "pressing Open and picking no file does nothing" {
+  tab = open_tab("/")
+  for step in ["Softcover", "Undo"] { tab.click(step) }
+  before = (kept(tab), whole_plan(tab))
+  tab.click("Open a file…")
+  expect (kept(tab), whole_plan(tab)) == before and notices(tab).is_empty()
+}
+
+test "the keyboard reaches both buttons, saves, and undoes an opening" {
+  tab = open_tab("/")
+  tab.click("Softcover")
+  tab.press_in("Undo", "tab")
+  expect tab.is_focused("Save to a file")
+  tab.press(each("enter", "space"))
+  expect tab.downloads().size == 1
+  tab.press("tab")
+  expect tab.is_focused("Open a file…")
+  pick(tab, saved_name, json.encode(matte_softcover))
+  expect tab.is_focused("Open a file…") and gauges(tab)[2] == "$14,500 of $19,500"
+  tab.press("ctrl+z")
+  expect gauges(tab)[2] == "$15,220 of $19,500"
+}
+
+test "on a phone they leave Undo and Redo in the top row, and a long name fits its notice" {
+  set_time_limit(120s)
+  tab = open_tab("/")
+  width = each(320, 390)
+  tab.resize(width, 700)
+  pick(tab, "x".repeat(200), "")
+  title = tab.bounding_box(css("h1"))
+  boxes = ["Undo", "Redo", "Save to a file", "Open a file…", "Dismiss"].map(
+    control => tab.bounding_box(control)
+  )
+  for at, box in boxes {
+    expect box.x >= 0.0 and box.x + box.width <= F64(width)
+    expect not boxes[..at].any(other => other.overlaps(box))
+  }
+
+  expect boxes[..2].all(box => box.y < title.y + title.height)
+  tab.scroll_by(css(".gauges"), 0.0, 600.0)
+  expect tab.bounding_box("Undo").y == boxes[0].y and tab.bounding_box("Save to a file").y < 0.0
+}
+
+test "the largest and the oddest books open, draw, and save as they were" {
+  set_time_limit(120s)
+  full = crowded(0x5555_5555)
+  longest_names = full.sections.map(section => Section { ..section, name: "🌙".repeat(40) })
+  odd_section = Section {
+    id: Int.max_value(),
+    name: "<b>\\\n\u{0}",
+    pages: 1,
+    ink: :black,
+    photos_on: 395,
+  }
+
+  books = [
+    Plan { ..full, sections: longest_names },
+    Plan { ..softcover, budget: 0, sections: [] },
+    Plan { ..softcover, sections: [odd_section, Section { ..odd_section, id: Int.min_value() }] },
+    Plan { ..softcover, sent: [Sending { on: 2, signatures: [2, 3] }] },
+  ]
+  tab = open_tab("/")
+  tab.click("Pin this plan")
+  for book in books {
+    pick(tab, saved_name, json.encode(book))
+    for pane in ["Schedule", "Bill", "Compare", "Spreads"] { tab.click(pane) }
+    expect json.decode<Plan>(save(tab)) == book
+  }
 }
