@@ -7,8 +7,9 @@ import ./pin
 import ./rules/editor { Editor }
 import ./rules/plan_file
 import ./views/controls {
-  AcceptButton, BudgetField, ChoiceButton, ChoiceForm, CopiesField, GoBackButton, OpenFileButton, RedoButton,
-  ReopenButton, SectionOrder, SendButton, SetPinButton, StartOverButton, UndoButton, UndoKeys,
+  AcceptButton, BudgetField, ChoiceButton, ChoiceForm, CopiesField, GoBackButton, OpenFileButton,
+  RedoButton, ReopenButton, SectionOrder, SendButton, SetPinButton, StartOverButton, UndoButton,
+  UndoKeys,
 }
 import ./views/file_buttons { FileButtons }
 import ./views/fix_dialog { FixDialog }

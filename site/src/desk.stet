@@ -126,7 +126,10 @@ pub fn open_file(name: Str, text: Str?) {
   claim before save() { plan_file.open returned :opened }
   claim never uses pin.set
 
-  match plan_file.open(edit @editor, text else return refuse(name, "It couldn't be read as a plan.")) {
+  match plan_file.open(
+    edit @editor,
+    text else return refuse(name, "It couldn't be read as a plan."),
+  ) {
     :opened => {
       // Anything that she began while a slow file was being read is about the older plan.
       (@asking, @editing, @is_sending) = (none, none, false)

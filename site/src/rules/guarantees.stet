@@ -119,10 +119,12 @@ spec fn is_same_page(before: Plan, was: Page, after: Plan, now: Page) -> Bool {
   }
 }
 
-// Every edit, fix and return to the pin passes `may_become`, and keeps the record of what's sent.
-// So the printer never holds a signature that differs from the plan's, or bills it differently.
+// Every edit, fix, return to the pin and opened file passes `may_become`, and keeps the record of
+// what's sent, though a file may add to it. So the printer never holds a signature that differs
+// from the plan's, or bills it differently.
 pub proof fn what_has_gone_is_fixed(before: Book, after: Plan, at: Size) {
-  require after.sent == before.sent and may_become(before, after)
+  require after.sent.size >= before.sent.size and after.sent[..before.sent.size] == before.sent
+  require may_become(before, after)
   require at < before.signatures and before.is_sent(at + 1)
 
   spec was = signatures.fold(before)[at]

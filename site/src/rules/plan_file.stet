@@ -26,6 +26,11 @@ pub fn open(edit editor: Editor, text: Str) -> Opening {
   claim (result == :changes_what_is_sent)
     == (read_book(text) is some(found) and not keeps_what_is_sent(old editor.plan, found))
 
+  // Whatever the file says, no sending is taken back, and `what_has_gone_is_fixed` applies.
+  claim editor.plan.sent.size >= old editor.plan.sent.size
+  claim editor.plan.sent[..old editor.plan.sent.size] == old editor.plan.sent
+  claim if result == :opened { may_become(old editor.plan, editor.plan) }
+
   plan = json.try_decode<Plan>(text) else return :not_a_plan
   book = Book.of(plan) else return :not_a_book
   if book == editor.plan { return :same_plan }
@@ -39,4 +44,24 @@ fn keeps_what_is_sent(current: Book, found: Book) -> Bool {
   found.sent.size >= current.sent.size
     and found.sent[..current.sent.size] == current.sent
     and may_become(current, found)
+}
+
+// A fresh browser has nothing sent.
+pub proof fn a_saved_plan_opens_as_itself(editor: Editor, saved: Book) {
+  require editor.plan.sent.is_empty()
+  claim after_opening(editor, write(saved)) == saved
+}
+
+fn after_opening(take editor: Editor, text: Str) -> Plan {
+  _ = open(edit editor, text)
+  editor.plan
+}
+
+pub proof fn one_undo_reverses_an_opening(editor: Editor, text: Str) {
+  claim after_opening_and_undo(editor, text) == editor.plan
+}
+
+fn after_opening_and_undo(take editor: Editor, text: Str) -> Plan {
+  if open(edit editor, text) == :opened { editor.undo() }
+  editor.plan
 }
