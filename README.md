@@ -80,7 +80,9 @@ The rules are in site/src/rules, which has no state or views. desk.stet and pin.
 | Nothing that's wrong with the saved history loses or changes her plan. | Whatever text is read as a plan's history, it's either refused or leaves that plan as it is. | Which histories are refused, that the plan then opens, and that the plan and the pin get the history's room when storage is full. |
 | Unavailable choices name their blockers and offer changes that would free them. | Every fix is checked, on every search, before it's offered. So each clears what it was asked to, doesn't take back her choice, leaves what's sent alone, changes no photograph's date, adds or renames no section, and leaves the first and last sections at the ends unless it drops them. A fix for one problem brings no new one, though it may deepen another. With a shipment sent, if some length of one other section fits the book and passes that check for a blocked choice, such a fix is offered. | Which choices are locked, that the search finds any other fix, that the check has nothing to drop and passes each length that frees an edit, that no fix takes back her move by moving its neighbor, that a fix needs all its changes, and which decisions are named. |
 | No harmless fix is listed after one that isn't. | That, and putting them first adds and drops none. A fix counts as harmless exactly when it keeps every section, and leaves no section later, no more signatures too many and no more money over budget than now. So a harmless fix keeps a ready plan ready. | That each group keeps the search's order, and that the dialog draws them in order. |
-| A book can be made, has at most 30 sections, no two with the same id, and has a record of shipments that she could have sent. | A change that she accepts for the current plan is made exactly when it leaves such a book, and doesn't clash with what's sent. This is also the type `Book`, which the plan, its history and the pin all have. It's checked at run time when a saved plan, history or pin is read. | What she's told when one is refused. |
+| A plan that's saved to a file and opened in a fresh browser is exactly the same plan. | The text that's written for any book opens as that book, over any plan with nothing sent. | That the download holds that text under its name, and that the picked file's text is what's opened. That the result is kept through a reload and shared by tabs. |
+| A file that's refused changes nothing, and one Undo reverses an opening. | Whatever its text, a file either becomes the plan, and one undo gives back the plan before it, or it leaves the plan and its history as they were. It's called the same just when it holds the current plan, and is refused just when it holds no `Book` or disagrees with what's sent. Only an opening is saved, and no file reaches the pin. No file takes a sending back, or changes a sent signature's pages, ink, date or cost. | A file that can't be read as text, the messages, the keyboard and a phone's layout. That a plan's later stage agrees with what it had sent. Canceling the browser's own chooser, and a dialog that's opened during a slow read, were only tried by hand. |
+| A book can be made, has at most 30 sections, no two with the same id, and has a record of shipments that she could have sent. | A change that she accepts for the current plan is made exactly when it leaves such a book, and doesn't clash with what's sent. This is also the type `Book`, which the plan, its history and the pin all have. It's checked at run time when a saved plan, history, pin or file is read. | What she's told when one is refused. |
 | Compare shows every difference and no false one. | For any two books, each of the ten figures, and each shipment's sent date and signatures, has one row exactly when it differs. So does each section, if it's in just one book or differs in name, size, ink, date or first page. There are no rows exactly when the books are the same. | The words in the cells, against a model on generated pairs, and that the table draws every row. That a new section doesn't pass for an old one by taking its id. |
 
 The search is greedy, so there may be a gentler fix than those it offers. Once something is sent there may be no fix at all, and it can miss one that takes several changes.
@@ -100,6 +102,9 @@ The search is greedy, so there may be a gentler fix than those it offers. Once s
 - Pages that no section uses are printed blank for autographs.
 - A late signature counts toward the final shipment. A book has at most 30 sections.
 - A saved plan that the page couldn't have made gives way to the example, or to the plan that's already open, and such a pin is left out of Compare. The page says so in both cases.
+- A file is held to the same rules as a saved plan, which are those of `Book`. So fields that the page doesn't know are ignored, and a name that was edited by hand is taken as it is, up to 160 bytes.
+- A tab that slept through a change catches up and tells her, in place of saving or opening a file. Opening one closes any form or dialog that she began while it was being read.
+- Below a laptop's width, the file buttons have a row of their own, which scrolls away while Undo and Redo stay.
 - A tab remembers up to 1,000 steps until it's reloaded or follows another tab. The saved history has the last 100, and every step that can be redone.
 - When storage is full, the saved history gives way to the plan and the pin, with no notice. Undo then works only in the tab that made the change, until it's reloaded. An open tab also keeps its own history if the saved one is spoiled.
 - Extra spaces in a section's name are dropped. Sections may share a name, and fixes and problems then number them from the front, as in "Divider (2 of 3)".
@@ -107,4 +112,4 @@ The search is greedy, so there may be a gentler fix than those it offers. Once s
 
 ## Stet's parts
 
-The page uses the starter's look, data_table, sortable, icons, dialog, toasts, tabs, tooltips and shortcuts. It leaves out undo, whose history can't be listed or saved; panes, because the columns have to restack on small screens; zoomable, because the map reflows to fit; diff_view, which compares text and not plans; and menus, because every option shows its price or its lock without being opened. The map and the timeline are drawings, so they aren't data tables.
+The page uses the starter's look, data_table, sortable, icons, dialog, toasts, tabs, tooltips, shortcuts and the file button from uploads. It leaves out undo, whose history can't be listed or saved; panes, because the columns have to restack on small screens; zoomable, because the map reflows to fit; diff_view, which compares text and not plans; the rest of uploads, because no file is sent anywhere; and menus, because every option shows its price or its lock without being opened, and two file buttons need none. The map and the timeline are drawings, so they aren't data tables.
