@@ -1,5 +1,5 @@
 import json
-import test_tabs { BrowserTab, css, open_tab }
+import test_tabs { BrowserTab, css, open_tab, role }
 import unicode
 import ../rules/examples { Edit, crowded, edited, first_sent, sent_without, softcover }
 import ../rules/sample { first_plan }
@@ -178,7 +178,8 @@ test "a space too many in a name makes no difference" {
   tab = open_tab("/")
   for step in ["Pin this plan", "Compare", "Edit Student life"] { tab.click(step) }
   enter(tab, "Name", "Student  life")
-  expect tab.has_text(css(".compare"), "The two are the same.") and not tab.is_visible("Save")
+  expect tab.has_text(css(".compare"), "The two are the same.")
+    and not tab.is_visible(role(:button, "Save"))
 }
 
 fn add_section(tab: BrowserTab, name: Str) {

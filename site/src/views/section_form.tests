@@ -1,5 +1,5 @@
 import json
-import test_tabs { css, open_tab, wait }
+import test_tabs { css, open_tab, role, wait }
 import ../rules/changes { applied }
 import ../rules/sample { first_plan }
 import ./helpers { gauges, whole_plan }
@@ -46,7 +46,7 @@ test "a form that's canceled, or saved as it was, changes nothing" {
   tab.click(each("Edit Prom", "Edit Ads & index"))
   expect tab.value("Name") != "Half a thought"
   tab.click("Save")
-  expect tab.is_disabled("Undo") and not tab.is_visible("Save")
+  expect tab.is_disabled("Undo") and not tab.is_visible(role(:button, "Save"))
 }
 
 test "a form that's half filled says what it needs" {
@@ -74,7 +74,7 @@ test "a section that doesn't fit keeps its form until she makes room" {
   expect tab.value("Name") == "Band"
   tab.click("Save")
   tab.click("Accept fix 1")
-  expect not tab.is_visible("Save")
+  expect not tab.is_visible(role(:button, "Save"))
   expect tab.is_visible("166 of 176 pages are used, leaving 10 for autographs.")
 }
 
@@ -145,5 +145,5 @@ test "if another tab changes the form's own section, the form closes and she's t
   tab.store(:local, "plan", json.encode(applied(first_plan, [theirs])))
   wait(1m)
   expect tab.is_visible("Another tab has changed Prom, so its form was closed.")
-  expect not tab.is_visible("Save")
+  expect not tab.is_visible(role(:button, "Save"))
 }
