@@ -61,31 +61,40 @@ The plan, its history and the pin are kept in the browser and shared by its tabs
 
 ## The rules, and what checks them
 
-The rules are in site/src/rules, which has no state or views. desk.stet and pin.stet hold the state, history.stet stores the undo history, and site/src/views draws it. The proofs are about calls that return: they don't rule out a panic, and none says what a view draws.
+The rules are in site/src/rules, which has no state or views. desk.stet and pin.stet hold the state, history.stet stores the undo history, and site/src/views draws it.
+
+The proofs are about what the rules work out, and don't rule out a panic. For every rule below, these are only tested:
+
+- **What she sees:** the map, the tables, the figures and the messages, including that a fix's words match its changes.
+- **What she presses:** that a control acts only when she uses it and asks for the change that she meant, by pointer or keyboard, on a laptop or a phone.
+- **What the browser does:** keeping the plan, its history and the pin, sharing them between tabs, coping with full storage, and downloading or reading a file.
+- **The printer's numbers:** the prices, the delivery dates, the spine's thickness, and each binding's weeks and limits.
 
 | Rule | Proved | Only tested |
 |-|-|-|
-| Every page belongs to exactly one signature. | The signatures hold pages 1 to the last, sixteen each. If the sections fit the book, each page of each one is in its place. | That the map draws them. |
-| One late page holds back its signature, and one color page colors it. | Both, though a sent signature is never late. A late one counts toward the final shipment. Any other unsent one gets the earliest open shipment that all its pages can meet, and no promises that she could keep would put fewer in the final one. | Which pages the map blames. |
-| Open deadlines are counted back from delivery. | The final one leaves exactly the binding's weeks, a week for silk to dry and a week for over 600 copies. The others are 11, 7 and 3 weeks before it. A sent shipment keeps its date, and all four, sent or open, come in order. Later delivery, fewer copies or giving up silk never brings one forward. | Each binding's weeks, the delivery dates, and writing a day as a date. |
-| A plan is ready only when every page can meet its deadline and the cost fits the budget. | It's ready exactly when it can be bound, no section with an unsent page is late, the final shipment has room and the bill's lines fit the budget. A ready plan promises no unsent page before its photographs exist. The bill equals the signatures' costs plus cover, binding and freight. | The prices, the spine's thickness, each binding's limits, and the figures on the screen. |
-| Every signature is in exactly one shipment, and no unsent one is promised for a closed shipment. | Both, for any book. Sending closes the earliest open shipment on its deadline, with just the signatures that she left ticked, and changes nothing else. The rules refuse only the final one, exactly when a signature is unticked or late or there are too many. Reopening takes back just the latest. One undo reverses either. | That a sending which those rules allow is always recorded, when a reopening is refused, and what the dialog, the map and Schedule show. |
-| No edit, fix or return to the pin changes a sent signature's pages, ink, date or cost. | That, and none of them changes the record of what's sent, except a return to the pin with nothing sent, which restores it whole. Paper and copies stay once a signature is sent, and page count, binding and delivery once the final shipment is. The signatures that are found to be in an edit's way are just those that it would change. | That everything else stays free, against a model on generated plans, and the words for what's in the way. |
-| A plan with nothing sent gets the schedule, bill and fixes that it always did. | With nothing sent, the claims on its schedule and its bill are the ones that it always had. | The fixes, and that older saved plans, pins and histories open. |
-| The verdict warns of a shipment that isn't recorded as sent. | Given a day, the shipment to warn of is the earliest open one whose deadline was before it, if there is one. Being ready, above, doesn't depend on the day. | Reading her calendar, which is done once a minute, and that the verdict shows it. |
-| Sixteen or more blank pages get a warning. | There's a number to warn of exactly when the sections leave 16 or more pages, and it's how many they leave. Being ready, above, doesn't depend on it. | That the verdict shows it, and that it locks no option. |
-| A fix, or an edit of hers, does what it lists and nothing else. | Each change sets the value that it names, unless a later one overrides it. Every other option, and every other name, size, ink and date, stays. No section comes or goes unless a change says so, and those that aren't moved keep their order. A single move puts its section where it says. The changes are made whole or not at all, and only to the plan that they were offered for. | That a fix's words match its changes, and that the form's changes match what she entered. |
-| Her choices never change without her approval. | Only the controls in views/controls.stet can reach the functions that edit or save the plan or the pin, whatever is added later (see below). Making a choice applies no fix along with it, and accepting applies just the fix that was accepted. No plan is saved until a check for other tabs' changes has passed. | That those controls act only when she uses them, and that each is given the change that its label names. That nothing changes the plan without saving it, after every event of every page test. What's pinned and put back, and noticing and following another tab. |
-| One undo reverses an accepted fix entirely, even after a reload or from another tab. | Accepting is one step. Undoing once gives back the same plan, and redoing once gives back the fixed one, even if the history is written out and read back before each. Its text reads back with the last 100 steps to undo and every step to redo. | The buttons, the keys, keeping that text in the browser, and sharing it between tabs. |
-| Nothing that's wrong with the saved history loses or changes her plan. | Whatever text is read as a plan's history, it's either refused or leaves that plan as it is. | Which histories are refused, that the plan then opens, and that the plan and the pin get the history's room when storage is full. |
-| Unavailable choices name their blockers and offer changes that would free them. | Every fix is checked, on every search, before it's offered. So each clears what it was asked to, doesn't take back her choice, leaves what's sent alone, changes no photograph's date, adds or renames no section, and leaves the first and last sections at the ends unless it drops them. A fix for one problem brings no new one, though it may deepen another. With a shipment sent, if some length of one other section fits the book and passes that check for a blocked choice, such a fix is offered. | Which choices are locked, that the search finds any other fix, that the check has nothing to drop and passes each length that frees an edit, that no fix takes back her move by moving its neighbor, that a fix needs all its changes, and which decisions are named. |
-| No harmless fix is listed after one that isn't. | That, and putting them first adds and drops none. A fix counts as harmless exactly when it keeps every section, and leaves no section later, no more signatures too many and no more money over budget than now. So a harmless fix keeps a ready plan ready. | That each group keeps the search's order, and that the dialog draws them in order. |
-| A plan that's saved to a file and opened in a fresh browser is exactly the same plan. | The text that's written for any book opens as that book, over any plan with nothing sent. | That the download holds that text under its name, and that the picked file's text is what's opened. That the result is kept through a reload and shared by tabs. |
-| A file that's refused changes nothing, and one Undo reverses an opening. | Whatever its text, a file either becomes the plan, and one undo gives back the plan before it, or it leaves the plan and its history as they were. It's called the same just when it holds the current plan, and is refused just when it holds no `Book` or disagrees with what's sent. Only an opening is saved, and no file reaches the pin. No file takes a sending back, or changes a sent signature's pages, ink, date or cost. | A file that can't be read as text, the messages, the keyboard and a phone's layout. That a plan's later stage agrees with what it had sent. Canceling the browser's own chooser, and a dialog that's opened during a slow read, were only tried by hand. |
-| A book can be made, has at most 30 sections, no two with the same id, and has a record of shipments that she could have sent. | A change that she accepts for the current plan is made exactly when it leaves such a book, and doesn't clash with what's sent. This is also the type `Book`, which the plan, its history and the pin all have. It's checked at run time when a saved plan, history, pin or file is read. | What she's told when one is refused. |
-| Compare shows every difference and no false one. | For any two books, each of the ten figures, and each shipment's sent date and signatures, has one row exactly when it differs. So does each section, if it's in just one book or differs in name, size, ink, date or first page. There are no rows exactly when the books are the same. | The words in the cells, against a model on generated pairs, and that the table draws every row. That a new section doesn't pass for an old one by taking its id. |
+| Every page belongs to exactly one signature. | The signatures hold pages 1 to the last, sixteen each, and every page of every section is in its place. | |
+| One late page holds back its signature, and one color page colors it. | Both, though a sent signature is never late. A late one counts toward the final shipment. Any other unsent one gets the earliest open shipment that all its pages can meet, and she couldn't put fewer in the final one by hand. | Which pages are blamed. |
+| Open deadlines are counted back from delivery. | The final one leaves exactly the binding's weeks, a week for silk to dry and a week for over 600 copies. The others are 11, 7 and 3 weeks before it. A sent shipment keeps its date, and all four come in order. Later delivery, fewer copies or giving up silk never brings one forward. | |
+| A plan is ready only when every page can meet its deadline and the cost fits the budget. | It's ready exactly when it can be bound, no unsent page is late, the final shipment has room and the bill fits the budget. The bill equals the signatures' costs plus cover, binding and freight. | |
+| Every signature is in exactly one shipment, and no unsent one is promised for a closed shipment. | Both. Sending closes the earliest open shipment on its deadline, with just the signatures that she left ticked, and changes nothing else. The final one can't go with a signature unticked or late, or with too many. Reopening takes back just the latest. One undo reverses either. | That every other sending goes through, and when a reopening is refused. |
+| No edit, fix or return to the pin changes a sent signature's pages, ink, date or cost. | That, and none of them adds a sending or takes one back, except that with nothing sent a pin brings back its own. Paper and copies stay once a signature is sent, and page count, binding and delivery once the final shipment is. The signatures that block an edit are just those that it would change. | That everything else stays free. |
+| A plan with nothing sent gets the schedule, bill and fixes that it always did. | It follows the other rules here. No proof compares the page with an older version. | That the answers are the same, on examples, and that older saved plans, pins and histories open. |
+| The verdict warns of a shipment that isn't recorded as sent. | It's the earliest open one whose deadline was before today, if there is one. The date has no part in being ready. | Reading her calendar, which is done once a minute. |
+| Sixteen or more blank pages get a warning. | There's a warning exactly then, with the right count. It has no part in being ready. | That it locks no option. |
+| A fix, or an edit of hers, does what it lists and nothing else. | Each change sets the value that it names, unless a later one overrides it, and all other values stay. No section comes or goes unless a change says so, and those that aren't moved keep their order. The changes are made all together or not at all, and only to the plan that they were offered for. | That a moved or new section ends up where she was told. |
+| Her choices never change without her approval. | Only the controls in views/controls.stet can reach the functions that edit or save the plan or the pin (see below). Making a choice applies no fix along with it, and accepting applies just the fix that was accepted. A tab checks for other tabs' changes before it saves a plan. | That the check notices them, that nothing changes the plan without saving it, and what's pinned and put back. |
+| One undo reverses an accepted fix entirely, even after a reload or from another tab. | One undo gives back the plan before the fix, and one redo the fixed plan, even if the history is written out and read back in between. What's read back has the last 100 steps to undo and every step to redo. | |
+| Nothing that's wrong with the saved history loses or changes her plan. | Whatever a saved history says, it's either refused or leaves her plan as it is. | Which histories are refused, and that the plan then opens. |
+| Unavailable choices name their blockers and offer changes that would free them. | Every fix is checked, on every search, before it's offered. So it clears what it was asked to, and leaves alone what's sent and any value that she asked to change. It changes no photograph's date, adds or renames no section, and doesn't displace the first or last one. A fix for one problem brings no new one, though it may deepen another. With a shipment sent, if a new length for one other section would pass that check and free her choice, such a fix is offered. | Which choices are locked, which blockers are named, and that any other fix is found. That the check turns away no good fix, that a fix needs all its changes, and that it doesn't undo her move by moving the neighbor. |
+| No harmless fix is listed after one that isn't. | That, with "harmless" as it's defined above, and no fix is lost in putting them in order. A harmless fix keeps a ready plan ready. | The order within each group. |
+| A plan that's saved to a file and opened in a fresh browser is exactly the same plan. | The text that's saved for any plan opens as that plan, wherever nothing is sent. | |
+| A file that's refused changes nothing, and one Undo reverses an opening. | Both, whatever the file's text, and no file changes the pin. A file is called the same just when it holds the current plan. No file takes a sending back, or changes a sent signature's pages, ink, date or cost. | That a later file of the same plan opens once something is sent. |
+| The plan is always a book that the page could have made. | The plan, its history and the pin only ever hold a `Book`: one that can be bound, with at most 30 sections, no two with the same id, and its shipments in date order. That's checked whenever a saved plan, history, pin or file is read. A change that she accepts is made exactly when it leaves a `Book` and doesn't clash with what's sent. | That a record of shipments that she couldn't have sent is refused. One with an impossibly early date isn't (see REVIEWS.md). |
+| Compare shows every difference and no false one. | There's one row for each figure, sent shipment or section that differs, and no other. A section differs if it's in just one plan, or has another name, size, ink, date or first page. There are no rows exactly when the plans are the same. | That a new section doesn't pass for an old one. |
 
-The search is greedy, so there may be a gentler fix than those it offers. Once something is sent there may be no fix at all, and it can miss one that takes several changes.
+Nothing proves or tests that a fix keeps the size and ink of a section that she's adding. Canceling the browser's file chooser, and opening a dialog while a slow file is read, were only tried by hand.
+
+The search is greedy, so there may be a gentler fix than those it offers. Once something is sent there may be no fix at all, and it can miss one that exists, even a single change.
 
 **To add a control,** build it from a view in views/controls.stet. The claims at the top of app.stet make the compiler refuse any other handler, task or timer that could change the plan, the pin or their storage, and package.stet stops code from clicking for her. They can't tell a click from another event inside controls.stet. Nor would they see new code in desk.stet or editor.stet that assigned the plan directly, which is caught only if a test runs it. So read a change to those three files, or to pin.stet or history.stet, with this rule in mind.
 
