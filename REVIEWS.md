@@ -34,3 +34,32 @@ I found two small bugs, and no wrong cost, deadline or verdict.
 I planted both of these slips in a copy, and all 148 claims were still proved. The committed page has neither.
 - Skipping every move in a fix or an edit. README.md called it proved that a move puts its section where it says.
 - Letting a fix change the size or ink of the section that she's adding. All 268 tests passed with this one too.
+
+## 2027-01-08, second review, at a42bf67
+
+I found two more small bugs, both where the page moves under her finger or pointer. The program hasn't changed since the review above, so its findings still stand.
+
+**What I tried,** on the built page in Chromium, looking where that review didn't:
+- Mouse, touch and key events: repeated taps, pressing a control with a number still unconfirmed, a held Enter, the browser's own text undo, and a Cyrillic keyboard. Also Undo or another tab's change in the middle of a drag, and Back after another tab's change.
+- Bad numbers and dates in every field, dark mode, and forced colors.
+- Files with huge ids, deep nesting, a repeated key, Latin-1, or markup in a name. Also a folder, a 3 GB file, a canceled chooser, and a form opened during a slow read. Each file was opened, or refused by name.
+- 676 generated plans at the limits of copies, budget and section length, with 10,555 dialogs and 17,353 fixes. With nothing sent, every dialog offered a fix. No fix changed the same thing twice, or the size or ink of a section being added. No press took over 0.4 s. I didn't check their costs against a model again.
+
+### Bugs
+
+**1. On a phone, tapping − twice in one spot can shorten two different sections.**
+- Input: open the example at 390 × 800. Scroll down until the Sections heading is about 320 pixels from the top, with the map's last row still showing above it. Tap the − of Seniors, and tap the same spot again 0.6 s later.
+- Right answer: Seniors has 20 pages, and no other section changes, as happens on a laptop or when she has scrolled further. SPEC.md says that her choices never change without her approval.
+- What it did: the list jumped up 33 pixels after the first tap, and the second took a page from Spring musical. That left Seniors at 21 and Spring musical at 5, with no notice. Undo takes it back, if she sees it. A second tap within 0.3 s was dropped instead.
+- It also happens at 768 × 1024, and with a mouse in a narrow window. At 360 × 640, four taps on Homecoming's + gave two pages to Homecoming and two to Opening.
+
+**2. Pin this plan does nothing if she has just typed a budget that brings a problem.**
+- Input: at 1440 × 1000, pin the example and choose Softcover. Type 14000 in Budget, and without pressing Enter, click Pin this plan. Then choose 70 lb matte, and open Compare.
+- Right answer: the pinned plan is the $15,220 softcover. The same click does pin when the budget typed is 16000.
+- What it did: it took the budget, the button moved down 79 pixels during the click, and nothing was pinned or said. Compare still has the $17,920 example as the pin. With no earlier pin, there's none.
+- A click on Send or on the Bill tab is lost in the same way, and so is a tap on Pin this plan on a phone. Pressing again works.
+
+### For the owner to decide
+
+- **A fix can move a deadline into the past, and still be shown as "Ready for the printer".** With the computer's date at Feb 20, 2027, the softcover's first shipment is due in two days. Press Hardcover: the first fix makes it due Feb 15, and the second Feb 8. The dialog shows those dates, but the warning that one has passed comes only after she accepts. That follows the rule that today's date only gives a warning. Should the dialog give it too?
+- **A budget with zero cents is refused without saying why.** Type `12,000.00` and click elsewhere. The page says only "Budget ($): This isn't valid.", and goes back to the old budget. README.md asks for whole dollars, but Bill itself writes the budget as `$19,500.00`.
