@@ -1,0 +1,77 @@
+// A press does what it was aimed at, however the page changes around it.
+import json
+import test_tabs { BrowserTab, css, open_blank_tab, wait }
+import ../rules/changes { applied }
+import ../rules/plan { Plan }
+import ../rules/sample { first_plan }
+
+with test_tabs
+
+type Pointer = mouse | finger
+
+// A point of the window, which stays where it is if the page moves.
+data Spot { x: F64, y: F64 }
+
+fn open_at(width: Int, height: Int, pointer: Pointer) -> BrowserTab {
+  tab = open_blank_tab()
+  if pointer == :finger { tab.add_touch_screen() }
+  tab.resize(width, height)
+  tab.visit("/")
+  tab
+}
+
+fn middle_of(tab: BrowserTab, target: Str) -> Spot {
+  box = tab.bounding_box(target)
+  Spot { x: box.x + box.width / 2.0, y: box.y + box.height / 2.0 }
+}
+
+// Scrolls until the target is this far from the top of the window, or the page ends.
+fn scroll_to(tab: BrowserTab, target: Str, y: F64) {
+  tab.scroll_by(css(".title-bar"), 0.0, tab.bounding_box(target).y - y)
+}
+
+// Presses whatever is there for 0.1 s, and then pauses for long enough not to make a double press.
+fn press(tab: BrowserTab, pointer: Pointer, spot: Spot) {
+  body = tab.bounding_box(css("body"))
+  (x, y) = (spot.x - body.x, spot.y - body.y)
+  match pointer {
+    :mouse => {
+      tab.point_at(css("body"), x, y)
+      tab.pointer_down()
+      wait(100ms)
+      tab.pointer_up()
+    }
+    :finger => {
+      tab.finger_down(css("body"), x, y)
+      wait(100ms)
+      tab.finger_up()
+    }
+  }
+
+  wait(600ms)
+}
+
+fn saved_plan(tab: BrowserTab) -> Plan {
+  json.decode<Plan>(tab.stored(:local, "plan") else return first_plan)
+}
+
+test "two taps in one spot take two pages from Seniors, with the map's end showing" {
+  set_time_limit(120s)
+  tab = open_at(390, 800, :finger)
+  scroll_to(tab, css("#sections-title"), 320.0)
+  spot = middle_of(tab, "Take a page from Seniors")
+  for _ in 0..2 { press(tab, :finger, spot) }
+  expect saved_plan(tab) == applied(first_plan, [:resize(5, 20)])
+  for _ in 0..2 { tab.click("Undo") }
+  expect saved_plan(tab) == first_plan and tab.is_disabled("Undo")
+}
+
+test "four taps in one spot give four pages to Homecoming" {
+  set_time_limit(120s)
+  tab = open_at(360, 640, :finger)
+  scroll_to(tab, css("#sections-title"), 320.0)
+  spot = middle_of(tab, "Add a page to Homecoming")
+  for _ in 0..4 { press(tab, :finger, spot) }
+  expect saved_plan(tab) == applied(first_plan, [:resize(2, 12)])
+  expect tab.is_visible("All 160 pages are used.")
+}
