@@ -2,6 +2,7 @@
 import json
 import test_tabs { BrowserTab, css, open_blank_tab, wait }
 import ../rules/changes { applied }
+import ../rules/examples { softcover }
 import ../rules/plan { Plan }
 import ../rules/sample { first_plan }
 
@@ -12,8 +13,9 @@ type Pointer = mouse | finger
 // A point of the window, which stays where it is if the page moves.
 data Spot { x: F64, y: F64 }
 
-fn open_at(width: Int, height: Int, pointer: Pointer) -> BrowserTab {
+fn open_at(width: Int, height: Int, pointer: Pointer, saved: Str? = none) -> BrowserTab {
   tab = open_blank_tab()
+  if saved is some(text) { tab.store(:local, "plan", text) }
   if pointer == :finger { tab.add_touch_screen() }
   tab.resize(width, height)
   tab.visit("/")
@@ -74,4 +76,49 @@ test "four taps in one spot give four pages to Homecoming" {
   for _ in 0..4 { press(tab, :finger, spot) }
   expect saved_plan(tab) == applied(first_plan, [:resize(2, 12)])
   expect tab.is_visible("All 160 pages are used.")
+}
+
+// Presses a button where it is, and checks that it's still there.
+fn expect_it_stays(tab: BrowserTab, pointer: Pointer, button: Str) {
+  (spot, before) = (middle_of(tab, button), tab.stored(:local, "plan"))
+  press(tab, pointer, spot)
+  expect tab.stored(:local, "plan") != before
+  now = middle_of(tab, button)
+  expect (now.x - spot.x).abs() <= 1.0 and (now.y - spot.y).abs() <= 1.0
+}
+
+// Within a few presses, Seniors passes 100 pages, the count of blank pages passes 10 and then gets
+// a warning, and the cost crosses the budget.
+fn near_every_limit() -> Plan {
+  fewer = applied(softcover, [:remove(7), :remove(9), :remove(10), :remove(11), :remove(12)])
+  applied(fewer, [:resize(3, 6), :resize(5, 101), :move(5, 2), :budget(16_000)])
+}
+
+test "at any width, and however far she has scrolled, a section's buttons stay where she pressed" {
+  set_time_limit(120s)
+  (width, height, pointer, pane): (Int, Int, Pointer, Text) = each(
+    (320, 640, :finger, "Spreads"),
+    (390, 800, :finger, "Schedule"),
+    (768, 1024, :finger, "Compare"),
+    (768, 1800, :mouse, "Compare"),
+    (1000, 1000, :mouse, "Spreads"),
+    (1440, 900, :mouse, "Spreads"),
+  )
+  tab = open_at(width, height, pointer, saved: json.encode(near_every_limit()))
+  tab.click(pane)
+
+  // The row is at the foot of the window, or as near to its top as the page can bring it.
+  scroll_to(tab, "Edit Seniors", each(F64(height) - 60.0, 70.0))
+  for _ in 0..7 { expect_it_stays(tab, pointer, "Take a page from Seniors") }
+  for _ in 0..2 { expect_it_stays(tab, pointer, "Seniors in color") }
+  for _ in 0..7 { expect_it_stays(tab, pointer, "Add a page to Seniors") }
+}
+
+test "they stay even if the press takes a warning away from the top of the page" {
+  set_time_limit(120s)
+  tab = open_at(each(390, 1000, 1440), 900, :mouse, saved: "junk")
+  scroll_to(tab, "Edit Seniors", each(340.0, 840.0))
+  expect tab.count(css(".alert")) == 1
+  for _ in 0..2 { expect_it_stays(tab, :mouse, "Take a page from Seniors") }
+  expect tab.count(css(".alert")) == 0
 }
