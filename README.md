@@ -37,6 +37,10 @@ The plan, its history and the pin are kept in the browser and shared by its tabs
 - **With no fix to offer,** the dialog says so, and has no heading for fixes.
 - **A browser's crash may lose her last minute of work.**
 
+## Presses and names
+
+- **A section's −, + and color buttons stay under her finger or pointer** after a press that goes through, at any width and however far she has scrolled. The page scrolls to follow the button. If it can't scroll far enough, it gets blank room above or below until the plan next changes.
+
 ## What has gone to the printer
 
 - **The earliest open shipment can be sent,** even if the plan isn't ready, with any of its signatures or none. It then keeps its date for good, and each unsent signature takes the earliest open shipment that it can meet. The final one goes only with every remaining signature, none late, and within its limit.

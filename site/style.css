@@ -13,7 +13,8 @@
 }
 
 html, body { background: var(--desk) }
-html { scroll-padding-top: 4rem }
+/* A scroll bar that came and went would move buttons sideways as she pressed them. */
+html { overflow-y: scroll; scroll-padding-top: 4rem }
 :root:has(:modal) { overflow: hidden }
 h2, h3 { font-family: var(--font-heading); font-variant-numeric: lining-nums }
 

@@ -17,6 +17,7 @@ import ./views/options { Options }
 import ./views/section_form { SectionForm }
 import ./views/sections { Sections }
 import ./views/send_dialog { SendDialog }
+import ./views/steady
 import ./views/verdict { Verdict }
 import ./views/workspace { Workspace }
 
@@ -78,7 +79,7 @@ claim never uses Storage.set except [desk.save, pin.set]
 claim before desk.save() { desk.check_up_to_date returned true }
 
 view Page() {
-  <UndoKeys class="planner">
+  <UndoKeys class="planner" style.min-height="{steady.least_height}px">
     <header class="masthead">
       <div class="title-bar">
         <hgroup>
@@ -100,7 +101,7 @@ view Page() {
         }
       </p>
     }
-    <main>
+    <main style.margin-top="{steady.room_above}px">
       <Options plan={desk.plan}/>
       <Verdict/>
       <Workspace/>

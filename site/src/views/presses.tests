@@ -18,6 +18,7 @@ fn open_at(width: Int, height: Int, pointer: Pointer, saved: Str? = none) -> Bro
   if saved is some(text) { tab.store(:local, "plan", text) }
   if pointer == :finger { tab.add_touch_screen() }
   tab.resize(width, height)
+  tab.set_frame_rate(10)
   tab.visit("/")
   tab
 }
@@ -108,7 +109,11 @@ test "at any width, and however far she has scrolled, a section's buttons stay w
   tab.click(pane)
 
   // The row is at the foot of the window, or as near to its top as the page can bring it.
-  scroll_to(tab, "Edit Seniors", each(F64(height) - 60.0, 70.0))
+  scroll_to(
+    tab,
+    "Edit Seniors",
+    each(F64(height) - 60.0, tab.bounding_box(css(".title-bar")).height + 5.0),
+  )
   for _ in 0..7 { expect_it_stays(tab, pointer, "Take a page from Seniors") }
   for _ in 0..2 { expect_it_stays(tab, pointer, "Seniors in color") }
   for _ in 0..7 { expect_it_stays(tab, pointer, "Add a page to Seniors") }
@@ -121,4 +126,16 @@ test "they stay even if the press takes a warning away from the top of the page"
   expect tab.count(css(".alert")) == 1
   for _ in 0..2 { expect_it_stays(tab, :mouse, "Take a page from Seniors") }
   expect tab.count(css(".alert")) == 0
+}
+
+test "they stay where the page is too short to scroll, which is stretched until the next change" {
+  set_time_limit(120s)
+  tab = open_at(768, 2400, :mouse)
+  tab.click("Compare")
+  page = tab.bounding_box(css("body"))
+
+  // This goes over budget, so the verdict gets taller.
+  expect_it_stays(tab, :mouse, "Faculty in color")
+  tab.press("ctrl+z")
+  expect tab.bounding_box(css("body")) == page
 }

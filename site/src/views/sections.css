@@ -1,6 +1,7 @@
 .sections { outline: none }
 header { display: flex; align-items: center; justify-content: space-between }
-.usage { margin: .25rem 0 .55rem }
+/* This has room to wrap, and .length for three digits, so that a press doesn't move the buttons. */
+.usage { min-height: 2lh; margin: .25rem 0 .3rem; align-content: center }
 .advice { margin: .55rem 0 0 }
 .usage, .advice { color: var(--muted-foreground); font-size: .78rem }
 
@@ -19,4 +20,4 @@ header { display: flex; align-items: center; justify-content: space-between }
 
 .section button[aria-pressed="true"]:not(:hover) { background: none }
 .stepper { display: flex; align-items: center; border-radius: var(--radius); background: var(--desk) }
-.length { min-width: 1.4rem; font-variant-numeric: tabular-nums; font-weight: 600; text-align: center }
+.length { min-width: 3ch; font-variant-numeric: tabular-nums; font-weight: 600; text-align: center }

@@ -9,6 +9,7 @@ import ../rules/problems
 import ./controls { ChoiceButton, SectionOrder }
 import ./marks { InkMark }
 import ./spotlight
+import ./steady
 
 pub view Sections(plan: Plan) {
   <section class="sections panel" aria-labelledby="sections-title" tabindex="-1">
@@ -51,35 +52,44 @@ view SectionRow(plan: Plan, section: Section) {
       <b>{section.name}</b>
       <PhotoDate plan={plan} section={section}/>
     </button>
-    <ChoiceButton
-      class="ghost icon small"
+    <RowButton
       aria-label="{section.name} in color"
       aria-pressed={@is_color}
       data-tip={if @is_color { "Switch to black & white" } else { "Switch to color" }}
       wanted={[:ink(section.id, if @is_color { :black } else { :color })]}
     >
       <InkMark ink={section.ink}/>
-    </ChoiceButton>
+    </RowButton>
     <div class="stepper">
-      <ChoiceButton
-        class="ghost icon small"
+      <RowButton
         aria-label="Take a page from {section.name}"
         disabled={section.pages == 1}
         wanted={resizing(section, -1)}
       >
         <Icon name={icons.minus}/>
-      </ChoiceButton>
+      </RowButton>
       <span class="length">"{section.pages}"</span>
-      <ChoiceButton
-        class="ghost icon small"
+      <RowButton
         aria-label="Add a page to {section.name}"
         disabled={section.pages == printer.max_pages}
         wanted={resizing(section, 1)}
       >
         <Icon name={icons.plus}/>
-      </ChoiceButton>
+      </RowButton>
     </div>
   </div>
+}
+
+// She may press one of these several times without looking, so it has to stay where it is.
+view RowButton(wanted: List<Change>, children: view(), ...button) {
+  <ChoiceButton
+    class="ghost icon small"
+    wanted={wanted}
+    on.click={steady.keep_in_place(event.handle)}
+    ...
+  >
+    children()
+  </ChoiceButton>
 }
 
 fn resizing(section: Section, by: Int) -> List<Change> {
