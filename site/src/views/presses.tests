@@ -5,6 +5,7 @@ import ../rules/changes { applied }
 import ../rules/examples { softcover }
 import ../rules/plan { Plan }
 import ../rules/sample { first_plan }
+import ./helpers { table_rows }
 
 with test_tabs
 
@@ -138,4 +139,44 @@ test "they stay where the page is too short to scroll, which is stretched until 
   expect_it_stays(tab, :mouse, "Faculty in color")
   tab.press("ctrl+z")
   expect tab.bounding_box(css("body")) == page
+}
+
+// Types in a field, and with no Enter, scrolls to a control if she has to and presses it.
+fn type_and_press(tab: BrowserTab, pointer: Pointer, field: Str, entry: Str, control: Str) {
+  tab.type(field, entry)
+  if not (110.0 < tab.bounding_box(control).y < 740.0) { scroll_to(tab, control, 500.0) }
+  press(tab, pointer, middle_of(tab, control))
+}
+
+fn open_for(pointer: Pointer) -> BrowserTab {
+  if pointer == :mouse { open_at(1440, 1000, :mouse) } else { open_at(390, 800, :finger) }
+}
+
+test "a press on Pin this plan that confirms a budget pins the plan with that budget" {
+  set_time_limit(120s)
+  pointer = each(Pointer.all)
+  tab = open_for(pointer)
+  for step in ["Pin this plan", "Softcover"] { tab.click(step) }
+  type_and_press(tab, pointer, "Budget ($)", "14000", "Pin this plan")
+  for step in ["70 lb matte", "Compare"] { tab.click(step) }
+  expect tab.texts(css(".compare h3")) == ["Pinned plan, $15,220", "Current plan, $14,500"]
+  expect tab.value("Budget ($)") == "14000"
+  expect table_rows(tab, 3) == ["Paper | 80 lb gloss | 70 lb matte", "Cost | $15,220 | $14,500"]
+}
+
+test "a click on Bill that confirms a budget shows the bill" {
+  set_time_limit(120s)
+  tab = open_for(:mouse)
+  tab.click("Softcover")
+  type_and_press(tab, :mouse, "Budget ($)", "14000", "Bill")
+  expect tab.attribute("Bill", "aria-selected") == "true"
+  expect tab.texts(css(".problem strong")) == ["The cost is $1,220 over budget."]
+}
+
+test "a click on Send that confirms a budget lists the signatures to send" {
+  set_time_limit(120s)
+  tab = open_for(:mouse)
+  for step in ["Softcover", "Schedule"] { tab.click(step) }
+  type_and_press(tab, :mouse, "Budget ($)", "14000", "Send")
+  expect tab.is_visible("Send the first shipment, Feb 22") and saved_plan(tab).budget == 14_000
 }
