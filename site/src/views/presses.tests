@@ -2,10 +2,10 @@
 import json
 import test_tabs { BrowserTab, css, open_blank_tab, wait }
 import ../rules/changes { applied }
-import ../rules/examples { softcover }
+import ../rules/examples { sent_without, softcover }
 import ../rules/plan { Plan }
 import ../rules/sample { first_plan }
-import ./helpers { table_rows }
+import ./helpers { enter, table_rows }
 
 with test_tabs
 
@@ -179,4 +179,72 @@ test "a click on Send that confirms a budget lists the signatures to send" {
   for step in ["Softcover", "Schedule"] { tab.click(step) }
   type_and_press(tab, :mouse, "Budget ($)", "14000", "Send")
   expect tab.is_visible("Send the first shipment, Feb 22") and saved_plan(tab).budget == 14_000
+}
+
+// A control from each part of the page, after the view that shows it.
+const controls: List<(Text, Text)> = [
+  ("Spreads", "Pin this plan"),
+  ("Spreads", "Terms"),
+  ("Spreads", "Opening, pp. 1–5"),
+  ("Schedule", "Send"),
+  ("Schedule", "Reopen"),
+  ("Compare", "Go back to it"),
+  ("Compare", "Unpin"),
+  ("Spreads", "Edit Prom"),
+  ("Spreads", "Take a page from Prom"),
+  ("Spreads", "176 pages"),
+  ("Spreads", "Undo"),
+]
+
+// Loads a plan with a pin and no history. Its first shipment went empty, so the copies are free.
+fn start_again(tab: BrowserTab, budget: Int, pane: Str) {
+  plan = Plan { ..sent_without(softcover, [[1, 5, 6, 7]]), budget }
+  tab.store(:local, "plan", json.encode(plan), is_heard: false)
+  tab.store(:local, "history", "", is_heard: false)
+  tab.store(:local, "pinned", `{"book":` + json.encode(first_plan) + "}", is_heard: false)
+  tab.reload()
+  tab.click(pane)
+}
+
+fn all_that_she_has(tab: BrowserTab) -> (List<Text?>, List<Text>) {
+  (
+    ["plan", "history", "pinned"].map(key => tab.stored(:local, key)),
+    tab.texts(css("main, dialog")),
+  )
+}
+
+test "a press that confirms an entry does just what Enter and then that press would" {
+  set_time_limit(120s)
+  pointer = each(Pointer.all)
+
+  // The first brings a problem, and the second clears one.
+  (budget, field, entry): (Int, Text, Text) =
+    each((19_500, "Budget ($)", "14000"), (15_000, "Copies", "300"))
+  tab = open_for(pointer)
+  for (pane, control) in controls {
+    start_again(tab, budget, pane)
+    enter(tab, field, entry)
+    tab.click(control)
+    expected = all_that_she_has(tab)
+
+    start_again(tab, budget, pane)
+    type_and_press(tab, pointer, field, entry, control)
+    expect all_that_she_has(tab) == expected
+  }
+}
+
+test "if the entry is blocked, only its dialog opens" {
+  set_time_limit(120s)
+  pointer = each(Pointer.all)
+  tab = open_for(pointer)
+  for (pane, control) in controls {
+    start_again(tab, 19_500, pane)
+    enter(tab, "Copies", "2000")
+    expected = all_that_she_has(tab)
+    expect tab.is_visible("That choice is blocked")
+
+    start_again(tab, 19_500, pane)
+    type_and_press(tab, pointer, "Copies", "2000", control)
+    expect all_that_she_has(tab) == expected
+  }
 }
