@@ -40,6 +40,7 @@ The plan, its history and the pin are kept in the browser and shared by its tabs
 ## Presses and names
 
 - **A section's −, + and color buttons stay under her finger or pointer** after a press that goes through, at any width and however far she has scrolled. The page scrolls to follow the button. If it can't scroll far enough, it gets blank room above or below until the plan next changes.
+- **A click or tap that confirms a typed budget or number of copies also does its own job,** once, on the plan with that entry in it. If the entry is blocked, only its dialog opens. If the entry takes the button away, as when it clears the problem that Fix… was for, there's no job left to do.
 
 ## What has gone to the printer
 

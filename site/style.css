@@ -28,6 +28,9 @@ h2, h3 { font-family: var(--font-heading); font-variant-numeric: lining-nums }
 
 .ink-mark { flex: none }
 
+/* A browser drops a press that began on an icon, if the icon has gone by the time it ends. */
+button svg { pointer-events: none }
+
 /* A file's name can be long, with no space to break at. */
 .toast { overflow-wrap: anywhere }
 

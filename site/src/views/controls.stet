@@ -11,6 +11,7 @@ import ../rules/changes { Change, Proposal }
 import ../rules/editor { Book }
 import ../rules/plan { Plan, Section }
 import ./dollars { Dollars }
+import ./steady
 
 pub view ChoiceButton(wanted: List<Change>, children: view(), ...button) {
   <button on.click={if check_up_to_date() { desk.choose(wanted) }} ...>
@@ -30,7 +31,9 @@ var is_typing = false
 
 fn confirm_entry(change: Change) {
   @is_typing = false
-  if check_up_to_date() { desk.choose([change]) }
+  if not check_up_to_date() { return }
+  steady.hold_for_press()
+  desk.choose([change])
 }
 
 pub view CopiesField(...input) {

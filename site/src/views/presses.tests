@@ -248,3 +248,27 @@ test "if the entry is blocked, only its dialog opens" {
     expect all_that_she_has(tab) == expected
   }
 }
+
+test "a press on an option's lock still chooses it, if the entry takes the lock away" {
+  set_time_limit(120s)
+  tab = open_for(:mouse)
+  tab.click("Softcover")
+  enter(tab, "Budget ($)", "15500")
+  lock = middle_of(tab, css(".option[aria-label='176 pages'] svg"))
+  tab.type("Budget ($)", "25000")
+  press(tab, :mouse, Spot { ..lock, x: lock.x - 2.0, y: lock.y + 2.0 })
+  expect saved_plan(tab) == Plan { ..softcover, budget: 25_000, signatures: 11 }
+}
+
+test "sliding off a button takes the entry but not the press, and the page then settles" {
+  set_time_limit(120s)
+  tab = open_for(:mouse)
+  tab.type("Budget ($)", "14000")
+  tab.hover("Pin this plan")
+  tab.pointer_down()
+  tab.point_at(css("h1"), 5.0, 5.0)
+  tab.pointer_up()
+  wait(600ms)
+  expect saved_plan(tab).budget == 14_000 and tab.stored(:local, "pinned") is none
+  expect not tab.bounding_box(css(".work")).overlaps(tab.bounding_box(css(".verdict")))
+}

@@ -3,6 +3,20 @@
 import browser
 import ../desk
 
+// A press takes the focus as it begins, which confirms an entry. Call this before that's drawn. It
+// holds the pressed button's panel where it is until she lets go, so that the press still lands.
+pub action hold_for_press() {
+  restart if running
+
+  button = document.query_selector(".panel :is(button, label):active") else return
+  panel = button.closest(".panel") else panic("the button is in a panel")
+  top = top_of(button)
+  await next_draw()
+  _release = on_exit(() => panel.style = "")
+  panel.style = "translate: 0 {top - top_of(button)}px; z-index: 1"
+  while button.matches(":active") { _ = await Window.next_frame() }
+}
+
 // Where the page can't scroll far enough, it's stretched until the plan next changes.
 pub var room_above = 0.0
 pub var least_height = 0.0
@@ -14,6 +28,7 @@ pub action keep_in_place(click: EventHandle) {
 
   button = browser.event_of(click)?.target?.as<browser.Element>()?.closest("button") else return
   top = top_of(button)
+  hold_for_press.stop()
   (@room_above, @least_height) = (0.0, 0.0)
   await next_draw()
   if scroll_to_put(button, top) { return }
