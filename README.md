@@ -41,6 +41,7 @@ The plan, its history and the pin are kept in the browser and shared by its tabs
 
 - **A section's −, + and color buttons stay under her finger or pointer** after a press that goes through, at any width and however far she has scrolled. The page scrolls to follow the button. If it can't scroll far enough, it gets blank room above or below until the plan next changes.
 - **A click or tap that confirms a typed budget or number of copies also does its own job,** once, on the plan with that entry in it. If the entry is blocked, only its dialog opens. If the entry takes the button away, as when it clears the problem that Fix… was for, there's no job left to do.
+- **Within one dialog, a name always means the same section, and no two sections share it.** Namesakes are numbered in the order of her list as it is now, as in "Divider (2 of 3)", and one that the edit adds or renames comes after them. That holds in the fixes and their previews, the form's title and its Place list, and the list of signatures to send.
 
 ## What has gone to the printer
 
@@ -121,7 +122,7 @@ The search is greedy, so there may be a gentler fix than those it offers. Once s
 - Below a laptop's width, the file buttons have a row of their own, which scrolls away while Undo and Redo stay.
 - A tab remembers up to 1,000 steps until it's reloaded or follows another tab. The saved history has the last 100, and every step that can be redone.
 - When storage is full, the saved history gives way to the plan and the pin, with no notice. Undo then works only in the tab that made the change, until it's reloaded. An open tab also keeps its own history if the saved one is spoiled.
-- Extra spaces in a section's name are dropped. Sections may share a name, and fixes and problems then number them from the front, as in "Divider (2 of 3)".
+- Extra spaces in a section's name are dropped. Sections may share a name, and the verdict numbers them as a dialog does. Capitals don't tell names apart, so changing only those keeps a section's number. A name that she types as "Divider (2 of 3)" gets "(1 of 1)" after it, if another section would read that way.
 - A fix's changes are made in the order listed, so a later one may move or drop the neighbor that an earlier one names.
 
 ## Stet's parts

@@ -3,19 +3,16 @@ import ../rules/calendar { short_date }
 import ../rules/changes { Change, applied }
 import ../rules/money
 import ../rules/plan { Plan }
-import ./explanations { ink_words, name_of, section_of }
 import ../rules/printer
+import ./explanations { ink_words, name_of, section_of }
+import ./names { Names }
 
-// Gives one sentence for each change, in terms of the plan as the earlier ones leave it. Their
-// moves and removals are left out of that, since they would renumber sections that share a name.
-pub fn describe_all(plan: Plan, changes: [Change]) -> List<Text> {
-  List.filled_by(changes.size, at => {
-    earlier = changes[..at].filter(change => not (change is :move(_, _) | :remove(_)))
-    describe(applied(plan, earlier), changes[at])
-  })
+// Gives one sentence for each change, in terms of the plan as the earlier ones leave it.
+pub fn describe_all(plan: Plan, changes: [Change], names: Names) -> List<Text> {
+  List.filled_by(changes.size, at => describe(applied(plan, changes[..at]), changes[at], names))
 }
 
-fn describe(plan: Plan, change: Change) -> Text {
+fn describe(plan: Plan, change: Change, names: Names) -> Text {
   match change {
     :signatures(count) => "Go from {plan.page_count()} to {count * printer.signature_pages} pages"
     :paper(paper) => "Print on {paper.label} instead of {plan.paper.label}"
@@ -26,17 +23,20 @@ fn describe(plan: Plan, change: Change) -> Text {
       "Move delivery from {short_date(plan.delivery.monday)} to {short_date(week.monday)}{warning}"
     }
     :budget(dollars) => "Change the budget from {money.dollars(plan.budget_cents())} to {money.dollars(dollars * 100)}"
-    :add(section) => "Add {section.name}, with {section.pages.with_noun("page", "pages")}"
-    :remove(id) => "Leave {name_of(plan, id)} out of the book"
-    :move(id, some(before)) => "Put {name_of(plan, id)} just before {name_of(plan, before)}"
-    :move(id, none) => "Put {name_of(plan, id)} last"
-    :rename(id, name) => "Rename {name_of(plan, id)} to {name}"
+    :add(section) => "Add {names.of(section)}, with {section.pages.with_noun("page", "pages")}"
+    :remove(id) => "Leave {name_of(plan, id, names)} out of the book"
+    :move(id, some(before)) =>
+      "Put {name_of(plan, id, names)} just before {name_of(plan, before, names)}"
+    :move(id, none) => "Put {name_of(plan, id, names)} last"
+    :rename(id, _) =>
+      "Rename {name_of(plan, id, names)} to {name_of(applied(plan, [change]), id, names)}"
     :resize(id, pages) => {
       was = section_of(plan, id).pages
       verb = if pages < was { "Cut" } else { "Grow" }
-      "{verb} {name_of(plan, id)} from {was} to {pages.with_noun("page", "pages")}"
+      "{verb} {name_of(plan, id, names)} from {was} to {pages.with_noun("page", "pages")}"
     }
-    :ink(id, ink) => "Print {name_of(plan, id)} in {ink_words(ink)}"
-    :photos(id, when) => "Expect the photographs for {name_of(plan, id)} on {short_date(when)}"
+    :ink(id, ink) => "Print {name_of(plan, id, names)} in {ink_words(ink)}"
+    :photos(id, when) =>
+      "Expect the photographs for {name_of(plan, id, names)} on {short_date(when)}"
   }
 }

@@ -11,7 +11,7 @@ test "each kind of change says just what it does" {
     :copies(1200), :budget(21_000), :delivery(:june_21), :add(band), :move(4, none),
     :rename(4, "Formal"), :ink(4, :black), :photos(4, day("2027-04-10")),
   ]
-  expect describe_all(first_plan, wanted) == [
+  expect describe_all(first_plan, wanted, Names(first_plan, wanted: wanted)) == [
     "Order 1,200 copies instead of 400",
     "Change the budget from $19,500 to $21,000",
     "Move delivery from May 31 to Jun 21, after school is out",
@@ -26,8 +26,9 @@ test "each kind of change says just what it does" {
 test "no change in a fix goes unmentioned" (edits: List<Edit>, wanted: Edit) {
   plan = edited(edits)
   goal = Goal.choosing(plan, [wanted.change(plan)])
+  names = Names(plan, wanted: goal.wanted)
   for extras in fixes.find(goal) {
-    expect describe_all(goal.proposal([]).outcome(), extras).size == extras.size
+    expect describe_all(goal.proposal([]).outcome(), extras, names).size == extras.size
   }
 }
 
@@ -44,15 +45,17 @@ test "fixes to different sections never read the same, whatever they're called" 
   }
 
   plan = Plan { ..first_plan, sections }
+  names = Names(plan)
   var sentences = Set<Text>()
   for change in [1, 2, 3].flat_map(changes_to) {
-    expect sentences.add(unicode.nfc(describe_all(plan, [change])[0]))
+    expect sentences.add(unicode.nfc(describe_all(plan, [change], names)[0]))
   }
 
   // A section is called the same all through a fix, though its namesakes move or go.
   for earlier in changes_to(1) {
     for change in changes_to(2) {
-      expect describe_all(plan, [earlier, change])[1] == describe_all(plan, [change])[0]
+      expect describe_all(plan, [earlier, change], names)[1]
+        == describe_all(plan, [change], names)[0]
     }
   }
 }

@@ -10,6 +10,7 @@ import ../rules/plan { Plan }
 import ./comparison
 import ./controls { GoBackButton, SetPinButton }
 import ./fix_dialog { Outlook }
+import ./names { Names }
 import ./strip { Strip }
 import ./text_table { TextTable }
 import ./verdict { ClashExplanation }
@@ -80,6 +81,6 @@ view Overview(title: Str, plan: Plan, children: view()) {
   <div>
     <header><h3>"{title}, {money.dollars(bill.cost_of(plan))}"</h3>children()</header>
     <Strip plan={plan}/>
-    <Outlook plan={plan}/>
+    <Outlook plan={plan} names={Names(plan)}/>
   </div>
 }

@@ -1,5 +1,4 @@
 // Puts problems and decisions into words.
-import unicode
 import ../rules/calendar { short_date }
 import ../rules/changes { Decision }
 import ../rules/money
@@ -7,16 +6,17 @@ import ../rules/plan { Plan, Section }
 import ../rules/printer { Ink }
 import ../rules/problems { Problem }
 import ../rules/signatures
+import ./names { Names }
 import ./words
 
-pub fn headline(plan: Plan, problem: Problem) -> Text {
+pub fn headline(plan: Plan, problem: Problem, names: Names) -> Text {
   excess = problem.excess
   match problem.rule {
     :fit => "The sections run {excess.with_noun("page", "pages")} over"
     :spine if plan.spine() > plan.binding.max_spine => "The book is too thick for its binding"
     :spine => "The book is too thin for its binding"
     :minimum_run => "The order is too small for its binding"
-    :deadline(id) => "{name_of(plan, id)} is {excess.with_noun("day", "days")} late"
+    :deadline(id) => "{name_of(plan, id, names)} is {excess.with_noun("day", "days")} late"
     :final_shipment =>
       "The final shipment has {excess.with_noun("signature", "signatures")} too many"
     :budget => "The cost is {money.dollars(excess)} over budget"
@@ -59,7 +59,7 @@ fn still_to_send(plan: Plan, id: Int) -> Text {
 }
 
 // Says what she has decided, as in "400 copies".
-pub fn decided(plan: Plan, decision: Decision) -> Text {
+pub fn decided(plan: Plan, decision: Decision, names: Names) -> Text {
   match decision {
     :page_count => "{plan.page_count()} pages"
     :paper => plan.paper.label
@@ -67,11 +67,13 @@ pub fn decided(plan: Plan, decision: Decision) -> Text {
     :copies => "{plan.copies.with_commas()} copies"
     :delivery => "Week of {short_date(plan.delivery.monday)}"
     :budget => "{money.dollars(plan.budget_cents())} budget"
-    :inclusion(id) | :name(id) => name_of(plan, id)
-    :place(id) => "{name_of(plan, id)} on {place_of(plan, id)}"
-    :size(id) => "{name_of(plan, id)} at {section_of(plan, id).pages.with_noun("page", "pages")}"
-    :ink(id) => "{name_of(plan, id)} in {ink_words(section_of(plan, id).ink)}"
-    :photos(id) => "{name_of(plan, id)} photographed {short_date(section_of(plan, id).photos_on)}"
+    :inclusion(id) | :name(id) => name_of(plan, id, names)
+    :place(id) => "{name_of(plan, id, names)} on {place_of(plan, id)}"
+    :size(id) =>
+      "{name_of(plan, id, names)} at {section_of(plan, id).pages.with_noun("page", "pages")}"
+    :ink(id) => "{name_of(plan, id, names)} in {ink_words(section_of(plan, id).ink)}"
+    :photos(id) =>
+      "{name_of(plan, id, names)} photographed {short_date(section_of(plan, id).photos_on)}"
   }
 }
 
@@ -92,10 +94,4 @@ pub fn section_of(plan: Plan, id: Int) -> read Section {
   plan.sections[position_of(plan.sections, id)]
 }
 
-// Sections that share a name are numbered from the front of the book, as in "Divider (2 of 3)".
-pub fn name_of(plan: Plan, id: Int) -> Text {
-  name = section_of(plan, id).name
-  namesakes = plan.sections.filter(other => unicode.name_key(other.name) == unicode.name_key(name))
-  if namesakes.size == 1 { return name }
-  "{name} ({position_of(namesakes, id) + 1} of {namesakes.size})"
-}
+pub fn name_of(plan: Plan, id: Int, names: Names) -> Text { names.of(section_of(plan, id)) }

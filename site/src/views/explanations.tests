@@ -3,8 +3,8 @@ import ../rules/sample { first_plan }
 
 fn explain_first(plan: Plan) -> List<Text> {
   problem = problems.find(plan)[0]
-  behind = blockers.behind(plan, problem.rule).map(decision => decided(plan, decision))
-  [headline(plan, problem), reason(plan, problem), behind.join(", ")]
+  behind = blockers.behind(plan, problem.rule).map(decision => decided(plan, decision, Names(plan)))
+  [headline(plan, problem, Names(plan)), reason(plan, problem), behind.join(", ")]
 }
 
 test "a thin book and a small order are explained" {

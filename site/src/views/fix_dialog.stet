@@ -12,6 +12,7 @@ import ../rules/problems
 import ./change_words { describe_all }
 import ./controls { AcceptButton }
 import ./explanations
+import ./names { Names }
 import ./strip { Strip }
 import ./verdict { ClashExplanation, Explanation }
 
@@ -19,6 +20,7 @@ pub view FixDialog(goal: Goal) {
   live offered = fixes.find(goal)
   live unfixed = goal.proposal([]).outcome()
   live clashes = goal.clashes([])
+  live names = Names(goal.base, wanted: goal.wanted)
   live is_choice = not goal.wanted.is_empty()
 
   <dialog.AlertDialog class="fixes" aria-labelledby="fixes-title" on.close={desk.dismiss()}>
@@ -26,7 +28,7 @@ pub view FixDialog(goal: Goal) {
       if @is_choice { "That choice is blocked" } else { "What's in the way" }
     </h2>
     if @is_choice {
-      <p class="wanted">"You asked: {describe_all(goal.base, goal.wanted).join(". ")}."</p>
+      <p class="wanted">"You asked: {describe_all(goal.base, goal.wanted, @names).join(". ")}."</p>
     }
     <div class="obstacles">
       for at, clash in @clashes key at {
@@ -38,6 +40,7 @@ pub view FixDialog(goal: Goal) {
         <Explanation
           plan={@unfixed}
           problem={problem}
+          names={@names}
           making={goal.wanted.map(change => change.decision())}
         />
       }
@@ -49,7 +52,9 @@ pub view FixDialog(goal: Goal) {
         if @is_choice { "You can have it if you also…" } else { "Ways to fix it" }
       </h3>
     }
-    for at, extras in @offered key at { <Fix goal={goal} extras={extras} number={at + 1}/> }
+    for at, extras in @offered key at {
+      <Fix goal={goal} extras={extras} number={at + 1} names={@names}/>
+    }
     <footer>
       <small>"A fix makes only the changes that it lists, and one Undo takes them all back."</small>
       if @is_choice and editor.may_become(goal.base, @unfixed) {
@@ -60,13 +65,13 @@ pub view FixDialog(goal: Goal) {
   </dialog.AlertDialog>
 }
 
-view Fix(goal: Goal, extras: [Change], number: Int) {
+view Fix(goal: Goal, extras: [Change], number: Int, names: Names) {
   live outcome = goal.proposal(extras).outcome()
   live cost = bill.cost_of(@outcome)
 
   <article class="fix">
     <ul class="changes">
-      for at, sentence in describe_all(goal.proposal([]).outcome(), extras) key at {
+      for at, sentence in describe_all(goal.proposal([]).outcome(), extras, names) key at {
         <li>{sentence}</li>
       }
     </ul>
@@ -81,12 +86,14 @@ view Fix(goal: Goal, extras: [Change], number: Int) {
     >
       "Accept"
     </AcceptButton>
-    <div class="preview"><Strip plan={@outcome}/><Outlook plan={@outcome}/></div>
+    <div class="preview">
+      <Strip plan={@outcome} names={names}/><Outlook plan={@outcome} names={names}/>
+    </div>
   </article>
 }
 
-pub view Outlook(plan: Plan) {
-  left = problems.find(plan).map(problem => explanations.headline(plan, problem))
+pub view Outlook(plan: Plan, names: Names) {
+  left = problems.find(plan).map(problem => explanations.headline(plan, problem, names))
 
   <p class="outlook" class.ready={left.is_empty()}>
     if left.is_empty() {

@@ -12,10 +12,13 @@ import ../rules/printer { Binding, Delivery, Paper }
 import ../rules/problems { Problem, Rule }
 import ./controls { BudgetField, ChoiceButton, CopiesField }
 import ./explanations
+import ./names { Names }
 import ./sent_words
 import ./words
 
 pub view Options(plan: Plan) {
+  live names = Names(plan)
+
   <section class="options panel" aria-labelledby="options-title">
     <h2 id="options-title" class="panel-title">"The book"</h2>
     <div class="amounts">
@@ -30,17 +33,22 @@ pub view Options(plan: Plan) {
     </div>
     <Group title="Pages" note="{plan.signatures} signatures of 16 pages.">
       for count in printer.signature_counts {
-        <Option plan={plan} change={:signatures(count)} label="{count * printer.signature_pages}"/>
+        <Option
+          plan={plan}
+          names={@names}
+          change={:signatures(count)}
+          label="{count * printer.signature_pages}"
+        />
       }
     </Group>
     <Group title="Paper" note="The spine is {words.millimeters(plan.spine())} thick.">
       for paper in Paper.all {
-        <Option plan={plan} change={:paper(paper)} label={paper.label}/>
+        <Option plan={plan} names={@names} change={:paper(paper)} label={paper.label}/>
       }
     </Group>
     <Group title="Binding" note="The last pages are due {plan.lead_weeks()} weeks before delivery.">
       for binding in Binding.all {
-        <Option plan={plan} change={:binding(binding)} label={binding.label}/>
+        <Option plan={plan} names={@names} change={:binding(binding)} label={binding.label}/>
       }
     </Group>
     <Group
@@ -48,7 +56,12 @@ pub view Options(plan: Plan) {
       note="School ends {short_date(calendar.last_day_of_school)}. Later books are mailed home."
     >
       for week in Delivery.all {
-        <Option plan={plan} change={:delivery(week)} label={short_date(week.monday)}/>
+        <Option
+          plan={plan}
+          names={@names}
+          change={:delivery(week)}
+          label={short_date(week.monday)}
+        />
       }
     </Group>
   </section>
@@ -63,9 +76,9 @@ view Group(title: Str, note: Str, children: view()) {
 }
 
 // A blocked option isn't disabled, since pressing it is how she learns what would free it.
-view Option(plan: Plan, change: Change, label: Str) {
+view Option(plan: Plan, names: Names, change: Change, label: Str) {
   live outcome = applied(plan, [change])
-  live block = block_on(plan, change)
+  live block = block_on(plan, change, names)
   live worse = problems.worsened(@outcome, desk.found)
   live is_chosen = @outcome == plan
   live hint = match @block {
@@ -77,7 +90,7 @@ view Option(plan: Plan, change: Change, label: Str) {
   live warning: Text? = match @block {
     some(block) => block.tip
     none => @worse.map(
-      problem => "This makes a problem worse: {explanations.headline(@outcome, problem)}."
+      problem => "This makes a problem worse: {explanations.headline(@outcome, problem, names)}."
     )
   }
 
@@ -85,7 +98,7 @@ view Option(plan: Plan, change: Change, label: Str) {
     class="plain option"
     class.blocked={@block is not none}
     aria-pressed={@is_chosen}
-    aria-label={explanations.decided(@outcome, change.decision())}
+    aria-label={explanations.decided(@outcome, change.decision(), names)}
     aria-description={if @block is none { @hint } else { "Blocked: {@hint}" }}
     data-tip={@warning}
     wanted={[change]}
@@ -102,7 +115,7 @@ view Option(plan: Plan, change: Change, label: Str) {
 
 data Block { hint: Text, tip: Text }
 
-fn block_on(plan: Plan, change: Change) -> Block? {
+fn block_on(plan: Plan, change: Change, names: Names) -> Block? {
   goal = Goal.choosing(plan, [change])
   if goal.clashes([]).first() is some(clash) {
     hint = if clash == :too_early { "too early" } else { "pages sent" }
@@ -112,7 +125,7 @@ fn block_on(plan: Plan, change: Change) -> Block? {
   problem = try goal.obstacles([]).first()
   Block {
     hint: short_reason(problem.rule),
-    tip: blocked_by(applied(plan, [change]), problem, change),
+    tip: blocked_by(applied(plan, [change]), problem, change, names),
   }
 }
 
@@ -125,7 +138,7 @@ table short_reason(rule: Rule) -> Str {
   :budget         => "too costly"
 }
 
-fn blocked_by(outcome: Plan, problem: Problem, change: Change) -> Text {
+fn blocked_by(outcome: Plan, problem: Problem, change: Change, names: Names) -> Text {
   others = blockers.behind(outcome, problem.rule).filter(decision => decision != change.decision())
-  "Blocked by {words.listed(others.map(decision => explanations.decided(outcome, decision)))}. Press for ways to free it."
+  "Blocked by {words.listed(others.map(decision => explanations.decided(outcome, decision, names)))}. Press for ways to free it."
 }

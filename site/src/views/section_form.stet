@@ -9,6 +9,7 @@ import ../rules/printer { Ink, Shipment }
 import ../rules/revision
 import ../rules/signatures
 import ./controls { ChoiceButton, ChoiceForm }
+import ./names { Names }
 import ./words
 
 type Entry = filled(Section) | lacking(Text)
@@ -18,7 +19,8 @@ data Place { before: Int? }
 
 pub view SectionForm(plan: Plan, section: Section) {
   live is_new = plan.section(section.id) is none
-  live title = if @is_new { Text("Add a section") } else { "Edit {section.name}" }
+  live names = Names(plan)
+  live title = plan.section(section.id).map(saved => "Edit {@names.of(saved)}") else "Add a section"
 
   var name: Text = if plan.section(section.id) is none { "" } else { section.name }
   var pages: Pages? = section.pages
@@ -68,7 +70,9 @@ pub view SectionForm(plan: Plan, section: Section) {
         "Place"
         <select value={@before} on.change={@picked = Place { before: value }}>
           for other in plan.sections {
-            if other.id != section.id { <option value="{other.id}">"Before {other.name}"</option> }
+            if other.id != section.id {
+              <option value="{other.id}">"Before {@names.of(other)}"</option>
+            }
           }
           <option value="">"At the end"</option>
         </select>

@@ -8,12 +8,14 @@ import ../rules/runs
 import ../rules/shipping { Holdup }
 import ../rules/signatures { Signature }
 import ./controls { SendButton }
+import ./names { Names }
 import ./sent_words
 import ./words
 
 pub view SendDialog(plan: Plan, shipment: Shipment) {
   var unfinished: List<Int> = []
   live load = shipping.load(plan, shipment)
+  live names = Names(plan)
   live holdups = shipping.holdups(plan, @unfinished)
 
   fn tick(number: Int, is_finished: Bool) {
@@ -46,12 +48,12 @@ pub view SendDialog(plan: Plan, shipment: Shipment) {
         <input
           type="checkbox"
           aria-label="Signature {signature.number}"
-          aria-description={contents(plan, signature)}
+          aria-description={contents(plan, signature, @names)}
           checked={not @unfinished.has(signature.number)}
           on.change={tick(signature.number, checked)}
         />
         <span>
-          <b>"Signature {signature.number}"</b><small>" {contents(plan, signature)}"</small>
+          <b>"Signature {signature.number}"</b><small>" {contents(plan, signature, @names)}"</small>
         </span>
       </label>
     }
@@ -72,9 +74,10 @@ pub view SendDialog(plan: Plan, shipment: Shipment) {
   </dialog.AlertDialog>
 }
 
-fn contents(plan: Plan, signature: Signature) -> Text {
-  names = runs.within(plan, signature).map(run => run.name())
-  "{words.page_range(signature.pages[0].number, signature.pages.size)}: {words.listed(names)}"
+fn contents(plan: Plan, signature: Signature, names: Names) -> Text {
+  held = runs.within(plan, signature)
+    .map(run => run.section.map(section => names.of(section)) else run.name())
+  "{words.page_range(signature.pages[0].number, signature.pages.size)}: {words.listed(held)}"
 }
 
 fn why_not(plan: Plan, holdup: Holdup) -> Text {

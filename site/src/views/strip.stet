@@ -1,13 +1,20 @@
 // The whole book in one line: a sliver for each page, over each signature's deadline.
 import ../rules/calendar { short_date }
-import ../rules/plan { Plan }
+import ../rules/plan { Plan, Section }
 import ../rules/runs
 import ../rules/signatures
 import ./explanations { place_of }
 import ./marks
+import ./names { Names }
 
-pub view Strip(plan: Plan) {
-  <ol class="strip" aria-label="Each signature's deadline" tabindex="0" data-tip={contents(plan)}>
+// Sections that share a name are numbered only if it's given `names`, as it is in a dialog.
+pub view Strip(plan: Plan, names: read Names? = none) {
+  <ol
+    class="strip"
+    aria-label="Each signature's deadline"
+    tabindex="0"
+    data-tip={contents(plan, names)}
+  >
     for signature in signatures.fold(plan) {
       <li
         class="shipment-{signature.shipment.name}"
@@ -21,7 +28,7 @@ pub view Strip(plan: Plan) {
               class.blank={run.section is none}
               style.flex-grow="{run.pages.size}"
               style.--hue="{run.section.map(marks.hue) else 0}"
-              data-tip={run.name()}
+              data-tip={run.section.map(section => called(section, names)) else run.name()}
             ></span>
           }
         </div>
@@ -37,8 +44,10 @@ pub view Strip(plan: Plan) {
   </ol>
 }
 
+fn called(section: Section, names: read Names?) -> Text { names?.of(section) else section.name }
+
 // Only a pointer can reach the slivers' own tips, so the keyboard gets them all in one.
-fn contents(plan: Plan) -> Text {
+fn contents(plan: Plan, names: read Names?) -> Text {
   if plan.sections.is_empty() { return "The book is blank." }
-  plan.sections.map(section => "{section.name} {place_of(plan, section.id)}").join(", ")
+  plan.sections.map(section => "{called(section, names)} {place_of(plan, section.id)}").join(", ")
 }

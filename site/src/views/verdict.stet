@@ -12,9 +12,12 @@ import ../rules/problems { Problem }
 import ../rules/shipping
 import ../today
 import ./explanations
+import ./names { Names }
 import ./sent_words
 
 pub view Verdict() {
+  live names = Names(desk.plan)
+
   <section class="verdict panel" class.ready={desk.is_ready} aria-label="Verdict" tabindex="-1">
     <header>
       <Icon name={if desk.is_ready { icons.circle_check } else { icons.triangle_alert }}/>
@@ -46,10 +49,10 @@ pub view Verdict() {
     }
     for problem in desk.found key problem.rule {
       <div class="problem">
-        <Explanation plan={desk.plan} problem={problem}/>
+        <Explanation plan={desk.plan} problem={problem} names={@names}/>
         <button
           class="small"
-          aria-label="Fix: {explanations.headline(desk.plan, problem)}"
+          aria-label="Fix: {explanations.headline(desk.plan, problem, @names)}"
           on.click={desk.ask(Goal.mending(desk.plan, problem.rule))}
         >
           "Fix…"
@@ -80,16 +83,16 @@ view Gauges(plan: Plan) {
 }
 
 // The decisions that she's `making` aren't named as blocking themselves.
-pub view Explanation(plan: Plan, problem: Problem, making: [Decision] = []) {
+pub view Explanation(plan: Plan, problem: Problem, names: Names, making: [Decision] = []) {
   <div class="explanation">
     <p>
-      <strong>"{explanations.headline(plan, problem)}."</strong>
+      <strong>"{explanations.headline(plan, problem, names)}."</strong>
       " {explanations.reason(plan, problem)}"
     </p>
     <ul class="blockers" aria-label="The decisions behind this">
       for decision in blockers.behind(plan, problem.rule) key decision {
         if making.has(decision) { continue }
-        <li>{explanations.decided(plan, decision)}</li>
+        <li>{explanations.decided(plan, decision, names)}</li>
       }
     </ul>
   </div>
