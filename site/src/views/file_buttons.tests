@@ -157,6 +157,41 @@ test "a bad file is refused by name, and changes nothing" {
   expect gauges(tab)[2] == "$15,220 of $19,500"
 }
 
+test "a file with a shipment that went too early, or a name that the form wouldn't take, is refused" {
+  school = open_tab("/")
+  school.click("Softcover")
+  sound = save(school)
+  home = open_tab("/", browser: "home")
+  example = whole_plan(home)
+  edits: List<(Text, Text)> = [
+    (`"sent":[]`, `"sent":[{"on":2,"signatures":[2,3]}]`),
+    (`"sent":[]`, `"sent":[{"on":156,"signatures":[7]}]`),
+    ("Prom", "   "),
+    ("Prom", "x".repeat(41)),
+  ]
+  for at, (was, now) in edits {
+    pick(home, "{at}.json", sound.replace(was, now))
+    expect notices(home).last()
+      == "{at}.json wasn't opened. It holds a book that this page couldn't have made."
+    expect whole_plan(home) == example and home.is_disabled("Undo")
+  }
+
+  pick(home, saved_name, sound.replace("Prom", "x".repeat(40)))
+  expect gauges(home)[2] == "$15,220 of $19,500"
+}
+
+test "a shipment that went on the earliest day of all opens" {
+  school = open_tab("/")
+  school.click("100 lb silk")
+  enter(school, "Copies", "700")
+  for step in ["Choose it anyway", "Week of May 17"] { school.click(step) }
+  send(school)
+  home = open_tab("/", browser: "home")
+  pick(home, saved_name, save(school))
+  home.click("Schedule")
+  expect gauges(home)[2] == "$27,540 of $19,500" and shipments(home)[0] == "Sent Jan 11: 5 6"
+}
+
 test "a file from before a sending is refused until she starts over" {
   tab = open_with(first_sent())
   before = kept(tab)
