@@ -1,4 +1,5 @@
 // What "ready" means for the teacher, worded from her side. Nothing here runs.
+import unicode
 import ./bill
 import ./clashes { content }
 import ./editor { Book, may_become }
@@ -104,6 +105,20 @@ pub proof fn each_signature_has_one_shipment(book: Book) {
     signature.is_sent == not book.is_open(signature.shipment) and every at in 0..book.sent.size {
       book.sent[at].signatures.has(signature.number) == (at == Int(signature.shipment))
     }
+  }
+}
+
+// Whatever a file or a saved plan says, no shipment went before the tightest choices would have had
+// it due.
+pub proof fn nothing_went_too_early(book: Book, shipment: Shipment) {
+  spec tightest = Plan { ..book, delivery: :may_17, binding: :hardcover, paper: :silk, copies: 601 }
+  claim book.deadline(shipment) >= tightest.counted_back(shipment)
+}
+
+// Nor does it have a section whose name is blank, or too long for its form.
+pub proof fn every_name_fits_the_form(book: Book) {
+  claim every section in book.sections {
+    not unicode.trim(section.name).is_empty() and section.name.char_count() <= 40
   }
 }
 
