@@ -62,6 +62,8 @@ The plan, its history and the pin are kept in the browser and shared by its tabs
 - **Opening is one step of Undo,** with no further question. It's kept through a reload, shows in her other tabs, and leaves the pin as it was. The page says which file it opened.
 - **A file with the current plan adds no step,** and the page says that they're the same. She can pick the same file twice in a row, and canceling the choice does nothing.
 - **A file is refused, by name,** if it can't be read, isn't a plan, or holds a book that the page couldn't have made. That changes nothing: not the plan, its history or the pin.
+- **No shipment can have gone before its earliest possible deadline:** Jan 11, Feb 8, Mar 8 and Mar 29, 2027, for the first to the final.
+- **A name can't be blank, or longer than the form's 40 characters.**
 - **While any shipment is sent, a file has to agree with it,** or it's refused likewise (see the question above). It must have today's sent shipments, with the same dates and signatures, and keep all that they fix. It may have sent more.
 - **Both work by keyboard,** and fit on a phone without crowding out Undo and Redo.
 
@@ -117,7 +119,7 @@ The search is greedy, so there may be a gentler fix than those it offers. Once s
 - Pages that no section uses are printed blank for autographs.
 - A late signature counts toward the final shipment. A book has at most 30 sections.
 - A saved plan that the page couldn't have made gives way to the example, or to the plan that's already open, and such a pin is left out of Compare. The page says so in both cases.
-- A file is held to the same rules as a saved plan, which are those of `Book`. So fields that the page doesn't know are ignored, and a name that was edited by hand is taken as it is, up to 160 bytes.
+- A file is held to the same rules as a saved plan, which are those of `Book`. So fields that the page doesn't know are ignored. A name is blank if it's nothing but spaces, of any kind, and its length is counted in Unicode's characters, though Chromium's form counts most emoji as two. Any other name that was edited by hand is taken as it is.
 - A tab that slept through a change catches up and tells her, in place of saving or opening a file. Opening one closes any form or dialog that she began while it was being read.
 - Below a laptop's width, the file buttons have a row of their own, which scrolls away while Undo and Redo stay.
 - A tab remembers up to 1,000 steps until it's reloaded or follows another tab. The saved history has the last 100, and every step that can be redone.

@@ -2,7 +2,7 @@
 import json { Json }
 import ./changes { Proposal }
 import ./clashes
-import ./plan { Plan, Section }
+import ./plan { Plan, Section, is_good_name }
 import ./printer
 import ./problems { can_be_made }
 import ./shipping
@@ -14,18 +14,20 @@ const saved_steps = 100
 pub type Book = Plan where is_book(it)
 
 // The printer could make it, so each of its sections' pages has a signature to go in. Its sections
-// are within the printer's limit, and an id names just one of them. What it says was sent could
-// have been.
+// are within the printer's limit, have names that their form would take, and an id names just one
+// of them. What it says was sent could have been.
 pub fn is_book(plan: Plan) -> Bool {
   claim result
     == (can_be_made(plan)
       and plan.sections.size <= 30
       and plan.sections.all_distinct(section => section.id)
+      and (every section in plan.sections { is_good_name(section.name) })
       and shipping.is_possible(plan))
 
   can_be_made(plan)
     and plan.sections.size <= printer.max_sections
     and not has_twins(plan.sections)
+    and plan.sections.all(section => is_good_name(section.name))
     and shipping.is_possible(plan)
 }
 

@@ -1,8 +1,11 @@
 // A plan is the teacher's choices and her record of what has gone to the printer. Everything else
 // is worked out from it.
 import json { Json }
+import unicode
 import ./calendar { Day }
 import ./printer { Binding, Copies, Delivery, Ink, Paper, Shipment, SignatureCount }
+
+pub const max_name_length = 40
 
 pub type Name = Text where 1 <= it.size <= 160
 pub type Pages = Int where 1 <= it <= printer.max_pages, "A section has from 1 to 192 pages."
@@ -30,6 +33,11 @@ pub data Plan {
 pub Section is Json
 pub Sending is Json
 pub Plan is Json
+
+// The form takes just these names, and a Book holds no other.
+pub fn is_good_name(name: Str) -> Bool {
+  not unicode.trim(name).is_empty() and name.char_count() <= max_name_length
+}
 
 // The first day on which the section's pages could go to the printer.
 pub fn Section.ready_on(self) -> Int { @photos_on + printer.layout_days }
@@ -94,6 +102,9 @@ pub fn Plan.deadline(self, shipment: Shipment) -> Day {
 pub fn Plan.counted_back(self, shipment: Shipment) -> Day {
   // No pages are ever due so late that there's no time to bind them.
   claim result + 7 * @binding.weeks <= @delivery.monday
+
+  // So a shipment that she sends is never refused later as too early.
+  claim result >= shipment.earliest
 
   // The final shipment leaves just the time to bind, a week for silk to dry, and a week for a run
   // of over 600. The others are due 11, 7 and 3 weeks before it.

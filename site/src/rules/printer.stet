@@ -55,11 +55,12 @@ pub table Delivery | monday: Day       | freight: Int {
   august_16        | day("2027-08-16") | 1500_00
 }
 
-pub table Shipment | label: Str | weeks_early: Int {
-  first            | "First"    | 11
-  second           | "Second"   | 7
-  third            | "Third"    | 3
-  final            | "Final"    | 0
+// No choices make a shipment due before its `earliest` day.
+pub table Shipment | label: Str | weeks_early: Int | earliest: Day {
+  first            | "First"    | 11               | day("2027-01-11")
+  second           | "Second"   | 7                | day("2027-02-08")
+  third            | "Third"    | 3                | day("2027-03-08")
+  final            | "Final"    | 0                | day("2027-03-29")
 }
 
 pub Ink is Json

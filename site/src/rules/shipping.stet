@@ -109,10 +109,12 @@ pub fn is_possible(plan: Plan) -> Bool {
     and (plan.is_open(:final) or could_be_finished(plan))
 }
 
-// It went on a Monday, and lists in order signatures that are in the book and hadn't gone before.
+// It went on a Monday when it could have been due, and lists in order signatures that are in the
+// book and hadn't gone before.
 fn could_have_gone(plan: Plan, shipment: Shipment) -> Bool {
   sending = plan.sent[Int(shipment)]
   (plan.delivery.monday - sending.on) % 7 == 0
+    and sending.on >= shipment.earliest
     and sending.signatures == every_number(plan).filter(number => plan.sent_in(number) == shipment)
 }
 

@@ -92,6 +92,16 @@ test "each sending is one step, and reopening takes back just that" (
   }
 }
 
+test "each shipment may have gone on its earliest day, but not a week before" {
+  tightest = Plan { ..first_plan, delivery: :may_17, paper: :silk, copies: 601, sections: [] }
+  all = sent_without(tightest, [[], [], [], []])
+  expect dates(all) == "Jan 11, Feb 8, Mar 8, Mar 29" and read_book(json.encode(all)) == all
+
+  var early: Plan = sent_without(tightest, [[], [], []])
+  early.sent[each(0..3)].on -= 7
+  expect read_book(json.encode(early)) is none
+}
+
 test "a saved record that she couldn't have made is refused" {
   (first, all) = (first_sent().sent[0], sent_without(softcover, [[], [], [], []]).sent)
   spoiled: List<List<Sending>> = [

@@ -273,7 +273,7 @@ test "the largest and the oddest books open, draw, and save as they were" {
     Plan { ..full, sections: longest_names },
     Plan { ..softcover, budget: 0, sections: [] },
     Plan { ..softcover, sections: [odd_section, Section { ..odd_section, id: Int.min_value() }] },
-    Plan { ..softcover, sent: [Sending { on: 2, signatures: [2, 3] }] },
+    Plan { ..softcover, sent: [Sending { on: 163, signatures: [2, 3] }] },
   ]
   tab = open_tab("/")
   tab.click("Pin this plan")

@@ -4,7 +4,7 @@ import widgets/dialog
 import ../desk
 import ../rules/calendar { Day, short_date }
 import ../rules/changes { Change }
-import ../rules/plan { Name, Pages, Plan, Section }
+import ../rules/plan { Name, Pages, Plan, Section, is_good_name, max_name_length }
 import ../rules/printer { Ink, Shipment }
 import ../rules/revision
 import ../rules/signatures
@@ -44,11 +44,12 @@ pub view SectionForm(plan: Plan, section: Section) {
   }
 
   fn read_entry() -> Entry {
-    new_name = Name.of(words.as_shown(@name)) else return :lacking("Give the section a short name.")
+    typed = words.as_shown(@name)
+    if not is_good_name(typed) { return :lacking("Give the section a short name.") }
     length = @pages else return :lacking("Say how many pages it has.")
     when = @photos_on else return :lacking("Choose a date from August 2026 to August 2027.")
     ink: Ink = if @is_color { :color } else { :black }
-    :filled(Section { id: section.id, name: new_name, pages: length, ink, photos_on: when })
+    :filled(Section { id: section.id, name: Name(typed), pages: length, ink, photos_on: when })
   }
 
   fn point_out_mistake() {
@@ -58,7 +59,7 @@ pub view SectionForm(plan: Plan, section: Section) {
   <dialog.AlertDialog aria-labelledby="form-title" on.close={desk.close_form()}>
     <h2 id="form-title">{@title}</h2>
     <ChoiceForm wanted={@wanted} on.submit={point_out_mistake()}>
-      <label>"Name" <input maxlength="40" autofocus value={edit @name}/></label>
+      <label>"Name" <input maxlength={max_name_length} autofocus value={edit @name}/></label>
       <div class="pair">
         <label>"Number of pages" <input inputmode="numeric" value={edit @pages}/></label>
         <label>"Photographs exist on" <input type="date" value={edit @date}/></label>

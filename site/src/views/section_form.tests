@@ -2,7 +2,7 @@ import json
 import test_tabs { css, open_tab, role, wait }
 import ../rules/changes { applied }
 import ../rules/sample { first_plan }
-import ./helpers { gauges, whole_plan }
+import ./helpers { enter, gauges, whole_plan }
 
 with test_tabs
 
@@ -62,6 +62,23 @@ test "a form that's half filled says what it needs" {
   tab.type("Number of pages", "2")
   tab.click("Save")
   expect tab.is_visible("Choose a date from August 2026 to August 2027.")
+}
+
+test "the longest and oddest names that the form takes outlast a reload" {
+  set_time_limit(120s)
+  tab = open_tab("/")
+  for (typed, kept) in [
+    ("x".repeat(41), "x".repeat(40)),
+    ("語".repeat(40), "語".repeat(40)),
+    ("🌙".repeat(20), "🌙".repeat(20)),
+    (Text("\u{200b}"), Text("\u{200b}")),
+  ] {
+    tab.click(css(".ladder li:first-child .title"))
+    enter(tab, "Name", typed)
+    tab.reload()
+    expect tab.stored(:local, "plan") == json.encode(applied(first_plan, [:rename(1, Name(kept))]))
+    expect tab.count(css(".alert, dialog")) == 0
+  }
 }
 
 test "a section that doesn't fit keeps its form until she makes room" {
