@@ -1,6 +1,6 @@
 import ./changes { Change, applied }
 import ./examples { Edit, Stage, crowded, edited, first_sent, sent_without, softcover, under_way }
-import ./plan { Section, Sending }
+import ./plan { Name, Section, Sending }
 import ./sample { first_plan }
 
 test "any plan opens as itself where nothing is sent, and one undo reverses that" (
@@ -80,6 +80,12 @@ test "a book that the page couldn't have made is refused" {
   ] {
     expect declined(first_plan, json.encode(spoiled)) == :not_a_book
   }
+}
+
+test "so is a name that's only spaces, of any kind, or is a character too long" {
+  name = each(Text(" \t\n"), "\u{85}", "\u{feff}", "\u{a0}", "\u{2028}", "é".repeat(41))
+  expect declined(first_plan, json.encode(applied(first_plan, [:rename(4, Name(name))])))
+    == :not_a_book
 }
 
 test "a file can't take a sending back, or record it differently" {

@@ -159,12 +159,11 @@ test "the table draws every row, for any two plans" (here: List<Edit>, there: Li
   expect_every_row(edited(here), edited(there))
 }
 
-test "it does for a name that's only an unusual space" {
+test "it does for a name with an unusual space" {
   set_time_limit(120s)
-  expect_every_row(
-    edited([:rename(1, each("\u{85}", "\u{feff}", "\u{a0}", "\u{2028}"))]),
-    first_plan,
-  )
+  renamed = edited([:rename(1, each("a\u{85}", "a\u{feff}", "a\u{a0}", "a\u{2028}"))])
+  expect renamed != first_plan
+  expect_every_row(renamed, first_plan)
 }
 
 test "it does for two full books that share no section, and for a blank one" {
