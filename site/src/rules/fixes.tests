@@ -59,6 +59,13 @@ test "a section that she moves to an end is the one that stays there" {
   expect find(goal)[0] == [:signatures(11)] and not goal.allows([:move(1, 4)])
 }
 
+test "a fix may not shorten or recolor a section that she's adding, even to save money" {
+  ads = Section { id: 20, name: "Senior ads", pages: 20, ink: :color, photos_on: 0 }
+  goal = Goal { base: Plan { ..softcover, signatures: 11 }, wanted: [:add(ads), :move(20, 13)] }
+  extra: Change = each(:resize(20, 4), :ink(20, :black))
+  expect not goal.allows([extra]) and goal.allows([:resize(5, 4), :ink(5, :black)])
+}
+
 test "a late section at either end stays there, though moving it would free its signature" {
   id = each(0, 29)
   goal = Goal.mending(crowded((u32(1) << id) | (1 << 10)), :final_shipment)

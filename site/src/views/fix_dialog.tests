@@ -1,5 +1,5 @@
 import json
-import test_tabs { css, open_tab, role, wait }
+import test_tabs { BrowserTab, css, open_tab, role, wait }
 import ../rules/examples { first_sent, sent_without, softcover }
 import ../rules/sample { first_plan }
 import ./helpers { enter, gauges, open_with, send, whole_plan }
@@ -124,6 +124,30 @@ test "the fix that keeps a plan ready comes before one that overspends or drops 
 
   tab.click(css(".fix .primary"))
   expect tab.is_visible("Ready for the printer") and gauges(tab)[2] == "$14,410 of $15,500"
+}
+
+test "each fix for a section that she's adding keeps its size and its ink" {
+  set_time_limit(120s)
+  tab = open_tab("/")
+  tab.click("Softcover")
+  ask_for_senior_ads(tab)
+  expect tab.texts(css(".fix:first-of-type :is(.changes li, .price b)"))
+    == ["Go from 160 to 192 pages", "Cut Underclass from 26 to 22 pages", "$18,930"]
+
+  for number in 1..=tab.count(css(".fix")) {
+    tab.click("Accept fix {number}")
+    saved = json.decode<Plan>(tab.stored(:local, "plan") else "")
+    added = saved.sections.first_where(section => section.name == "Senior ads")
+    expect added?.pages == 40 and added?.ink == :color
+    tab.click("Undo")
+    ask_for_senior_ads(tab)
+  }
+}
+
+fn ask_for_senior_ads(tab: BrowserTab) {
+  tab.click("Add section")
+  tab.type("Name", "Senior ads")
+  enter(tab, "Number of pages", "40")
 }
 
 test "a fix for lateness that goes further over budget comes after one that doesn't" {
