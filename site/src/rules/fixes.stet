@@ -72,10 +72,12 @@ pub fn Goal.works(self, extras: [Change]) -> Bool {
   not clashes.are_any(@base, outcome) and problems.beyond(outcome, @tolerated).is_empty()
 }
 
-// A fix doesn't take back what she asked for, or drop the section that she asked about.
+// A fix doesn't take back what she asked for, or drop the section that she asked about. In adding a
+// section, she has asked for its size and its ink too.
 spec fn spares(extra: Change, wanted: Change) -> Bool {
   extra.decision() != wanted.decision()
-    and if extra is :remove(id) { wanted.decision().section_id() != id }
+    and (if extra is :remove(id) { wanted.decision().section_id() != id })
+    and (if wanted is :add(new) { not (extra is :resize(id, _) | :ink(id, _) and id == new.id) })
 }
 
 // The first and the last section are still first and last, unless they've been left out.
@@ -109,6 +111,12 @@ spec fn is_one_resize(goal: Goal, extras: [Change]) -> Bool {
 
 // Whether the extra changes leave alone all that isn't the planner's to change.
 fn Goal.allows(self, extras: [Change]) -> Bool {
+  claim if result {
+    every extra in extras {
+      every wanted in @wanted { spares(extra, wanted) }
+    }
+  }
+
   hers = kept(self)
   (asked, fixed) = (@proposal([]).outcome(), @proposal(extras).outcome())
   not extras.any(change => hers.has(change.decision()) or is_only_hers(change))
@@ -411,6 +419,10 @@ fn kept(goal: Goal) -> List<Decision> {
   claim every wanted in goal.wanted {
     result.has(wanted.decision())
       and if wanted.decision().section_id() is some(id) { result.has(:inclusion(id)) }
+  }
+
+  claim every wanted in goal.wanted {
+    if wanted is :add(new) { result.has(:size(new.id)) and result.has(:ink(new.id)) }
   }
 
   var decisions = List<Decision>()
