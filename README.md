@@ -8,10 +8,6 @@ It's written in Stet and runs in the browser, with no server. Stet's pages are e
     stet test           # runs the tests, some of which need Chromium
     stet prove          # proves the claims
 
-## A question for the owner
-
-**Should opening a file be able to take a sending back?** The ticket for files says to carry on from the file's plan, with no further question. But it doesn't lift the rules that only Reopen, Undo, Redo and Start over take a sending back, and that what's sent stays as it went. So the page keeps those, and refuses a file that lacks one of today's sent shipments or would change what went in them. It tells her to Start over first, after which any plan opens. A browser with nothing sent never refuses a file for this.
-
 ## Using it
 
 It opens on a plan that isn't ready. Press **Make it ready…** to see ways to fix that, or work it out yourself.
@@ -34,8 +30,11 @@ The plan, its history and the pin are kept in the browser and shared by its tabs
 - **Sixteen or more blank pages get a warning** in the verdict, whether or not the plan is ready. It isn't a problem, locks no option and has no fix. Even a book with no sections can be ready.
 - **A fix may offer to leave out the first or the last section,** since she must approve it.
 - **Today's date only gives a warning.** From the day after an open shipment's deadline, by her computer's calendar, the verdict says that the earliest such shipment isn't recorded as sent. It isn't a problem, so a plan can be ready after its deadlines have passed.
+- **A fix's preview doesn't warn of a passed deadline.** The verdict does, once she accepts.
 - **With no fix to offer,** the dialog says so, and has no heading for fixes.
+- **A budget is typed without cents,** and with or without a dollar sign.
 - **A browser's crash may lose her last minute of work.**
+- **Clearing the browser's data resets open tabs too,** so a file is her only backup.
 
 ## Presses and names
 
@@ -64,7 +63,8 @@ The plan, its history and the pin are kept in the browser and shared by its tabs
 - **A file is refused, by name,** if it can't be read, isn't a plan, or holds a book that the page couldn't have made. That changes nothing: not the plan, its history or the pin.
 - **No shipment can have gone before its earliest possible deadline:** Jan 11, Feb 8, Mar 8 and Mar 29, 2027, for the first to the final.
 - **A name can't be blank, or longer than the form's 40 characters.**
-- **While any shipment is sent, a file has to agree with it,** or it's refused likewise (see the question above). It must have today's sent shipments, with the same dates and signatures, and keep all that they fix. It may have sent more.
+- **Opening a file never takes a sending back.** She reopens the shipment or starts over first. So a file is refused unless it has today's sent shipments, with the same dates and signatures, and keeps all that they fix. It may have sent more.
+- **A file's unknown fields are ignored.**
 - **Both work by keyboard,** and fit on a phone without crowding out Undo and Redo.
 
 ## The rules, and what checks them
@@ -115,11 +115,11 @@ The search is greedy, so there may be a gentler fix than those it offers. Once s
 - A shipment's date is its deadline when it was sent, whatever the day that she records it.
 - A shipment that went empty leaves paper and copies free. The verdict says that every page is sent only once the final shipment is, even an empty one, and still lists a cost that's over budget.
 - Up to three of the five fixes for a blocked choice just change another section's length, each by as little as will do.
-- A budget is whole dollars, with or without a dollar sign. A name that doesn't fit over its pages on the map goes under them, with an arrow.
+- A name that doesn't fit over its pages on the map goes under them, with an arrow.
 - Pages that no section uses are printed blank for autographs.
 - A late signature counts toward the final shipment. A book has at most 30 sections.
 - A saved plan that the page couldn't have made gives way to the example, or to the plan that's already open, and such a pin is left out of Compare. The page says so in both cases.
-- A file is held to the same rules as a saved plan, which are those of `Book`. So fields that the page doesn't know are ignored. A name is blank if it's nothing but spaces, of any kind, and its length is counted in Unicode's characters, though Chromium's form counts most emoji as two. Any other name that was edited by hand is taken as it is.
+- A file is held to the same rules as a saved plan, which are those of `Book`. A name is blank if it's nothing but spaces, of any kind, and its length is counted in Unicode's characters, though Chromium's form counts most emoji as two. Any other name that was edited by hand is taken as it is.
 - A tab that slept through a change catches up and tells her, in place of saving or opening a file. Opening one closes any form or dialog that she began while it was being read.
 - Below a laptop's width, the file buttons have a row of their own, which scrolls away while Undo and Redo stay.
 - A tab remembers up to 1,000 steps until it's reloaded or follows another tab. The saved history has the last 100, and every step that can be redone.

@@ -1,5 +1,7 @@
 # Reviews
 
+The four bugs below have since been fixed, and a fix is now proved to keep the size and ink of a section that she's adding. The points that the owner has settled are in README.md.
+
 ## 2027-01-08, at dd59a5d
 
 I found two small bugs, and no wrong cost, deadline or verdict.
@@ -23,11 +25,7 @@ I found two small bugs, and no wrong cost, deadline or verdict.
 
 ### For the owner to decide
 
-- **Her newest file can be refused** (README.md's open question). Send the first shipment at school, and open that file at home. At school, reopen it, send it without signature 7, and save. Home refuses that file until she presses Start over. It then opens, but one Undo gives the example, and it takes two to get her plan back.
 - **"The planner found no changes that would do it" can be shown when one change would.** Choose Softcover, send the first shipment with only signature 1, and date Student life Aug 2, 2027. Make it ready… offers nothing, yet cutting Student life to 3 pages makes the plan ready at $15,045. README.md owned only to missing fixes of several changes. None of the 732 empty dialogs among the generated plans had such a miss.
-- **Clearing the browser's data also wipes an open tab.** It goes to the example at once, with no notice and nothing to undo, so she can't then save her plan to a file. An unreadable saved plan, by contrast, leaves the open one alone.
-- **A file's unknown fields are ignored without a word.** If `"sent"` is mistyped as `"Sent"`, the file opens with nothing sent, and the printed pages are free to change.
-- **The form's Place list doesn't number namesakes.** Two sections called Divider give "Before Divider" twice.
 
 ### Gaps in the checks
 
@@ -58,8 +56,3 @@ I found two more small bugs, both where the page moves under her finger or point
 - Right answer: the pinned plan is the $15,220 softcover. The same click does pin when the budget typed is 16000.
 - What it did: it took the budget, the button moved down 79 pixels during the click, and nothing was pinned or said. Compare still has the $17,920 example as the pin. With no earlier pin, there's none.
 - A click on Send or on the Bill tab is lost in the same way, and so is a tap on Pin this plan on a phone. Pressing again works.
-
-### For the owner to decide
-
-- **A fix can move a deadline into the past, and still be shown as "Ready for the printer".** With the computer's date at Feb 20, 2027, the softcover's first shipment is due in two days. Press Hardcover: the first fix makes it due Feb 15, and the second Feb 8. The dialog shows those dates, but the warning that one has passed comes only after she accepts. That follows the rule that today's date only gives a warning. Should the dialog give it too?
-- **A budget with zero cents is refused without saying why.** Type `12,000.00` and click elsewhere. The page says only "Budget ($): This isn't valid.", and goes back to the old budget. README.md asks for whole dollars, but Bill itself writes the budget as `$19,500.00`.
