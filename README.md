@@ -73,8 +73,8 @@ The rules are in site/src/rules, which has no state or views. desk.stet and pin.
 
 The proofs are about what the rules work out, and don't rule out a panic. For every rule below, these are only tested:
 
-- **What she sees:** the map, the tables, the figures and the messages, including that a fix's words match its changes.
-- **What she presses:** that a control acts only when she uses it and asks for the change that she meant, by pointer or keyboard, on a laptop or a phone.
+- **What she sees:** the map, the tables, the figures and the messages, including that a fix's words match its changes, and that a name means one section throughout a dialog.
+- **What she presses:** that a control acts only when she uses it and asks for the change that she meant, by pointer or keyboard, on a laptop or a phone. That includes a section's buttons staying in place, and a press that confirms an entry doing its own job.
 - **What the browser does:** keeping the plan, its history and the pin, sharing them between tabs, coping with full storage, and downloading or reading a file.
 - **The printer's numbers:** the prices, the delivery dates, the spine's thickness, and each binding's weeks and limits.
 
@@ -93,14 +93,14 @@ The proofs are about what the rules work out, and don't rule out a panic. For ev
 | Her choices never change without her approval. | Only the controls in views/controls.stet can reach the functions that edit or save the plan or the pin (see below). Making a choice applies no fix along with it, and accepting applies just the fix that was accepted. A tab checks for other tabs' changes before it saves a plan. | That the check notices them, that nothing changes the plan without saving it, and what's pinned and put back. |
 | One undo reverses an accepted fix entirely, even after a reload or from another tab. | One undo gives back the plan before the fix, and one redo the fixed plan, even if the history is written out and read back in between. What's read back has the last 100 steps to undo and every step to redo. | |
 | Nothing that's wrong with the saved history loses or changes her plan. | Whatever a saved history says, it's either refused or leaves her plan as it is. | Which histories are refused, and that the plan then opens. |
-| Unavailable choices name their blockers and offer changes that would free them. | Every fix is checked, on every search, before it's offered. So it clears what it was asked to, and leaves alone what's sent and any value that she asked to change. It changes no photograph's date, adds or renames no section, and doesn't displace the first or last one. A fix for one problem brings no new one, though it may deepen another. With a shipment sent, if a new length for one other section would pass that check and free her choice, such a fix is offered. | Which choices are locked, which blockers are named, and that any other fix is found. That the check turns away no good fix, that a fix needs all its changes, and that it doesn't undo her move by moving the neighbor. |
+| Unavailable choices name their blockers and offer changes that would free them. | Every fix is checked, on every search, before it's offered. So it clears what it was asked to, and leaves alone what's sent and any value that she asked to change, including the size and ink of a section that she's adding. It changes no photograph's date, adds or renames no section, and doesn't displace the first or last one. A fix for one problem brings no new one, though it may deepen another. With a shipment sent, if a new length for one other section would pass that check and free her choice, such a fix is offered. | Which choices are locked, which blockers are named, and that any other fix is found. That the check turns away no good fix, that a fix needs all its changes, and that it doesn't undo her move by moving the neighbor. |
 | No harmless fix is listed after one that isn't. | That, with "harmless" as it's defined above, and no fix is lost in putting them in order. A harmless fix keeps a ready plan ready. | The order within each group. |
 | A plan that's saved to a file and opened in a fresh browser is exactly the same plan. | The text that's saved for any plan opens as that plan, wherever nothing is sent. | |
 | A file that's refused changes nothing, and one Undo reverses an opening. | Both, whatever the file's text, and no file changes the pin. A file is called the same just when it holds the current plan. No file takes a sending back, or changes a sent signature's pages, ink, date or cost. | That a later file of the same plan opens once something is sent. |
-| The plan is always a book that the page could have made. | The plan, its history and the pin only ever hold a `Book`: one that can be bound, with at most 30 sections, no two with the same id, and its shipments in date order. That's checked whenever a saved plan, history, pin or file is read. A change that she accepts is made exactly when it leaves a `Book` and doesn't clash with what's sent. | That a record of shipments that she couldn't have sent is refused. One with an impossibly early date isn't (see REVIEWS.md). |
+| The plan is always a book that the page could have made. | The plan, its history and the pin only ever hold a `Book`: one that can be bound, with at most 30 sections, no two with the same id, no name that's blank or over 40 characters, and its shipments in date order, none before its earliest possible deadline. No choices give a deadline before that. That's checked whenever a saved plan, history, pin or file is read. A change that she accepts is made exactly when it leaves a `Book` and doesn't clash with what's sent. | That other records of shipments that she couldn't have sent are refused, and that the form takes just the names that a `Book` may have. |
 | Compare shows every difference and no false one. | There's one row for each figure, sent shipment or section that differs, and no other. A section differs if it's in just one plan, or has another name, size, ink, date or first page. There are no rows exactly when the plans are the same. | That a new section doesn't pass for an old one. |
 
-Nothing proves or tests that a fix keeps the size and ink of a section that she's adding. Canceling the browser's file chooser, and opening a dialog while a slow file is read, were only tried by hand.
+Canceling the browser's file chooser, opening a dialog while a slow file is read, and pressing beside a scroll bar that takes up room were only tried by hand.
 
 The search is greedy, so there may be a gentler fix than those it offers. Once something is sent there may be no fix at all, and it can miss one that exists, even a single change.
 
@@ -118,7 +118,7 @@ The search is greedy, so there may be a gentler fix than those it offers. Once s
 - A name that doesn't fit over its pages on the map goes under them, with an arrow.
 - Pages that no section uses are printed blank for autographs.
 - A late signature counts toward the final shipment. A book has at most 30 sections.
-- A saved plan that the page couldn't have made gives way to the example, or to the plan that's already open, and such a pin is left out of Compare. The page says so in both cases.
+- A saved plan that the page couldn't have made, even one from a file that it once let in, gives way to the example, or to the plan that's already open, and such a pin is left out of Compare. The page says so in both cases.
 - A file is held to the same rules as a saved plan, which are those of `Book`. A name is blank if it's nothing but spaces, of any kind, and its length is counted in Unicode's characters, though Chromium's form counts most emoji as two. Any other name that was edited by hand is taken as it is.
 - A tab that slept through a change catches up and tells her, in place of saving or opening a file. Opening one closes any form or dialog that she began while it was being read.
 - Below a laptop's width, the file buttons have a row of their own, which scrolls away while Undo and Redo stay.
