@@ -226,9 +226,15 @@ pub proof fn undo_and_redo_outlast_a_reload(editor: Editor, fix: Proposal) {
 
 fn undone_and_redone_across_reloads(take editor: Editor, fix: Proposal) -> (Plan, Plan)? {
   _ = editor.accept(fix)
-  var second = try Editor.restore(editor.plan, editor.history_text())
+  var second = try after_reload(editor)
   second.undo()
-  var third = try Editor.restore(second.plan, second.history_text())
+  var third = try after_reload(second)
   third.redo()
   (second.plan, third.plan)
+}
+
+fn after_reload(editor: Editor) -> Editor? {
+  claim result == editor.as_saved()
+
+  Editor.restore(editor.plan, editor.history_text())
 }
