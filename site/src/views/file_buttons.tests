@@ -3,17 +3,9 @@ import test_tabs { BrowserTab, css, open_tab }
 import ../rules/examples { crowded, first_sent, softcover }
 import ../rules/plan { Plan, Section, Sending }
 import ../rules/sample { first_plan }
-import ./helpers { enter, gauges, open_with, send, shipments, whole_plan }
+import ./helpers { enter, gauges, open_with, pick, save, send, shipments, whole_plan }
 
 with test_tabs
-
-// Saves to a file, and gives its text.
-fn save(tab: BrowserTab) -> Text {
-  earlier = tab.downloads().size
-  tab.click("Save to a file")
-  expect tab.downloads()[earlier..].map(file => file.name) == ["heron-2027-plan.json"]
-  tab.downloads()[earlier].text()
-}
 
 // The plan, its history and the pin, as the browser keeps them.
 fn kept(tab: BrowserTab) -> List<Text?> {
@@ -56,11 +48,6 @@ test "a plan that the browser had no room for can still be saved to a file" {
 }
 
 const saved_name = "heron-2027-plan.json"
-
-fn pick(tab: BrowserTab, name: Str, contents: [u8]) {
-  tab.add_file(name, "application/json", contents)
-  tab.type("Open a file…", name)
-}
 
 // The toasts, oldest first, each without its button.
 fn notices(tab: BrowserTab) -> List<Text> {

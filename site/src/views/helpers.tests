@@ -1,6 +1,8 @@
 // Steps and readings that the page tests share.
+import clock { FakeClock }
 import json
 import test_tabs { BrowserTab, css, open_blank_tab, open_tab }
+import time
 import ../rules/plan { Plan, Section }
 import ../rules/sample { first_plan }
 
@@ -53,4 +55,21 @@ pub fn shipments(tab: BrowserTab) -> List<Text> {
     dates.size,
     at => "{dates[at]}: {tab.texts(css(".shipment:nth-child({at + 1}) .load span")).join(" ")}",
   )
+}
+
+// Saves to a file, and gives its text.
+pub fn save(tab: BrowserTab) -> Text {
+  earlier = tab.downloads().size
+  tab.click("Save to a file")
+  expect tab.downloads()[earlier..].map(file => file.name) == ["heron-2027-plan.json"]
+  tab.downloads()[earlier].text()
+}
+
+pub fn pick(tab: BrowserTab, name: Str, contents: [u8]) {
+  tab.add_file(name, "application/json", contents)
+  tab.type("Open a file…", name)
+}
+
+pub fn clock_at(moment: Str) -> FakeClock {
+  FakeClock { ms: (time.parse(moment) else panic("this isn't a time")).ms() }
 }

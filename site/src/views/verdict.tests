@@ -1,10 +1,8 @@
-import clock { FakeClock }
 import json
 import test_tabs { BrowserTab, css, open_blank_tab, open_tab, wait }
-import time
 import ../rules/examples { first_sent, sent_without, softcover }
 import ../rules/sample { first_plan }
-import ./helpers { enter, gauges, open_with, send, whole_plan }
+import ./helpers { clock_at, enter, gauges, open_with, send, whole_plan }
 
 with test_tabs
 
@@ -82,10 +80,6 @@ test "once every page is sent the verdict says so, and still reports the budget"
     == ["Every page is sent", "The cost is $220 over budget."]
   tab.click("Make it ready…")
   expect tab.texts(css(".fix .changes li")) == ["Change the budget from $15,000 to $15,250"]
-}
-
-fn clock_at(moment: Str) -> FakeClock {
-  FakeClock { ms: (time.parse(moment) else panic("this isn't a time")).ms() }
 }
 
 fn reminders(tab: BrowserTab) -> List<Text> { tab.texts(css(".verdict .reminder")) }
