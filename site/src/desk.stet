@@ -7,7 +7,7 @@ import ./rules/bill
 import ./rules/calendar
 import ./rules/changes { Change, Proposal }
 import ./rules/editor { Book, Editor, read_book }
-import ./rules/fixes { Goal }
+import ./rules/goal { Goal }
 import ./rules/plan { Plan, Section }
 import ./rules/plan_file
 import ./rules/problems
@@ -77,7 +77,7 @@ pub fn choose(wanted: [Change]) {
   claim before accept(proposal) { proposal.changes == wanted }
 
   goal = Goal.choosing(@plan, wanted)
-  if goal.works([]) { accept(goal.proposal([])) } else { ask(goal) }
+  if goal.is_blocked() { ask(goal) } else { accept(goal.proposal_as_asked()) }
 }
 
 pub fn ask(goal: Goal) { @asking = goal }

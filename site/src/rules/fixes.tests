@@ -1,8 +1,9 @@
 import ./bill
-import ./calendar
 import ./editor
 import ./examples { Edit, Stage, crowded, edited, first_sent, sent_without, softcover, under_way }
+import ./plan { Pages }
 import ./printer { Binding, Delivery }
+import ./remedies
 import ./sample { first_plan }
 import ./signatures
 
@@ -17,9 +18,9 @@ test "a section that outgrows the book gets a signature, or another section's pa
 }
 
 test "fifty copies need staples, which need a thinner book, which needs shorter sections" {
-  [extras] = find(Goal.choosing(first_plan, [:copies(50)])) else panic("expected one fix")
-  expect extras[..3] == [:binding(:stapled), :paper(:matte), :signatures(8)]
-  expect extras[3..].all(change => change is :resize(_, _))
+  [fix] = find(Goal.choosing(first_plan, [:copies(50)])) else panic("expected one fix")
+  expect fix[..3] == [:binding(:stapled), :paper(:matte), :signatures(8)]
+  expect fix[3..].all(change => change is :resize(_, _))
 }
 
 test "a short budget is met by the most copies that it can buy, or by the least raise" {
@@ -43,54 +44,16 @@ test "whatever she had ordered, a budget that just buys some copies is offered t
   expect remedies.for_problem(plan, over, []).has([:copies(affordable.copies)])
 }
 
-test "a date that no deadline could meet may still be entered" {
-  expect Goal.choosing(first_plan, [:photos(1, 358)]).works([])
-}
-
-test "a fix may leave out the first or the last section, but not displace it" {
-  goal = Goal { base: first_plan }
-  displacing: List<Change> = [:move(1, 3), :move(2, 1), :move(13, 12), :move(12, none)]
-  for change in displacing { expect not goal.allows([change]) }
-  expect goal.allows([:move(12, 2), :move(2, 13)]) and goal.allows([:remove(1), :remove(13)])
-}
-
 test "a section that she moves to an end is the one that stays there" {
   goal = Goal.choosing(first_plan, [:resize(4, 11), :move(4, 1)])
-  expect find(goal)[0] == [:signatures(11)] and not goal.allows([:move(1, 4)])
-}
-
-test "a fix may not shorten or recolor a section that she's adding, even to save money" {
-  ads = Section { id: 20, name: "Senior ads", pages: 20, ink: :color, photos_on: 0 }
-  goal = Goal { base: Plan { ..softcover, signatures: 11 }, wanted: [:add(ads), :move(20, 13)] }
-  extra: Change = each(:resize(20, 4), :ink(20, :black))
-  expect not goal.allows([extra]) and goal.allows([:resize(5, 4), :ink(5, :black)])
+  expect find(goal)[0] == [:signatures(11)] and not goal.is_respected_by([:move(1, 4)])
 }
 
 test "a late section at either end stays there, though moving it would free its signature" {
   id = each(0, 29)
   goal = Goal.mending(crowded((u32(1) << id) | (1 << 10)), :final_shipment)
-  expect not goal.works([]) and goal.works([:move(id, 10)])
+  expect goal.is_blocked() and goal.is_cleared_by([:move(id, 10)])
   expect_good_fixes(goal)
-}
-
-test "a fix that shortens a delay is harmless, and one that lengthens it isn't" {
-  goal = Goal { base: Plan { ..first_plan, delivery: :may_24 } }
-  expect goal.is_harmless([]) and goal.is_harmless([:delivery(:may_31)])
-  expect not goal.is_harmless([:delivery(:may_17)])
-}
-
-test "a dollar further over budget is harm, but spending up to the budget isn't" {
-  goal = Goal { base: Plan { ..first_plan, budget: 17_800 } }
-  expect not goal.is_harmless([:budget(17_799)]) and goal.is_harmless([:budget(17_801)])
-  expect Goal { base: first_plan }.is_harmless([:budget(17_920)])
-  expect not Goal { base: first_plan }.is_harmless([:budget(17_919)])
-}
-
-test "one more signature too many is harm, and so is another late section" {
-  goal = Goal { base: first_plan }
-  expect not goal.is_harmless([:photos(8, calendar.day("2027-04-20"))])
-  expect not goal.is_harmless([:photos(12, calendar.day("2027-04-25"))])
-  expect goal.is_harmless([:photos(12, calendar.day("2027-04-24"))])
 }
 
 // The owner's words, as a plain model that doesn't use the list of problems.
@@ -121,14 +84,13 @@ fn overspend(plan: Plan) -> Int { max(0, bill.cost_of(plan) - plan.budget * 100)
 // bad one would be dropped unseen, and she would be left with fewer fixes.
 fn expect_good_fixes(goal: Goal) {
   fixes = find(goal)
-  expect fixes.is_empty() == goal.works([])
-  expect search(goal).sorted_by(extras => does_harm(goal.base, goal.proposal(extras).outcome()))
-    == fixes
+  expect fixes.is_empty() != goal.is_blocked()
+  expect candidates(goal).sorted_by(fix => does_harm(goal.base, goal.plan_after(fix))) == fixes
 
-  asked = goal.proposal([]).outcome().sections
-  for extras in fixes {
-    for at, change in extras {
-      expect not goal.works(extras[..at] + extras[at + 1..])
+  asked = goal.plan_asked_for().sections
+  for fix in fixes {
+    for at, change in fix {
+      expect not goal.is_cleared_by(fix[..at] + fix[at + 1..])
       expect not goal.wanted.any(wanted => wanted.decision() == change.decision())
       expect change is not :photos(_, _)
       if change is :move(id, before) {
@@ -195,7 +157,7 @@ test "a move past sent signatures is freed by filling the gap and making room" {
 
 test "a fix doesn't take back her move by moving the neighbor" {
   goal = Goal.choosing(first_sent(), [:move(7, 6)])
-  expect goal.works([:move(6, 7)]) and not goal.allows([:move(6, 7)])
+  expect goal.is_cleared_by([:move(6, 7)]) and not goal.is_respected_by([:move(6, 7)])
   expect_fixes_around_sent(goal)
 }
 
@@ -217,10 +179,10 @@ test "with only the final shipment left, it's relieved by dropping a blank signa
 // There may be no fix now. Each one that's found is one that she can accept, and needs all of it.
 fn expect_fixes_around_sent(goal: Goal) {
   fixes = find(goal)
-  expect search(goal).size == fixes.size
-  for extras in fixes {
-    expect editor.may_become(goal.base, goal.proposal(extras).outcome())
-    for at in 0..extras.size { expect not goal.works(extras[..at] + extras[at + 1..]) }
+  expect candidates(goal).size == fixes.size
+  for fix in fixes {
+    expect editor.may_become(goal.base, goal.plan_after(fix))
+    for at in 0..fix.size { expect not goal.is_cleared_by(fix[..at] + fix[at + 1..]) }
   }
 }
 
@@ -235,18 +197,18 @@ test "whatever has been sent, the fixes for a choice or a problem leave it alone
 }
 
 // Every way to free the goal by resizing one section that isn't `hers`, found by trying them all.
-fn every_resize(goal: Goal, hers: Int?) -> List<Step> {
-  var steps = List<Step>()
+fn every_resize(goal: Goal, hers: Int?) -> List<Fix> {
+  var fixes = List<Fix>()
   for section in goal.base.sections {
-    for pages in 1..=min(192, section.pages + goal.proposal([]).outcome().pages_left()) {
-      step: Step = [:resize(section.id, pages)]
-      if section.id != hers and editor.may_become(goal.base, goal.proposal(step).outcome()) {
-        steps.push(step)
+    for pages in 1..=min(192, section.pages + goal.plan_asked_for().pages_left()) {
+      fix: Fix = [:resize(section.id, pages)]
+      if section.id != hers and editor.may_become(goal.base, goal.plan_after(fix)) {
+        fixes.push(fix)
       }
     }
   }
 
-  steps
+  fixes
 }
 
 type Shift = Int where -12 <= it <= 12
@@ -268,9 +230,9 @@ test "if one other section's length would free an edit, such a fix is offered" (
   ]
   for change in wanted {
     goal = Goal.choosing(plan, [change])
-    if goal.works([]) { continue }
+    if not goal.is_blocked() { continue }
     expect_fixes_around_sent(goal)
     possible = every_resize(goal, section.id)
-    expect find(goal).any(extras => possible.has(extras)) == not possible.is_empty()
+    expect find(goal).any(fix => possible.has(fix)) == not possible.is_empty()
   }
 }

@@ -1,5 +1,5 @@
-// The steps that might ease each problem. These are only guesses, which fixes.stet tries out. None
-// of them changes the date of a section's photographs, since she can't move prom.
+// The steps that might ease each problem. These are only guesses, which greedy_search.stet tries
+// out. None of them changes the date of a section's photographs, since she can't move prom.
 import ./bill
 import ./changes { Change, Decision }
 import ./clashes { Clash }

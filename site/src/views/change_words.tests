@@ -1,7 +1,8 @@
 import unicode
 import ../rules/calendar { day }
 import ../rules/examples { Edit, edited }
-import ../rules/fixes { Goal }
+import ../rules/fixes
+import ../rules/goal { Goal }
 import ../rules/plan { Name, Section }
 import ../rules/sample { first_plan }
 
@@ -27,8 +28,8 @@ test "no change in a fix goes unmentioned" (edits: List<Edit>, wanted: Edit) {
   plan = edited(edits)
   goal = Goal.choosing(plan, [wanted.change(plan)])
   names = Names(plan, wanted: goal.wanted)
-  for extras in fixes.find(goal) {
-    expect describe_all(goal.proposal([]).outcome(), extras, names).size == extras.size
+  for fix in fixes.find(goal) {
+    expect describe_all(goal.plan_asked_for(), fix, names).size == fix.size
   }
 }
 

@@ -3,9 +3,10 @@ import icons { Icon }
 import widgets/dialog
 import ../desk
 import ../rules/bill
-import ../rules/changes { Change }
+import ../rules/clashes
 import ../rules/editor
-import ../rules/fixes { Goal }
+import ../rules/fixes
+import ../rules/goal { Fix, Goal }
 import ../rules/money
 import ../rules/plan { Plan }
 import ../rules/problems
@@ -18,8 +19,8 @@ import ./verdict { ClashExplanation, Explanation }
 
 pub view FixDialog(goal: Goal) {
   live offered = fixes.find(goal)
-  live unfixed = goal.proposal([]).outcome()
-  live clashes = goal.clashes([])
+  live asked = goal.plan_asked_for()
+  live in_the_way = clashes.between(goal.base, @asked)
   live names = Names(goal.base, wanted: goal.wanted)
   live is_choice = not goal.wanted.is_empty()
 
@@ -31,14 +32,14 @@ pub view FixDialog(goal: Goal) {
       <p class="wanted">"You asked: {describe_all(goal.base, goal.wanted, @names).join(". ")}."</p>
     }
     <div class="obstacles">
-      for at, clash in @clashes key at {
-        <ClashExplanation before={goal.base} after={@unfixed} clash={clash}/>
+      for at, clash in @in_the_way key at {
+        <ClashExplanation before={goal.base} after={@asked} clash={clash}/>
       }
-      for problem in goal.obstacles([]) key problem.rule {
+      for problem in goal.obstacles_in(@asked) key problem.rule {
         // A schedule and a bill mean nothing for a book that differs from what was printed.
-        if not @clashes.is_empty() and not problem.rule.is_firm() { continue }
+        if not @in_the_way.is_empty() and not problem.rule.is_firm() { continue }
         <Explanation
-          plan={@unfixed}
+          plan={@asked}
           problem={problem}
           names={@names}
           making={goal.wanted.map(change => change.decision())}
@@ -52,26 +53,26 @@ pub view FixDialog(goal: Goal) {
         if @is_choice { "You can have it if you also…" } else { "Ways to fix it" }
       </h3>
     }
-    for at, extras in @offered key at {
-      <Fix goal={goal} extras={extras} number={at + 1} names={@names}/>
+    for at, fix in @offered key at {
+      <FixCard goal={goal} fix={fix} number={at + 1} names={@names}/>
     }
     <footer>
       <small>"A fix makes only the changes that it lists, and one Undo takes them all back."</small>
-      if @is_choice and editor.may_become(goal.base, @unfixed) {
-        <AcceptButton proposal={goal.proposal([])}>"Choose it anyway"</AcceptButton>
+      if @is_choice and editor.may_become(goal.base, @asked) {
+        <AcceptButton proposal={goal.proposal_as_asked()}>"Choose it anyway"</AcceptButton>
       }
       <button on.click={desk.dismiss()}>"Keep my plan"</button>
     </footer>
   </dialog.AlertDialog>
 }
 
-view Fix(goal: Goal, extras: [Change], number: Int, names: Names) {
-  live outcome = goal.proposal(extras).outcome()
+view FixCard(goal: Goal, fix: Fix, number: Int, names: Names) {
+  live outcome = goal.plan_after(fix)
   live cost = bill.cost_of(@outcome)
 
   <article class="fix">
     <ul class="changes">
-      for at, sentence in describe_all(goal.proposal([]).outcome(), extras, names) key at {
+      for at, sentence in describe_all(goal.plan_asked_for(), fix, names) key at {
         <li>{sentence}</li>
       }
     </ul>
@@ -82,7 +83,7 @@ view Fix(goal: Goal, extras: [Change], number: Int, names: Names) {
     <AcceptButton
       class.primary={number == 1}
       aria-label="Accept fix {number}"
-      proposal={goal.proposal(extras)}
+      proposal={goal.proposal_with(fix)}
     >
       "Accept"
     </AcceptButton>

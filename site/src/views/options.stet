@@ -5,7 +5,8 @@ import ../rules/bill
 import ../rules/blockers
 import ../rules/calendar { short_date }
 import ../rules/changes { Change, applied }
-import ../rules/fixes { Goal }
+import ../rules/clashes
+import ../rules/goal { Goal }
 import ../rules/money
 import ../rules/plan { Plan }
 import ../rules/printer { Binding, Delivery, Paper }
@@ -117,16 +118,14 @@ data Block { hint: Text, tip: Text }
 
 fn block_on(plan: Plan, change: Change, names: Names) -> Block? {
   goal = Goal.choosing(plan, [change])
-  if goal.clashes([]).first() is some(clash) {
+  asked = goal.plan_asked_for()
+  if clashes.between(plan, asked).first() is some(clash) {
     hint = if clash == :too_early { "too early" } else { "pages sent" }
     return Block { hint, tip: "Blocked by {sent_words.blocker(plan, clash)}. Press to see why." }
   }
 
-  problem = try goal.obstacles([]).first()
-  Block {
-    hint: short_reason(problem.rule),
-    tip: blocked_by(applied(plan, [change]), problem, change, names),
-  }
+  problem = try goal.obstacles_in(asked).first()
+  Block { hint: short_reason(problem.rule), tip: blocked_by(asked, problem, change, names) }
 }
 
 table short_reason(rule: Rule) -> Str {

@@ -5,7 +5,7 @@ import ../rules/blockers
 import ../rules/calendar { short_date }
 import ../rules/changes { Decision }
 import ../rules/clashes { Clash }
-import ../rules/fixes { Goal }
+import ../rules/goal { Goal }
 import ../rules/money
 import ../rules/plan { Plan }
 import ../rules/problems { Problem }
