@@ -44,7 +44,7 @@ claim never uses pin.set except [SetPinButton]
 // There's no way around those functions, to the plan itself or to what's saved.
 claim never uses Editor.accept except [desk.accept]
 
-claim never uses Editor.open except [
+claim never uses Editor.switch_to except [
   desk.start_over,
   Editor.accept,
   Editor.go_back,

@@ -4,9 +4,10 @@ import widgets/toasts
 import ./history
 import ./pin
 import ./rules/bill
+import ./rules/book { Book, read_book }
 import ./rules/calendar
 import ./rules/changes { Change, Proposal }
-import ./rules/editor { Book, Editor, read_book }
+import ./rules/editor { Editor }
 import ./rules/goal { Goal }
 import ./rules/plan { Plan, Section }
 import ./rules/plan_file
@@ -115,7 +116,7 @@ pub fn go_back(pinned: Book) {
 }
 
 pub fn start_over() {
-  @editor.open(example)
+  @editor.switch_to(example)
   save()
   toasts.show("This is the example plan again. Undo brings yours back.")
 }

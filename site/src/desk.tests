@@ -188,10 +188,10 @@ test "two tabs that take turns at random walk one history" {
   }
 }
 
-// What another tab would have after opening the example, and then each of these.
-fn after_opening(books: [Book]) -> Editor {
+// What another tab would have after starting on the example, and then going to each of these.
+fn editor_after(books: [Book]) -> Editor {
   var theirs = Editor(example)
-  for book in books { theirs.open(book) }
+  for book in books { theirs.switch_to(book) }
   theirs
 }
 
@@ -200,7 +200,7 @@ const longer_run: Book = Plan { ..example, copies: 450 }
 
 test "an open tab keeps the steps that are too old to save" {
   set_time_limit(120s)
-  theirs = after_opening(List.filled_by(100, step => Plan { ..example, budget: 20_000 + step }))
+  theirs = editor_after(List.filled_by(100, step => Plan { ..example, budget: 20_000 + step }))
   tab = open_with(theirs.plan)
   tab.store(:local, "history", theirs.history_text())
   for step in ["Softcover", "70 lb matte"] { tab.click(step) }
@@ -212,7 +212,7 @@ test "another tab's plan and history may arrive in either order" {
   tab = open_tab("/")
   writes: List<(Text, Text)> = [
     ("plan", json.encode(longer_run)),
-    ("history", after_opening([softcover_plan, longer_run]).history_text()),
+    ("history", editor_after([softcover_plan, longer_run]).history_text()),
   ]
   for (key, text) in each(writes, writes.reversed()) { tab.store(:local, key, text) }
   tab.click("Undo")
@@ -224,7 +224,7 @@ test "a tab that slept catches up on the history, even if the plan has ended whe
   tab.click("Softcover")
   (latest, previous): (Book, Book) =
     each((longer_run, softcover_plan), (softcover_plan, longer_run))
-  theirs = after_opening([softcover_plan, previous, latest])
+  theirs = editor_after([softcover_plan, previous, latest])
   tab.store(:local, "plan", json.encode(latest), is_heard: false)
   tab.store(:local, "history", theirs.history_text(), is_heard: false)
 
@@ -240,7 +240,7 @@ test "a history that's spoiled under an open tab doesn't hold up her next change
   set_time_limit(120s)
   tab = open_tab("/")
   tab.click("Softcover")
-  spoiled: Text? = each(none, some(Text("junk")), some(after_opening([longer_run]).history_text()))
+  spoiled: Text? = each(none, some(Text("junk")), some(editor_after([longer_run]).history_text()))
   tab.store(:local, "history", spoiled, is_heard: each(true, false))
   tab.click("70 lb matte")
   expect gauges(tab)[2] == "$14,500 of $19,500"

@@ -1,6 +1,7 @@
 // The undo history as it's kept in the browser. It has a key of its own, so that nothing that's
 // wrong with it can reach the saved plan.
-import ./rules/editor { Book, Editor }
+import ./rules/book { Book }
+import ./rules/editor { Editor }
 
 pub const storage_key = "history"
 

@@ -5,7 +5,7 @@ import storage
 import widgets/toasts
 import ./history
 import ./rules/bill
-import ./rules/editor { Book }
+import ./rules/book { Book, is_book }
 import ./rules/money
 import ./rules/plan { Plan }
 
@@ -15,7 +15,7 @@ Saved is Json
 
 fn read_saved(text: Str) -> Saved? {
   found = try json.try_decode<Saved>(text)
-  if found.book is some(plan) and not editor.is_book(plan) { none } else { found }
+  if found.book is some(plan) and not is_book(plan) { none } else { found }
 }
 
 live saved = storage.slot("pinned", Saved {}, from_text: read_saved)

@@ -1,3 +1,4 @@
+import ./book { is_book }
 import ./changes { Change, Proposal, applied }
 import ./editor { Editor }
 import ./examples { Edit, Stage, first_sent, sent_without, softcover, under_way }
@@ -97,6 +98,6 @@ test "an edit is taken just when it leaves what the printer has, and the open da
       )
     expect between(before, wanted).is_empty() == is_free
     expect desk.accept(Proposal { base: before, changes: [change] })
-      == (is_free and editor.is_book(Plan { ..wanted, sent: [] }))
+      == (is_free and is_book(Plan { ..wanted, sent: [] }))
   }
 }

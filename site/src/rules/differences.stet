@@ -1,7 +1,7 @@
 // Finds what differs between two books.
 import ./bill
+import ./book { Book }
 import ./calendar { Day }
-import ./editor { Book }
 import ./plan { Plan, Section, Sending }
 import ./printer { Binding, Paper }
 import ./problems { final_load }

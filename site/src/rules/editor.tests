@@ -1,4 +1,5 @@
 import ./changes { Change }
+import ./clashes
 import ./examples { Edit, Stage, crowded, edited, first_sent, sent_without, softcover, under_way }
 import ./sample { first_plan }
 
@@ -85,7 +86,7 @@ fn Editor.reloaded(self) -> Editor {
 // Each step has a budget of its own number, so the budget tells where she is.
 fn after_steps(count: Int) -> Editor {
   var editor = Editor(Plan { ..first_plan, budget: 0 })
-  for step in 1..=count { editor.open(Plan { ..first_plan, budget: step }) }
+  for step in 1..=count { editor.switch_to(Plan { ..first_plan, budget: step }) }
   editor
 }
 
@@ -122,7 +123,7 @@ test "reloads make no difference to where Undo and Redo lead" (acts: List<Act>) 
   for act in acts {
     match act {
       :change(one) => _ = editor.make([one.change(editor.plan)])
-      :start_over => editor.open(first_plan)
+      :start_over => editor.switch_to(first_plan)
       :undo => editor.undo()
       :redo => editor.redo()
       :reload => editor = editor.reloaded()

@@ -1,8 +1,9 @@
 // Generated plans for tests. They start from the first plan, since one that's wholly random seldom
 // comes near any limit.
+import ./book { Book, is_book }
 import ./calendar { Day }
 import ./changes { Change, Proposal, applied }
-import ./editor { Book, Editor }
+import ./editor { Editor }
 import ./plan { Name, Pages, Plan, Section }
 import ./printer { Binding, Copies, Delivery, Ink, Paper, SignatureCount }
 import ./sample { first_plan }
@@ -51,7 +52,7 @@ pub fn edited(edits: [Edit]) -> Book {
   var plan: Book = first_plan
   for one in edits {
     next = applied(plan, [one.change(plan)])
-    if editor.is_book(next) { plan = next }
+    if is_book(next) { plan = next }
   }
 
   plan

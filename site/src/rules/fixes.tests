@@ -1,5 +1,5 @@
 import ./bill
-import ./editor
+import ./book { may_become }
 import ./examples { Edit, Stage, crowded, edited, first_sent, sent_without, softcover, under_way }
 import ./plan { Pages }
 import ./printer { Binding, Delivery }
@@ -181,7 +181,7 @@ fn expect_fixes_around_sent(goal: Goal) {
   fixes = find(goal)
   expect candidates(goal).size == fixes.size
   for fix in fixes {
-    expect editor.may_become(goal.base, goal.plan_after(fix))
+    expect may_become(goal.base, goal.plan_after(fix))
     for at in 0..fix.size { expect not goal.is_cleared_by(fix[..at] + fix[at + 1..]) }
   }
 }
@@ -202,9 +202,7 @@ fn every_resize(goal: Goal, hers: Int?) -> List<Fix> {
   for section in goal.base.sections {
     for pages in 1..=min(192, section.pages + goal.plan_asked_for().pages_left()) {
       fix: Fix = [:resize(section.id, pages)]
-      if section.id != hers and editor.may_become(goal.base, goal.plan_after(fix)) {
-        fixes.push(fix)
-      }
+      if section.id != hers and may_become(goal.base, goal.plan_after(fix)) { fixes.push(fix) }
     }
   }
 

@@ -1,8 +1,8 @@
 // What "ready" means for the teacher, worded from her side. Nothing here runs.
 import unicode
 import ./bill
+import ./book { Book, may_become }
 import ./clashes { content }
-import ./editor { Book, may_become }
 import ./plan { Plan }
 import ./printer { Shipment }
 import ./problems

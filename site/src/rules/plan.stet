@@ -7,6 +7,9 @@ import ./printer { Binding, Copies, Delivery, Ink, Paper, Shipment, SignatureCou
 
 pub const max_name_length = 40
 
+// A name has two limits. Hers is `max_name_length` characters, which `is_good_name` checks. This
+// one is in bytes, with room for 40 characters of four bytes each. It's part of the saved format,
+// which can't be narrowed, so a rule about names goes in `is_good_name`.
 pub type Name = Text where 1 <= it.size <= 160
 pub type Pages = Int where 1 <= it <= printer.max_pages, "A section has from 1 to 192 pages."
 
@@ -65,6 +68,7 @@ pub fn Plan.section(self, id: Int) -> Section? {
   @sections.first_where(section => section.id == id)
 }
 
+// A shipment is open until it has been sent.
 pub fn Plan.is_open(self, shipment: Shipment) -> Bool { Int(shipment) >= @sent.size }
 
 pub fn Plan.sending(self, shipment: Shipment) -> read Sending? { @sent.get(Int(shipment)) }

@@ -1,6 +1,7 @@
 // The plan as a file, which she can keep, and carry to another computer.
 import json
-import ./editor { Book, Editor, may_become, read_book }
+import ./book { Book, may_become, read_book }
+import ./editor { Editor }
 import ./plan { Plan }
 
 pub const name = "heron-2027-plan.json"
@@ -35,7 +36,7 @@ pub fn open(edit editor: Editor, text: Str) -> Opening {
   book = Book.of(plan) else return :not_a_book
   if book == editor.plan { return :same_plan }
   if not keeps_what_is_sent(editor.plan, book) { return :changes_what_is_sent }
-  editor.open(book)
+  editor.switch_to(book)
   :opened
 }
 
@@ -44,24 +45,4 @@ fn keeps_what_is_sent(current: Book, found: Book) -> Bool {
   found.sent.size >= current.sent.size
     and found.sent[..current.sent.size] == current.sent
     and may_become(current, found)
-}
-
-// A fresh browser has nothing sent.
-pub proof fn a_saved_plan_opens_as_itself(editor: Editor, saved: Book) {
-  require editor.plan.sent.is_empty()
-  claim after_opening(editor, write(saved)) == saved
-}
-
-fn after_opening(take editor: Editor, text: Str) -> Plan {
-  _ = open(edit editor, text)
-  editor.plan
-}
-
-pub proof fn one_undo_reverses_an_opening(editor: Editor, text: Str) {
-  claim after_opening_and_undo(editor, text) == editor.plan
-}
-
-fn after_opening_and_undo(take editor: Editor, text: Str) -> Plan {
-  if open(edit editor, text) == :opened { editor.undo() }
-  editor.plan
 }

@@ -40,7 +40,7 @@ test "a file in the first format still opens, however it's spaced" {
 // Opens the text with a step to undo and one to redo, and checks that neither is disturbed.
 fn declined(current: Book, text: Str) -> Opening {
   var editor = Editor(crowded(0))
-  for book in [current, crowded(1)] { editor.open(book) }
+  for book in [current, crowded(1)] { editor.switch_to(book) }
   editor.undo()
   before = copy editor
   answer = open(edit editor, text)

@@ -1,8 +1,9 @@
 import json
 import ./bill
+import ./book { is_book, read_book }
 import ./calendar { day, short_date }
 import ./changes { applied }
-import ./editor { Editor, is_book, read_book }
+import ./editor { Editor }
 import ./examples { Edit, edited, first_sent, numbers_in, sent_without, softcover }
 import ./problems { Problem }
 import ./sample { first_plan }
@@ -60,7 +61,7 @@ test "a shipment isn't reopened if it would then be due before the one ahead of 
   second = sent_without(Plan { ..first, delivery: :may_31 }, [[]])
   var editor = Editor(Plan { ..second, delivery: :may_24 })
   expect not editor.reopen() and not editor.can_undo()
-  editor.open(second)
+  editor.switch_to(second)
   expect editor.reopen() and dates(editor.plan) == "Mar 15, Mar 22, Apr 19, May 10"
 }
 

@@ -3,8 +3,8 @@ import icons { Icon }
 import ../desk
 import ../pin
 import ../rules/bill
+import ../rules/book { Book, going_back }
 import ../rules/clashes
-import ../rules/editor { Book, going_back }
 import ../rules/money
 import ../rules/plan { Plan }
 import ./comparison

@@ -1,7 +1,7 @@
 // Puts the differences between two plans into words.
+import ../rules/book { Book }
 import ../rules/calendar { short_date }
 import ../rules/differences { Figure }
-import ../rules/editor { Book }
 import ../rules/money
 import ../rules/plan { Plan }
 import ./explanations { ink_words, section_of }

@@ -7,8 +7,8 @@ import extra/sortable { Sortable }
 import widgets/shortcuts { Command }
 import ../desk { check_up_to_date }
 import ../pin
+import ../rules/book { Book }
 import ../rules/changes { Change, Proposal }
-import ../rules/editor { Book }
 import ../rules/plan { Plan, Section }
 import ./dollars { Dollars }
 import ./steady

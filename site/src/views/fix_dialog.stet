@@ -3,8 +3,8 @@ import icons { Icon }
 import widgets/dialog
 import ../desk
 import ../rules/bill
+import ../rules/book { may_become }
 import ../rules/clashes
-import ../rules/editor
 import ../rules/fixes
 import ../rules/goal { Fix, Goal }
 import ../rules/money
@@ -58,7 +58,7 @@ pub view FixDialog(goal: Goal) {
     }
     <footer>
       <small>"A fix makes only the changes that it lists, and one Undo takes them all back."</small>
-      if @is_choice and editor.may_become(goal.base, @asked) {
+      if @is_choice and may_become(goal.base, @asked) {
         <AcceptButton proposal={goal.proposal_as_asked()}>"Choose it anyway"</AcceptButton>
       }
       <button on.click={desk.dismiss()}>"Keep my plan"</button>
