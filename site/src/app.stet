@@ -102,10 +102,10 @@ view Page() {
       </p>
     }
     <main style.margin-top="{steady.room_above}px">
-      <Options plan={desk.plan}/>
+      <Options/>
       <Verdict/>
       <Workspace/>
-      <Sections plan={desk.plan}/>
+      <Sections/>
     </main>
     if desk.editing is some(section) {
       <SectionForm key={section.id} plan={desk.plan} section={section}/>

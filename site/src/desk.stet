@@ -27,6 +27,7 @@ var editor = load()
 // Only her controls can save, so this fails any test in which other code changes the plan.
 tested claim @editor.plan == @saved.value
 
+// A view that reads these takes no plan as a parameter, or it could draw a mixture of two.
 pub live plan = @editor.plan
 pub live folded = signatures.fold(@plan)
 pub live cost = bill.total(@plan, @folded)

@@ -6,16 +6,16 @@ import ../rules/money
 import ../rules/plan { Plan }
 import ./text_table { TextTable, row }
 
-pub view Invoice(plan: Plan) {
-  live lines = bill.itemize(plan, desk.folded).filter(line => line.quantity > 0)
-  live left = plan.budget_cents() - desk.cost
+pub view Invoice() {
+  live lines = bill.itemize(desk.plan, desk.folded).filter(line => line.quantity > 0)
+  live left = desk.plan.budget_cents() - desk.cost
 
   <div class="invoice">
     <TextTable
       label="The bill"
       headings={["Item", "Quantity", "Each", "Amount"]}
       rows={@lines.map(line => row([
-        item(plan, line.charge),
+        item(desk.plan, line.charge),
         line.quantity.with_commas(),
         money.exact(line.price),
         money.exact(line.amount()),
@@ -23,7 +23,7 @@ pub view Invoice(plan: Plan) {
     />
     <dl>
       <div class="total"><dt>"Total"</dt><dd>{money.exact(desk.cost)}</dd></div>
-      <div><dt>"Budget"</dt><dd>{money.exact(plan.budget_cents())}</dd></div>
+      <div><dt>"Budget"</dt><dd>{money.exact(desk.plan.budget_cents())}</dd></div>
       <div class={if @left < 0 { "over" } else { "under" }}>
         <dt>
           if @left < 0 { "Over budget by" } else { "Left to spend" }
@@ -32,7 +32,7 @@ pub view Invoice(plan: Plan) {
       </div>
       <div>
         <dt>"Price per copy to break even"</dt>
-        <dd>{money.exact(desk.cost.ceil_div(plan.copies))}</dd>
+        <dd>{money.exact(desk.cost.ceil_div(desk.plan.copies))}</dd>
       </div>
     </dl>
   </div>

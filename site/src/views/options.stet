@@ -17,9 +17,9 @@ import ./names { Names }
 import ./sent_words
 import ./words
 
-pub view Options(plan: Plan) {
-  live names = Names(plan)
+live names = Names(desk.plan)
 
+pub view Options() {
   <section class="options panel" aria-labelledby="options-title">
     <h2 id="options-title" class="panel-title">"The book"</h2>
     <div class="amounts">
@@ -32,24 +32,22 @@ pub view Options(plan: Plan) {
         <BudgetField class="amount" inputmode="numeric"/>
       </label>
     </div>
-    <Group title="Pages" note="{plan.signatures} signatures of 16 pages.">
+    <Group title="Pages" note="{desk.plan.signatures} signatures of 16 pages.">
       for count in printer.signature_counts {
-        <Option
-          plan={plan}
-          names={@names}
-          change={:signatures(count)}
-          label="{count * printer.signature_pages}"
-        />
+        <Option change={:signatures(count)} label="{count * printer.signature_pages}"/>
       }
     </Group>
-    <Group title="Paper" note="The spine is {words.millimeters(plan.spine())} thick.">
+    <Group title="Paper" note="The spine is {words.millimeters(desk.plan.spine())} thick.">
       for paper in Paper.all {
-        <Option plan={plan} names={@names} change={:paper(paper)} label={paper.label}/>
+        <Option change={:paper(paper)} label={paper.label}/>
       }
     </Group>
-    <Group title="Binding" note="The last pages are due {plan.lead_weeks()} weeks before delivery.">
+    <Group
+      title="Binding"
+      note="The last pages are due {desk.plan.lead_weeks()} weeks before delivery."
+    >
       for binding in Binding.all {
-        <Option plan={plan} names={@names} change={:binding(binding)} label={binding.label}/>
+        <Option change={:binding(binding)} label={binding.label}/>
       }
     </Group>
     <Group
@@ -57,12 +55,7 @@ pub view Options(plan: Plan) {
       note="School ends {short_date(calendar.last_day_of_school)}. Later books are mailed home."
     >
       for week in Delivery.all {
-        <Option
-          plan={plan}
-          names={@names}
-          change={:delivery(week)}
-          label={short_date(week.monday)}
-        />
+        <Option change={:delivery(week)} label={short_date(week.monday)}/>
       }
     </Group>
   </section>
@@ -77,11 +70,11 @@ view Group(title: Str, note: Str, children: view()) {
 }
 
 // A blocked option isn't disabled, since pressing it is how she learns what would free it.
-view Option(plan: Plan, names: Names, change: Change, label: Str) {
-  live outcome = applied(plan, [change])
-  live block = block_on(plan, change, names)
+view Option(change: Change, label: Str) {
+  live outcome = applied(desk.plan, [change])
+  live block = block_on(desk.plan, change, @names)
   live worse = problems.worsened(@outcome, desk.found)
-  live is_chosen = @outcome == plan
+  live is_chosen = @outcome == desk.plan
   live hint = match @block {
     some(block) => block.hint
     none if @is_chosen => "chosen"
@@ -91,7 +84,7 @@ view Option(plan: Plan, names: Names, change: Change, label: Str) {
   live warning: Text? = match @block {
     some(block) => block.tip
     none => @worse.map(
-      problem => "This makes a problem worse: {explanations.headline(@outcome, problem, names)}."
+      problem => "This makes a problem worse: {explanations.headline(@outcome, problem, @names)}."
     )
   }
 
@@ -99,7 +92,7 @@ view Option(plan: Plan, names: Names, change: Change, label: Str) {
     class="plain option"
     class.blocked={@block is not none}
     aria-pressed={@is_chosen}
-    aria-label={explanations.decided(@outcome, change.decision(), names)}
+    aria-label={explanations.decided(@outcome, change.decision(), @names)}
     aria-description={if @block is none { @hint } else { "Blocked: {@hint}" }}
     data-tip={@warning}
     wanted={[change]}

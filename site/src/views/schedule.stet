@@ -8,31 +8,31 @@ import ../rules/timeline { Track, percent }
 import ./controls { ReopenButton }
 import ./sent_words
 
-pub view Schedule(plan: Plan) {
-  live why_closed = why_it_stays_closed(plan)
+pub view Schedule() {
+  live why_closed = why_it_stays_closed(desk.plan)
 
   <ol class="shipments" aria-label="Shipments" tabindex="-1">
     for shipment in Shipment.all {
-      <ShipmentCard plan={plan} shipment={shipment} may_reopen={@why_closed is none}/>
+      <ShipmentCard shipment={shipment} may_reopen={@why_closed is none}/>
     }
   </ol>
   if @why_closed is some(why) { <p class="legend stays-closed">{why}</p> }
-  <div class="timeline" class.crowded={timeline.is_crowded(plan)}>
+  <div class="timeline" class.crowded={timeline.is_crowded(desk.plan)}>
     <div class="markers">
       for shipment in Shipment.all {
         <Marker
           class="shipment-{shipment.name}"
-          class.sent={not plan.is_open(shipment)}
-          plan={plan}
+          class.sent={not desk.plan.is_open(shipment)}
+          plan={desk.plan}
           label={shipment.label}
-          when={plan.deadline(shipment)}
+          when={desk.plan.deadline(shipment)}
         />
       }
-      <Marker plan={plan} label="Books" when={plan.delivery.monday}/>
+      <Marker plan={desk.plan} label="Books" when={desk.plan.delivery.monday}/>
     </div>
     <ol class="tracks" aria-label="Sections, by the date of their photographs">
-      for track in timeline.tracks(plan) key track.section.id {
-        <TrackRow plan={plan} track={track}/>
+      for track in timeline.tracks(desk.plan) key track.section.id {
+        <TrackRow plan={desk.plan} track={track}/>
       }
     </ol>
   </div>
@@ -48,11 +48,11 @@ fn why_it_stays_closed(plan: Plan) -> Text? {
   "To reopen the {shipment.name} shipment, first choose a later delivery week or a quicker binding. It would be due {short_date(reopened.deadline(shipment))}, and has to come after {sent_words.blocker(reopened, :too_early)}."
 }
 
-view ShipmentCard(plan: Plan, shipment: Shipment, may_reopen: Bool) {
+view ShipmentCard(shipment: Shipment, may_reopen: Bool) {
   carried = desk.folded.filter(signature => signature.shipment == shipment)
-  room = plan.binding.final_room
-  is_sent = not plan.is_open(shipment)
-  date = short_date(plan.deadline(shipment))
+  room = desk.plan.binding.final_room
+  is_sent = not desk.plan.is_open(shipment)
+  date = short_date(desk.plan.deadline(shipment))
 
   <li class="shipment shipment-{shipment.name}" class.sent={is_sent}>
     <small>"{shipment.label} shipment"</small>
@@ -71,9 +71,9 @@ view ShipmentCard(plan: Plan, shipment: Shipment, may_reopen: Bool) {
       if shipment == :final { ", limit {room}" }
     </small>
     <div class="action">
-      if plan.next_shipment() == shipment {
+      if desk.plan.next_shipment() == shipment {
         <button class="small primary" on.click={desk.set_sending(true)}>"Send"</button>
-      } else if plan.last_sent() == shipment {
+      } else if desk.plan.last_sent() == shipment {
         <ReopenButton class="small" disabled={not may_reopen}>"Reopen"</ReopenButton>
       }
     </div>

@@ -11,11 +11,11 @@ import ./marks { InkMark }
 import ./spotlight
 import ./steady
 
-pub view Sections(plan: Plan) {
+pub view Sections() {
   <section class="sections panel" aria-labelledby="sections-title" tabindex="-1">
     <header>
       <h2 id="sections-title" class="panel-title">"Sections"</h2>
-      if plan.sections.size < printer.max_sections {
+      if desk.plan.sections.size < printer.max_sections {
         <button class="small" on.click={desk.open_blank_form()}>
           <Icon name={icons.plus}/>"Add section"
         </button>
@@ -23,12 +23,12 @@ pub view Sections(plan: Plan) {
         <small>"{printer.max_sections} is the printer's limit."</small>
       }
     </header>
-    <p class="usage">{usage(plan)}</p>
-    if plan.sections.is_empty() {
+    <p class="usage">{usage(desk.plan)}</p>
+    if desk.plan.sections.is_empty() {
       <p class="empty">"The book is blank. Add its first section."</p>
     }
     <SectionOrder class="ladder">
-      view row(section) { <SectionRow plan={plan} section={section}/> }
+      view row(section) { <SectionRow plan={desk.plan} section={section}/> }
     </SectionOrder>
     <p class="advice">"Drag a section to move it. Press its name to set its date."</p>
   </section>

@@ -36,7 +36,7 @@ pub view Verdict() {
         </button>
       }
     </header>
-    <Gauges plan={desk.plan}/>
+    <Gauges/>
     if today.date is some(date)
         and shipping.overdue(desk.plan, calendar.day_count(date)) is some(shipment) {
       <p class="reminder">
@@ -62,22 +62,22 @@ pub view Verdict() {
   </section>
 }
 
-view Gauges(plan: Plan) {
+view Gauges() {
   load = problems.final_load(desk.folded)
   on_time = desk.folded.sum(signature => if signature.is_late { 0 } else { signature.pages.size })
 
   <dl class="gauges">
-    <div class.over={on_time < plan.page_count()}>
+    <div class.over={on_time < desk.plan.page_count()}>
       <dt>"Pages on time"</dt>
-      <dd><b>"{on_time}"</b>" of {plan.page_count()}"</dd>
+      <dd><b>"{on_time}"</b>" of {desk.plan.page_count()}"</dd>
     </div>
-    <div class.over={load > plan.binding.final_room}>
-      <dt>"Final shipment, {short_date(plan.deadline(:final))}"</dt>
-      <dd><b>"{load}"</b>" with room for {plan.binding.final_room}"</dd>
+    <div class.over={load > desk.plan.binding.final_room}>
+      <dt>"Final shipment, {short_date(desk.plan.deadline(:final))}"</dt>
+      <dd><b>"{load}"</b>" with room for {desk.plan.binding.final_room}"</dd>
     </div>
-    <div class.over={desk.cost > plan.budget_cents()}>
+    <div class.over={desk.cost > desk.plan.budget_cents()}>
       <dt>"Cost"</dt>
-      <dd><b>{money.dollars(desk.cost)}</b>" of {money.dollars(plan.budget_cents())}"</dd>
+      <dd><b>{money.dollars(desk.cost)}</b>" of {money.dollars(desk.plan.budget_cents())}"</dd>
     </div>
   </dl>
 }

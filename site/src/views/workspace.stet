@@ -35,8 +35,8 @@ pub view Workspace() {
     <tabs.Panel id="panes" class="pane">
       match @shown {
         :spreads => <SpreadMap/>
-        :schedule => <Schedule plan={desk.plan}/>
-        :bill => <Invoice plan={desk.plan}/>
+        :schedule => <Schedule/>
+        :bill => <Invoice/>
         :compare => <Compare/>
         :terms => <Terms/>
       }
