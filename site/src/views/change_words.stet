@@ -4,8 +4,8 @@ import ../rules/changes { Change, applied }
 import ../rules/money
 import ../rules/plan { Plan }
 import ../rules/printer
-import ./explanations { ink_words, name_of, section_of }
 import ./names { Names }
+import ./problem_words { ink_words, name_of, section_of }
 
 // Gives one sentence for each change, in terms of the plan as the earlier ones leave it.
 pub fn describe_all(plan: Plan, changes: [Change], names: Names) -> List<Text> {

@@ -7,13 +7,13 @@ import ../rules/book { Book, going_back }
 import ../rules/clashes
 import ../rules/money
 import ../rules/plan { Plan }
-import ./comparison
 import ./controls { GoBackButton, SetPinButton }
-import ./fix_dialog { Outlook }
+import ./difference_words
+import ./explanation { ClashExplanation }
 import ./names { Names }
+import ./outlook { Outlook }
 import ./strip { Strip }
 import ./text_table { TextTable }
-import ./verdict { ClashExplanation }
 
 pub view PinButton() {
   <SetPinButton class="small" book={desk.plan}>
@@ -70,7 +70,7 @@ view SideBySide(pinned: Book, current: Book) {
       <TextTable
         label="Differences"
         headings={["What differs", "Pinned", "Current"]}
-        rows={comparison.rows(pinned, current)}
+        rows={difference_words.rows(pinned, current)}
         has_figures={false}
       />
     }

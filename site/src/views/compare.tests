@@ -149,7 +149,8 @@ fn as_read(text: Str) -> Text {
 fn expect_every_row(pinned: Book, current: Book) {
   tab = open_with_pin(current, pinned)
   tab.click("Compare")
-  cells = comparison.rows(pinned, current).flat_map(row => row.cells.map(cell => as_read(cell)))
+  cells =
+    difference_words.rows(pinned, current).flat_map(row => row.cells.map(cell => as_read(cell)))
   expect table_rows(tab, 1) == cells
   expect tab.is_visible(css(".compare .empty")) == (pinned == current)
 }
@@ -169,7 +170,7 @@ test "it does for a name with an unusual space" {
 test "it does for two full books that share no section, and for a blank one" {
   set_time_limit(120s)
   other = with_section_ids(List.filled_by(each(30, 0), at => 100 + at))
-  expect comparison.rows(crowded(0), other).size > 30 + other.sections.size
+  expect difference_words.rows(crowded(0), other).size > 30 + other.sections.size
   expect_every_row(crowded(0), other)
 }
 

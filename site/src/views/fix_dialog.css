@@ -3,7 +3,7 @@ h2, h3, p { margin: 0 }
 h2 { outline: none; font-size: 1.45rem }
 h3 { margin-top: 1rem; font-size: 1.2rem }
 .no-fix { margin-top: 1rem }
-.wanted, .changes, .outlook { overflow-wrap: anywhere }
+.wanted, .changes { overflow-wrap: anywhere }
 
 .obstacles { display: grid; gap: .6rem; margin: .8rem 0 0; padding: .1rem .8rem; border-left: 3px solid var(--late) }
 
@@ -22,9 +22,6 @@ h3 { margin-top: 1rem; font-size: 1.2rem }
 .price { line-height: 1.2; text-align: end }
 .price small { display: block; color: var(--muted-foreground) }
 .preview { grid-column: 1 / -1 }
-
-.outlook { display: flex; gap: .3rem; align-items: center; margin-top: .35rem; color: var(--caution); font-size: .8rem }
-.outlook.ready { color: var(--good); font-weight: 600 }
 
 footer { display: flex; flex-wrap: wrap; gap: .5rem; align-items: center; justify-content: end }
 footer small { flex: 1 1 14rem; color: var(--muted-foreground) }

@@ -1,5 +1,4 @@
 // Says why a choice is blocked, and offers fixes. Nothing changes until she accepts one.
-import icons { Icon }
 import widgets/dialog
 import ../desk
 import ../rules/bill
@@ -8,14 +7,12 @@ import ../rules/clashes
 import ../rules/fixes
 import ../rules/goal { Fix, Goal }
 import ../rules/money
-import ../rules/plan { Plan }
-import ../rules/problems
 import ./change_words { describe_all }
 import ./controls { AcceptButton }
-import ./explanations
+import ./explanation { ClashExplanation, ProblemExplanation }
 import ./names { Names }
+import ./outlook { Outlook }
 import ./strip { Strip }
-import ./verdict { ClashExplanation, Explanation }
 
 pub view FixDialog(goal: Goal) {
   live offered = fixes.find(goal)
@@ -38,7 +35,7 @@ pub view FixDialog(goal: Goal) {
       for problem in goal.obstacles_in(@asked) key problem.rule {
         // A schedule and a bill mean nothing for a book that differs from what was printed.
         if not @in_the_way.is_empty() and not problem.rule.is_firm() { continue }
-        <Explanation
+        <ProblemExplanation
           plan={@asked}
           problem={problem}
           names={@names}
@@ -91,19 +88,4 @@ view FixCard(goal: Goal, fix: Fix, number: Int, names: Names) {
       <Strip plan={@outcome} names={names}/><Outlook plan={@outcome} names={names}/>
     </div>
   </article>
-}
-
-pub view Outlook(plan: Plan, names: Names) {
-  left = problems.find(plan).map(problem => explanations.headline(plan, problem, names))
-
-  <p class="outlook" class.ready={left.is_empty()}>
-    if left.is_empty() {
-      <Icon name={icons.circle_check}/>
-      if plan.is_all_sent() { "Every page is sent" } else { "Ready for the printer" }
-    } else {
-      <Icon name={icons.triangle_alert}/>
-      if plan.is_all_sent() { "Every page is sent. " } else { "Not ready: " }
-      "{left.join(". ")}."
-    }
-  </p>
 }

@@ -12,8 +12,8 @@ import ../rules/plan { Plan }
 import ../rules/printer { Binding, Delivery, Paper }
 import ../rules/problems { Problem, Rule }
 import ./controls { BudgetField, ChoiceButton, CopiesField }
-import ./explanations
 import ./names { Names }
+import ./problem_words
 import ./sent_words
 import ./words
 
@@ -84,7 +84,7 @@ view Option(change: Change, label: Str) {
   live warning: Text? = match @block {
     some(block) => block.tip
     none => @worse.map(
-      problem => "This makes a problem worse: {explanations.headline(@outcome, problem, @names)}."
+      problem => "This makes a problem worse: {problem_words.headline(@outcome, problem, @names)}."
     )
   }
 
@@ -92,7 +92,7 @@ view Option(change: Change, label: Str) {
     class="plain option"
     class.blocked={@block is not none}
     aria-pressed={@is_chosen}
-    aria-label={explanations.decided(@outcome, change.decision(), @names)}
+    aria-label={problem_words.decided(@outcome, change.decision(), @names)}
     aria-description={if @block is none { @hint } else { "Blocked: {@hint}" }}
     data-tip={@warning}
     wanted={[change]}
@@ -132,5 +132,5 @@ table short_reason(rule: Rule) -> Str {
 
 fn blocked_by(outcome: Plan, problem: Problem, change: Change, names: Names) -> Text {
   others = blockers.behind(outcome, problem.rule).filter(decision => decision != change.decision())
-  "Blocked by {words.listed(others.map(decision => explanations.decided(outcome, decision, names)))}. Press for ways to free it."
+  "Blocked by {words.listed(others.map(decision => problem_words.decided(outcome, decision, names)))}. Press for ways to free it."
 }

@@ -3,9 +3,9 @@ import ../rules/calendar { short_date }
 import ../rules/plan { Plan, Section }
 import ../rules/runs
 import ../rules/signatures
-import ./explanations { place_of }
 import ./marks
 import ./names { Names }
+import ./problem_words { place_of }
 
 // Sections that share a name are numbered only if it's given `names`, as it is in a dialog.
 pub view Strip(plan: Plan, names: read Names? = none) {

@@ -19,12 +19,6 @@ dd b { color: var(--foreground); font: 600 1.35rem/1.2 var(--font-heading); font
   padding-top: .55rem;
   border-top: 1px solid var(--border);
 }
-.explanation { flex: 1; min-width: 0; overflow-wrap: anywhere }
-.explanation p { margin: 0; font-size: .84rem; line-height: 1.4 }
-
-.blockers { display: flex; flex-wrap: wrap; gap: .25rem; margin: .3rem 0 0; padding: 0; list-style: none; font-size: .72rem }
-.blockers::before { content: "Blocked by"; color: var(--muted-foreground) }
-.blockers li { margin: 0; padding: 0 .45rem; border-radius: 1rem; background: color-mix(in oklab, #f2b13c 24%, transparent) }
 
 @media (width < 30rem) {
   h2 { font-size: 1.05rem }

@@ -1,33 +1,28 @@
 // Says whether the plan is ready, how near it is to each limit, and what's in its way or wasted.
 import icons { Icon }
 import ../desk
-import ../rules/blockers
 import ../rules/calendar { short_date }
-import ../rules/changes { Decision }
-import ../rules/clashes { Clash }
 import ../rules/goal { Goal }
 import ../rules/money
-import ../rules/plan { Plan }
-import ../rules/problems { Problem }
+import ../rules/problems
 import ../rules/shipping
 import ../today
-import ./explanations
+import ./explanation { ProblemExplanation }
 import ./names { Names }
-import ./sent_words
+import ./problem_words
 
 pub view Verdict() {
   live names = Names(desk.plan)
+  live status = problem_words.status(desk.plan, desk.is_ready)
 
   <section class="verdict panel" class.ready={desk.is_ready} aria-label="Verdict" tabindex="-1">
     <header>
       <Icon name={if desk.is_ready { icons.circle_check } else { icons.triangle_alert }}/>
       <h2 aria-live="polite">
-        if desk.plan.is_all_sent() {
-          "Every page is sent"
-        } else if desk.is_ready {
-          "Ready for the printer"
+        if @status == :not_ready {
+          "{@status.label}: {desk.found.size.with_noun("problem", "problems")}"
         } else {
-          "Not ready: {desk.found.size.with_noun("problem", "problems")}"
+          {@status.label}
         }
       </h2>
       if not desk.is_ready {
@@ -49,10 +44,10 @@ pub view Verdict() {
     }
     for problem in desk.found key problem.rule {
       <div class="problem">
-        <Explanation plan={desk.plan} problem={problem} names={@names}/>
+        <ProblemExplanation plan={desk.plan} problem={problem} names={@names}/>
         <button
           class="small"
-          aria-label="Fix: {explanations.headline(desk.plan, problem, @names)}"
+          aria-label="Fix: {problem_words.headline(desk.plan, problem, @names)}"
           on.click={desk.ask(Goal.mending(desk.plan, problem.rule))}
         >
           "Fix…"
@@ -80,29 +75,4 @@ view Gauges() {
       <dd><b>{money.dollars(desk.cost)}</b>" of {money.dollars(desk.plan.budget_cents())}"</dd>
     </div>
   </dl>
-}
-
-// The decisions that she's `making` aren't named as blocking themselves.
-pub view Explanation(plan: Plan, problem: Problem, names: Names, making: [Decision] = []) {
-  <div class="explanation">
-    <p>
-      <strong>"{explanations.headline(plan, problem, names)}."</strong>
-      " {explanations.reason(plan, problem)}"
-    </p>
-    <ul class="blockers" aria-label="The decisions behind this">
-      for decision in blockers.behind(plan, problem.rule) key decision {
-        if making.has(decision) { continue }
-        <li>{explanations.decided(plan, decision, names)}</li>
-      }
-    </ul>
-  </div>
-}
-
-pub view ClashExplanation(before: Plan, after: Plan, clash: Clash) {
-  <div class="explanation">
-    <p>
-      <strong>"Blocked by {sent_words.blocker(before, clash)}."</strong>
-      " {sent_words.reason(after, clash)}"
-    </p>
-  </div>
 }

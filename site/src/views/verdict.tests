@@ -3,6 +3,7 @@ import test_tabs { BrowserTab, css, open_blank_tab, open_tab, wait }
 import ../rules/examples { first_sent, sent_without, softcover }
 import ../rules/sample { first_plan }
 import ./helpers { clock_at, enter, gauges, open_with, send, whole_plan }
+import ../rules/plan
 
 with test_tabs
 
@@ -42,7 +43,7 @@ test "a plan that isn't ready is warned too, and has no more problems for it" {
 }
 
 test "a book with no sections is ready, with a warning of all its pages" {
-  tab = open_with(Plan { ..first_plan, sections: [] })
+  tab = open_with(plan.Plan { ..first_plan, sections: [] })
   expect tab.texts(css(".verdict .caution")) == ["160 pages will be printed blank"]
   expect tab.is_visible("Ready for the printer")
 }

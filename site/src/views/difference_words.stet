@@ -4,7 +4,7 @@ import ../rules/calendar { short_date }
 import ../rules/differences { Figure }
 import ../rules/money
 import ../rules/plan { Plan }
-import ./explanations { ink_words, section_of }
+import ./problem_words { ink_words, section_of }
 import ./sent_words
 import ./text_table { Row }
 import ./words

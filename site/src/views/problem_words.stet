@@ -1,4 +1,4 @@
-// Puts problems and decisions into words.
+// Puts into words whether a plan is ready, its problems, and the decisions behind them.
 import ../rules/calendar { short_date }
 import ../rules/changes { Decision }
 import ../rules/money
@@ -8,6 +8,17 @@ import ../rules/problems { Problem }
 import ../rules/signatures
 import ./names { Names }
 import ./words
+
+pub table Status | label: Str {
+  all_sent       | "Every page is sent"
+  ready          | "Ready for the printer"
+  not_ready      | "Not ready"
+}
+
+// A plan that's all sent is called that even if it's over budget, since it's too late to be ready.
+pub fn status(plan: Plan, is_ready: Bool) -> Status {
+  if plan.is_all_sent() { :all_sent } else if is_ready { :ready } else { :not_ready }
+}
 
 pub fn headline(plan: Plan, problem: Problem, names: Names) -> Text {
   excess = problem.excess
