@@ -2,10 +2,10 @@
 import ./bill
 import ./book { Book }
 import ./calendar { Day }
-import ./plan { Plan, Section, Sending }
+import ./plan { Plan, Sending }
 import ./printer { Binding, Paper }
 import ./problems { final_load }
-import ./signatures { fold, pages_before }
+import ./signatures { fold, pages_before, placed }
 
 // The things that are compared about the book as a whole.
 pub table Figure   | label: Str {
@@ -93,13 +93,6 @@ spec fn is_matched(one: Plan, other: Plan, id: Int) -> Bool {
       }
     }
   }
-}
-
-pub data Placed { section: Section, first_page: Int }
-
-pub fn placed(plan: Plan, id: Int) -> Placed? {
-  at = try plan.sections.find_where(section => section.id == id)
-  Placed { section: plan.sections[at], first_page: pages_before(plan, at) + 1 }
 }
 
 // The ids of the sections that differ, in the current order, and then those that she has dropped.

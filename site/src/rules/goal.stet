@@ -4,7 +4,6 @@ import ./changes { Change, Decision, Proposal, applied }
 import ./clashes
 import ./plan { Plan, Section }
 import ./problems { Problem, Rule }
-import ./revision { next_after }
 
 // All the changes that the planner would make on top of hers.
 pub type Fix = List<Change>
@@ -151,6 +150,6 @@ fn keeps_the_ends(before: [Section], after: [Section]) -> Bool {
 // Moving its new neighbor would take back a move of hers as surely as moving the section would.
 fn keeps_her_places(wanted: [Change], asked: Plan, fixed: Plan) -> Bool {
   wanted.all(
-    change => not (change is :move(id, _) and next_after(fixed, id) != next_after(asked, id))
+    change => not (change is :move(id, _) and fixed.next_after(id) != asked.next_after(id))
   )
 }

@@ -64,9 +64,19 @@ pub fn Plan.spine(self) -> Int { @signatures * @paper.thickness }
 
 pub fn Plan.budget_cents(self) -> Int { @budget * 100 }
 
-pub fn Plan.section(self, id: Int) -> Section? {
-  @sections.first_where(section => section.id == id)
+pub fn Plan.position_of(self, id: Int) -> Size? {
+  @sections.find_where(section => section.id == id)
 }
+
+pub fn Plan.section(self, id: Int) -> Section? { @sections[try @position_of(id)] }
+
+// This is for an id that came from this plan, as those in its problems do.
+pub fn Plan.known_section(self, id: Int) -> read Section {
+  @sections[@position_of(id) else panic("no section has this id")]
+}
+
+// The id of the section that follows this one, if any does.
+pub fn Plan.next_after(self, id: Int) -> Int? { @sections.get((try @position_of(id)) + 1)?.id }
 
 // A shipment is open until it has been sent.
 pub fn Plan.is_open(self, shipment: Shipment) -> Bool { Int(shipment) >= @sent.size }

@@ -52,7 +52,7 @@ pub fn realignments(base: Plan, plan: Plan, kept: [Decision]) -> List<Step> {
   page = clashes.first_change(base, plan) else return []
   (position, now_on) = match clashes.content(base, page) {
     some(sent) => {
-      at = plan.sections.find_where(section => section.id == sent.section_id) else return []
+      at = plan.position_of(sent.section_id) else return []
       (at, pages_before(plan, at) + sent.nth)
     }
     none => (plan.sections.size, plan.pages_used() + 1)

@@ -2,12 +2,6 @@
 import ./changes { Change }
 import ./plan { Plan, Section }
 
-// The id of the section that follows this one, if any does.
-pub fn next_after(plan: Plan, id: Int) -> Int? {
-  at = try plan.sections.find_where(section => section.id == id)
-  plan.sections.get(at + 1)?.id
-}
-
 // The fewest changes that put this version of a section in the plan, just ahead of `before`.
 pub fn changes_for(plan: Plan, section: Section, before: Int?) -> List<Change> {
   // The form changes only its own section.
@@ -24,6 +18,6 @@ pub fn changes_for(plan: Plan, section: Section, before: Int?) -> List<Change> {
     needed.push(:add(section))
   }
 
-  if before != next_after(plan, id) { needed.push(:move(id, before)) }
+  if before != plan.next_after(id) { needed.push(:move(id, before)) }
   needed
 }

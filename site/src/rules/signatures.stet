@@ -23,13 +23,17 @@ pub fn pages_before(plan: Plan, position: Size) -> Int {
   plan.sections[..position].sum(section => section.pages)
 }
 
-// The numbers of those of a section's pages that haven't gone to the printer.
-pub fn unsent_pages(plan: Plan, position: Size) -> List<Int> {
-  require position < plan.sections.size
+pub data Placed { section: Section, first_page: Int }
 
-  first = pages_before(plan, position) + 1
+pub fn placed(plan: Plan, id: Int) -> Placed? {
+  at = try plan.position_of(id)
+  Placed { section: plan.sections[at], first_page: pages_before(plan, at) + 1 }
+}
+
+// The numbers of those of a section's pages that haven't gone to the printer.
+pub fn unsent_pages(plan: Plan, found: Placed) -> List<Int> {
   List
-    .filled_by(plan.sections[position].pages, offset => first + offset)
+    .filled_by(found.section.pages, offset => found.first_page + offset)
     .filter(number => not plan.is_sent((number - 1) / signature_pages + 1))
 }
 

@@ -5,7 +5,7 @@ import ../rules/money
 import ../rules/plan { Plan }
 import ../rules/printer
 import ./names { Names }
-import ./problem_words { ink_words, name_of, section_of }
+import ./words
 
 // Gives one sentence for each change, in terms of the plan as the earlier ones leave it.
 pub fn describe_all(plan: Plan, changes: [Change], names: Names) -> List<Text> {
@@ -24,19 +24,16 @@ fn describe(plan: Plan, change: Change, names: Names) -> Text {
     }
     :budget(dollars) => "Change the budget from {money.dollars(plan.budget_cents())} to {money.dollars(dollars * 100)}"
     :add(section) => "Add {names.of(section)}, with {section.pages.with_noun("page", "pages")}"
-    :remove(id) => "Leave {name_of(plan, id, names)} out of the book"
-    :move(id, some(before)) =>
-      "Put {name_of(plan, id, names)} just before {name_of(plan, before, names)}"
-    :move(id, none) => "Put {name_of(plan, id, names)} last"
-    :rename(id, _) =>
-      "Rename {name_of(plan, id, names)} to {name_of(applied(plan, [change]), id, names)}"
+    :remove(id) => "Leave {names.of_id(plan, id)} out of the book"
+    :move(id, some(before)) => "Put {names.of_id(plan, id)} just before {names.of_id(plan, before)}"
+    :move(id, none) => "Put {names.of_id(plan, id)} last"
+    :rename(id, _) => "Rename {names.of_id(plan, id)} to {names.of_id(applied(plan, [change]), id)}"
     :resize(id, pages) => {
-      was = section_of(plan, id).pages
+      was = plan.known_section(id).pages
       verb = if pages < was { "Cut" } else { "Grow" }
-      "{verb} {name_of(plan, id, names)} from {was} to {pages.with_noun("page", "pages")}"
+      "{verb} {names.of_id(plan, id)} from {was} to {pages.with_noun("page", "pages")}"
     }
-    :ink(id, ink) => "Print {name_of(plan, id, names)} in {ink_words(ink)}"
-    :photos(id, when) =>
-      "Expect the photographs for {name_of(plan, id, names)} on {short_date(when)}"
+    :ink(id, ink) => "Print {names.of_id(plan, id)} in {words.ink(ink)}"
+    :photos(id, when) => "Expect the photographs for {names.of_id(plan, id)} on {short_date(when)}"
   }
 }

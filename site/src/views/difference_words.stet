@@ -4,7 +4,7 @@ import ../rules/calendar { short_date }
 import ../rules/differences { Figure }
 import ../rules/money
 import ../rules/plan { Plan }
-import ./problem_words { ink_words, section_of }
+import ../rules/signatures
 import ./sent_words
 import ./text_table { Row }
 import ./words
@@ -22,7 +22,7 @@ pub fn rows(pinned: Book, current: Book) -> List<Row> {
   })
 
   of_sections = differences.sections(pinned, current).map(id => {
-    name = current.section(id)?.name else section_of(pinned, id).name
+    name = current.section(id)?.name else pinned.known_section(id).name
     Row { id: "{id}", cells: [name, summary(pinned, id, name), summary(current, id, name)] }
   })
 
@@ -44,9 +44,9 @@ fn figure_words(plan: Plan, figure: Figure) -> Text {
 }
 
 fn summary(plan: Plan, id: Int, row_name: Str) -> Text {
-  found = differences.placed(plan, id) else return "Left out"
+  found = signatures.placed(plan, id) else return "Left out"
   section = found.section
   renamed = if section.name == row_name { Text("") } else { "As {section.name}, " }
   pages = words.page_range(found.first_page, section.pages)
-  "{renamed}{pages}, {ink_words(section.ink)}, {short_date(section.photos_on)}"
+  "{renamed}{pages}, {words.ink(section.ink)}, {short_date(section.photos_on)}"
 }

@@ -3,7 +3,6 @@ import ../rules/calendar
 import ../rules/examples { Edit, Stage, edited, under_way }
 import ../rules/plan { Section }
 import ../rules/sample { first_plan }
-import ../rules/signatures
 
 // A plain model: everything about the book as a whole, in words.
 fn facts(plan: Plan) -> List<(Text, Text)> {
@@ -38,7 +37,7 @@ fn section_facts(plan: Plan, subject: Section) -> Text {
     if section.id == subject.id {
       var parts: List<Text> = [
         words.page_range(page, section.pages),
-        ink_words(section.ink),
+        words.ink(section.ink),
         short_date(section.photos_on),
       ]
       if section.name != subject.name { parts.insert(0, "As {section.name}") }

@@ -27,6 +27,8 @@ pub fn Names.of(self, section: Section) -> Text {
   if @needs_number(entry) { "{section.name} {@number(entry)}" } else { section.name }
 }
 
+pub fn Names.of_id(self, plan: Plan, id: Int) -> Text { @of(plan.known_section(id)) }
+
 // A name that she typed as "Divider (2 of 3)" gets a number too, if another section reads that way.
 fn Names.needs_number(self, entry: Entry) -> Bool {
   alike = @entries.filter(other => other != entry and entry.key.starts_with(other.key))

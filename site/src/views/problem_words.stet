@@ -2,8 +2,8 @@
 import ../rules/calendar { short_date }
 import ../rules/changes { Decision }
 import ../rules/money
-import ../rules/plan { Plan, Section }
-import ../rules/printer { Ink }
+import ../rules/plan { Plan }
+import ../rules/printer
 import ../rules/problems { Problem }
 import ../rules/signatures
 import ./names { Names }
@@ -27,7 +27,7 @@ pub fn headline(plan: Plan, problem: Problem, names: Names) -> Text {
     :spine if plan.spine() > plan.binding.max_spine => "The book is too thick for its binding"
     :spine => "The book is too thin for its binding"
     :minimum_run => "The order is too small for its binding"
-    :deadline(id) => "{name_of(plan, id, names)} is {excess.with_noun("day", "days")} late"
+    :deadline(id) => "{names.of_id(plan, id)} is {excess.with_noun("day", "days")} late"
     :final_shipment =>
       "The final shipment has {excess.with_noun("signature", "signatures")} too many"
     :budget => "The cost is {money.dollars(excess)} over budget"
@@ -64,8 +64,9 @@ pub fn reason(plan: Plan, problem: Problem) -> Text {
 
 // Where part of a late section has gone, this names the rest.
 fn still_to_send(plan: Plan, id: Int) -> Text {
-  unsent = signatures.unsent_pages(plan, position_of(plan.sections, id))
-  if unsent.size == section_of(plan, id).pages { return "" }
+  late = signatures.placed(plan, id) else panic("no section has this id")
+  unsent = signatures.unsent_pages(plan, late)
+  if unsent.size == late.section.pages { return "" }
   " It's late because of {words.page_ranges(unsent)}, still to be sent."
 }
 
@@ -78,31 +79,12 @@ pub fn decided(plan: Plan, decision: Decision, names: Names) -> Text {
     :copies => "{plan.copies.with_commas()} copies"
     :delivery => "Week of {short_date(plan.delivery.monday)}"
     :budget => "{money.dollars(plan.budget_cents())} budget"
-    :inclusion(id) | :name(id) => name_of(plan, id, names)
-    :place(id) => "{name_of(plan, id, names)} on {place_of(plan, id)}"
+    :inclusion(id) | :name(id) => names.of_id(plan, id)
+    :place(id) => "{names.of_id(plan, id)} on {words.place_of(plan, id)}"
     :size(id) =>
-      "{name_of(plan, id, names)} at {section_of(plan, id).pages.with_noun("page", "pages")}"
-    :ink(id) => "{name_of(plan, id, names)} in {ink_words(section_of(plan, id).ink)}"
+      "{names.of_id(plan, id)} at {plan.known_section(id).pages.with_noun("page", "pages")}"
+    :ink(id) => "{names.of_id(plan, id)} in {words.ink(plan.known_section(id).ink)}"
     :photos(id) =>
-      "{name_of(plan, id, names)} photographed {short_date(section_of(plan, id).photos_on)}"
+      "{names.of_id(plan, id)} photographed {short_date(plan.known_section(id).photos_on)}"
   }
 }
-
-pub fn ink_words(ink: Ink) -> Text { ink.label.lower_ascii() }
-
-pub fn place_of(plan: Plan, id: Int) -> Text {
-  words.page_range(
-    signatures.pages_before(plan, position_of(plan.sections, id)) + 1,
-    section_of(plan, id).pages,
-  )
-}
-
-fn position_of(sections: [Section], id: Int) -> Size {
-  sections.find_where(section => section.id == id) else panic("no section has this id")
-}
-
-pub fn section_of(plan: Plan, id: Int) -> read Section {
-  plan.sections[position_of(plan.sections, id)]
-}
-
-pub fn name_of(plan: Plan, id: Int, names: Names) -> Text { names.of(section_of(plan, id)) }

@@ -99,7 +99,7 @@ fn is_in(plan: Plan, place: Place) -> Bool {
 
 // A new section goes ahead of the last one, which is usually the index.
 fn first_place(plan: Plan, id: Int) -> Int? {
-  if plan.section(id) is none { plan.sections.last()?.id } else { revision.next_after(plan, id) }
+  if plan.section(id) is none { plan.sections.last()?.id } else { plan.next_after(id) }
 }
 
 fn forecast(plan: Plan, section: Section) -> Text {

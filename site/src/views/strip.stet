@@ -5,7 +5,7 @@ import ../rules/runs
 import ../rules/signatures
 import ./marks
 import ./names { Names }
-import ./problem_words { place_of }
+import ./words
 
 // Sections that share a name are numbered only if it's given `names`, as it is in a dialog.
 pub view Strip(plan: Plan, names: read Names? = none) {
@@ -49,5 +49,5 @@ fn called(section: Section, names: read Names?) -> Text { names?.of(section) els
 // Only a pointer can reach the slivers' own tips, so the keyboard gets them all in one.
 fn contents(plan: Plan, names: read Names?) -> Text {
   if plan.sections.is_empty() { return "The book is blank." }
-  plan.sections.map(section => "{called(section, names)} {place_of(plan, section.id)}").join(", ")
+  plan.sections.map(section => "{called(section, names)} {words.place_of(plan, section.id)}").join(", ")
 }

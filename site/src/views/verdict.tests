@@ -1,9 +1,9 @@
 import json
 import test_tabs { BrowserTab, css, open_blank_tab, open_tab, wait }
 import ../rules/examples { first_sent, sent_without, softcover }
+import ../rules/plan
 import ../rules/sample { first_plan }
 import ./helpers { clock_at, enter, gauges, open_with, send, whole_plan }
-import ../rules/plan
 
 with test_tabs
 

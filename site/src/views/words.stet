@@ -1,5 +1,8 @@
 // Small phrases that several views use.
 import unicode
+import ../rules/plan { Plan }
+import ../rules/printer { Ink }
+import ../rules/signatures
 
 // Gives "a", "a and b" or "a, b and c".
 pub fn listed(items: [Text]) -> Text {
@@ -11,6 +14,12 @@ pub fn page_range(first: Int, count: Int) -> Text {
   if count == 1 { "p. {first}" } else { "pp. {first}–{first + count - 1}" }
 }
 
+// The pages that one of the plan's sections is on.
+pub fn place_of(plan: Plan, id: Int) -> Text {
+  found = signatures.placed(plan, id) else panic("no section has this id")
+  page_range(found.first_page, found.section.pages)
+}
+
 // Gives "p. 64 and pp. 81–89", for page numbers that are in order.
 pub fn page_ranges(numbers: [Int]) -> Text {
   firsts = numbers.filter(number => not numbers.has(number - 1))
@@ -20,6 +29,8 @@ pub fn page_ranges(numbers: [Int]) -> Text {
 
 // A browser shows a run of spaces as one, and none at either end.
 pub fn as_shown(typed: Str) -> Text { unicode.words(typed).map(word => Text(word)).join(" ") }
+
+pub fn ink(kind: Ink) -> Text { kind.label.lower_ascii() }
 
 pub fn tenths(count: Int) -> Text { "{count / 10}.{count % 10}" }
 
