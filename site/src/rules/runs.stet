@@ -7,8 +7,6 @@ import ./signatures { Page, Signature }
 // Neighboring pages of one signature that belong to the same section, or to none.
 pub data Run { key first_page: Int, section: Section?, pages: List<Page>, is_sent: Bool }
 
-pub fn Run.name(self) -> Text { @section?.name else "Autographs" }
-
 pub fn Run.is_late(self, plan: Plan) -> Bool {
   not @is_sent and not signatures.can_meet(plan, @pages, :final)
 }

@@ -4,8 +4,8 @@ import ./printer { Shipment }
 import ./signatures { Signature, fold }
 
 // The signatures that are promised for a shipment, or went in it.
-pub fn load(plan: Plan, shipment: Shipment) -> List<Signature> {
-  fold(plan).filter(signature => signature.shipment == shipment)
+pub fn load(folded: [Signature], shipment: Shipment) -> List<Signature> {
+  folded.filter(signature => signature.shipment == shipment)
 }
 
 pub fn sent_numbers(plan: Plan) -> List<Int> {
@@ -26,7 +26,7 @@ pub type Holdup = left_behind(List<Int>) | late(List<Int>) | too_many(Int)
 // What stops the next shipment from going without the `unfinished` signatures.
 pub fn holdups(plan: Plan, unfinished: [Int]) -> List<Holdup> {
   if plan.next_shipment() != :final { return [] }
-  waiting = load(plan, :final)
+  waiting = load(fold(plan), :final)
   left_behind = numbers(waiting).filter(number => unfinished.has(number))
   late = numbers(waiting.filter(signature => signature.is_late))
 
@@ -67,7 +67,7 @@ pub fn after_sending(plan: Plan, unfinished: [Int]) -> Plan? {
 
   shipment = try plan.next_shipment()
   if not holdups(plan, unfinished).is_empty() { return none }
-  going = numbers(load(plan, shipment)).filter(number => not unfinished.has(number))
+  going = numbers(load(fold(plan), shipment)).filter(number => not unfinished.has(number))
   Plan { ..plan, sent: plan.sent + [Sending { on: plan.deadline(shipment), signatures: going }] }
 }
 

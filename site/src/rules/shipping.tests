@@ -9,7 +9,7 @@ import ./problems { Problem }
 import ./sample { first_plan }
 
 fn loads(plan: Plan) -> List<List<Int>> {
-  Shipment.all.map(shipment => numbers(load(plan, shipment)))
+  Shipment.all.map(shipment => numbers(load(fold(plan), shipment)))
 }
 
 fn dates(plan: Plan) -> Text {

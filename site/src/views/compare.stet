@@ -10,7 +10,7 @@ import ../rules/plan { Plan }
 import ./controls { GoBackButton, SetPinButton }
 import ./difference_words
 import ./explanation { ClashExplanation }
-import ./names { Names }
+import ./names { Names, unnumbered }
 import ./outlook { Outlook }
 import ./strip { Strip }
 import ./text_table { TextTable }
@@ -80,7 +80,7 @@ view SideBySide(pinned: Book, current: Book) {
 view Overview(title: Str, plan: Plan, children: view()) {
   <div>
     <header><h3>"{title}, {money.dollars(bill.cost_of(plan))}"</h3>children()</header>
-    <Strip plan={plan}/>
+    <Strip plan={plan} names={unnumbered}/>
     <Outlook plan={plan} names={Names(plan)}/>
   </div>
 }

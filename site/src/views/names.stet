@@ -1,14 +1,19 @@
-// Tells apart sections that share a name, as in "Divider (2 of 3)". A dialog is about several
-// plans, which may order them differently, so it makes one Names and calls every section by that.
+// What the page calls a section, such as "Divider (2 of 3)" for one that shares its name. A dialog
+// is about several plans, which may order them differently, so it makes one Names and calls every
+// section by that.
 import unicode
 import ../rules/changes { Change, applied }
 import ../rules/plan { Plan, Section }
+import ../rules/runs { Run }
 import ./words
 
 // A section that she's renaming has an entry for each of its names.
 data Entry { id: Int, key: Text }
 
 pub type Names { entries: List<Entry> }
+
+// This numbers nothing, which suits a drawing where namesakes are told apart by their places.
+pub const unnumbered = Names { entries: [] }
 
 // Namesakes are numbered in the plan's order. One that the `wanted` changes add or rename comes
 // after them.
@@ -23,11 +28,16 @@ fn entry_for(section: Section) -> Entry {
 }
 
 pub fn Names.of(self, section: Section) -> Text {
+  if @entries.is_empty() { return section.name }
   entry = entry_for(section)
   if @needs_number(entry) { "{section.name} {@number(entry)}" } else { section.name }
 }
 
 pub fn Names.of_id(self, plan: Plan, id: Int) -> Text { @of(plan.known_section(id)) }
+
+pub fn Names.of_run(self, run: Run) -> Text {
+  if run.section is some(section) { @of(section) } else { "Autographs" }
+}
 
 // A name that she typed as "Divider (2 of 3)" gets a number too, if another section reads that way.
 fn Names.needs_number(self, entry: Entry) -> Bool {

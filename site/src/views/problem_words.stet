@@ -5,6 +5,7 @@ import ../rules/money
 import ../rules/plan { Plan }
 import ../rules/printer
 import ../rules/problems { Problem }
+import ../rules/shipping
 import ../rules/signatures
 import ./names { Names }
 import ./words
@@ -53,7 +54,7 @@ pub fn reason(plan: Plan, problem: Problem) -> Text {
       "Its photographs must exist by {short_date(due - printer.layout_days)} to be laid out for the final deadline, {short_date(due)}.{still_to_send(plan, id)}"
     }
     :final_shipment => {
-      waiting = signatures.fold(plan).filter(signature => signature.shipment == :final)
+      waiting = shipping.load(signatures.fold(plan), :final)
       numbers = words.listed(waiting.map(signature => "{signature.number}"))
       closed = if plan.is_open(:third) { "" } else { " Every earlier shipment has been sent." }
       "Signatures {numbers} wait for it, and a {binding.name} book may send only {binding.final_room}.{closed}"

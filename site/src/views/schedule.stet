@@ -49,7 +49,7 @@ fn why_it_stays_closed(plan: Plan) -> Text? {
 }
 
 view ShipmentCard(shipment: Shipment, may_reopen: Bool) {
-  carried = desk.folded.filter(signature => signature.shipment == shipment)
+  carried = shipping.load(desk.folded, shipment)
   room = desk.plan.binding.final_room
   is_sent = not desk.plan.is_open(shipment)
   date = short_date(desk.plan.deadline(shipment))

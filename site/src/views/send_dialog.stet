@@ -14,7 +14,7 @@ import ./words
 
 pub view SendDialog(plan: Plan, shipment: Shipment) {
   var unfinished: List<Int> = []
-  live load = shipping.load(plan, shipment)
+  live load = shipping.load(signatures.fold(plan), shipment)
   live names = Names(plan)
   live holdups = shipping.holdups(plan, @unfinished)
 
@@ -75,8 +75,7 @@ pub view SendDialog(plan: Plan, shipment: Shipment) {
 }
 
 fn contents(plan: Plan, signature: Signature, names: Names) -> Text {
-  held = runs.within(plan, signature)
-    .map(run => run.section.map(section => names.of(section)) else run.name())
+  held = runs.within(plan, signature).map(run => names.of_run(run))
   "{words.page_range(signature.pages[0].number, signature.pages.size)}: {words.listed(held)}"
 }
 

@@ -8,6 +8,7 @@ import ../rules/printer { signature_pages }
 import ../rules/runs { Run }
 import ../rules/signatures { Signature }
 import ./marks { InkMark }
+import ./names { unnumbered }
 import ./spotlight
 import ./words
 
@@ -63,7 +64,7 @@ view SignatureRow(plan: Plan, signature: Signature) {
 fn why(plan: Plan, signature: Signature) -> Text {
   var notes = List<Text>()
   holding = runs.holding_back(plan, signature)
-    .map(run => "{run.pages.size.with_noun("page", "pages")} of {run.name()}")
+    .map(run => "{run.pages.size.with_noun("page", "pages")} of {unnumbered.of_run(run)}")
   if not holding.is_empty() { notes.push("Waits for {words.listed(holding)}") }
 
   unused = runs.unused_color(signature)
@@ -96,7 +97,7 @@ view PageRun(plan: Plan, run: Run) {
 
 // The pictures on a page are only decoration, and take turns among four layouts.
 view Leaves(run: Run) {
-  if has_room_for_name(run) { <span class="run-name">{run.name()}</span> }
+  if has_room_for_name(run) { <span class="run-name">{unnumbered.of_run(run)}</span> }
   for page in run.pages {
     <span class="page layout-{(page.number * 7 / 3) % 4}" class.left={page.number % 2 == 0}>
       "{page.number}"
@@ -109,7 +110,7 @@ const letters_a_page = 3
 
 // Whether the name fits over the run's pages in two lines, with no word broken.
 fn has_room_for_name(run: Run) -> Bool {
-  (name, room) = (run.name(), letters_a_page * run.pages.size)
+  (name, room) = (unnumbered.of_run(run), letters_a_page * run.pages.size)
   name.char_count() <= 2 * room and name.split(' ').list().all(word => word.char_count() <= room)
 }
 
@@ -119,7 +120,7 @@ fn first_column(run: Run) -> Int { (run.first_page - 1) % signature_pages + 1 }
 view Callout(plan: Plan, run: Run) {
   first = first_column(run)
   past_last = first + run.pages.size
-  width = (run.name().char_count() + 2).ceil_div(letters_a_page)
+  width = (unnumbered.of_run(run).char_count() + 2).ceil_div(letters_a_page)
   spreads_left = first > signature_pages / 2
   (from, to) = if spreads_left {
     (max(1, past_last - width), past_last)
@@ -134,6 +135,6 @@ view Callout(plan: Plan, run: Run) {
     class.overdue={run.is_late(plan)}
     style.grid-column="{from} / {to}"
   >
-    {run.name()}
+    {unnumbered.of_run(run)}
   </span>
 }

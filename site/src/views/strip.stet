@@ -1,14 +1,13 @@
 // The whole book in one line: a sliver for each page, over each signature's deadline.
 import ../rules/calendar { short_date }
-import ../rules/plan { Plan, Section }
+import ../rules/plan { Plan }
 import ../rules/runs
 import ../rules/signatures
 import ./marks
 import ./names { Names }
 import ./words
 
-// Sections that share a name are numbered only if it's given `names`, as it is in a dialog.
-pub view Strip(plan: Plan, names: read Names? = none) {
+pub view Strip(plan: Plan, names: Names) {
   <ol
     class="strip"
     aria-label="Each signature's deadline"
@@ -28,7 +27,7 @@ pub view Strip(plan: Plan, names: read Names? = none) {
               class.blank={run.section is none}
               style.flex-grow="{run.pages.size}"
               style.--hue="{run.section.map(marks.hue) else 0}"
-              data-tip={run.section.map(section => called(section, names)) else run.name()}
+              data-tip={names.of_run(run)}
             ></span>
           }
         </div>
@@ -44,10 +43,8 @@ pub view Strip(plan: Plan, names: read Names? = none) {
   </ol>
 }
 
-fn called(section: Section, names: read Names?) -> Text { names?.of(section) else section.name }
-
 // Only a pointer can reach the slivers' own tips, so the keyboard gets them all in one.
-fn contents(plan: Plan, names: read Names?) -> Text {
+fn contents(plan: Plan, names: Names) -> Text {
   if plan.sections.is_empty() { return "The book is blank." }
-  plan.sections.map(section => "{called(section, names)} {words.place_of(plan, section.id)}").join(", ")
+  plan.sections.map(section => "{names.of(section)} {words.place_of(plan, section.id)}").join(", ")
 }
