@@ -3,6 +3,7 @@ import icons { Icon }
 import widgets/toasts
 import widgets/tooltips
 import ./desk
+import ./dialogs
 import ./pin
 import ./rules/editor { Editor }
 import ./rules/plan_file
@@ -107,13 +108,13 @@ view Page() {
       <Workspace/>
       <Sections/>
     </main>
-    if desk.editing is some(section) {
+    if dialogs.form_for is some(section) {
       <SectionForm key={section.id} plan={desk.plan} section={section}/>
     }
-    if desk.is_sending and desk.plan.next_shipment() is some(shipment) {
+    if dialogs.is_send_list_open and desk.plan.next_shipment() is some(shipment) {
       <SendDialog plan={desk.plan} shipment={shipment}/>
     }
-    if desk.asking is some(goal) { <FixDialog goal={goal}/> }
+    if dialogs.fixes_for is some(goal) { <FixDialog goal={goal}/> }
     <toasts.ToastList/>
     <tooltips.Tooltips/>
   </UndoKeys>

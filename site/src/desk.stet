@@ -1,6 +1,7 @@
-// The page's state. Views read it, and change it only through the functions here.
+// Her plan and its history. Views read them, and change them only through the functions here.
 import storage
 import widgets/toasts
+import ./dialogs
 import ./history
 import ./pin
 import ./rules/bill
@@ -38,29 +39,6 @@ pub live is_example = @plan == example
 pub live can_undo = @editor.can_undo()
 pub live can_redo = @editor.can_redo()
 
-// What she's being offered fixes for, if anything.
-pub var asking: Goal? = none
-
-// The section whose form is open. The form stays open under any fixes that it leads to.
-pub var editing: Section? = none
-
-pub fn open_form(section: Section) { @editing = section }
-
-pub fn open_blank_form() {
-  // Starting at random also avoids ids that can't be seen from here, as in another tab's old pin.
-  first_try = Random.below(1_000_000_000)
-  id = @editor.unused_id(example.sections + (pin.pinned?.sections else []), first_try: first_try)
-  photos_on = calendar.day("2027-02-01")
-  @editing = Section { id, name: "Untitled", pages: 4, ink: :color, photos_on }
-}
-
-pub fn close_form() { @editing = none }
-
-// Whether she's being asked which of the next shipment's signatures were finished.
-pub var is_sending = false
-
-pub fn set_sending(is_on: Bool) { @is_sending = is_on }
-
 // A tab that the browser has frozen doesn't hear what the others save. If this one has missed a
 // change, it catches up, tells her and returns false, since she was looking at an older plan.
 // The history counts too, since the missed changes may have ended where they began.
@@ -73,32 +51,36 @@ pub fn check_up_to_date() -> Bool {
   false
 }
 
+// What the form for a new section starts with. It isn't in the plan until she saves it.
+pub fn new_section() -> Section {
+  // Starting at random also avoids ids that can't be seen from here, as in another tab's old pin.
+  first_try = Random.below(1_000_000_000)
+  id = @editor.unused_id(example.sections + (pin.pinned?.sections else []), first_try: first_try)
+  Section { id, name: "Untitled", pages: 4, ink: :color, photos_on: calendar.day("2027-02-01") }
+}
+
 // Makes the changes that she asked for, or else shows her what blocks them.
 pub fn choose(wanted: [Change]) {
   // No fix comes along with her choice unless she accepts it.
   claim before accept(proposal) { proposal.changes == wanted }
 
   goal = Goal.choosing(@plan, wanted)
-  if goal.is_blocked() { ask(goal) } else { accept(goal.proposal_as_asked()) }
+  if goal.is_blocked() { dialogs.open_fixes(goal) } else { accept(goal.proposal_as_asked()) }
 }
-
-pub fn ask(goal: Goal) { @asking = goal }
-
-pub fn dismiss() { @asking = none }
 
 pub fn accept(proposal: Proposal) {
   // Just what she approved is made, as the one step that an undo reverses.
   claim before Editor.accept(_, made) { made == proposal }
   claim Editor.accept.calls.size == 1
 
-  (@asking, @editing) = (none, none)
+  dialogs.close_for_accepted_change()
   if @editor.accept(proposal) { save() } else { say_it_is_stale() }
 }
 
 pub fn send(shown: Plan, unfinished: [Int]) {
   claim Editor.send.calls.size == 1
 
-  @is_sending = false
+  dialogs.close_send_list()
   if @editor.send(shown, unfinished) { save() } else { say_it_is_stale() }
 }
 
@@ -133,8 +115,7 @@ pub fn open_file(name: Str, text: Str?) {
     text else return refuse(name, "It couldn't be read as a plan."),
   ) {
     :opened => {
-      // Anything that she began while a slow file was being read is about the older plan.
-      (@asking, @editing, @is_sending) = (none, none, false)
+      dialogs.close_for_opened_file()
       save()
       toasts.show("Opened {name}. Undo brings back the plan that you had.")
     }
@@ -185,24 +166,9 @@ fn follow_history() {
   if saved_history() is some(theirs) and theirs != @editor.as_saved() { @editor = theirs }
 }
 
-// This tab's history and offers are about an older plan, and would erase the other's work. So would
-// the form, but only if its own section has changed.
+// This tab's history is about an older plan, and an undo from it would erase the other's work.
 fn follow_other_tab() {
   older = copy @plan
   @editor = load()
-  @asking = none
-  if @is_sending and @plan != older {
-    toasts.show(
-      "Another tab has changed the plan, so nothing was sent from this one.",
-      kind: :warning,
-      duration: 0s,
-    )
-    @is_sending = false
-  }
-
-  if @editing is some(section) and @plan.section(section.id) != older.section(section.id) {
-    notice = "Another tab has changed {section.name}, so its form was closed."
-    toasts.show(notice, kind: :warning, duration: 0s)
-    close_form()
-  }
+  dialogs.close_for_other_tab(older, @plan)
 }

@@ -1,6 +1,6 @@
 // Says why a choice is blocked, and offers fixes. Nothing changes until she accepts one.
 import widgets/dialog
-import ../desk
+import ../dialogs
 import ../rules/bill
 import ../rules/book { may_become }
 import ../rules/clashes
@@ -21,7 +21,7 @@ pub view FixDialog(goal: Goal) {
   live names = Names(goal.base, wanted: goal.wanted)
   live is_choice = not goal.wanted.is_empty()
 
-  <dialog.AlertDialog class="fixes" aria-labelledby="fixes-title" on.close={desk.dismiss()}>
+  <dialog.AlertDialog class="fixes" aria-labelledby="fixes-title" on.close={dialogs.close_fixes()}>
     <h2 id="fixes-title" tabindex="-1" autofocus>
       if @is_choice { "That choice is blocked" } else { "What's in the way" }
     </h2>
@@ -58,7 +58,7 @@ pub view FixDialog(goal: Goal) {
       if @is_choice and may_become(goal.base, @asked) {
         <AcceptButton proposal={goal.proposal_as_asked()}>"Choose it anyway"</AcceptButton>
       }
-      <button on.click={desk.dismiss()}>"Keep my plan"</button>
+      <button on.click={dialogs.close_fixes()}>"Keep my plan"</button>
     </footer>
   </dialog.AlertDialog>
 }

@@ -1,5 +1,6 @@
 // What she promises for each shipment, and how the school year falls against those dates.
 import ../desk
+import ../dialogs
 import ../rules/calendar { Day, short_date }
 import ../rules/plan { Plan }
 import ../rules/printer { Shipment }
@@ -72,7 +73,7 @@ view ShipmentCard(shipment: Shipment, may_reopen: Bool) {
     </small>
     <div class="action">
       if desk.plan.next_shipment() == shipment {
-        <button class="small primary" on.click={desk.set_sending(true)}>"Send"</button>
+        <button class="small primary" on.click={dialogs.open_send_list()}>"Send"</button>
       } else if desk.plan.last_sent() == shipment {
         <ReopenButton class="small" disabled={not may_reopen}>"Reopen"</ReopenButton>
       }

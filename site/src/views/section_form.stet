@@ -1,7 +1,7 @@
 // The form for a new section, or for one that's already in the book.
 import time
 import widgets/dialog
-import ../desk
+import ../dialogs
 import ../rules/calendar { Day, short_date }
 import ../rules/changes { Change }
 import ../rules/plan { Name, Pages, Plan, Section, is_good_name, max_name_length }
@@ -56,7 +56,7 @@ pub view SectionForm(plan: Plan, section: Section) {
     @mistake = if @entry is :lacking(why) { why } else { none }
   }
 
-  <dialog.AlertDialog aria-labelledby="form-title" on.close={desk.close_form()}>
+  <dialog.AlertDialog aria-labelledby="form-title" on.close={dialogs.close_form()}>
     <h2 id="form-title">{@title}</h2>
     <ChoiceForm wanted={@wanted} on.submit={point_out_mistake()}>
       <label>"Name" <input maxlength={max_name_length} autofocus value={edit @name}/></label>
@@ -86,7 +86,7 @@ pub view SectionForm(plan: Plan, section: Section) {
             "Remove"
           </ChoiceButton>
         }
-        <button type="button" class="end" on.click={desk.close_form()}>"Cancel"</button>
+        <button type="button" class="end" on.click={dialogs.close_form()}>"Cancel"</button>
         <button class="primary">"Save"</button>
       </footer>
     </ChoiceForm>

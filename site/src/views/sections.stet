@@ -1,6 +1,7 @@
 // The list of sections, to size, color and put in order.
 import icons { Icon }
 import ../desk
+import ../dialogs
 import ../rules/calendar { short_date }
 import ../rules/changes { Change }
 import ../rules/plan { Pages, Plan, Section }
@@ -16,7 +17,7 @@ pub view Sections() {
     <header>
       <h2 id="sections-title" class="panel-title">"Sections"</h2>
       if desk.plan.sections.size < printer.max_sections {
-        <button class="small" on.click={desk.open_blank_form()}>
+        <button class="small" on.click={dialogs.open_form(desk.new_section())}>
           <Icon name={icons.plus}/>"Add section"
         </button>
       } else {
@@ -48,7 +49,7 @@ view SectionRow(plan: Plan, section: Section) {
     on.pointerleave={spotlight.aim(none)}
   >
     <span class="swatch" class.color={@is_color} style.--hue="{marks.hue(section)}"></span>
-    <button class="plain title" aria-label="Edit {section.name}" on.click={desk.open_form(section)}>
+    <button class="plain title" aria-label="Edit {section.name}" on.click={dialogs.open_form(section)}>
       <b>{section.name}</b>
       <PhotoDate plan={plan} section={section}/>
     </button>

@@ -1,6 +1,6 @@
 // Asks which of a shipment's signatures were finished. Nothing is sent until she confirms.
 import widgets/dialog
-import ../desk
+import ../dialogs
 import ../rules/calendar { short_date }
 import ../rules/plan { Plan }
 import ../rules/printer { Shipment }
@@ -29,7 +29,7 @@ pub view SendDialog(plan: Plan, shipment: Shipment) {
   <dialog.AlertDialog
     class="sending"
     aria-labelledby="send-title"
-    on.close={desk.set_sending(false)}
+    on.close={dialogs.close_send_list()}
   >
     <h2 id="send-title">
       "Send the {shipment.name} shipment, {short_date(plan.deadline(shipment))}"
@@ -61,7 +61,7 @@ pub view SendDialog(plan: Plan, shipment: Shipment) {
       <p class="alert danger" role="alert">{why_not(plan, holdup)}</p>
     }
     <footer>
-      <button on.click={desk.set_sending(false)}>"Cancel"</button>
+      <button on.click={dialogs.close_send_list()}>"Cancel"</button>
       <SendButton
         class="primary"
         disabled={not @holdups.is_empty()}

@@ -1,5 +1,6 @@
 // The map: a row of spreads for each signature, with its deadline, ink and cost.
 import ../desk
+import ../dialogs
 import ../rules/bill
 import ../rules/calendar { short_date }
 import ../rules/money
@@ -85,7 +86,7 @@ view PageRun(plan: Plan, run: Run) {
       style.--hue="{marks.hue(section)}"
       data-tip="{section.name}: photographs on {short_date(section.photos_on)}"
       aria-label="{section.name}, {words.page_range(run.first_page, run.pages.size)}"
-      on.click={desk.open_form(section)}
+      on.click={dialogs.open_form(section)}
     >
       <Leaves run={run}/>
     </button>

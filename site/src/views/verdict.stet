@@ -1,6 +1,7 @@
 // Says whether the plan is ready, how near it is to each limit, and what's in its way or wasted.
 import icons { Icon }
 import ../desk
+import ../dialogs
 import ../rules/calendar { short_date }
 import ../rules/goal { Goal }
 import ../rules/money
@@ -26,7 +27,7 @@ pub view Verdict() {
         }
       </h2>
       if not desk.is_ready {
-        <button class="primary" on.click={desk.ask(Goal { base: desk.plan })}>
+        <button class="primary" on.click={dialogs.open_fixes(Goal { base: desk.plan })}>
           <Icon name={icons.wand_sparkles}/>"Make it ready…"
         </button>
       }
@@ -48,7 +49,7 @@ pub view Verdict() {
         <button
           class="small"
           aria-label="Fix: {problem_words.headline(desk.plan, problem, @names)}"
-          on.click={desk.ask(Goal.mending(desk.plan, problem.rule))}
+          on.click={dialogs.open_fixes(Goal.mending(desk.plan, problem.rule))}
         >
           "Fix…"
         </button>
