@@ -16,12 +16,12 @@ import ./rules/problems
 import ./rules/sample
 import ./rules/signatures
 
+part other_tabs
+
 const example: Book = sample.first_plan
 
 live saved =
   storage.slot("plan", example, from_text: read_book, on.outside_change: follow_other_tab())
-
-live history_watch = storage.watch(history.storage_key, on.outside_change: follow_history())
 
 var editor = load()
 
@@ -38,18 +38,6 @@ pub live is_save_unreadable = @saved.is_unreadable
 pub live is_example = @plan == example
 pub live can_undo = @editor.can_undo()
 pub live can_redo = @editor.can_redo()
-
-// A tab that the browser has frozen doesn't hear what the others save. If this one has missed a
-// change, it catches up, tells her and returns false, since she was looking at an older plan.
-// The history counts too, since the missed changes may have ended where they began.
-pub fn check_up_to_date() -> Bool {
-  seen = @editor.as_saved()
-  @saved.read_again()
-  follow_history()
-  if @editor.as_saved() == seen { return true }
-  toasts.show("Another tab has changed the plan, so nothing was done.", kind: :warning)
-  false
-}
 
 // What the form for a new section starts with. It isn't in the plan until she saves it.
 pub fn new_section() -> Section {
@@ -158,17 +146,4 @@ fn save() {
   history.erase()
   @saved.set(@editor.plan)
   if not @saved.has_failed { history.write(@editor) }
-}
-
-// Another tab's history may arrive after its plan. If it's just this tab's own, as it was saved,
-// the older steps that weren't saved are kept.
-fn follow_history() {
-  if saved_history() is some(theirs) and theirs != @editor.as_saved() { @editor = theirs }
-}
-
-// This tab's history is about an older plan, and an undo from it would erase the other's work.
-fn follow_other_tab() {
-  older = copy @plan
-  @editor = load()
-  dialogs.close_for_other_tab(older, @plan)
 }
