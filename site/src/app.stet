@@ -80,6 +80,8 @@ claim never uses Storage.set except [desk.save, pin.set]
 claim before desk.save() { desk.check_up_to_date returned true }
 
 view Page() {
+  // These two styles are 0 unless steady.stet needs blank room, below the page or above <main>, to
+  // scroll a section's button back under her finger.
   <UndoKeys class="planner" style.min-height="{steady.least_height}px">
     <header class="masthead">
       <div class="title-bar">

@@ -49,7 +49,11 @@ view SectionRow(plan: Plan, section: Section) {
     on.pointerleave={spotlight.aim(none)}
   >
     <span class="swatch" class.color={@is_color} style.--hue="{marks.hue(section)}"></span>
-    <button class="plain title" aria-label="Edit {section.name}" on.click={dialogs.open_form(section)}>
+    <button
+      class="plain title"
+      aria-label="Edit {section.name}"
+      on.click={dialogs.open_form(section)}
+    >
       <b>{section.name}</b>
       <PhotoDate plan={plan} section={section}/>
     </button>

@@ -17,7 +17,8 @@ pub action hold_for_press() {
   while button.matches(":active") { _ = await Window.next_frame() }
 }
 
-// Where the page can't scroll far enough, it's stretched until the plan next changes.
+// Where the page can't scroll far enough, it's stretched until the plan next changes. These are in
+// pixels, and app.stet applies them.
 pub var room_above = 0.0
 pub var least_height = 0.0
 
@@ -28,6 +29,9 @@ pub action keep_in_place(click: EventHandle) {
 
   button = browser.event_of(click)?.target?.as<browser.Element>()?.closest("button") else return
   top = top_of(button)
+
+  // If this press also confirmed an entry, its panel is still being held, and would jump when that
+  // ends. So the hold ends now that `top` is measured, and the scroll makes up for both moves.
   hold_for_press.stop()
   (@room_above, @least_height) = (0.0, 0.0)
   await next_draw()
