@@ -2,7 +2,9 @@ import json
 import random
 import test_tabs { BrowserTab, css, open_tab }
 import ./rules/plan { Plan }
-import ./views/helpers { enter, gauges, open_with, whole_plan, with_section_ids }
+import ./views/helpers {
+  enter, gauges, open_with, saved_plan, store_pin, store_plan, whole_plan, with_section_ids,
+}
 
 with test_tabs
 
@@ -76,7 +78,6 @@ test "a spoiled history is dropped, and the plan still opens" {
   set_time_limit(120s)
   tab = open_tab("/")
   for step in ["Softcover", "70 lb matte", "Undo"] { tab.click(step) }
-  softcover = tab.stored(:local, "plan")
   sound = tab.stored(:local, "history") else panic("no history was saved")
   spoiled: List<Text> = [
     "junk",
@@ -90,13 +91,13 @@ test "a spoiled history is dropped, and the plan still opens" {
     tab.store(:local, "history", text)
     tab.reload()
     expect gauges(tab)[2] == "$15,220 of $19,500" and has_no_history(tab)
-    expect tab.stored(:local, "plan") == softcover and tab.count(css(".alert")) == 0
+    expect saved_plan(tab) == softcover_plan and tab.count(css(".alert")) == 0
   }
 
   tab.click("176 pages")
   tab.reload()
   tab.click("Undo")
-  expect tab.stored(:local, "plan") == softcover and tab.is_disabled("Undo")
+  expect saved_plan(tab) == softcover_plan and tab.is_disabled("Undo")
 }
 
 test "no history belongs to a saved plan that's missing or unreadable" {
@@ -216,7 +217,7 @@ test "another tab's plan and history may arrive in either order" {
   ]
   for (key, text) in each(writes, writes.reversed()) { tab.store(:local, key, text) }
   tab.click("Undo")
-  expect tab.stored(:local, "plan") == json.encode(softcover_plan)
+  expect saved_plan(tab) == softcover_plan
 }
 
 test "a tab that slept catches up on the history, even if the plan has ended where it began" {
@@ -225,15 +226,15 @@ test "a tab that slept catches up on the history, even if the plan has ended whe
   (latest, previous): (Book, Book) =
     each((longer_run, softcover_plan), (softcover_plan, longer_run))
   theirs = editor_after([softcover_plan, previous, latest])
-  tab.store(:local, "plan", json.encode(latest), is_heard: false)
+  store_plan(tab, latest, is_heard: false)
   tab.store(:local, "history", theirs.history_text(), is_heard: false)
 
   tab.click(each("Undo", "70 lb matte"))
   expect tab.is_visible("Another tab has changed the plan, so nothing was done.")
-  expect tab.stored(:local, "plan") == json.encode(latest)
+  expect saved_plan(tab) == latest
   expect tab.stored(:local, "history") == theirs.history_text()
   tab.click("Undo")
-  expect tab.stored(:local, "plan") == json.encode(previous)
+  expect saved_plan(tab) == previous
 }
 
 test "a history that's spoiled under an open tab doesn't hold up her next change" {
@@ -259,13 +260,12 @@ test "nor does a saved plan that has turned unreadable unnoticed" {
 
 test "a tab that slept through another's change doesn't save over it" {
   tab = open_tab("/")
-  tab.store(:local, "plan", json.encode(Plan { ..example, copies: 333 }), is_heard: false)
+  store_plan(tab, Plan { ..example, copies: 333 }, is_heard: false)
   tab.click("Softcover")
   expect tab.value("Copies") == "333"
   expect tab.is_visible("Another tab has changed the plan, so nothing was done.")
   tab.click("Softcover")
-  expect tab.stored(:local, "plan")
-    == json.encode(Plan { ..example, copies: 333, binding: :softcover })
+  expect saved_plan(tab) == Plan { ..example, copies: 333, binding: :softcover }
 }
 
 test "with no room to save, her changes and their history last until the tab closes" {
@@ -302,8 +302,7 @@ test "with no room for the history, the plan is still saved, even if it has grow
   for step in ["Softcover", "70 lb matte", "176 pages", "192 pages"] { tab.click(step) }
   fill_storage(tab)
   tab.click("Start over")
-  expect tab.stored(:local, "plan") == json.encode(example)
-    and tab.stored(:local, "history") is none
+  expect saved_plan(tab) == example and tab.stored(:local, "history") is none
   expect not says_it_could_not_save(tab)
 
   tab.click("Undo")
@@ -371,7 +370,7 @@ fn older_plan(budget: Int) -> Text {
 test "a plan, a pin and a history from before shipments were recorded open with nothing sent" {
   tab = open_tab("/")
   tab.store(:local, "plan", older_plan(2))
-  tab.store(:local, "pinned", `{"book":` + older_plan(4) + "}")
+  store_pin(tab, older_plan(4))
   tab.store(
     :local,
     "history",

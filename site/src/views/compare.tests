@@ -4,7 +4,8 @@ import unicode
 import ../rules/examples { Edit, crowded, edited, first_sent, sent_without, softcover }
 import ../rules/sample { first_plan }
 import ./helpers {
-  enter, gauges, open_with, open_with_pin, send, table_rows, whole_plan, with_section_ids,
+  enter, gauges, open_with, open_with_pin, saved_plan, send, store_pin, table_rows, whole_plan,
+  with_section_ids,
 }
 
 with test_tabs
@@ -111,7 +112,7 @@ test "putting a pin back doesn't lose the one that another tab has made since" {
 test "a pin that was made while this tab slept is offered back too" {
   tab = open_tab("/")
   theirs = json.encode(Plan { ..first_plan, binding: :softcover })
-  tab.store(:local, "pinned", `{"book":` + theirs + "}", is_heard: false)
+  store_pin(tab, theirs, is_heard: false)
   for step in ["Pin this plan", "Compare", "Put it back"] { tab.click(step) }
   expect tab.is_visible("Pinned plan, $15,220")
 }
@@ -264,5 +265,5 @@ test "a pin's own shipments come back only if none is sent now" {
   expect table_rows(tab, 3).has("Second shipment sent | Sent Mar 22, with no signatures | Not sent")
   tab.click("Go back to it")
   sent = if current == softcover { pinned.sent } else { current.sent }
-  expect tab.stored(:local, "plan") == json.encode(Plan { ..pinned, sent })
+  expect saved_plan(tab) == Plan { ..pinned, sent }
 }

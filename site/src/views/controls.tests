@@ -1,8 +1,7 @@
-import json
 import test_tabs { BrowserTab, open_tab, wait }
 import ../rules/changes { applied }
 import ../rules/sample { first_plan }
-import ./helpers { enter }
+import ./helpers { all_saved, enter, saved_plan, store_plan }
 
 with test_tabs
 
@@ -10,8 +9,8 @@ test "no control acts when it's only shown, pointed at or focused" {
   set_time_limit(120s)
   tab = open_tab("/")
   for step in ["Pin this plan", "70 lb matte", "176 pages", "Undo", "Compare"] { tab.click(step) }
-  saved = (tab.stored(:local, "plan"), tab.stored(:local, "pinned"))
-  expect saved is (some(_), some(_))
+  saved = all_saved(tab)
+  expect saved is [some(_), some(_), some(_)]
 
   (opener, controls): (Text, List<Text>) = each(
     (
@@ -35,7 +34,7 @@ test "no control acts when it's only shown, pointed at or focused" {
   wait(24h)
   tab.show()
   tab.reload()
-  expect (tab.stored(:local, "plan"), tab.stored(:local, "pinned")) == saved
+  expect all_saved(tab) == saved
 }
 
 test "no control saves over a change that was made while this tab slept" {
@@ -58,10 +57,10 @@ test "no control saves over a change that was made while this tab slept" {
   for at, control in controls {
     if control == "Accept fix 1" { tab.click("Make it ready…") }
     if control == "Save" { tab.click("Edit Clubs") }
-    theirs = json.encode(applied(first_plan, [:photos(4, 274 + at)]))
-    tab.store(:local, "plan", theirs, is_heard: false)
+    theirs = applied(first_plan, [:photos(4, 274 + at)])
+    store_plan(tab, theirs, is_heard: false)
     use(tab, control)
-    expect tab.stored(:local, "plan") == theirs
+    expect saved_plan(tab) == theirs
     if control == "Save" { tab.click("Cancel") }
     tab.click("Dismiss")
   }
@@ -81,12 +80,12 @@ test "the undo keys work wherever the focus is, once her entry is confirmed" {
   tab = open_tab("/")
   field = each("Copies", "Budget ($)")
   enter(tab, field, "300")
-  entered = tab.stored(:local, "plan")
+  entered = saved_plan(tab) else panic("her entry wasn't saved")
   for focused in [field, "Copies", "Budget ($)", "Softcover", "Spreads", "Move Prom", "Edit Prom"] {
     tab.press_in(focused, "ctrl+z")
-    expect tab.stored(:local, "plan") == json.encode(first_plan) and tab.value(field) != "300"
+    expect saved_plan(tab) == first_plan and tab.value(field) != "300"
     tab.press("ctrl+shift+z")
-    expect tab.stored(:local, "plan") == entered and tab.value(field) == "300"
+    expect saved_plan(tab) == entered and tab.value(field) == "300"
   }
 }
 
@@ -97,5 +96,5 @@ test "they leave the plan alone while she's typing, or has entered what isn't a 
   field = each("Copies", "Budget ($)")
   if each(true, false) { tab.type(field, "300") } else { enter(tab, field, "lots") }
   tab.press("ctrl+z")
-  expect tab.stored(:local, "plan") == json.encode(applied(first_plan, [:binding(:softcover)]))
+  expect saved_plan(tab) == applied(first_plan, [:binding(:softcover)])
 }

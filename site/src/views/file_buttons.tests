@@ -3,23 +3,21 @@ import test_tabs { BrowserTab, css, open_tab }
 import ../rules/examples { crowded, first_sent, softcover }
 import ../rules/plan { Plan, Section, Sending }
 import ../rules/sample { first_plan }
-import ./helpers { enter, gauges, open_with, pick, save, send, shipments, whole_plan }
+import ./helpers {
+  all_saved, all_that_she_has, enter, gauges, open_with, pick, save, saved_plan, send, shipments,
+  store_plan, whole_plan,
+}
 
 with test_tabs
-
-// The plan, its history and the pin, as the browser keeps them.
-fn kept(tab: BrowserTab) -> List<Text?> {
-  ["plan", "history", "pinned"].map(key => tab.stored(:local, key))
-}
 
 test "the file has the plan and its shipments, and saving changes nothing" {
   tab = open_tab("/")
   for step in ["Pin this plan", "Softcover"] { tab.click(step) }
   send(tab)
   for step in ["176 pages", "Undo"] { tab.click(step) }
-  before = (kept(tab), whole_plan(tab))
+  before = all_that_she_has(tab)
   expect json.decode_strict<Plan>(save(tab)) == first_sent()
-  expect (kept(tab), whole_plan(tab)) == before
+  expect all_that_she_has(tab) == before
   tab.click("Redo")
   expect gauges(tab)[2] == "$15,860 of $19,500"
 }
@@ -32,7 +30,7 @@ test "the file has a number that she typed just before saving" {
 
 test "a tab that slept through a change catches up in place of saving an older plan" {
   tab = open_tab("/")
-  tab.store(:local, "plan", json.encode(softcover), is_heard: false)
+  store_plan(tab, softcover, is_heard: false)
   tab.click("Save to a file")
   expect tab.is_visible("Another tab has changed the plan, so nothing was done.")
   expect tab.downloads().is_empty() and json.decode<Plan>(save(tab)) == softcover
@@ -106,7 +104,7 @@ test "a file with the current plan adds no step" {
   tab = open_tab("/")
   pick(tab, saved_name, save(tab))
   expect tab.is_visible("heron-2027-plan.json and the current plan are the same.")
-  expect tab.is_disabled("Undo") and kept(tab) == [none, none, none]
+  expect tab.is_disabled("Undo") and all_saved(tab) == [none, none, none]
 }
 
 test "opening leaves the pin, and the same file can be picked twice in a row" {
@@ -127,7 +125,7 @@ test "opening leaves the pin, and the same file can be picked twice in a row" {
 test "a bad file is refused by name, and changes nothing" {
   tab = open_tab("/")
   for step in ["Softcover", "Pin this plan", "Undo"] { tab.click(step) }
-  before = (kept(tab), whole_plan(tab))
+  before = all_that_she_has(tab)
   sound = json.encode(matte_softcover)
   pick(tab, "empty.json", "")
   pick(tab, "prom.jpg", [0xff, 0xd8, 0xff, 0xe0, 0, 16])
@@ -139,7 +137,7 @@ test "a bad file is refused by name, and changes nothing" {
     "half.json wasn't opened. It isn't a plan, or it's damaged.",
     "edited.json wasn't opened. It holds a book that this page couldn't have made.",
   ]
-  expect (kept(tab), whole_plan(tab)) == before and tab.is_disabled("Undo")
+  expect all_that_she_has(tab) == before and tab.is_disabled("Undo")
   tab.click("Redo")
   expect gauges(tab)[2] == "$15,220 of $19,500"
 }
@@ -181,32 +179,32 @@ test "a shipment that went on the earliest day of all opens" {
 
 test "a file from before a sending is refused until she starts over" {
   tab = open_with(first_sent())
-  before = kept(tab)
+  before = all_saved(tab)
   pick(tab, "january.json", json.encode(softcover))
   expect notices(tab) == [
     "january.json wasn't opened. It would take back or change what has been sent. To open it anyway, press Start over first.",
   ]
-  expect kept(tab) == before and tab.count(css(".signature.sent")) == 4
+  expect all_saved(tab) == before and tab.count(css(".signature.sent")) == 4
 
   tab.click("Start over")
   tab.type("Open a file…", "january.json")
-  expect tab.stored(:local, "plan") == json.encode(softcover)
+  expect saved_plan(tab) == softcover
 }
 
 test "a file doesn't open over a change that was made while this tab slept" {
   tab = open_tab("/")
-  tab.store(:local, "plan", json.encode(first_sent()), is_heard: false)
+  store_plan(tab, first_sent(), is_heard: false)
   pick(tab, saved_name, json.encode(matte_softcover))
   expect tab.is_visible("Another tab has changed the plan, so nothing was done.")
-  expect tab.stored(:local, "plan") == json.encode(first_sent())
+  expect saved_plan(tab) == first_sent()
 }
 
 test "pressing Open and picking no file does nothing" {
   tab = open_tab("/")
   for step in ["Softcover", "Undo"] { tab.click(step) }
-  before = (kept(tab), whole_plan(tab))
+  before = all_that_she_has(tab)
   tab.click("Open a file…")
-  expect (kept(tab), whole_plan(tab)) == before and notices(tab).is_empty()
+  expect all_that_she_has(tab) == before and notices(tab).is_empty()
 }
 
 test "the keyboard reaches both buttons, saves, and undoes an opening" {

@@ -1,9 +1,8 @@
-import json
 import test_tabs { BrowserTab, css, open_tab, role, wait }
 import ../rules/examples { first_sent, sent_without, softcover }
-import ../rules/plan
+import ../rules/plan { Plan }
 import ../rules/sample { first_plan }
-import ./helpers { enter, gauges, open_with, send, whole_plan }
+import ./helpers { enter, gauges, open_with, saved_plan, send, whole_plan }
 
 with test_tabs
 
@@ -73,16 +72,16 @@ test "one undo reverses a fix of several changes, and one redo brings it back" {
 }
 
 test "each Accept saves the plan that its own fix describes" {
-  var moved = plan.Plan { ..first_plan, delivery: :june_7 }, without_prom = first_plan
+  var moved = Plan { ..first_plan, delivery: :june_7 }, without_prom = first_plan
   moved.sections[4..12].rotate_right(1)
   without_prom.sections.remove(3)
-  described = [moved, plan.Plan { ..first_plan, binding: :softcover }, without_prom]
+  described = [moved, Plan { ..first_plan, binding: :softcover }, without_prom]
 
   number = each(1..=3)
   tab = open_tab("/")
   tab.click("Make it ready…")
   tab.click("Accept fix {number}")
-  expect tab.stored(:local, "plan") == json.encode(described[number - 1])
+  expect saved_plan(tab) == described[number - 1]
 }
 
 test "a fix for one problem says which problems it leaves" {
@@ -137,7 +136,7 @@ test "each fix for a section that she's adding keeps its size and its ink" {
 
   for number in 1..=tab.count(css(".fix")) {
     tab.click("Accept fix {number}")
-    saved = json.decode<plan.Plan>(tab.stored(:local, "plan") else "")
+    saved = saved_plan(tab) else panic("the fix wasn't saved")
     added = saved.sections.first_where(section => section.name == "Senior ads")
     expect added?.pages == 40 and added?.ink == :color
     tab.click("Undo")
@@ -212,7 +211,7 @@ test "removing Prom is freed by giving its pages to one other section" {
 }
 
 test "with the first shipment sent, each fix for a short budget leaves its signatures as they went" {
-  tab = open_with(plan.Plan { ..first_sent(), budget: 14_500 })
+  tab = open_with(Plan { ..first_sent(), budget: 14_500 })
   sent = tab.texts(css(".signature.sent"))
   tab.click("Make it ready…")
   offered = tab.count(css(".fix"))

@@ -16,17 +16,45 @@ pub fn enter(tab: BrowserTab, field: Str, text: Str) {
   tab.press("enter")
 }
 
+// The plan that the browser keeps. It's none unless the text there is exactly what the page would
+// write for a plan, so comparing these is as strict as comparing the text.
+pub fn saved_plan(tab: BrowserTab) -> Plan? {
+  text = try tab.stored(:local, "plan")
+  plan = try json.try_decode<Plan>(text)
+  if json.encode(plan) == text { plan } else { none }
+}
+
+// The plan, its history and the pin, as the browser keeps them.
+pub fn all_saved(tab: BrowserTab) -> List<Text?> {
+  ["plan", "history", "pinned"].map(key => tab.stored(:local, key))
+}
+
+// All that's saved, and all that the page and its dialogs say.
+pub fn all_that_she_has(tab: BrowserTab) -> (List<Text?>, List<Text>) {
+  (all_saved(tab), tab.texts(css("main, dialog")))
+}
+
+// Saves a plan as another tab would. If it isn't heard, this tab has slept through that.
+pub fn store_plan(tab: BrowserTab, plan: Plan, is_heard: Bool = true) {
+  tab.store(:local, "plan", json.encode(plan), is_heard: is_heard)
+}
+
+// This takes the plan as JSON, so that it can be in an older format.
+pub fn store_pin(tab: BrowserTab, plan_json: Str, is_heard: Bool = true) {
+  tab.store(:local, "pinned", `{"book":` + plan_json + "}", is_heard: is_heard)
+}
+
 pub fn open_with(plan: Plan) -> BrowserTab {
   tab = open_tab("/")
-  tab.store(:local, "plan", json.encode(plan))
+  store_plan(tab, plan)
   tab.reload()
   tab
 }
 
 pub fn open_with_pin(plan: Plan, pinned: Plan) -> BrowserTab {
   tab = open_blank_tab()
-  tab.store(:local, "plan", json.encode(plan))
-  tab.store(:local, "pinned", `{"book":` + json.encode(pinned) + "}")
+  store_plan(tab, plan)
+  store_pin(tab, json.encode(pinned))
   tab.visit("/")
   tab
 }

@@ -1,11 +1,10 @@
 // Within one dialog, a name always means the same section, and no two sections share it.
-import json
 import test_tabs { BrowserTab, css, open_tab }
 import ../rules/changes { Change, applied }
 import ../rules/examples { first_sent, softcover }
 import ../rules/plan { Name, Plan }
 import ../rules/sample { first_plan }
-import ./helpers { enter, open_with }
+import ./helpers { enter, open_with, saved_plan }
 
 with test_tabs
 
@@ -40,7 +39,7 @@ test "a section that she moves past its namesake keeps its number throughout the
 
   tab.click("Accept fix 3")
   kept = applied(softcover, [:rename(4, "Spring events"), :resize(4, 14), :move(4, 7), :remove(6)])
-  expect tab.stored(:local, "plan") == json.encode(kept)
+  expect saved_plan(tab) == kept
 }
 
 // The ways to open a dialog. The edits are all blocked, and all but two of them are to Prom.

@@ -5,7 +5,7 @@ import ../rules/changes { applied }
 import ../rules/examples { sent_without, softcover }
 import ../rules/plan { Plan }
 import ../rules/sample { first_plan }
-import ./helpers { enter, table_rows }
+import ./helpers { all_that_she_has, enter, saved_plan, store_pin, store_plan, table_rows }
 
 with test_tabs
 
@@ -55,10 +55,6 @@ fn press(tab: BrowserTab, pointer: Pointer, spot: Spot) {
   wait(600ms)
 }
 
-fn saved_plan(tab: BrowserTab) -> Plan {
-  json.decode<Plan>(tab.stored(:local, "plan") else return first_plan)
-}
-
 test "two taps in one spot take two pages from Seniors, with the map's end showing" {
   set_time_limit(120s)
   tab = open_at(390, 800, :finger)
@@ -82,9 +78,9 @@ test "four taps in one spot give four pages to Homecoming" {
 
 // Presses a button where it is, and checks that it's still there.
 fn expect_it_stays(tab: BrowserTab, pointer: Pointer, button: Str) {
-  (spot, before) = (middle_of(tab, button), tab.stored(:local, "plan"))
+  (spot, before) = (middle_of(tab, button), saved_plan(tab))
   press(tab, pointer, spot)
-  expect tab.stored(:local, "plan") != before
+  expect saved_plan(tab) != before
   now = middle_of(tab, button)
   expect (now.x - spot.x).abs() <= 1.0 and (now.y - spot.y).abs() <= 1.0
 }
@@ -178,7 +174,7 @@ test "a click on Send that confirms a budget lists the signatures to send" {
   tab = open_for(:mouse)
   for step in ["Softcover", "Schedule"] { tab.click(step) }
   type_and_press(tab, :mouse, "Budget ($)", "14000", "Send")
-  expect tab.is_visible("Send the first shipment, Feb 22") and saved_plan(tab).budget == 14_000
+  expect tab.is_visible("Send the first shipment, Feb 22") and saved_plan(tab)?.budget == 14_000
 }
 
 // A control from each part of the page, after the view that shows it.
@@ -199,18 +195,11 @@ const controls: List<(Text, Text)> = [
 // Loads a plan with a pin and no history. Its first shipment went empty, so the copies are free.
 fn start_again(tab: BrowserTab, budget: Int, pane: Str) {
   plan = Plan { ..sent_without(softcover, [[1, 5, 6, 7]]), budget }
-  tab.store(:local, "plan", json.encode(plan), is_heard: false)
+  store_plan(tab, plan, is_heard: false)
   tab.store(:local, "history", "", is_heard: false)
-  tab.store(:local, "pinned", `{"book":` + json.encode(first_plan) + "}", is_heard: false)
+  store_pin(tab, json.encode(first_plan), is_heard: false)
   tab.reload()
   tab.click(pane)
-}
-
-fn all_that_she_has(tab: BrowserTab) -> (List<Text?>, List<Text>) {
-  (
-    ["plan", "history", "pinned"].map(key => tab.stored(:local, key)),
-    tab.texts(css("main, dialog")),
-  )
 }
 
 test "a press that confirms an entry does just what Enter and then that press would" {
@@ -269,6 +258,6 @@ test "sliding off a button takes the entry but not the press, and the page then 
   tab.point_at(css("h1"), 5.0, 5.0)
   tab.pointer_up()
   wait(600ms)
-  expect saved_plan(tab).budget == 14_000 and tab.stored(:local, "pinned") is none
+  expect saved_plan(tab)?.budget == 14_000 and tab.stored(:local, "pinned") is none
   expect not tab.bounding_box(css(".work")).overlaps(tab.bounding_box(css(".verdict")))
 }

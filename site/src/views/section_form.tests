@@ -1,8 +1,7 @@
-import json
 import test_tabs { css, open_tab, role, wait }
 import ../rules/changes { applied }
 import ../rules/sample { first_plan }
-import ./helpers { enter, gauges, whole_plan }
+import ./helpers { enter, gauges, saved_plan, store_plan, whole_plan }
 
 with test_tabs
 
@@ -76,7 +75,7 @@ test "the longest and oddest names that the form takes outlast a reload" {
     tab.click(css(".ladder li:first-child .title"))
     enter(tab, "Name", typed)
     tab.reload()
-    expect tab.stored(:local, "plan") == json.encode(applied(first_plan, [:rename(1, Name(kept))]))
+    expect saved_plan(tab) == applied(first_plan, [:rename(1, Name(kept))])
     expect tab.count(css(".alert, dialog")) == 0
   }
 }
@@ -136,10 +135,9 @@ test "whatever else another tab changes, saving the form keeps the work of both"
   tab = open_tab("/")
   tab.click("Edit Prom")
   tab.type("Name", "Formal")
-  tab.store(:local, "plan", json.encode(applied(first_plan, theirs)))
+  store_plan(tab, applied(first_plan, theirs))
   tab.click("Save")
-  expect tab.stored(:local, "plan")
-    == json.encode(applied(first_plan, theirs + [Change.rename(4, "Formal")]))
+  expect saved_plan(tab) == applied(first_plan, theirs + [Change.rename(4, "Formal")])
 }
 
 test "a place that she has picked stays picked, unless another tab removes it" {
@@ -148,7 +146,7 @@ test "a place that she has picked stays picked, unless another tab removes it" {
   tab.click("Edit Prom")
   expect tab.value("Place") == "5"
   tab.type("Place", "Before Clubs")
-  tab.store(:local, "plan", json.encode(applied(first_plan, [:remove(removed)])))
+  store_plan(tab, applied(first_plan, [:remove(removed)]))
   expect tab.value("Place") == neighbor_id
   tab.click("Save")
   expect tab.texts(css(".section b")).join(", ").contains("Prom, {neighbor}")
@@ -159,7 +157,7 @@ test "if another tab changes the form's own section, the form closes and she's t
     each(:remove(4), :rename(4, "Ball"), :resize(4, 5), :ink(4, :black), :photos(4, 0))
   tab = open_tab("/")
   tab.click("Edit Prom")
-  tab.store(:local, "plan", json.encode(applied(first_plan, [theirs])))
+  store_plan(tab, applied(first_plan, [theirs]))
   wait(1m)
   expect tab.is_visible("Another tab has changed Prom, so its form was closed.")
   expect not tab.is_visible(role(:button, "Save"))

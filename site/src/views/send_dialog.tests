@@ -1,7 +1,6 @@
-import json
 import test_tabs { css, open_tab, wait }
 import ../rules/examples { first_sent, sent_without, softcover }
-import ./helpers { enter, gauges, open_with, send, shipments, whole_plan }
+import ./helpers { enter, gauges, open_with, saved_plan, send, shipments, store_plan, whole_plan }
 
 with test_tabs
 
@@ -133,10 +132,10 @@ test "a tab that slept through a sending neither sends nor reopens another" {
   tab.click("Schedule")
   control = each("Confirm", "Reopen")
   if control == "Confirm" { tab.click("Send") }
-  theirs = json.encode(sent_without(softcover, [[], [4]]))
-  tab.store(:local, "plan", theirs, is_heard: false)
+  theirs = sent_without(softcover, [[], [4]])
+  store_plan(tab, theirs, is_heard: false)
   tab.click(control)
-  expect tab.stored(:local, "plan") == theirs and not tab.is_visible("Confirm")
+  expect saved_plan(tab) == theirs and not tab.is_visible("Confirm")
 }
 
 test "a section's form that's open while another tab sends can't change the sent pages" {
@@ -159,7 +158,7 @@ test "nothing is sent or reopened by pointing at a button, or by the days going 
   }
 
   wait(24h)
-  expect tab.stored(:local, "plan") == json.encode(first_sent())
+  expect saved_plan(tab) == first_sent()
 }
 
 test "the keyboard keeps its place among the shipments when its button goes" {

@@ -1,9 +1,8 @@
-import json
 import test_tabs { BrowserTab, css, open_blank_tab, open_tab, wait }
 import ../rules/examples { first_sent, sent_without, softcover }
-import ../rules/plan
+import ../rules/plan { Plan }
 import ../rules/sample { first_plan }
-import ./helpers { clock_at, enter, gauges, open_with, send, whole_plan }
+import ./helpers { clock_at, enter, gauges, open_with, send, store_plan }
 
 with test_tabs
 
@@ -43,7 +42,7 @@ test "a plan that isn't ready is warned too, and has no more problems for it" {
 }
 
 test "a book with no sections is ready, with a warning of all its pages" {
-  tab = open_with(plan.Plan { ..first_plan, sections: [] })
+  tab = open_with(Plan { ..first_plan, sections: [] })
   expect tab.texts(css(".verdict .caution")) == ["160 pages will be printed blank"]
   expect tab.is_visible("Ready for the printer")
 }
@@ -116,7 +115,7 @@ test "the warning names the earliest open shipment, by the date where she is" {
   with Clock = clock_at(moment) {
     tab = open_blank_tab()
     tab.set_time_zone(zone)
-    tab.store(:local, "plan", json.encode(sent_without(softcover, List.filled(count, List<Int>()))))
+    store_plan(tab, sent_without(softcover, List.filled(count, List<Int>())))
     tab.visit("/")
     expect reminders(tab).join("") == warning and tab.count(css(".problem")) == 0
   }
