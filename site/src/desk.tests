@@ -1,6 +1,7 @@
 import json
 import random
 import test_tabs { BrowserTab, css, open_tab }
+import ./rules/examples { softcover }
 import ./rules/plan { Plan }
 import ./views/helpers {
   enter, gauges, open_with, saved_plan, store_pin, store_plan, whole_plan, with_section_ids,
@@ -11,11 +12,11 @@ with test_tabs
 test "the plan is still there after a reload, and so is an undo of it" {
   tab = open_tab("/")
   tab.click("Softcover")
-  softcover = whole_plan(tab)
+  shown = whole_plan(tab)
   tab.click("70 lb matte")
   tab.click("Undo")
   tab.reload()
-  expect whole_plan(tab) == softcover
+  expect whole_plan(tab) == shown
 }
 
 test "starting over can be undone" {
@@ -70,7 +71,7 @@ test "a hundred steps can be undone after she closes the page and comes back" {
 fn has_no_history(tab: BrowserTab) -> Bool { tab.is_disabled("Undo") and tab.is_disabled("Redo") }
 
 test "a plan that was saved without a history opens as it is, with nothing to undo" {
-  tab = open_with(Plan { ..example, binding: :softcover })
+  tab = open_with(softcover)
   expect gauges(tab)[2] == "$15,220 of $19,500" and has_no_history(tab)
 }
 
@@ -91,13 +92,13 @@ test "a spoiled history is dropped, and the plan still opens" {
     tab.store(:local, "history", text)
     tab.reload()
     expect gauges(tab)[2] == "$15,220 of $19,500" and has_no_history(tab)
-    expect saved_plan(tab) == softcover_plan and tab.count(css(".alert")) == 0
+    expect saved_plan(tab) == softcover and tab.count(css(".alert")) == 0
   }
 
   tab.click("176 pages")
   tab.reload()
   tab.click("Undo")
-  expect saved_plan(tab) == softcover_plan and tab.is_disabled("Undo")
+  expect saved_plan(tab) == softcover and tab.is_disabled("Undo")
 }
 
 test "no history belongs to a saved plan that's missing or unreadable" {
@@ -122,19 +123,19 @@ test "undo in any tab takes back the latest change, whichever tab made it" {
   (first, second) = (open_tab("/"), open_tab("/"))
   first.click("Softcover")
   expect gauges(second)[2] == "$15,220 of $19,500"
-  softcover = whole_plan(first)
+  shown = whole_plan(first)
   second.click("70 lb matte")
   expect gauges(first)[2] == "$14,500 of $19,500"
 
   first.click("Undo")
-  for tab in [first, second] { expect whole_plan(tab) == softcover }
+  for tab in [first, second] { expect whole_plan(tab) == shown }
   second.click("Undo")
   for tab in [first, second] {
     expect gauges(tab)[2] == "$17,920 of $19,500" and tab.is_disabled("Undo")
   }
 
   first.click("Redo")
-  for tab in [first, second] { expect whole_plan(tab) == softcover }
+  for tab in [first, second] { expect whole_plan(tab) == shown }
 }
 
 test "one undo in another tab reverses a fix, and nothing else" {
@@ -196,7 +197,6 @@ fn editor_after(books: [Book]) -> Editor {
   theirs
 }
 
-const softcover_plan: Book = Plan { ..example, binding: :softcover }
 const longer_run: Book = Plan { ..example, copies: 450 }
 
 test "an open tab keeps the steps that are too old to save" {
@@ -213,19 +213,18 @@ test "another tab's plan and history may arrive in either order" {
   tab = open_tab("/")
   writes: List<(Text, Text)> = [
     ("plan", json.encode(longer_run)),
-    ("history", editor_after([softcover_plan, longer_run]).history_text()),
+    ("history", editor_after([softcover, longer_run]).history_text()),
   ]
   for (key, text) in each(writes, writes.reversed()) { tab.store(:local, key, text) }
   tab.click("Undo")
-  expect saved_plan(tab) == softcover_plan
+  expect saved_plan(tab) == softcover
 }
 
 test "a tab that slept catches up on the history, even if the plan has ended where it began" {
   tab = open_tab("/")
   tab.click("Softcover")
-  (latest, previous): (Book, Book) =
-    each((longer_run, softcover_plan), (softcover_plan, longer_run))
-  theirs = editor_after([softcover_plan, previous, latest])
+  (latest, previous): (Book, Book) = each((longer_run, softcover), (softcover, longer_run))
+  theirs = editor_after([softcover, previous, latest])
   store_plan(tab, latest, is_heard: false)
   tab.store(:local, "history", theirs.history_text(), is_heard: false)
 
@@ -265,7 +264,7 @@ test "a tab that slept through another's change doesn't save over it" {
   expect tab.value("Copies") == "333"
   expect tab.is_visible("Another tab has changed the plan, so nothing was done.")
   tab.click("Softcover")
-  expect saved_plan(tab) == Plan { ..example, copies: 333, binding: :softcover }
+  expect saved_plan(tab) == Plan { ..softcover, copies: 333 }
 }
 
 test "with no room to save, her changes and their history last until the tab closes" {

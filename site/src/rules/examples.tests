@@ -1,11 +1,11 @@
-// Generated plans for tests. They start from the first plan, since one that's wholly random seldom
-// comes near any limit.
+// Plans for tests to share. The generated ones start from the first plan, since one that's wholly
+// random seldom comes near any limit.
 import ./book { Book, is_book }
-import ./calendar { Day }
+import ./calendar { Day, short_date }
 import ./changes { Change, Proposal, applied }
 import ./editor { Editor }
 import ./plan { Name, Pages, Plan, Section }
-import ./printer { Binding, Copies, Delivery, Ink, Paper, SignatureCount }
+import ./printer { Binding, Copies, Delivery, Ink, Paper, Shipment, SignatureCount }
 import ./sample { first_plan }
 import ./shipping
 
@@ -72,7 +72,7 @@ pub fn crowded(late: u32) -> Book {
   Plan { ..first_plan, signatures: 12, delivery: :august_16, sections }
 }
 
-// The ticket's cases start here.
+// The first plan made ready, at $15,220. Most tests of sending start from it.
 pub const softcover: Book = Plan { ..first_plan, binding: :softcover }
 
 // The plan after a shipment has gone for each of the lists, without the signatures in that list.
@@ -110,4 +110,8 @@ pub fn under_way(first: Stage, later: [Stage]) -> Book {
   }
 
   desk.plan
+}
+
+pub fn deadlines(plan: Plan) -> List<Text> {
+  Shipment.all.map(shipment => short_date(plan.deadline(shipment)))
 }

@@ -31,7 +31,7 @@ test "a short budget is met by the most copies that it can buy, or by the least 
 
 test "those copies count what a shorter run saves in rush fees" {
   // 400 softcover copies cost exactly this.
-  plan = Plan { ..first_plan, binding: :softcover, copies: 700, budget: 15_220 }
+  plan = Plan { ..softcover, copies: 700, budget: 15_220 }
   expect find(Goal.mending(plan, :budget)).has([:copies(400)])
 }
 

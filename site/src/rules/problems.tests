@@ -1,6 +1,5 @@
+import ./examples { softcover }
 import ./sample { first_plan }
-
-const softcover = Plan { ..first_plan, binding: :softcover }
 
 test "the first plan has a late prom and a crowded final shipment" {
   expect find(first_plan)

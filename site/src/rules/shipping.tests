@@ -1,19 +1,15 @@
 import json
 import ./bill
 import ./book { is_book, read_book }
-import ./calendar { day, short_date }
+import ./calendar { day }
 import ./changes { applied }
 import ./editor { Editor }
-import ./examples { Edit, edited, first_sent, numbers_in, sent_without, softcover }
+import ./examples { Edit, deadlines, edited, first_sent, numbers_in, sent_without, softcover }
 import ./problems { Problem }
 import ./sample { first_plan }
 
 fn loads(plan: Plan) -> List<List<Int>> {
   Shipment.all.map(shipment => numbers(load(fold(plan), shipment)))
-}
-
-fn dates(plan: Plan) -> Text {
-  Shipment.all.map(shipment => short_date(plan.deadline(shipment))).join(", ")
 }
 
 test "a shipment that's sent whole changes no promise and no cost" {
@@ -52,7 +48,7 @@ test "a sent page is never late, but its section's unsent pages can be" {
 test "another delivery week moves only the open deadlines" {
   plan = sent_without(Plan { ..softcover, delivery: :june_21 }, [[]])
   expect loads(plan)[0] == [1, 5, 6, 7, 8]
-  expect dates(applied(plan, [:delivery(:may_31)])) == "Mar 15, Mar 22, Apr 19, May 10"
+  expect deadlines(applied(plan, [:delivery(:may_31)])) == ["Mar 15", "Mar 22", "Apr 19", "May 10"]
   expect not is_book(applied(plan, [:delivery(:may_24)]))
 }
 
@@ -62,7 +58,7 @@ test "a shipment isn't reopened if it would then be due before the one ahead of 
   var editor = Editor(Plan { ..second, delivery: :may_24 })
   expect not editor.reopen() and not editor.can_undo()
   editor.switch_to(second)
-  expect editor.reopen() and dates(editor.plan) == "Mar 15, Mar 22, Apr 19, May 10"
+  expect editor.reopen() and deadlines(editor.plan) == ["Mar 15", "Mar 22", "Apr 19", "May 10"]
 }
 
 test "a shipment isn't sent from a plan that has changed since she saw it" {
@@ -96,7 +92,8 @@ test "each sending is one step, and reopening takes back just that" (
 test "each shipment may have gone on its earliest day, but not a week before" {
   tightest = Plan { ..first_plan, delivery: :may_17, paper: :silk, copies: 601, sections: [] }
   all = sent_without(tightest, [[], [], [], []])
-  expect dates(all) == "Jan 11, Feb 8, Mar 8, Mar 29" and read_book(json.encode(all)) == all
+  expect deadlines(all) == ["Jan 11", "Feb 8", "Mar 8", "Mar 29"]
+    and read_book(json.encode(all)) == all
 
   var early: Plan = sent_without(tightest, [[], [], []])
   early.sent[each(0..3)].on -= 7

@@ -4,8 +4,8 @@ import unicode
 import ../rules/examples { Edit, crowded, edited, first_sent, sent_without, softcover }
 import ../rules/sample { first_plan }
 import ./helpers {
-  enter, gauges, open_with, open_with_pin, saved_plan, send, store_pin, table_rows, whole_plan,
-  with_section_ids,
+  add_section, enter, gauges, open_with, open_with_pin, saved_plan, send, store_pin, table_rows,
+  whole_plan, with_section_ids,
 }
 
 with test_tabs
@@ -111,8 +111,7 @@ test "putting a pin back doesn't lose the one that another tab has made since" {
 
 test "a pin that was made while this tab slept is offered back too" {
   tab = open_tab("/")
-  theirs = json.encode(Plan { ..first_plan, binding: :softcover })
-  store_pin(tab, theirs, is_heard: false)
+  store_pin(tab, json.encode(softcover), is_heard: false)
   for step in ["Pin this plan", "Compare", "Put it back"] { tab.click(step) }
   expect tab.is_visible("Pinned plan, $15,220")
 }
@@ -181,11 +180,6 @@ test "a space too many in a name makes no difference" {
   enter(tab, "Name", "Student  life")
   expect tab.has_text(css(".compare"), "The two are the same.")
     and not tab.is_visible(role(:button, "Save"))
-}
-
-fn add_section(tab: BrowserTab, name: Str) {
-  tab.click("Add section")
-  enter(tab, "Name", name)
 }
 
 test "a section that takes a removed one's place isn't shown as that one renamed" {

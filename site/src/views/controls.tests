@@ -1,5 +1,6 @@
 import test_tabs { BrowserTab, open_tab, wait }
 import ../rules/changes { applied }
+import ../rules/examples { softcover }
 import ../rules/sample { first_plan }
 import ./helpers { all_saved, enter, saved_plan, store_plan }
 
@@ -96,5 +97,5 @@ test "they leave the plan alone while she's typing, or has entered what isn't a 
   field = each("Copies", "Budget ($)")
   if each(true, false) { tab.type(field, "300") } else { enter(tab, field, "lots") }
   tab.press("ctrl+z")
-  expect saved_plan(tab) == applied(first_plan, [:binding(:softcover)])
+  expect saved_plan(tab) == softcover
 }

@@ -1,8 +1,8 @@
-import test_tabs { BrowserTab, css, open_tab, role, wait }
+import test_tabs { css, open_tab, role, wait }
 import ../rules/examples { first_sent, sent_without, softcover }
 import ../rules/plan { Plan }
 import ../rules/sample { first_plan }
-import ./helpers { enter, gauges, open_with, saved_plan, send, whole_plan }
+import ./helpers { add_section, enter, gauges, open_with, saved_plan, send, whole_plan }
 
 with test_tabs
 
@@ -75,7 +75,7 @@ test "each Accept saves the plan that its own fix describes" {
   var moved = Plan { ..first_plan, delivery: :june_7 }, without_prom = first_plan
   moved.sections[4..12].rotate_right(1)
   without_prom.sections.remove(3)
-  described = [moved, Plan { ..first_plan, binding: :softcover }, without_prom]
+  described = [moved, softcover, without_prom]
 
   number = each(1..=3)
   tab = open_tab("/")
@@ -130,7 +130,7 @@ test "each fix for a section that she's adding keeps its size and its ink" {
   set_time_limit(120s)
   tab = open_tab("/")
   tab.click("Softcover")
-  ask_for_senior_ads(tab)
+  add_section(tab, "Senior ads", pages: 40)
   expect tab.texts(css(".fix:first-of-type :is(.changes li, .price b)"))
     == ["Go from 160 to 192 pages", "Cut Underclass from 26 to 22 pages", "$18,930"]
 
@@ -140,14 +140,8 @@ test "each fix for a section that she's adding keeps its size and its ink" {
     added = saved.sections.first_where(section => section.name == "Senior ads")
     expect added?.pages == 40 and added?.ink == :color
     tab.click("Undo")
-    ask_for_senior_ads(tab)
+    add_section(tab, "Senior ads", pages: 40)
   }
-}
-
-fn ask_for_senior_ads(tab: BrowserTab) {
-  tab.click("Add section")
-  tab.type("Name", "Senior ads")
-  enter(tab, "Number of pages", "40")
 }
 
 test "a fix for lateness that goes further over budget comes after one that doesn't" {

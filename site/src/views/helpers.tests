@@ -16,6 +16,14 @@ pub fn enter(tab: BrowserTab, field: Str, text: Str) {
   tab.press("enter")
 }
 
+// Fills in the form for a new section and saves it. With no `pages`, it has the form's own length.
+pub fn add_section(tab: BrowserTab, name: Str, pages: Int? = none) {
+  tab.click("Add section")
+  tab.type("Name", name)
+  if pages is some(count) { tab.type("Number of pages", "{count}") }
+  tab.press("enter")
+}
+
 // The plan that the browser keeps. It's none unless the text there is exactly what the page would
 // write for a plan, so comparing these is as strict as comparing the text.
 pub fn saved_plan(tab: BrowserTab) -> Plan? {

@@ -1,4 +1,5 @@
 import ../rules/blockers
+import ../rules/examples { softcover }
 import ../rules/sample { first_plan }
 
 fn explain_first(plan: Plan) -> List<Text> {
@@ -23,6 +24,6 @@ test "a thin book and a small order are explained" {
 test "a book that's too long or too dear names its longest sections" {
   expect explain_first(Plan { ..first_plan, signatures: 9 })[2]
     == "144 pages, Underclass at 26 pages, Seniors at 22 pages, Student life at 16 pages"
-  expect explain_first(Plan { ..first_plan, binding: :softcover, budget: 100 })[2]
+  expect explain_first(Plan { ..softcover, budget: 100 })[2]
     == "$100 budget, 400 copies, 160 pages, 80 lb gloss, Softcover, Week of May 31, Seniors in color, Student life in color, Spring sports in color"
 }
