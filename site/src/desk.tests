@@ -249,7 +249,7 @@ test "a history that's spoiled under an open tab doesn't hold up her next change
   expect gauges(tab)[2] == "$15,220 of $19,500"
 }
 
-test "nor does a saved plan that has turned unreadable unnoticed" {
+test "a saved plan that has turned unreadable unnoticed doesn't hold up her next change" {
   tab = open_tab("/")
   tab.click("Softcover")
   tab.store(:local, "plan", "junk", is_heard: false)
@@ -340,7 +340,7 @@ test "if what's saved turns unreadable, the plan that's open isn't called the ex
     == ["Your saved plan couldn't be read. Your next change will save this one in its place."]
 }
 
-test "however it learns of that, it says that the plan is the example just when it is" {
+test "the notice of an unreadable saved plan calls the plan the example just when it is" {
   tab = open_tab("/")
   if each(false, true) { tab.click("Softcover") }
   tab.store(:local, "plan", each(Text("junk"), json.encode(Plan { ..example, signatures: 9 })))

@@ -41,7 +41,7 @@ test "paper and copies are fixed by a signature, and not by an empty shipment" {
     .is_empty()
 }
 
-test "the other options are fixed by the final shipment" {
+test "the page count, the binding and the delivery week are fixed by the final shipment" {
   change: Change = each(:signatures(11), :binding(:hardcover), :delivery(:june_7))
   expect after(sent_without(softcover, [[], [], []]), change).is_empty()
   expect after(sent_without(softcover, [[], [], [], []]), change) == [:choice(change.decision())]

@@ -51,7 +51,7 @@ test "a new section doesn't get the id of one that Undo or Redo could bring back
   expect editor.unused_id([]) == 15 and editor.unused_id([Section { ..band, id: 15 }]) == 16
 }
 
-test "there's an id to spare beside the largest one" {
+test "a new section can get an id when another has the largest possible one" {
   editor = Editor(Plan { ..first_plan, sections: [Section { ..band, id: Int.max_value() }] })
   expect editor.unused_id([]) == 1
 }

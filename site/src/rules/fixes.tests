@@ -29,7 +29,7 @@ test "a short budget is met by the most copies that it can buy, or by the least 
   expect fixes.has([:copies(360)]) and fixes.has([:budget(17_950)])
 }
 
-test "those copies count what a shorter run saves in rush fees" {
+test "the copies offered for a short budget count what a shorter run saves in rush fees" {
   // 400 softcover copies cost exactly this.
   plan = Plan { ..softcover, copies: 700, budget: 15_220 }
   expect find(Goal.mending(plan, :budget)).has([:copies(400)])
@@ -119,7 +119,7 @@ test "a book with late pages in every signature can be made ready" {
   expect_good_fixes(Goal { base: crowded(each(0x5555_5555, 0xffff_ffff, 0x1111_1111)) })
 }
 
-test "so can one with late pages anywhere" (late: u32) {
+test "a full book with late pages anywhere can be made ready" (late: u32) {
   expect_good_fixes(Goal { base: crowded(late) })
 }
 

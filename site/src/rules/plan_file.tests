@@ -48,7 +48,7 @@ fn declined(current: Book, text: Str) -> Opening {
   answer
 }
 
-test "the same plan adds no step, and leaves Redo as it was" {
+test "opening a file of the current plan adds no step, and leaves Redo as it was" {
   current: Book = each(first_plan, first_sent(), sent_without(softcover, [[], [], [], []]))
   expect declined(current, json.pretty(write(current))) == :same_plan
 }
@@ -68,7 +68,7 @@ test "a file that's cut short, or is some other JSON, isn't a plan" {
   for text in others { expect declined(first_plan, text) == :not_a_plan }
 }
 
-test "a book that the page couldn't have made is refused" {
+test "a file is refused if it holds a book that the page couldn't have made" {
   opening = first_plan.sections[0]
   for spoiled in [
     applied(first_plan, [:resize(5, 27)]),
@@ -82,7 +82,7 @@ test "a book that the page couldn't have made is refused" {
   }
 }
 
-test "so is a name that's only spaces, of any kind, or is a character too long" {
+test "a file is refused if a name is only spaces, of any kind, or is a character too long" {
   name = each(Text(" \t\n"), "\u{85}", "\u{feff}", "\u{a0}", "\u{2028}", "é".repeat(41))
   expect declined(first_plan, json.encode(applied(first_plan, [:rename(4, Name(name))])))
     == :not_a_book
@@ -99,7 +99,7 @@ test "a file can't take a sending back, or record it differently" {
     == :changes_what_is_sent
 }
 
-test "nor can it change a sent page, the paper or the copies, even if it has sent more" {
+test "a file can't change a sent page, the paper or the copies, even if it has sent more" {
   change: Change = each(:resize(4, 8), :ink(7, :color), :paper(:matte), :copies(450))
   changed: Book = applied(first_sent(), [change])
   for book in [changed, sent_without(changed, [[]])] {

@@ -36,7 +36,7 @@ test "a pinned plan stays as it was, and the table lists just what differs" {
   ]
 }
 
-test "the other choices are compared too" {
+test "Compare lists a change of pages, paper, copies, week, budget or a section's name" {
   tab = open_tab("/")
   tab.click("Pin this plan")
   for choice in ["176 pages", "70 lb matte", "Week of Jun 7"] { tab.click(choice) }
@@ -155,19 +155,19 @@ fn expect_every_row(pinned: Book, current: Book) {
   expect tab.is_visible(css(".compare .empty")) == (pinned == current)
 }
 
-test "the table draws every row, for any two plans" (here: List<Edit>, there: List<Edit>) {
+test "Compare draws every row, for any two plans" (here: List<Edit>, there: List<Edit>) {
   set_time_limit(120s)
   expect_every_row(edited(here), edited(there))
 }
 
-test "it does for a name with an unusual space" {
+test "Compare draws every row for a name with an unusual space" {
   set_time_limit(120s)
   renamed = edited([:rename(1, each("a\u{85}", "a\u{feff}", "a\u{a0}", "a\u{2028}"))])
   expect renamed != first_plan
   expect_every_row(renamed, first_plan)
 }
 
-test "it does for two full books that share no section, and for a blank one" {
+test "Compare draws every row for two full books that share no section, and for a blank one" {
   set_time_limit(120s)
   other = with_section_ids(List.filled_by(each(30, 0), at => 100 + at))
   expect difference_words.rows(crowded(0), other).size > 30 + other.sections.size
@@ -196,7 +196,7 @@ test "a section that takes a removed one's place isn't shown as that one renamed
   ]
 }
 
-test "nor is it when the removed one comes back by starting over" {
+test "a new section isn't shown as a removed one renamed, when Start over brings that back" {
   tab = open_tab("/")
   for step in ["Edit Ads & index", "Remove"] { tab.click(step) }
   tab.reload()
@@ -205,7 +205,7 @@ test "nor is it when the removed one comes back by starting over" {
   expect table_rows(tab, 3).last() == "Band | pp. 134–137, color, Feb 1 | Left out"
 }
 
-test "nor when it comes back with a pin that's put back" {
+test "a new section isn't shown as a removed one renamed, when a pin that's put back has that" {
   tab = open_tab("/")
   add_section(tab, "Band")
   for step in ["Pin this plan", "Undo"] { tab.click(step) }
@@ -245,7 +245,7 @@ test "going back to a pin keeps today's shipments" {
   expect whole_plan(tab) == before
 }
 
-test "it's refused, with the reason, if the pinned plan would change what was sent" {
+test "going back to a pin is refused, with the reason, if it would change what was sent" {
   tab = pin_then_send("Before Spring sports")
   expect tab.is_disabled("Go back to it")
   expect tab.texts(css(".refusal strong")) == ["Blocked by sent signatures 5, 6 and 7."]

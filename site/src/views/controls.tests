@@ -90,7 +90,7 @@ test "the undo keys work wherever the focus is, once her entry is confirmed" {
   }
 }
 
-test "they leave the plan alone while she's typing, or has entered what isn't a number" {
+test "the undo keys leave the plan alone while she's typing, or has entered what isn't a number" {
   set_time_limit(120s)
   tab = open_tab("/")
   tab.click("Softcover")

@@ -68,7 +68,7 @@ fn lines(pinned: Book, current: Book) -> List<Text> {
   rows(pinned, current).map(row => row.cells.join(" | "))
 }
 
-test "the rows are those of a plain model" (
+test "the rows of differences are those of a plain model" (
   shared: List<Edit>,
   here: List<Edit>,
   there: List<Edit>,
@@ -79,7 +79,11 @@ test "the rows are those of a plain model" (
   expect Set.of(shown.map(row => row.id)).size == shown.size
 }
 
-test "so they are when shipments have been sent" (first: Stage, other: Stage, later: List<Stage>) {
+test "the rows of differences are those of a plain model when shipments have been sent" (
+  first: Stage,
+  other: Stage,
+  later: List<Stage>,
+) {
   current = under_way(first, later)
   for pinned in [edited(first.edits), under_way(first, []), under_way(other, later)] {
     expect rows(pinned, current).map(row => row.cells) == model(pinned, current)

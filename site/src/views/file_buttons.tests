@@ -77,7 +77,7 @@ test "a saved file opens in another browser as one step, which a reload and a se
   expect whole_plan(home) == shown
 }
 
-test "its shipments go with it" {
+test "a saved file takes its shipments to another browser" {
   school = open_tab("/")
   school.click("Softcover")
   send(school, unfinished: [7])
@@ -89,7 +89,7 @@ test "its shipments go with it" {
   expect home.is_visible("Ready for the printer") and gauges(home)[2] == "$15,220 of $19,500"
 }
 
-test "a name with quotes, an accent and an emoji comes back exactly" {
+test "a name with quotes, an accent and an emoji comes back from a file exactly" {
   school = open_tab("/")
   school.click("Edit Prom")
   enter(school, "Name", `Prom "Étoiles" 🌙`)
@@ -107,7 +107,7 @@ test "a file with the current plan adds no step" {
   expect tab.is_disabled("Undo") and all_saved(tab) == [none, none, none]
 }
 
-test "opening leaves the pin, and the same file can be picked twice in a row" {
+test "opening a file leaves the pin, and the same one can be picked twice in a row" {
   tab = open_tab("/")
   for step in ["Pin this plan", "Compare"] { tab.click(step) }
   pick(tab, saved_name, json.encode(matte_softcover))
@@ -207,7 +207,7 @@ test "pressing Open and picking no file does nothing" {
   expect all_that_she_has(tab) == before and notices(tab).is_empty()
 }
 
-test "the keyboard reaches both buttons, saves, and undoes an opening" {
+test "the keyboard reaches both file buttons, saves, and undoes an opening" {
   tab = open_tab("/")
   tab.click("Softcover")
   tab.press_in("Undo", "tab")
@@ -222,7 +222,7 @@ test "the keyboard reaches both buttons, saves, and undoes an opening" {
   expect gauges(tab)[2] == "$15,220 of $19,500"
 }
 
-test "on a phone they leave Undo and Redo in the top row, and a long name fits its notice" {
+test "on a phone the file buttons leave Undo and Redo in the top row, and a long name fits" {
   set_time_limit(120s)
   tab = open_tab("/")
   width = each(320, 390)

@@ -240,7 +240,7 @@ test "a blocked choice has a heading over its fixes, and none if no fix was foun
   expect not tab.is_visible("The planner found no changes that would do it.")
 }
 
-test "a problem that no fix was found for has no heading either" {
+test "a problem that no fix was found for has no heading for fixes" {
   // Four signatures are left for a final shipment that takes three.
   tab = open_with(sent_without(softcover, [[7], [7], [7, 9]]))
   tab.click("Make it ready…")

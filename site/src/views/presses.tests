@@ -116,7 +116,7 @@ test "at any width, and however far she has scrolled, a section's buttons stay w
   for _ in 0..7 { expect_it_stays(tab, pointer, "Add a page to Seniors") }
 }
 
-test "they stay even if the press takes a warning away from the top of the page" {
+test "a section's buttons stay put even if the press takes a warning off the top of the page" {
   set_time_limit(120s)
   tab = open_at(each(390, 1000, 1440), 900, :mouse, saved: "junk")
   scroll_to(tab, "Edit Seniors", each(340.0, 840.0))
@@ -125,7 +125,7 @@ test "they stay even if the press takes a warning away from the top of the page"
   expect tab.count(css(".alert")) == 0
 }
 
-test "they stay where the page is too short to scroll, which is stretched until the next change" {
+test "a section's buttons stay put on a page too short to scroll, stretched until the next change" {
   set_time_limit(120s)
   tab = open_at(768, 2400, :mouse)
   tab.click("Compare")
@@ -222,7 +222,7 @@ test "a press that confirms an entry does just what Enter and then that press wo
   }
 }
 
-test "if the entry is blocked, only its dialog opens" {
+test "a press that confirms a blocked entry opens only that entry's dialog" {
   set_time_limit(120s)
   pointer = each(Pointer.all)
   tab = open_for(pointer)

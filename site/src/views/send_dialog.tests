@@ -79,7 +79,7 @@ test "a plan that isn't ready can send, even nothing, which leaves the paper fre
   expect gauges(tab)[2] == "$17,200 of $19,500"
 }
 
-test "canceling sends nothing, and the list is all ticked again next time" {
+test "canceling the send list sends nothing, and it's all ticked again next time" {
   tab = open_with(softcover)
   for step in ["Schedule", "Send", "Signature 5"] { tab.click(step) }
   if each(true, false) { tab.click("Cancel") } else { tab.press("escape") }

@@ -34,7 +34,7 @@ test "sixteen or more blank pages get a warning, and the plan is still ready" {
   expect tab.count(css(".verdict .caution")) == 0 and tab.count(css(".blank .page")) == 15
 }
 
-test "a plan that isn't ready is warned too, and has no more problems for it" {
+test "a plan that isn't ready is warned of blank pages, and has no more problems for them" {
   tab = open_tab("/")
   tab.click("192 pages")
   expect tab.texts(css(".verdict .caution")) == ["36 pages will be printed blank"]
